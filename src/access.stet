@@ -1,0 +1,46 @@
+// Who may do what. Handlers look inside rows only through these functions, and don't test the
+// caller themselves.
+
+import error
+import server/http
+import server/private_rows { Private, Reader }
+import server/saved_state { Tx }
+import ./state { State }
+import ./trial { Trial }
+
+// Who is asking. The field is private, so that handlers can't test a role or read a row themselves.
+pub check Viewer { reader: Reader }
+
+pub fn viewer_for(caller: http.SignedIn<Text>) -> Viewer {
+  claim result.reader.owner == caller.id
+
+  Viewer { reader: private_rows.read_as(caller.id) }
+}
+
+// Who a change is for, which a handler can't set. Use this inside a change, so that a proof of the
+// rules knows it too.
+pub fn writer_for(tx: Tx) -> Viewer {
+  claim result.reader.owner == tx.user_id
+
+  Viewer { reader: private_rows.read_as(tx.user_id) }
+}
+
+// The customer whose rows the viewer works with, which here is one member. To list them, use
+// `all().under(viewer.customer())`.
+pub fn Viewer.customer(self) -> Str { @reader.owner }
+
+// The key of one of those rows.
+pub fn Viewer.key(self, id: Str) -> (Text, Text) { (@customer(), id) }
+
+// Returns none if the viewer may not see this trial. Lists and searches call this for each row.
+pub fn read_trial(viewer: Viewer, stored: Private<Trial>) -> Trial? {
+  claim if result is not none { stored.owner == viewer.reader.owner }
+
+  stored.read(viewer.reader)
+}
+
+// Someone else's trial gets 404, as if it didn't exist.
+pub fn trial(state: State, viewer: Viewer, id: Str) -> Trial {
+  stored = error.found(state.trials.get(viewer.key(id)))
+  error.found(read_trial(viewer, stored))
+}

@@ -1,0 +1,25 @@
+// Values that several files' tests start from.
+import time { Date }
+import ./terms { Budget, Delay, Terms }
+
+// Day 0 is January 1, 2026, which is long past on a scene's clock.
+pub fn date(day: Int) -> Date {
+  Date.of(2026, 1, 1)?.plus_days(day) else panic("a test's day is near 2026")
+}
+
+// The ads are named ad0, ad1 and so on.
+pub fn terms(
+  ads: Size = 2,
+  budget: Budget = 100_000,
+  daily: Budget = 10_000,
+  window: Delay = 3,
+) -> Terms {
+  Terms {
+    name: "Boots",
+    ads: List.filled_by(ads, ad => "ad{ad}"),
+    budget_cents: budget,
+    daily_cents: daily,
+    starts: date(0),
+    window_days: window,
+  }
+}

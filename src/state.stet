@@ -1,0 +1,47 @@
+// The stored data, and the rules that it follows. Rows are kept in memory, and each change is
+// synced to a log on disk before its response is sent.
+import server/private_rows { Private }
+import server/saved_state { Tx }
+import server/store
+import ./trial { Trial }
+
+// A trial's key is its owner and its id. Every decision reads all of a trial's figures, so they're
+// kept in one row. Only access.stet can look inside it.
+pub type State { pub trials: store.Table<(Text, Text), Private<Trial>> = store.Table() }
+pub State is store.Tables
+
+pub const database = saved_state.Database<State>.new()
+
+// Deletes a removed member's trials. The library calls it as that member.
+pub fn State.remove_member(edit self, edit tx: Tx, _member_id: Str) {
+  State { trials: _ } = self  // A new table won't compile until it's listed here.
+  _ = @trials.remove_range(:under(tx.user_id))
+}
+
+pub State is saved_state.Stored {
+  keeps_members = true
+
+  // This runs after every change, whichever route or job made it. If a rule is broken, nothing is
+  // saved.
+  fn rules(before: State, after: State, edit tx: Tx) {
+    // A new table won't compile until it's listed here. Give it a rule, or write `name: _`.
+    State { trials } = after
+
+    only_own_trials = trials.all_changes(before.trials, ((owner, _), _, _) => owner == tx.user_id)
+    tx.guard_rule("a member can change only their own trials", only_own_trials)
+
+    // A trial's owner decides who can read it.
+    true_owner = trials.all_new_values(before.trials, row => row.owner, id => id == tx.user_id)
+    tx.guard_rule("a trial belongs to the member who wrote it", true_owner)
+
+    // A request may break this rule, so it isn't one to prove. It has a message, so going over the
+    // limit gets 409 and that text, and not 500.
+    trial_count = trials.count_under(tx.user_id)
+    within_limit = trial_count <= 200 or trial_count <= before.trials.count_under(tx.user_id)
+    tx.guard_rule(
+      "a member has at most 200 trials",
+      within_limit,
+      message: "You have too many trials.",
+    )
+  }
+}

@@ -1,0 +1,35 @@
+// What the specialist fixes when she opens a trial, and the trial's calendar.
+import json { Json }
+import time { Date }
+
+pub const max_ads = 32
+pub const max_cents = 100_000_000_000
+
+// The longest conversion window that the search platforms offer.
+pub const max_delay = 90
+
+pub type Name = Text
+  where it.size <= 200 and not it.is_blank(), "must be 1 to 200 bytes, and not blank"
+
+pub type AdNames = List<Name>
+  where 2 <= it.size <= max_ads and are_distinct(it), "must be 2 to 32 different names"
+
+pub type Budget = Int where 1 <= it <= max_cents
+
+// Whole days from a click to its purchase.
+pub type Delay = Int where 0 <= it <= max_delay
+
+pub type StartDate = Date where 2000 <= it.year <= 2999, "must be in the years 2000 to 2999"
+pub type UtcOffset = Int where -720 <= it <= 840
+
+pub data Terms is Json {
+  name: Name,
+  ads: AdNames,
+  budget_cents: Budget,
+  daily_cents: Budget,
+  starts: StartDate,
+  window_days: Delay = 30,  // How long after a click the ad account still credits a purchase.
+  utc_offset_minutes: UtcOffset = 0,  // The ad account's time zone, which says when a day is over.
+}
+
+fn are_distinct(names: [Name]) -> Bool { Set.of(names).size == names.size }
