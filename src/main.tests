@@ -2,7 +2,8 @@
 import json
 import server/access_test { Customer }
 import server/request_search
-import server/scenarios { TestClient, anonymous, as_user, wait }
+import server/scenarios { TestClient, anonymous, as_user, kill, start, wait }
+import server/two_worlds
 import ./samples
 import ./terms { Terms }
 
@@ -22,6 +23,20 @@ fn open_trial(client: TestClient, terms: Terms) -> Text {
   reply = client.post("/trials", json.encode(terms))
   expect reply.status() == 201
   "/trials/{reply.text_at("id")}"
+}
+
+test "a trial outlasts a crash, and is listed until it's deleted" with scenarios {
+  with_server(() => {
+    ann = sign_up("ann")
+    path = open_trial(ann, samples.terms())
+    kill()
+    start([])
+    expect ann.get(path).json_at("terms") == json.encode(samples.terms())
+    expect ann.get("/trials").text_at("trials.0.name") == "Boots"
+
+    expect ann.delete(path).status() == 204
+    expect ann.get(path).status() == 404 and ann.get("/trials").int_at("trials.size") == 0
+  })
 }
 
 test "terms that make no sense are refused" with scenarios {
@@ -58,6 +73,17 @@ test "each route keeps customers apart" with scenarios {
 
 test "no sequence of requests breaks a rule" (seed: request_search.Seed) with scenarios {
   request_search.run(with_server, seed, set_up_customer)
+}
+
+test "nobody else can tell that Ann has a trial" with scenarios {
+  two_worlds.run(with_server, worlds => {
+    (ann, bo) = (sign_up("ann"), sign_up("bo"))
+    _ = worlds.secretly(
+      owner: ann,
+      outsiders: [bo, anonymous()],
+      () => ann.post("/trials", json.encode(samples.terms())),
+    )
+  })
 }
 
 test "an old session needs the password to delete the account" with scenarios {
