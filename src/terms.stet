@@ -8,6 +8,15 @@ pub const max_cents = 100_000_000_000
 // The longest conversion window that the search platforms offer.
 pub const max_delay = 90
 
+// Ads may run for this many days from the start. Reports of late purchases can go on after that.
+pub const max_days = 366
+
+// A day of a trial, counted from 0 at its start.
+pub type Day = Int where 0 <= it <= 1_000_000
+
+// An ad's position in its trial's `ads`.
+pub type Ad = Size
+
 pub type Name = Text
   where it.size <= 200 and not it.is_blank(), "must be 1 to 200 bytes, and not blank"
 
@@ -33,3 +42,15 @@ pub data Terms is Json {
 }
 
 fn are_distinct(names: [Name]) -> Bool { Set.of(names).size == names.size }
+
+// Returns none if the date is before the trial's start, or thousands of years after it.
+pub fn Terms.day_of(self, date: Date) -> Day? { Day.of(time.days_between(@starts, date)) }
+
+pub fn Terms.date_of(self, day: Int) -> Date {
+  @starts.plus_days(day) else panic("a trial's days end before the year 9999")
+}
+
+// Whether this date has ended in the ad account's time zone.
+pub fn Terms.has_ended(self, date: Date, now: Moment) -> Bool {
+  date < time.date(now + 1m * @utc_offset_minutes)
+}

@@ -1,0 +1,32 @@
+// Returns the arrivals of day 0's clicks, after a report on each day with that day's running total.
+fn arrivals_after(totals: [Count]) -> List<(Int, Int)> {
+  var ledger = Ledger(1)
+  for day, purchases in totals {
+    entry = Entry { ad: 0, day: 0, spend: 500, clicks: 20, purchases }
+    ledger.record(entry, Span { first: day, last: day }, 30)
+    expect ledger.spent() == 500
+  }
+
+  ledger.ads[0][0].arrivals.map(arrival => (Int(arrival.delay), Int(arrival.purchases)))
+}
+
+test "growth in a running total is dated by the report that shows it" {
+  expect arrivals_after([1, 1, 4, 4]) == [(0, 1), (2, 3)]
+}
+
+test "a lower total takes back the latest purchases" {
+  expect arrivals_after([2, 3, 9, 3]) == [(0, 2), (1, 1)]
+  expect arrivals_after([2, 3, 1]) == [(0, 1)]
+  expect arrivals_after([2, 0]).is_empty()
+}
+
+test "purchases after the longest delay share one arrival" {
+  arrivals = arrivals_after(List.filled_by(100, day => Count(day + 1)))
+  expect arrivals.size == 91 and arrivals.last() == (90, 10)
+}
+
+test "after skipped reports a purchase is dated as late as the window allows" {
+  expect arrival_delay(2, Span { first: 3, last: 5 }, 7) == 3
+  expect arrival_delay(2, Span { first: 0, last: 60 }, 7) == 7
+  expect arrival_delay(2, Span { first: 12, last: 60 }, 7) == 10
+}
