@@ -1,0 +1,76 @@
+// Learns how long people take to buy, and so how old a click has to be before it's judged.
+//
+// Recent clicks have only had time to show their quick buyers, and would make the delay look short.
+// So it's learned from the settled days, whose conversion window has closed.
+import ./ledger { Ledger, Tally }
+import ./terms { Day, Delay, max_delay }
+
+// With fewer settled purchases than this, the coach waits out the whole window.
+pub const purchases_to_learn = 20
+
+pub data Estimate {
+  wait_days: Delay,    // A click is judged once it's this many days old.
+  usual_days: Delay?,  // The median delay, or none until it's been learned.
+  settled_purchases: Int,
+}
+
+spec fn bought_within(days: [Tally], wait: Int) -> Int {
+  days.sum(tally => tally.arrivals.sum(each => if each.delay <= wait { each.purchases } else { 0 }))
+}
+
+spec fn settled_within(ledger: Ledger, today: Day, window: Delay, wait: Int) -> Int {
+  ledger.ads.sum(days => bought_within(days.first_items(max(today - window + 1, 0)), wait))
+}
+
+// `today` is the last day that has been reported.
+pub fn estimate(ledger: Ledger, today: Day, window: Delay) -> Estimate {
+  claim 10 * settled_within(ledger, today, window, result.wait_days)
+    >= 9 * settled_within(ledger, today, window, max_delay)
+  claim every days in ledger.ads {
+    4 * bought_within(days, result.wait_days) >= 3 * bought_within(days, max_delay)
+  }
+
+  claim if settled_within(ledger, today, window, max_delay) < 20 { result.wait_days >= window }
+
+  settled_days = days_aged(today, window)
+  settled_purchases = all_arrived(ledger, settled_days, max_delay)
+  is_learned = settled_purchases >= purchases_to_learn
+
+  // The second test protects an ad whose buyers are slow, and too few to show in the total.
+  wait_days = shortest_wait(if is_learned { 0 } else { window }, wait => {
+    10 * all_arrived(ledger, settled_days, wait) >= 9 * settled_purchases
+      and ledger.ads.all(days => 4 * arrived(days, wait) >= 3 * arrived(days, max_delay))
+  })
+
+  median =
+    shortest_wait(0, wait => 2 * all_arrived(ledger, settled_days, wait) >= settled_purchases)
+  Estimate { wait_days, usual_days: if is_learned { median } else { none }, settled_purchases }
+}
+
+// How many of a trial's days, from its start, are at least `age` days before `today`.
+pub fn days_aged(today: Day, age: Delay) -> Size { max(today - age + 1, 0) }
+
+fn arrived(days: [Tally], wait: Delay) -> Int {
+  claim result == bought_within(days, wait)
+
+  days.sum(tally => tally.arrivals.sum(each => if each.delay <= wait { each.purchases } else { 0 }))
+}
+
+fn all_arrived(ledger: Ledger, day_count: Size, wait: Delay) -> Int {
+  claim result == ledger.ads.sum(days => bought_within(days.first_items(day_count), wait))
+
+  ledger.ads.sum(days => arrived(days.first_items(day_count), wait))
+}
+
+// A binary search. The longest wait is always enough, since no delay is recorded as longer.
+inline fn shortest_wait(at_least: Delay, is_enough: fn(Delay) -> Bool) -> Delay {
+  var low = at_least, high: Delay = max_delay
+  while low < high {
+    invariant at_least <= low <= high and (high == max_delay or is_enough(high))
+
+    middle = (low + high) / 2
+    if is_enough(middle) { high = middle } else { low = middle + 1 }
+  }
+
+  high
+}

@@ -1,0 +1,42 @@
+import ./ledger { Arrival, Count }
+
+// Each pair is a delay and a number of purchases.
+fn tally(arrivals: [(Delay, Count)]) -> Tally {
+  Tally { arrivals: arrivals.map(((delay, purchases)) => Arrival { delay, purchases }) }
+}
+
+test "the wait covers nine purchases in ten" {
+  ledger = Ledger { ads: [[tally([(0, 20), (2, 40), (6, 30), (25, 10)])]] }
+  expect estimate(ledger, 30, 30)
+    == Estimate { wait_days: 6, usual_days: 2, settled_purchases: 100 }
+
+  slower = Ledger { ads: [[tally([(0, 20), (2, 40), (6, 29), (25, 11)])]] }
+  expect estimate(slower, 30, 30).wait_days == 25
+}
+
+test "quick buyers teach nothing while slow ones could still come" {
+  ledger = Ledger { ads: [[tally([(0, 500)])]] }
+  expect estimate(ledger, 29, 30)
+    == Estimate { wait_days: 30, usual_days: none, settled_purchases: 0 }
+  expect estimate(ledger, 30, 30).wait_days == 0
+}
+
+test "a rush of recent quick buyers doesn't shorten the wait" {
+  ledger = Ledger { ads: [[tally([(0, 10), (9, 10)]), tally([(0, 5_000)])]] }
+  expect estimate(ledger, 30, 30).wait_days == 9
+}
+
+test "too few purchases teach nothing" {
+  expect estimate(Ledger(2), 99, 30).wait_days == 30
+  expect estimate(Ledger { ads: [[tally([(1, 19)])]] }, 99, 30).wait_days == 30
+  expect estimate(Ledger { ads: [[tally([(1, 20)])]] }, 99, 30).wait_days == 1
+}
+
+test "one ad's slow buyers are waited for" {
+  ledger = Ledger { ads: [[tally([(1, 110)])], [tally([(12, 10)])]] }
+  expect estimate(ledger, 30, 30).wait_days == 12
+}
+
+test "a window that was set too short is outwaited" {
+  expect estimate(Ledger { ads: [[tally([(1, 5), (10, 5)])]] }, 12, 3).wait_days == 10
+}
