@@ -1,0 +1,103 @@
+// Weighs one ad against another, by purchases for the money.
+import ./ledger { Cents, Count, Ledger, Tally }
+import ./terms { Ad }
+
+// A Tally with its purchases added up.
+pub data Figures { spend: Cents, clicks: Count, purchases: Int }
+
+// The figures that are old enough to judge. `ads[ad][day]` is laid out as in a Ledger.
+pub data Judged { ads: List<List<Figures>> }
+
+pub fn Judged.new(ledger: Ledger, day_count: Size) -> Judged {
+  claim result.ads.size == ledger.ads.size
+  claim every ad in 0..ledger.ads.size {
+    result.ads[ad].size == min(day_count, ledger.ads[ad].size)
+      and every day, figures in result.ads[ad] { figures.spend == ledger.ads[ad][day].spend }
+  }
+
+  Judged {
+    ads: ledger.ads.map(days => days.first_items(day_count).map(tally => figures_of(tally))),
+  }
+}
+
+fn figures_of(tally: Tally) -> Figures {
+  Figures { spend: tally.spend, clicks: tally.clicks, purchases: tally.purchases() }
+}
+
+pub spec fn Judged.ran(self, ad: Int, day: Int) -> Bool {
+  0 <= ad < @ads.size and 0 <= day < @ads[ad].size and @ads[ad][day].spend > 0
+}
+
+pub data Totals { spend_cents: Int, clicks: Int, purchases: Int }
+
+pub data Comparison {
+  ad: Ad,
+  rival: Ad,
+  days: List<Size>,  // Everything below comes from these days alone.
+  totals: Totals,
+  rival_totals: Totals,
+
+  // The logarithm of how many times likelier the purchases are if the rival is the better ad than
+  // if the two are equal.
+  evidence: F64,
+}
+
+pub fn Judged.compare(self, ad: Ad, rival: Ad) -> Comparison {
+  require ad < @ads.size, rival < @ads.size
+  claim result.ad == ad and result.rival == rival
+  claim every day: Size { result.days.has(day) == (@ran(ad, day) and @ran(rival, day)) }
+
+  (own, other) = (@ads[ad], @ads[rival])
+  days = shared_days(own, other)
+  pairs = days.map(day => (own[day], other[day]))
+  Comparison {
+    ad,
+    rival,
+    days,
+    totals: add_up(pairs.map(pair => pair.0)),
+    rival_totals: add_up(pairs.map(pair => pair.1)),
+    evidence: weigh(pairs),
+  }
+}
+
+fn shared_days(own: [Figures], other: [Figures]) -> List<Size> {
+  var days = List<Size>()
+  for day in 0..min(own.size, other.size) {
+    invariant every each: Size {
+      days.has(each) == (each < day and own[each].spend > 0 and other[each].spend > 0)
+    }
+
+    if own[day].spend > 0 and other[day].spend > 0 { days.push(day) }
+  }
+
+  days
+}
+
+fn add_up(days: [Figures]) -> Totals {
+  Totals {
+    spend_cents: days.sum(day => day.spend),
+    clicks: days.sum(day => day.clicks),
+    purchases: days.sum(day => day.purchases),
+  }
+}
+
+// The guesses at how many times more purchases a better rival gets for its money.
+const advantages: List<F64> = [1.25, 1.5, 2.0, 3.0, 5.0]
+
+// The mean of the guesses' likelihood ratios. Unlike a p-value, it can be looked at every day: for
+// two equal ads, the chance that it ever reaches n is at most 1 in n (Ville's inequality).
+fn weigh(pairs: [(Figures, Figures)]) -> F64 {
+  logs = advantages.map(advantage => pairs.sum(((own, rival)) => log_ratio(own, rival, advantage)))
+
+  // The largest is factored out, so that `exp` can't overflow.
+  largest = logs.max_by(log => log) else panic("there are advantages to try")
+  largest + (logs.sum(log => (log - largest).exp()) / F64(logs.size)).ln()
+}
+
+// Equal ads would split a day's purchases as they split its spending. Only that split is weighed,
+// so a sale or a slow Sunday favors neither ad, even if one of them spent more on it.
+fn log_ratio(own: Figures, rival: Figures, advantage: F64) -> F64 {
+  rival_share = F64(rival.spend) / F64(own.spend + rival.spend)
+  F64(rival.purchases) * advantage.ln()
+    - F64(own.purchases + rival.purchases) * (1.0 + rival_share * (advantage - 1.0)).ln()
+}
