@@ -1,0 +1,41 @@
+import ./compare { Figures }
+
+// Each ad has a list of its daily purchases, with none for a day that it didn't run.
+fn dropped(ads: [List<Int?>], places: Size) -> List<(Int, Grounds)> {
+  judged = Judged {
+    ads: ads.map(days => days.map(day => match day {
+      some(purchases) => Figures { spend: 1_000, clicks: 100, purchases }
+      none => Figures { spend: 0, clicks: 0, purchases: 0 }
+    })),
+  }
+
+  var survivors = List.filled_by(ads.size, ad => Ad(ad))
+  eliminate(edit survivors, judged, places).map(each => (Int(each.comparison.ad), each.grounds))
+}
+
+test "a clearly worse ad goes, and more rivals take more evidence" {
+  expect dropped([[0], [7]], 2).is_empty()
+  expect dropped([[0], [8]], 2) == [(0, :clearly_worse)]
+  expect dropped([[0], [8], [8]], 3).is_empty()
+  expect dropped([[0], [10], [10]], 3) == [(0, :clearly_worse)]
+}
+
+test "trailing ads go worst first, until the rest have places" {
+  ads: List<List<Int?>> = [[1], [0], [7], [7]]
+  expect dropped(ads, 4).is_empty()
+  expect dropped(ads, 3) == [(1, :trailing)]
+  expect dropped(ads, 2) == [(1, :trailing), (0, :trailing)]
+}
+
+test "no ad is cut just to make room" {
+  expect dropped([[9], [10], [11], [12]], 2).is_empty()
+  expect dropped([[0], [0], [0], [0]], 2).is_empty()
+}
+
+test "an ad that never ran beside another is kept" {
+  expect dropped([[0, none], [none, 99]], 2).is_empty()
+}
+
+test "one of three ads that beat each other in a circle survives" {
+  expect dropped([[50, none, 0], [0, 50, none], [none, 0, 50]], 2).size < 3
+}
