@@ -1,0 +1,39 @@
+// What's left of the budget, and how a day's money is divided.
+import decimal
+import ./ledger { Ledger }
+import ./terms { Ad, Budget }
+
+// An ad platform can spend more than it was asked to, and then nothing remains.
+pub fn remaining(budget: Budget, ledger: Ledger) -> Size {
+  claim result == max(budget - ledger.ads.sum(days => days.sum(tally => tally.spend)), 0)
+
+  max(budget - ledger.spent(), 0)
+}
+
+// Returns each ad's cents. Survivors get equal shares, which keeps them running on the same days
+// and tells them apart soonest.
+pub fn divide(cents: Size, ad_count: Size, survivors: [Ad]) -> List<Int> {
+  claim result.size == ad_count and result.sum() == cents
+  claim every ad, share in result { share >= 0 and (survivors.has(ad) or share == 0) }
+  claim every ad in 0..ad_count {
+    every other in 0..ad_count {
+      if survivors.has(ad) { result[ad] >= result[other] - 1 }
+    }
+  }
+
+  weights = List.filled_by(ad_count, ad => if survivors.has(ad) { 1 } else { 0 })
+  decimal.split_by_weights(cents, weights) else panic("some ad always survives")
+}
+
+// How many days there are from the start through the last one that spent any of the budget. Ads
+// that are left running after the budget is gone don't add to them.
+pub fn paid_days(budget: Budget, ledger: Ledger) -> Size {
+  var count = 0, left = Int(budget)
+  for day in 0..(ledger.ads.map(days => days.size).max() else 0) {
+    spent = ledger.ads.sum(days => if day < days.size { days[day].spend } else { 0 })
+    if spent > 0 and left > 0 { count = day + 1 }
+    left -= spent
+  }
+
+  count
+}
