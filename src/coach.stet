@@ -1,0 +1,132 @@
+// The daily decision. A round spends its part of the budget, waits until its clicks can be judged,
+// and then lets about half of its ads through to the next.
+import ./compare { Judged }
+import ./delay { Estimate }
+import ./drops { Elimination }
+import ./ledger { Ledger }
+import ./money
+import ./terms { Ad, Day, Terms, max_ads, max_days }
+
+// Money is planned from `first_day` through `last_day`.
+pub data Round { number: Int, first_day: Day, last_day: Day, entrants: Size }
+
+pub type Phase = running | waiting | finished
+pub type Survivors = List<Ad> where it.size >= 1
+pub data Standing { phase: Phase, round: Round, survivors: Survivors }
+
+// What the coach made of the report that ran through `day`.
+pub data Decision { day: Day, delay: Estimate, eliminations: List<Elimination>, standing: Standing }
+
+pub type Action = keep_running | wait | drop | begin_round | finish
+
+// The decision's headline. Ads may also be dropped as a round begins, or as the trial finishes.
+pub fn Decision.action(self) -> Action {
+  match @standing.phase {
+    :finished => :finish
+    :running if @standing.round.first_day > @day => :begin_round
+    :running | :waiting if not @eliminations.is_empty() => :drop
+    :running => :keep_running
+    :waiting => :wait
+  }
+}
+
+pub fn opening(terms: Terms) -> Standing {
+  Standing {
+    phase: :running,
+    round: schedule(terms, 1, 0, terms.ads.size, terms.budget_cents),
+    survivors: List.filled_by(terms.ads.size, ad => Ad(ad)),
+  }
+}
+
+// Whether an ad was dropped only on days that were `wait` days old, and on which both ads ran.
+pub spec fn is_fair(elimination: Elimination, ledger: Ledger, today: Int, wait: Int) -> Bool {
+  every day in elimination.comparison.days {
+    day + wait <= today
+      and ran(ledger, elimination.comparison.ad, day)
+      and ran(ledger, elimination.comparison.rival, day)
+  }
+}
+
+spec fn ran(ledger: Ledger, ad: Ad, day: Size) -> Bool {
+  ad < ledger.ads.size and day < ledger.ads[ad].size and ledger.ads[ad][day].spend > 0
+}
+
+// `today` is the last day that the ledger covers.
+pub fn decide(terms: Terms, ledger: Ledger, before: Standing, today: Day) -> Decision {
+  claim result.day == today and result.delay == delay.estimate(ledger, today, terms.window_days)
+  claim every each in result.eliminations { is_fair(each, ledger, today, result.delay.wait_days) }
+  claim every ad: Ad {
+    result.standing.survivors.has(ad)
+      == (before.survivors.has(ad)
+        and not result.eliminations.any(each => each.comparison.ad == ad))
+  }
+
+  claim if result.standing.survivors.size == 1 and before.survivors.size > 1 {
+    result.eliminations.last()?.grounds == :clearly_worse
+  }
+
+  estimate = delay.estimate(ledger, today, terms.window_days)
+  judged_days = delay.days_aged(today, estimate.wait_days)
+  stage = stage_of(terms, ledger, before.round, today, judged_days)
+
+  var survivors: List<Ad> = copy before.survivors
+  places = if stage is :between_rounds {
+    max(before.round.entrants.ceil_div(2), 2)
+  } else {
+    max_ads
+  }
+
+  eliminations = drops.eliminate(edit survivors, Judged(ledger, judged_days), places)
+
+  has_winner = survivors.size == 1
+  round = if stage is :between_rounds and not has_winner {
+    remaining = money.remaining(terms.budget_cents, ledger)
+    schedule(terms, before.round.number + 1, today + 1, survivors.size, remaining)
+  } else {
+    before.round
+  }
+
+  standing = Standing { phase: if has_winner { :finished } else { stage.phase }, round, survivors }
+  Decision { day: today, delay: estimate, eliminations, standing }
+}
+
+// Where the money and the calendar leave a trial, and its phase unless it has a winner.
+table Stage      | phase: Phase {
+  spending       | :running
+  maturing       | :waiting
+  between_rounds | :running
+  exhausted      | :finished
+}
+
+fn stage_of(terms: Terms, ledger: Ledger, round: Round, today: Day, judged_days: Size) -> Stage {
+  remaining = money.remaining(terms.budget_cents, ledger)
+  if today < round.last_day and remaining > 0 { return :spending }
+
+  paid_days = money.paid_days(terms.budget_cents, ledger)
+  if remaining >= min(terms.daily_cents, terms.budget_cents) and today + 1 < max_days {
+    // Stray clicks after the round's last day don't hold up the next round.
+    if judged_days >= min(paid_days, round.last_day + 1) { :between_rounds } else { :maturing }
+  } else {
+    if judged_days >= paid_days { :exhausted } else { :maturing }
+  }
+}
+
+// Gives a round an equal part of the days that the remaining money pays for. A round after the
+// planned ones, which uses up what the ads failed to spend, gets them all.
+fn schedule(terms: Terms, number: Int, first_day: Day, entrants: Size, remaining: Size) -> Round {
+  planned_rounds_left = halvings(terms.ads.size) - (number - 1)
+  rounds_left = max(min(planned_rounds_left, halvings(entrants)), 1)
+  days_left = min(remaining.ceil_div(terms.daily_cents), max_days - first_day)
+  Round { number, first_day, last_day: first_day + days_left.ceil_div(rounds_left) - 1, entrants }
+}
+
+// How many times this many ads have to be halved to leave one.
+fn halvings(ads: Size) -> Int {
+  var count = 0, left = ads
+  while left > 1 {
+    left = left.ceil_div(2)
+    count += 1
+  }
+
+  count
+}
