@@ -1,6 +1,8 @@
 // Values that several files' tests start from.
 import time { Date }
-import ./terms { Budget, Delay, Terms }
+import ./ledger { Cents, Count }
+import ./report { Report, Row }
+import ./terms { Ad, Budget, Delay, Terms }
 
 // Day 0 is January 1, 2026, which is long past on a scene's clock.
 pub fn date(day: Int) -> Date {
@@ -23,3 +25,9 @@ pub fn terms(
     window_days: window,
   }
 }
+
+pub fn row(ad: Ad, day: Int, spend: Cents, purchases: Count = 0) -> Row {
+  Row { ad: "ad{ad}", click_date: date(day), spend_cents: spend, clicks: 100, purchases }
+}
+
+pub fn report(day: Int, rows: [Row]) -> Report { Report { through: date(day), rows } }

@@ -1,9 +1,113 @@
-// One trial, as it's stored.
+// One trial, as it's stored: its terms, its figures, and a decision for each report.
+import error
 import server/store
-import ./terms { Terms }
+import ./coach { Decision, Standing }
+import ./drops { Elimination }
+import ./ledger { Entry, Ledger, Span }
+import ./money
+import ./report { Report, invalid }
+import ./terms { Day, Terms }
 
-pub type Trial { pub readonly terms: Terms }
+pub type Trial {
+  pub readonly terms: Terms,
+  pub readonly ledger: Ledger,
+  pub readonly decisions: List<Decision>,
+}
+  // An ad that has been dropped never comes back.
+  // allow(slow-guard): a trial is over within max_days + max_delay reports.
+  claim every at, decision in @decisions {
+    every later in at..@decisions.size {
+      stays_out(decision.eliminations, @decisions[later].standing)
+    }
+  }
+
+spec fn stays_out(eliminations: [Elimination], standing: Standing) -> Bool {
+  every each in eliminations { not standing.survivors.has(each.comparison.ad) }
+}
+
 pub Trial is store.Row
 pub Trial is Equal
 
-pub fn Trial.new(take terms: Terms) -> Trial { Trial { terms } }
+pub fn Trial.new(take terms: Terms) -> Trial {
+  Trial { ledger: Ledger(terms.ads.size), terms, decisions: [] }
+}
+
+pub fn Trial.standing(self) -> Standing { standing_after(@terms, @decisions) }
+
+fn standing_after(terms: Terms, decisions: [Decision]) -> Standing {
+  if decisions.last() is some(last) { last.standing } else { coach.opening(terms) }
+}
+
+// The first day that hasn't been reported.
+pub fn Trial.next_day(self) -> Day { day_after(@decisions) }
+
+fn day_after(decisions: [Decision]) -> Day {
+  if decisions.last() is some(last) { last.day + 1 } else { 0 }
+}
+
+pub fn Trial.remaining(self) -> Size { money.remaining(@terms.budget_cents, @ledger) }
+
+// The money for the next day.
+pub fn Trial.allowance(self) -> Size {
+  if @standing().phase is :running { min(@terms.daily_cents, @remaining()) } else { 0 }
+}
+
+// Each ad's cents for the next day.
+pub fn Trial.allocations(self) -> List<Int> {
+  claim result.size == @terms.ads.size and result.sum() == @allowance()
+  claim every cents in result { cents >= 0 }
+  claim every decision in @decisions {
+    every each in decision.eliminations { (result.get(each.comparison.ad) else 0) == 0 }
+  }
+
+  money.divide(@allowance(), @terms.ads.size, @standing().survivors)
+}
+
+// Takes in a report, and decides what comes next. A second report for the latest date corrects the
+// first, and that date's decision is made afresh, so that a typo needn't cost an ad its place.
+pub fn Trial.record(edit self, report: Report, now: Moment) {
+  claim if fails { identical(self, old self) }
+  claim @terms == old @terms
+  claim every at, earlier in old @decisions {
+    if @terms.day_of(report.through) != earlier.day {
+      at < @decisions.size and identical(@decisions[at], earlier)
+    }
+  }
+
+  claim if succeeds {
+    @decisions.last() is some(latest)
+      and @terms.day_of(report.through) == latest.day
+      and every each in latest.eliminations {
+        coach.is_fair(each, @ledger, latest.day, latest.delay.wait_days)
+      }
+  }
+
+  if not @terms.has_ended(report.through, now) { fail invalid("through", "hasn't ended yet") }
+  today = @terms.day_of(report.through) else fail invalid("through", "is outside the trial")
+  entries = report.entries(@terms)
+  if @decisions.last()?.day == today {
+    _ = @decisions.pop()
+  } else {
+    @check_new_day(today, entries)
+  }
+
+  covered = Span { first: day_after(@decisions), last: today }
+  for entry in entries { @ledger.record(entry, covered, @terms.window_days) }
+  @decisions.push(coach.decide(@terms, @ledger, standing_after(@terms, @decisions), today))
+}
+
+fn Trial.check_new_day(self, today: Day, entries: [Entry]) {
+  planned_day = @next_day()
+  if today < planned_day {
+    fail error.conflict("a later date has already been reported", code: "stale_report")
+  }
+
+  if @standing().phase is :finished { fail error.conflict("the trial is over", code: "finished") }
+
+  // Spending that was left out would be handed out a second time.
+  for ad, cents in @allocations() {
+    if cents > 0 and not entries.any(entry => entry.ad == ad and entry.day == planned_day) {
+      fail invalid("rows", "needs a row on the plan's date for each ad that the plan gave money")
+    }
+  }
+}
