@@ -1,10 +1,12 @@
 // These tests run the real server on a simulated network, disk and clock.
 import json
+import tasks
 import server/access_test { Customer }
 import server/request_search
-import server/scenarios { TestClient, anonymous, as_user, kill, start, wait }
+import server/scenarios { Reply, TestClient, anonymous, as_user, kill, start, wait }
 import server/two_worlds
-import ./samples
+import ./report { Row }
+import ./samples { row }
 import ./terms { Terms }
 
 fn with_server(scenario: fn()) { scenarios.run(main, scenario) }
@@ -23,6 +25,10 @@ fn open_trial(client: TestClient, terms: Terms) -> Text {
   reply = client.post("/trials", json.encode(terms))
   expect reply.status() == 201
   "/trials/{reply.text_at("id")}"
+}
+
+fn send_report(client: TestClient, path: Str, day: Int, rows: [Row]) -> Reply {
+  client.post("{path}/reports", json.encode(samples.report(day, rows)))
 }
 
 test "a trial outlasts a crash, and is listed until it's deleted" with scenarios {
@@ -58,11 +64,66 @@ test "terms that make no sense are refused" with scenarios {
   })
 }
 
+test "a report is answered with a decision and the next day's money" with scenarios {
+  with_server(() => {
+    ann = sign_up("ann")
+    path = open_trial(ann, samples.terms(budget: 15_001))
+    expect ann.get(path).text_at("plan.date") == "2026-01-01"
+
+    first = send_report(ann, path, 0, [row(0, 0, 5_000), row(1, 0, 5_000)])
+    expect first.text_at("decision.action") == "keep_running"
+    expect first.text_at("plan.date") == "2026-01-02" and first.int_at("plan.total_cents") == 5_001
+    expect first.json_at("plan.allocations")
+      == `[{"ad":"ad0","cents":2501},{"ad":"ad1","cents":2500}]`
+
+    second = send_report(ann, path, 1, [row(0, 1, 2_600), row(1, 1, 2_500)])
+    expect second.int_at("overspent_cents") == 99 and second.int_at("plan.total_cents") == 0
+    expect ann.get("{path}/decisions").text_at("decisions.1.action") == "wait"
+
+    expect send_report(ann, path, 0, []).status() == 409
+    expect send_report(ann, path, 900, []).text_at("field") == "through"
+  })
+}
+
+test "two corrections at the same time are both kept" with scenarios {
+  with_server(() => {
+    ann = sign_up("ann")
+    path = open_trial(ann, samples.terms())
+    _ = send_report(ann, path, 0, [row(0, 0, 1), row(1, 0, 1)])
+    statuses = simulate(only: [], () => {
+      tasks.map_index(2, ad => send_report(ann, path, 0, [row(ad, 0, 500)]).status())
+    })
+
+    expect statuses == [200, 200] and ann.get(path).int_at("spent_cents") == 1_000
+  })
+}
+
+test "whatever fails, an acknowledged report is kept, and a retry doesn't count it twice"
+    with scenarios {
+  with_server(() => {
+    ann = sign_up("ann")
+    path = open_trial(ann, samples.terms())
+    rows = [row(0, 0, 500), row(1, 0, 500)]
+    reply = simulate(() => send_report(ann, path, 0, rows))
+    if reply.end is :status(200) { expect ann.get(path).int_at("spent_cents") == 1_000 }
+
+    expect send_report(ann, path, 0, rows).int_at("spent_cents") == 1_000
+    expect ann.get("{path}/decisions").int_at("decisions.size") == 1
+  })
+}
+
 // The next three tests find each route by themselves. If one of them can't make a request work,
 // send that route one here.
 fn set_up_customer(name: Str) -> Customer {
   (owner, spare) = (sign_up(name), log_in(name))
-  _ = open_trial(owner, Terms { ..samples.terms(), name: "{name}'s boots" })
+  path = open_trial(owner, Terms { ..samples.terms(), name: "{name}'s boots" })
+  expect send_report(owner, path, 3, [row(0, 0, 500, 1), row(1, 0, 500, 3)]).status() == 200
+
+  // This one is won at once, so that its decision and its result have the customer's name in them.
+  loser = "{name}'s ad"
+  won = open_trial(owner, Terms { ..samples.terms(), ads: [loser, "ad1"] })
+  reply = send_report(owner, won, 3, [Row { ..row(0, 0, 500), ad: loser }, row(1, 0, 500, 20)])
+  expect reply.text_at("decision.dropped.0") == loser
   Customer { people: [owner], leavers: [(spare, spare.new_request("POST", "/logout", ""))] }
 }
 
@@ -78,11 +139,14 @@ test "no sequence of requests breaks a rule" (seed: request_search.Seed) with sc
 test "nobody else can tell that Ann has a trial" with scenarios {
   two_worlds.run(with_server, worlds => {
     (ann, bo) = (sign_up("ann"), sign_up("bo"))
-    _ = worlds.secretly(
+    created = worlds.secretly(
       owner: ann,
       outsiders: [bo, anonymous()],
       () => ann.post("/trials", json.encode(samples.terms())),
     )
+    for outsider in [bo, anonymous()] {
+      _ = send_report(outsider, "/trials/{created.text_at("id")}", 0, [row(0, 0, 5), row(1, 0, 5)])
+    }
   })
 }
 

@@ -3,16 +3,23 @@ import server/http { Created, Reply, Request, Response, SignedIn }
 import server/private_rows { Private }
 import server/verbs { Verbs }
 import ./access
+import ./report { Report }
 import ./state { database }
 import ./terms { Terms }
 import ./trial { Trial }
-import ./views { TrialList, TrialSummary, TrialView }
+import ./views { History, TrialList, TrialSummary, TrialView }
 
 pub fn add_routes(edit router: http.Router<Text>) {
   router.write("POST /trials", create)
   router.read("GET /trials", list)
   router.read("GET /trials/:id", show)
   router.write("DELETE /trials/:id", delete)
+  router.read("GET /trials/:id/decisions", history)
+
+  // A report may repeat every row of a trial's year.
+  router.with(http.Options { max_body: 8 << 20, cpu: 2s }, group => {
+    group.write("POST /trials/:id/reports", add_report)
+  })
 }
 
 fn create(caller: SignedIn<Text>, request: Request, terms: Terms) -> Response {
@@ -50,5 +57,19 @@ fn delete(caller: SignedIn<Text>, request: Request, id: Str) -> Response {
     _ = access.trial(state, viewer, id)  // This fails unless the viewer has such a trial.
     state.trials.remove(viewer.key(id))
     http.empty(204)
+  })
+}
+
+fn history(caller: SignedIn<Text>, request: Request, id: Str) -> History {
+  database.read(request, state => views.history(access.trial(state, access.viewer_for(caller), id)))
+}
+
+fn add_report(caller: SignedIn<Text>, request: Request, id: Str, report: Report) -> Response {
+  database.write(request, caller, (state, tx) => {
+    viewer = access.writer_for(tx)
+    var trial = access.trial(state, viewer, id)
+    trial.record(report, tx.now)
+    state.trials.put(viewer.key(id), Private(tx.user_id, trial))
+    http.json_of(200, views.of_trial(id, trial))
   })
 }
