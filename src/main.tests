@@ -79,9 +79,13 @@ test "a report is answered with a decision and the next day's money" with scenar
     second = send_report(ann, path, 1, [row(0, 1, 2_600), row(1, 1, 2_500)])
     expect second.int_at("overspent_cents") == 99 and second.int_at("plan.total_cents") == 0
     expect ann.get("{path}/decisions").text_at("decisions.1.action") == "wait"
+    expect ann.get("{path}/results").text_at("outcome") == "undecided"
 
     expect send_report(ann, path, 0, []).status() == 409
     expect send_report(ann, path, 900, []).text_at("field") == "through"
+
+    expect send_report(ann, path, 4, []).text_at("status") == "finished"
+    expect ann.get("{path}/results").text_at("outcome") == "tie"
   })
 }
 
@@ -116,14 +120,15 @@ test "whatever fails, an acknowledged report is kept, and a retry doesn't count 
 // send that route one here.
 fn set_up_customer(name: Str) -> Customer {
   (owner, spare) = (sign_up(name), log_in(name))
-  path = open_trial(owner, Terms { ..samples.terms(), name: "{name}'s boots" })
-  expect send_report(owner, path, 3, [row(0, 0, 500, 1), row(1, 0, 500, 3)]).status() == 200
 
   // This one is won at once, so that its decision and its result have the customer's name in them.
   loser = "{name}'s ad"
   won = open_trial(owner, Terms { ..samples.terms(), ads: [loser, "ad1"] })
   reply = send_report(owner, won, 3, [Row { ..row(0, 0, 500), ad: loser }, row(1, 0, 500, 20)])
   expect reply.text_at("decision.dropped.0") == loser
+
+  path = open_trial(owner, Terms { ..samples.terms(), name: "{name}'s boots" })
+  expect send_report(owner, path, 3, [row(0, 0, 500, 1), row(1, 0, 500, 3)]).status() == 200
   Customer { people: [owner], leavers: [(spare, spare.new_request("POST", "/logout", ""))] }
 }
 

@@ -4,6 +4,7 @@ import server/private_rows { Private }
 import server/verbs { Verbs }
 import ./access
 import ./report { Report }
+import ./results { Results }
 import ./state { database }
 import ./terms { Terms }
 import ./trial { Trial }
@@ -15,6 +16,7 @@ pub fn add_routes(edit router: http.Router<Text>) {
   router.read("GET /trials/:id", show)
   router.write("DELETE /trials/:id", delete)
   router.read("GET /trials/:id/decisions", history)
+  router.read("GET /trials/:id/results", show_results)
 
   // A report may repeat every row of a trial's year.
   router.with(http.Options { max_body: 8 << 20, cpu: 2s }, group => {
@@ -62,6 +64,12 @@ fn delete(caller: SignedIn<Text>, request: Request, id: Str) -> Response {
 
 fn history(caller: SignedIn<Text>, request: Request, id: Str) -> History {
   database.read(request, state => views.history(access.trial(state, access.viewer_for(caller), id)))
+}
+
+fn show_results(caller: SignedIn<Text>, request: Request, id: Str) -> Results {
+  database.read(request, state => {
+    results.of_trial(access.trial(state, access.viewer_for(caller), id))
+  })
 }
 
 fn add_report(caller: SignedIn<Text>, request: Request, id: Str, report: Report) -> Response {

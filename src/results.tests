@@ -1,0 +1,55 @@
+import ./report { Row }
+import ./samples { row }
+
+// The reports are for day 4 and each day after it.
+fn results_after(terms: Terms, reports: [List<Row>]) -> Results {
+  var trial = Trial(terms)
+  for at, rows in reports {
+    trial.record(samples.report(4 + at, rows), samples.date(99).start_of_day())
+  }
+
+  of_trial(trial)
+}
+
+test "a new trial has no result" {
+  results = results_after(samples.terms(), [])
+  expect results.outcome == :undecided and results.survivors.size == 2
+}
+
+test "a reason cites only the days that were shared and old enough" {
+  together: List<Row> = [row(0, 0, 5_005, 0), row(1, 0, 5_005, 8)]
+  alone = [row(1, 1, 5_000, 3)]
+  recent = [row(0, 2, 5_000, 0), row(1, 2, 5_000, 40)]
+  results = results_after(samples.terms(), [together + alone + recent])
+  expect results.summary == "“ad1” wins. Every other ad was dropped on clear evidence."
+  expect results.eliminations[0].compared_dates == [samples.date(0)]
+  expect results.eliminations[0].reason
+    == "Clearly worse than “ad1”. Over 1 day on which both ran, "
+      + "“ad0” spent 50.05 for 0 purchases, and “ad1” spent 50.05 for 8 purchases. "
+      + "That's about 20 times likelier if “ad1” is better than if they're equal."
+}
+
+test "a win owns up to the ads that were cut on weaker evidence" {
+  first: List<Row> = [row(0, 0, 900, 0), row(1, 0, 900, 4), row(2, 0, 900, 5)]
+  second: List<Row> = [row(1, 5, 900), row(2, 5, 900), row(1, 1, 900, 0), row(2, 1, 900, 40)]
+  results = results_after(samples.terms(ads: 3), [first, second])
+  expect results.eliminations.map(each => each.grounds) == [:trailing, :clearly_worse]
+  expect results.eliminations[0].reason.contains("may have been bad luck")
+  expect results.summary.contains("1 ad went out earlier on weaker evidence")
+}
+
+test "a slight lead is a tie, and an ad that never ran is said not to have been compared" {
+  rows: List<Row> = [row(0, 0, 50_000, 40), row(1, 0, 50_000, 50), row(2, 0, 0)]
+  results = results_after(samples.terms(ads: 3), [rows])
+  expect results.outcome == :tie and results.eliminations.is_empty()
+  expect results.survivors[0].reason?.contains("“ad1” spent 500.00 for 50 purchases") == true
+  expect results.survivors[2].reason?.contains("couldn't be compared") == true
+}
+
+test "totals that favor the dropped ad are explained" {
+  sale: List<Row> = [row(0, 0, 9_000, 900), row(1, 0, 1_000, 200)]
+  quiet = [row(0, 1, 1_000, 10), row(1, 1, 9_000, 180)]
+  results = results_after(samples.terms(), [sale + quiet])
+  expect results.eliminations[0].ad == "ad0"
+  expect results.eliminations[0].reason.contains("The totals hide this")
+}

@@ -1,0 +1,66 @@
+// Puts the coach's findings in words for the client.
+import ./compare { Comparison, Totals }
+import ./drops { Elimination }
+import ./terms { Name }
+
+pub fn why_dropped(names: [Name], elimination: Elimination) -> Text {
+  comparison = elimination.comparison
+  rival = names[comparison.rival]
+  verdict = match elimination.grounds {
+    :clearly_worse => "Clearly worse than “{rival}”."
+    :trailing => "Cut at the end of a round for trailing “{rival}”. That may have been bad luck."
+  }
+
+  odds = "That's {times(comparison.evidence)} times likelier if “{rival}” is better"
+  "{verdict} {figures(names, comparison)} {odds} than if they're equal.{caveat(comparison)}"
+}
+
+// `hardest` is the strongest evidence that any other survivor has against this one.
+pub fn why_tied(names: [Name], hardest: Comparison?) -> Text {
+  match hardest {
+    some(comparison) => "No other survivor was clearly better. {figures(names, comparison)}"
+    none => "It never ran on the same day as another survivor, so it couldn't be compared."
+  }
+}
+
+pub fn win(winner: Str, eliminations: [Elimination]) -> Text {
+  cuts = eliminations.count(each => each.grounds is :trailing)
+  if cuts == 0 {
+    return "“{winner}” wins. Every other ad was dropped on clear evidence."
+  }
+
+  ads = cuts.with_noun("ad", "ads")
+  "“{winner}” wins. It clearly beat its last rival, but {ads} went out earlier on weaker evidence."
+}
+
+pub fn tie(survivors: Size) -> Text {
+  "{survivors} ads are tied. They may not be equally good, but this trial couldn't tell them apart."
+}
+
+pub fn undecided(round: Int, survivors: Size) -> Text {
+  "There's no result yet. The trial is in round {round}, with {survivors} ads still in."
+}
+
+fn figures(names: [Name], comparison: Comparison) -> Text {
+  days = comparison.days.size.with_noun("day", "days")
+  own = performance(names[comparison.ad], comparison.totals)
+  rival = performance(names[comparison.rival], comparison.rival_totals)
+  "Over {days} on which both ran, {own}, and {rival}."
+}
+
+fn performance(name: Str, totals: Totals) -> Text {
+  spend = "{(totals.spend_cents / 100).with_commas()}.{(totals.spend_cents % 100).zero_pad(2)}"
+  "“{name}” spent {spend} for {totals.purchases.with_noun("purchase", "purchases")}"
+}
+
+fn times(evidence: F64) -> Text {
+  if evidence > F64(1_000).ln() { "over 1,000" } else { "about {evidence.exp().to_fixed(0)}" }
+}
+
+// An ad can lose on every day and still have the better totals, if it spent more on the good days.
+fn caveat(comparison: Comparison) -> Str {
+  (own, rival) = (comparison.totals, comparison.rival_totals)
+  if i128(own.purchases) * rival.spend_cents < i128(rival.purchases) * own.spend_cents { return "" }
+
+  " The totals hide this, since more of this ad's money went on days that were good for both."
+}
