@@ -1,8 +1,11 @@
 // Who may do what. Handlers look inside rows only through these functions, and don't test the
 // caller themselves.
 
+import codec
 import error
+import sha256
 import server/http
+import server/members { Members }
 import server/private_rows { Private, Reader }
 import server/saved_state { Tx }
 import ./state { State }
@@ -43,4 +46,17 @@ pub fn read_trial(viewer: Viewer, stored: Private<Trial>) -> Trial? {
 pub fn trial(state: State, viewer: Viewer, id: Str) -> Trial {
   stored = error.found(state.trials.get(viewer.key(id)))
   error.found(read_trial(viewer, stored))
+}
+
+pub fn link_hash(token: Str) -> Text { codec.hex(sha256.sha256(token)) }
+
+// A client's link gives its one trial, and not a Viewer, which could read the owner's others.
+pub fn linked_trial(state: State, members: Members, token: Str) -> Trial {
+  claim if succeeds { result.link_hash == link_hash(token) }
+
+  (_, stored) = error.found(state.trials.find(it => it.link_hash, link_hash(token)))
+
+  // A removed member's rows are only deleted a little later.
+  _ = error.found(members.get(stored.owner))
+  stored.read(private_rows.read_as(stored.owner)) else panic("a row's owner can read it")
 }

@@ -12,19 +12,25 @@ import server/private_rows
 import server/saved_state
 import ./access
 import ./accounts
+import ./client_routes
 import ./state { database }
 import ./trial_routes
 
-// A saved trial can only be read for its owner, once they've signed in or in a change that's made
-// for them. That takes this claim and the three in src/access.stet.
+// A saved trial can only be read for its owner, or for someone who has its client link. That takes
+// this claim and those in src/access.stet.
 // - It trusts sign-in, and doesn't cover another program that opens the same data.
 // - It doesn't follow a trial's text once that's been read. Nor does it hide keys, counts or what's
 //   in an index, and `==` can confirm an exact guess.
-claim never uses private_rows.read_as except [access.viewer_for, access.writer_for]
+claim never uses private_rows.read_as except [
+  access.viewer_for,
+  access.writer_for,
+  access.linked_trial,
+]
 
 fn add_routes(edit router: http.Router<Text>) {
   accounts.add_routes(edit router)
   trial_routes.add_routes(edit router)
+  client_routes.add_routes(edit router)
   router.health("/healthz", () => true)
 }
 

@@ -116,6 +116,45 @@ test "whatever fails, an acknowledged report is kept, and a retry doesn't count 
   })
 }
 
+fn new_link(client: TestClient, path: Str) -> Text {
+  client.post("{path}/client-link", "").text_at("path")
+}
+
+test "a client's link shows the result and its reasons, with names escaped" with scenarios {
+  with_server(() => {
+    ann = sign_up("ann")
+    path = open_trial(ann, Terms { ..samples.terms(), name: "<b>Boots" })
+    link = new_link(ann, path)
+    expect anonymous().get(link).contains("no result yet")
+
+    _ = send_report(ann, path, 3, [row(0, 0, 500), row(1, 0, 500, 20)])
+    page = anonymous().get(link)
+    expect page.contains("“ad1” wins") and page.contains("Clearly worse than “ad1”")
+    expect page.contains("<b>Boots") and not page.body.contains("<b>Boots")
+    expect page.header("cache-control") == "no-store"
+  })
+}
+
+test "a link ends when it's replaced or withdrawn, or its trial or account is deleted"
+    with scenarios {
+  with_server(() => {
+    ann = sign_up("ann")
+    path = open_trial(ann, samples.terms())
+    link = new_link(ann, path)
+    expect anonymous().get(link).status() == 200
+
+    endings: List<(Text, Text)> = [
+      ("POST", "{path}/client-link"),
+      ("DELETE", "{path}/client-link"),
+      ("DELETE", path),
+      ("DELETE", "/me"),
+    ]
+    (method, target) = endings[each(0..4)]
+    expect ann.call(method, target, "").status() == if method == "POST" { 201 } else { 204 }
+    expect anonymous().get(link).status() == 404
+  })
+}
+
 // The next three tests find each route by themselves. If one of them can't make a request work,
 // send that route one here.
 fn set_up_customer(name: Str) -> Customer {
@@ -129,12 +168,18 @@ fn set_up_customer(name: Str) -> Customer {
 
   path = open_trial(owner, Terms { ..samples.terms(), name: "{name}'s boots" })
   expect send_report(owner, path, 3, [row(0, 0, 500, 1), row(1, 0, 500, 3)]).status() == 200
+  expect owner.get(new_link(owner, path)).status() == 200
   Customer { people: [owner], leavers: [(spare, spare.new_request("POST", "/logout", ""))] }
 }
 
 test "each route keeps customers apart" with scenarios {
   set_time_limit(5m)
-  access_test.run(with_server, set_up_customer)
+
+  // A client's link works for whoever has it, and doesn't end when the specialist logs out.
+  access_test.run(with_server, set_up_customer, [
+    :shared_input("GET /client/:token", "token"),
+    :outlives_removal("GET /client/:token"),
+  ])
 }
 
 test "no sequence of requests breaks a rule" (seed: request_search.Seed) with scenarios {

@@ -7,8 +7,20 @@ import ./trial { Trial }
 
 // A trial's key is its owner and its id. Every decision reads all of a trial's figures, so they're
 // kept in one row. Only access.stet can look inside it.
-pub type State { pub trials: store.Table<(Text, Text), Private<Trial>> = store.Table() }
+pub type State {
+  pub trials: store.Table<(Text, Text), Private<Trial>, store.InMemory, TrialIndexes> =
+    store.Table(),
+}
+
 pub State is store.Tables
+
+pub data TrialIndexes { link_hash: store.Index<Text> }
+
+pub TrialIndexes is store.Indexes<(Text, Text), Private<Trial>> {
+  fn add_keys(edit self, _key: (Text, Text), stored: Private<Trial>) {
+    if stored.read_for_index(@link_hash).link_hash is some(hash) { @link_hash.add_unique(hash) }
+  }
+}
 
 pub const database = saved_state.Database<State>.new()
 

@@ -12,6 +12,7 @@ pub type Trial {
   pub readonly terms: Terms,
   pub readonly ledger: Ledger,
   pub readonly decisions: List<Decision>,
+  pub link_hash: Text? = none,  // The hash of the token in the client's link, if there is one.
 }
   // An ad that has been dropped never comes back.
   // allow(slow-guard): a trial is over within max_days + max_delay reports.
