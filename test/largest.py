@@ -1,0 +1,69 @@
+#!/usr/bin/env python3
+"""Sends the built server the largest report, and reads it all back after a kill."""
+import datetime
+import json
+import os
+import subprocess
+import urllib.request
+
+ADS, DAYS = 32, 366
+MOST_CENTS, MOST_CLICKS = 100_000_000_000, 1_000_000_000
+headers = {"content-type": "application/json"}
+
+
+def start():
+    server = subprocess.Popen([os.environ["PROGRAM"]], stdout=subprocess.PIPE)
+    assert server.stdout.readline(), "the server didn't start"
+    return server
+
+
+def fetch(path, body=None):
+    data = None if body is None else json.dumps(body).encode()
+    request = urllib.request.Request(os.environ["URL"] + path, data, headers)
+    with urllib.request.urlopen(request, timeout=60) as response:
+        return response.read().decode()
+
+
+def call(path, body=None):
+    return json.loads(fetch(path, body))
+
+
+def date(day):
+    return str(datetime.date(2020, 1, 1) + datetime.timedelta(day))
+
+
+ads = [f"ad {number}".ljust(200, ".") for number in range(ADS)]
+terms = dict(name="Largest", ads=ads, starts=date(0), window_days=90,
+             budget_cents=MOST_CENTS, daily_cents=MOST_CENTS)
+
+# Only the first ad sells nothing.
+rows = [
+    dict(ad=ad, click_date=date(day), spend_cents=MOST_CENTS, clicks=MOST_CLICKS,
+         purchases=0 if ad == ads[0] else MOST_CLICKS)
+    for ad in ads
+    for day in range(DAYS)
+]
+
+server = start()
+try:
+    token = call("/join", dict(name="ann", password="a long password"))["token"]
+    headers["authorization"] = "Bearer " + token
+    path = "/trials/" + call("/trials", terms)["id"]
+    trial = call(path + "/reports", dict(through=date(DAYS + 90), rows=rows))
+    assert trial["spent_cents"] == ADS * DAYS * MOST_CENTS
+    link = call(path + "/client-link", {})["path"]
+
+    server.kill()
+    server.wait()
+    server = start()
+
+    assert call(path) == trial
+    assert call("/trials")["trials"][0]["status"] == "finished"
+    assert call(path + "/decisions")["decisions"][0]["dropped"] == ads[:1]
+    assert len(call(path + "/results")["eliminations"][0]["compared_dates"]) == DAYS
+    assert "31 ads are tied" in fetch(link)
+
+    server.terminate()
+    assert server.wait(20) == 0, "the server didn't stop cleanly"
+finally:
+    server.kill()
