@@ -36,7 +36,7 @@ pub fn Viewer.customer(self) -> Str { @reader.owner }
 pub fn Viewer.key(self, id: Str) -> (Text, Text) { (@customer(), id) }
 
 // Returns none if the viewer may not see this trial. Lists and searches call this for each row.
-pub fn read_trial(viewer: Viewer, stored: Private<Trial>) -> Trial? {
+pub fn read_trial(viewer: Viewer, stored: Private<Trial>) -> read Trial? {
   claim if result is not none { stored.owner == viewer.reader.owner }
 
   stored.read(viewer.reader)

@@ -39,8 +39,9 @@ fn list(caller: SignedIn<Text>, request: Request) -> TrialList {
   database.read(request, state => {
     viewer = access.viewer_for(caller)
     var trials = List<TrialSummary>()
-    for (_, id) in state.trials.all().under(viewer.customer()).keys() {
-      trials.push(views.summary(id, access.trial(state, viewer, id)))
+    for row in state.trials.all().under(viewer.customer()) {
+      stored = row.value()
+      trials.push(views.summary(row.key().1, access.read_trial(viewer, stored) else continue))
     }
 
     TrialList { trials }
