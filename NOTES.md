@@ -14,3 +14,17 @@
 5. A winner is named only when its last rival was clearly worse. Otherwise the client is told it's a tie.
 6. A refused report changes nothing, and no report rewrites an earlier day's decision.
 7. Only I can see or change my trials. My client's link shows that one trial, until I withdraw it.
+
+## Other rules
+- An ad ran on a day if it spent money on it. Free clicks aren't compared.
+- A date can be reported once it has ended at the trial's UTC offset, which doesn't follow daylight saving.
+- A report for a new date needs a row on the plan's date for each ad that the plan gave money, with zeros if it didn't run. Rows for other ads and dates are accepted, and count against the budget.
+- A row may have more purchases than clicks, but none without a click. A report can't have two rows for one ad and date.
+- A second report for the latest date corrects it, and that date's decision is made afresh, even if it dropped an ad or finished the trial. An earlier date gets 409, and so does a later one once the trial has finished.
+- Days may be skipped. A purchase is then dated as late as it could have come, within the window if it could have come within it. A plan covers only the day after the latest report.
+- A lower purchase total takes back the latest purchases first. A purchase after the window still counts, and its delay is recorded as 90 days at most.
+- Odd cents go to the survivors that are listed first.
+- A round lasts a fixed number of days, or until the budget is gone. Unspent money goes to later rounds, and pays for extra ones while a full day's is left.
+- An ad that never ran beside another can't be dropped, so it ends in a tie that says so.
+- A trial's terms can't be changed. It has 2 to 32 ads, which may run for 366 days from its start. A member has at most 200 trials.
+- Amounts have no currency. A client's link is shown once, and ends with its trial or its owner's account.
