@@ -2,6 +2,7 @@
 //
 // Recent clicks have only had time to show their quick buyers, and would make the delay look short.
 // So it's learned from the settled days, whose conversion window has closed.
+import json { Json }
 import ./ledger { Ledger, Tally }
 import ./terms { Day, Delay, max_delay }
 
@@ -13,6 +14,8 @@ pub data Estimate {
   usual_days: Delay?,  // The median delay, or none until it's been learned.
   settled_purchases: Int,
 }
+
+pub Estimate is Json { writes_null = true }
 
 spec fn bought_within(days: [Tally], wait: Int) -> Int {
   days.sum(tally => tally.arrivals.sum(each => if each.delay <= wait { each.purchases } else { 0 }))

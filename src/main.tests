@@ -72,6 +72,7 @@ test "a report is answered with a decision and the next day's money" with scenar
 
     first = send_report(ann, path, 0, [row(0, 0, 5_000), row(1, 0, 5_000)])
     expect first.text_at("decision.action") == "keep_running"
+    expect first.json_at("decision.delay.usual_days") == "null"
     expect first.text_at("plan.date") == "2026-01-02" and first.int_at("plan.total_cents") == 5_001
     expect first.json_at("plan.allocations")
       == `[{"ad":"ad0","cents":2501},{"ad":"ad1","cents":2500}]`
