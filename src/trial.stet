@@ -2,6 +2,7 @@
 import error
 import server/store
 import ./coach { Decision, Standing }
+import ./delay
 import ./drops { Elimination }
 import ./ledger { Entry, Ledger, Span }
 import ./money
@@ -78,6 +79,7 @@ pub fn Trial.record(edit self, report: Report, now: Moment) {
   claim if succeeds {
     @decisions.last() is some(latest)
       and @terms.day_of(report.through) == latest.day
+      and latest.delay == delay.estimate(@ledger, latest.day, @terms.window_days)
       and every each in latest.eliminations {
         coach.is_fair(each, @ledger, latest.day, latest.delay.wait_days)
       }

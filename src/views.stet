@@ -29,6 +29,9 @@ pub fn of_trial(id: Str, trial: Trial) -> TrialView {
   claim result.plan.allocations.all(each => each.cents >= 0) and result.plan.total_cents <= left
   claim result.plan.total_cents
     == if result.status is :running { min(trial.terms.daily_cents, left) } else { 0 }
+  claim every ad, each in result.plan.allocations {
+    each.ad == trial.terms.ads[ad] and each.cents == trial.allocations()[ad]
+  }
 
   (terms, standing) = (trial.terms, trial.standing())
   TrialView {
