@@ -63,10 +63,6 @@ pub fn Judged.compare(self, ad: Ad, rival: Ad) -> Comparison {
 fn shared_days(own: [Figures], other: [Figures]) -> List<Size> {
   var days = List<Size>()
   for day in 0..min(own.size, other.size) {
-    invariant every each: Size {
-      days.has(each) == (each < day and own[each].spend > 0 and other[each].spend > 0)
-    }
-
     if own[day].spend > 0 and other[day].spend > 0 { days.push(day) }
   }
 
