@@ -63,7 +63,7 @@ fn arrival_delay(clicked: Day, covered: Span, window: Delay) -> Delay {
   require clicked <= covered.last
 
   (shortest, longest) = (covered.first - clicked, covered.last - clicked)
-  if shortest <= window { min(longest, window) } else { min(shortest, max_delay) }
+  min(longest, if shortest <= window { window } else { max_delay })
 }
 
 pub fn Ledger.spent(self) -> Int {

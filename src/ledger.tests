@@ -28,5 +28,11 @@ test "purchases after the longest delay share one arrival" {
 test "after skipped reports a purchase is dated as late as the window allows" {
   expect arrival_delay(2, Span { first: 3, last: 5 }, 7) == 3
   expect arrival_delay(2, Span { first: 0, last: 60 }, 7) == 7
-  expect arrival_delay(2, Span { first: 12, last: 60 }, 7) == 10
+  expect arrival_delay(2, Span { first: 9, last: 60 }, 7) == 7
+}
+
+test "a purchase that must have come after the window is dated as late as it could have come" {
+  expect arrival_delay(2, Span { first: 10, last: 60 }, 7) == 58
+  expect arrival_delay(2, Span { first: 12, last: 60 }, 7) == 58
+  expect arrival_delay(2, Span { first: 12, last: 200 }, 7) == 90
 }

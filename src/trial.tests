@@ -66,3 +66,11 @@ test "no figures for recent clicks can get an ad dropped" (figures: [(Cents, Cou
   trial.report(2, List.filled_by(6, i => row(Ad(i % 2), i / 2, figures[i].0, figures[i].1)))
   expect trial.standing().survivors == [0, 1]
 }
+
+test "skipping reports doesn't get an ad dropped before its slow buyers come" {
+  // The window is set too short: ad 1's buyers come at once, and ad 0's take ten days.
+  var trial = Trial(samples.terms(window: 3))
+  trial.report(4, [row(0, 0, 5_000), row(1, 0, 5_000, 4)])
+  trial.report(10, [row(0, 0, 5_000, 4), row(0, 5, 5_000), row(1, 5, 5_000, 15)])
+  expect trial.decisions[1].delay.wait_days == 10 and trial.standing().survivors == [0, 1]
+}
