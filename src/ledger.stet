@@ -13,12 +13,58 @@ pub data Tally { spend: Cents = 0, clicks: Count = 0, arrivals: List<Arrival> = 
 
 pub fn Tally.purchases(self) -> Int { @arrivals.sum(arrival => arrival.purchases) }
 
+pub spec fn bought(arrivals: [Arrival]) -> Int { arrivals.sum(arrival => arrival.purchases) }
+
+spec fn bought_after(arrivals: [Arrival], delay: Int) -> Int {
+  arrivals.sum(arrival => if arrival.delay == delay { arrival.purchases } else { 0 })
+}
+
+// Whether `now` is what `was` becomes when a report gives this total, and dates new purchases at
+// this delay.
+spec fn is_dated(was: [Arrival], now: [Arrival], total: Int, delay: Int) -> Bool {
+  bought(now) == total
+    // Only a higher total adds purchases, and only at this delay.
+    and (total > bought(was) or bought_after(now, delay) <= bought_after(was, delay))
+    and every other: Delay {
+      if other != delay {
+        bought_after(now, other) <= bought_after(was, other)
+          // The first to be reported keep their dates, as far as the total covers them.
+          and every first in 0..=was.size {
+            if bought(was[..first]) <= total {
+              bought_after(now, other) >= bought_after(was[..first], other)
+            }
+          }
+      }
+    }
+}
+
 // A lower total is a refund or a correction, and takes back the latest arrivals first.
 fn Tally.set_purchases(edit self, total: Count, delay: Delay) {
-  claim @arrivals.sum(arrival => arrival.purchases) == total
+  claim is_dated(old @arrivals, @arrivals, total, delay)
+  claim @spend == old @spend and @clicks == old @clicks
 
   var kept = List<Arrival>(), left = total
-  for arrival in @arrivals {
+  for at, arrival in @arrivals {
+    invariant bought(kept) + left == total and bought_after(kept, delay) == 0
+    invariant left == 0
+      or bought(kept) == bought(@arrivals[..at]) - bought_after(@arrivals[..at], delay)
+    invariant every other: Delay {
+      if other != delay {
+        bought_after(kept, other) <= bought_after(@arrivals[..at], other)
+          and (left == 0 or bought_after(kept, other) == bought_after(@arrivals[..at], other))
+      }
+    }
+
+    invariant every other: Delay {
+      every first in 0..=at {
+        if other != delay and bought(@arrivals[..first]) <= total {
+          bought_after(kept, other) >= bought_after(@arrivals[..first], other)
+        }
+      }
+    }
+
+    invariant left > 0 or bought(@arrivals[..at]) >= total
+
     // An arrival with this same delay is left out here, and so merged into the new one.
     if left > 0 and arrival.delay != delay {
       purchases = min(arrival.purchases, left)
@@ -36,17 +82,51 @@ pub data Entry { ad: Ad, day: Day, spend: Cents, clicks: Count, purchases: Count
 
 // The days that a report covers and no earlier report did. They're the same unless a day was
 // skipped.
-pub data Span { first: Day, last: Day }
+pub data Span { first: Day, last: Day } where first <= last
 
 // `ads[ad][day]` is a Tally. An ad's list stops at the last day that was reported for it.
 pub data Ledger { ads: List<List<Tally>> }
 
 pub fn Ledger.new(ad_count: Size) -> Ledger { Ledger { ads: List.filled(ad_count, List<Tally>()) } }
 
+// An ad's figures for a day, which are all zero until they're reported.
+pub spec fn Ledger.at(self, ad: Int, day: Int) -> Tally {
+  if 0 <= ad < @ads.size and 0 <= day < @ads[ad].size { @ads[ad][day] } else { Tally {} }
+}
+
+// The delay of a purchase that's new in a report: the longest that it could have had, within the
+// window if it could have come within it, and at most 90 days.
+spec fn latest_delay(clicked: Int, first: Int, last: Int, window: Int) -> Int {
+  if first <= clicked + window <= last { window } else { min(last - clicked, 90) }
+}
+
+// Whether `now` holds an entry's figures, with any new purchases dated by the days it covers.
+pub spec fn is_recorded(was: Tally, now: Tally, entry: Entry, covered: Span, window: Int) -> Bool {
+  now.spend == entry.spend
+    and now.clicks == entry.clicks
+    and is_dated(
+      was.arrivals,
+      now.arrivals,
+      entry.purchases,
+      latest_delay(entry.day, covered.first, covered.last, window),
+    )
+}
+
 pub fn Ledger.record(edit self, entry: Entry, covered: Span, window: Delay) {
   require entry.ad < @ads.size, entry.day <= covered.last
   claim @ads.size == (old @ads).size
-  claim @ads[entry.ad][entry.day].spend == entry.spend
+  claim is_recorded(
+    (old self).at(entry.ad, entry.day),
+    @at(entry.ad, entry.day),
+    entry,
+    covered,
+    window,
+  )
+  claim every ad: Ad {
+    every day: Day {
+      if ad != entry.ad or day != entry.day { @at(ad, day) == (old self).at(ad, day) }
+    }
+  }
 
   edit days = @ads[entry.ad]
   days.grow_to(entry.day + 1, Tally {})
@@ -61,6 +141,7 @@ pub fn Ledger.record(edit self, entry: Entry, covered: Span, window: Delay) {
 // if all of those days are past it.
 fn arrival_delay(clicked: Day, covered: Span, window: Delay) -> Delay {
   require clicked <= covered.last
+  claim result == latest_delay(clicked, covered.first, covered.last, window)
 
   (shortest, longest) = (covered.first - clicked, covered.last - clicked)
   min(longest, if shortest <= window { window } else { max_delay })
