@@ -13,7 +13,7 @@ pub data Tally { spend: Cents = 0, clicks: Count = 0, arrivals: List<Arrival> = 
 
 pub fn Tally.purchases(self) -> Int { @arrivals.sum(arrival => arrival.purchases) }
 
-pub spec fn bought(arrivals: [Arrival]) -> Int { arrivals.sum(arrival => arrival.purchases) }
+spec fn bought(arrivals: [Arrival]) -> Int { arrivals.sum(arrival => arrival.purchases) }
 
 spec fn bought_after(arrivals: [Arrival], delay: Int) -> Int {
   arrivals.sum(arrival => if arrival.delay == delay { arrival.purchases } else { 0 })
@@ -22,6 +22,8 @@ spec fn bought_after(arrivals: [Arrival], delay: Int) -> Int {
 // Whether `now` is what `was` becomes when a report gives this total, and dates new purchases at
 // this delay.
 spec fn is_dated(was: [Arrival], now: [Arrival], total: Int, delay: Int) -> Bool {
+  opaque
+
   bought(now) == total
     // Only a higher total adds purchases, and only at this delay.
     and (total > bought(was) or bought_after(now, delay) <= bought_after(was, delay))
@@ -96,32 +98,64 @@ pub spec fn Ledger.at(self, ad: Int, day: Int) -> Tally {
 
 // The delay of a purchase that's new in a report: the longest that it could have had, within the
 // window if it could have come within it, and at most 90 days.
-spec fn latest_delay(clicked: Int, first: Int, last: Int, window: Int) -> Int {
+pub spec fn latest_delay(clicked: Int, first: Int, last: Int, window: Int) -> Int {
   if first <= clicked + window <= last { window } else { min(last - clicked, 90) }
 }
 
-// Whether `now` holds an entry's figures, with any new purchases dated by the days it covers.
-pub spec fn is_recorded(was: Tally, now: Tally, entry: Entry, covered: Span, window: Int) -> Bool {
+// Whether this ledger holds an entry's figures, with the purchases that `was` lacks at this delay.
+pub spec fn Ledger.has_recorded(self, was: Ledger, entry: Entry, delay: Int) -> Bool {
+  (then, now) = (was.at(entry.ad, entry.day), @at(entry.ad, entry.day))
   now.spend == entry.spend
     and now.clicks == entry.clicks
-    and is_dated(
-      was.arrivals,
-      now.arrivals,
-      entry.purchases,
-      latest_delay(entry.day, covered.first, covered.last, window),
-    )
+    and is_dated(then.arrivals, now.arrivals, entry.purchases, delay)
 }
 
-pub fn Ledger.record(edit self, entry: Entry, covered: Span, window: Delay) {
+// Records a report's entries, which are each for a different ad or day.
+pub fn Ledger.record_all(edit self, entries: [Entry], covered: Span, window: Delay) {
+  proved require are_distinct(entries)
+  claim @ads.size == (old @ads).size
+  claim every entry in entries {
+    @has_recorded(old self, entry, latest_delay(entry.day, covered.first, covered.last, window))
+  }
+
+  claim every ad: Ad {
+    every day: Day {
+      if not has_entry(entries, ad, day) { @at(ad, day) == (old self).at(ad, day) }
+    }
+  }
+
+  for at, entry in entries {
+    invariant @ads.size == (old @ads).size
+    invariant every done in entries[..at] {
+      @has_recorded(old self, done, latest_delay(done.day, covered.first, covered.last, window))
+    }
+
+    invariant every ad: Ad {
+      every day: Day {
+        if not has_entry(entries[..at], ad, day) { @at(ad, day) == (old self).at(ad, day) }
+      }
+    }
+
+    @record(entry, covered, window)
+  }
+}
+
+pub spec fn has_entry(entries: [Entry], ad: Int, day: Int) -> Bool {
+  any entry in entries { entry.ad == ad and entry.day == day }
+}
+
+pub spec fn are_distinct(entries: [Entry]) -> Bool {
+  every later in 0..entries.size {
+    every at in 0..later {
+      entries[at].ad != entries[later].ad or entries[at].day != entries[later].day
+    }
+  }
+}
+
+fn Ledger.record(edit self, entry: Entry, covered: Span, window: Delay) {
   require entry.ad < @ads.size, entry.day <= covered.last
   claim @ads.size == (old @ads).size
-  claim is_recorded(
-    (old self).at(entry.ad, entry.day),
-    @at(entry.ad, entry.day),
-    entry,
-    covered,
-    window,
-  )
+  claim @has_recorded(old self, entry, latest_delay(entry.day, covered.first, covered.last, window))
   claim every ad: Ad {
     every day: Day {
       if ad != entry.ad or day != entry.day { @at(ad, day) == (old self).at(ad, day) }

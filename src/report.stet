@@ -11,9 +11,50 @@ pub data Row { ad: Name, click_date: Date, spend_cents: Cents, clicks: Count, pu
 // Everything that's known at the end of `through`. A row that's left out hasn't changed.
 pub data Report is Json { through: Date, rows: List<Row> }
 
+// Whether a row names this ad and this day of the trial.
+pub spec fn Row.is_for(self, terms: Terms, ad: Int, day: Int) -> Bool {
+  terms.ads.find(@ad) == ad and time.days_between(terms.starts, @click_date) == day
+}
+
+pub spec fn Row.gives(self, terms: Terms, entry: Entry) -> Bool {
+  @is_for(terms, entry.ad, entry.day)
+    and entry.spend == @spend_cents
+    and entry.clicks == @clicks
+    and entry.purchases == @purchases
+}
+
+spec fn Row.is_valid(self, terms: Terms, through: Date) -> Bool {
+  terms.ads.has(@ad)
+    and 0 <= time.days_between(terms.starts, @click_date) < 366
+    and @click_date <= through
+    and (@purchases == 0 or @clicks > 0)
+}
+
+pub spec fn Report.has_valid_rows(self, terms: Terms) -> Bool {
+  every at, row in @rows {
+    row.is_valid(terms, @through) and every earlier in 0..at {
+      @rows[earlier].ad != row.ad or @rows[earlier].click_date != row.click_date
+    }
+  }
+}
+
 pub fn Report.entries(self, terms: Terms) -> List<Entry> {
+  claim succeeds == @has_valid_rows(terms)
+  claim if succeeds {
+    result.size == @rows.size
+      and ledger.are_distinct(result)
+      and every at, row in @rows { row.gives(terms, result[at]) }
+  }
+
   var entries = List<Entry>(), seen = Set<(Ad, Day)>()
   for at, row in @rows {
+    invariant entries.size == at and ledger.are_distinct(entries)
+    invariant every i in 0..at {
+      @rows[i].gives(terms, entries[i]) and @rows[i].is_valid(terms, @through)
+    }
+
+    invariant every key: (Ad, Day) { seen.has(key) == ledger.has_entry(entries, key.0, key.1) }
+
     ad = terms.ads.find(row.ad) else fail invalid("rows[{at}].ad", "isn't in this trial")
     day = terms.day_of(row.click_date)
       else fail invalid("rows[{at}].click_date", "is outside the trial")

@@ -1,13 +1,14 @@
 // One trial, as it's stored: its terms, its figures, and a decision for each report.
 import error
+import time { Date }
 import server/store
 import ./coach { Decision, Standing }
 import ./delay
 import ./drops { Elimination }
 import ./ledger { Entry, Ledger, Span }
 import ./money
-import ./report { Report, invalid }
-import ./terms { Day, Terms }
+import ./report { Report, Row, invalid }
+import ./terms { Ad, Day, Terms }
 
 pub type Trial {
   pub readonly terms: Terms,
@@ -69,7 +70,12 @@ pub fn Trial.allocations(self) -> List<Int> {
 // first, and that date's decision is made afresh, so that a typo needn't cost an ad its place.
 pub fn Trial.record(edit self, report: Report, now: Moment) {
   claim if fails { identical(self, old self) }
-  claim @terms == old @terms
+  claim @terms == old @terms and @link_hash == old @link_hash
+  claim if succeeds {
+    is_correction = (old @decisions).last()?.day == @terms.day_of(report.through)
+    @decisions.size == (old @decisions).size + if is_correction { 0 } else { 1 }
+  }
+
   claim every at, earlier in old @decisions {
     if @terms.day_of(report.through) != earlier.day {
       at < @decisions.size and identical(@decisions[at], earlier)
@@ -85,6 +91,21 @@ pub fn Trial.record(edit self, report: Report, now: Moment) {
       }
   }
 
+  claim succeeds == (old self).accepts(report, now)
+
+  // Each row is recorded, and every other figure is left as it was.
+  claim if succeeds {
+    every row in report.rows { @has_recorded(old self, row, report.through) }
+  }
+
+  claim every ad: Ad {
+    every day: Day {
+      if not any row in report.rows { row.is_for(@terms, ad, day) } {
+        @ledger.at(ad, day) == (old @ledger).at(ad, day)
+      }
+    }
+  }
+
   if not @terms.has_ended(report.through, now) { fail invalid("through", "hasn't ended yet") }
   today = @terms.day_of(report.through) else fail invalid("through", "is outside the trial")
   entries = report.entries(@terms)
@@ -95,8 +116,36 @@ pub fn Trial.record(edit self, report: Report, now: Moment) {
   }
 
   covered = Span { first: day_after(@decisions), last: today }
-  for entry in entries { @ledger.record(entry, covered, @terms.window_days) }
+  @ledger.record_all(entries, covered, @terms.window_days)
   @decisions.push(coach.decide(@terms, @ledger, standing_after(@terms, @decisions), today))
+}
+
+spec fn Trial.accepts(self, report: Report, now: Moment) -> Bool {
+  today = @terms.day_of(report.through) else return false
+  is_correction = @decisions.last()?.day == today
+  is_next = today >= @next_day() and @standing().phase is not :finished
+  has_planned_rows = every ad, cents in @allocations() {
+    cents == 0 or any row in report.rows { row.is_for(@terms, ad, @next_day()) }
+  }
+
+  @terms.has_ended(report.through, now)
+    and report.has_valid_rows(@terms)
+    and (is_correction or (is_next and has_planned_rows))
+}
+
+// Whether the latest report's row is in the ledger, with any purchases that `was` lacks dated by
+// the days since the report for the date before.
+spec fn Trial.has_recorded(self, was: Trial, row: Row, through: Date) -> Bool {
+  first = if @decisions.size >= 2 { @decisions[@decisions.size - 2].day + 1 } else { 0 }
+  last = time.days_between(@terms.starts, through)
+  any entry: Entry {
+    row.gives(@terms, entry)
+      and @ledger.has_recorded(
+        was.ledger,
+        entry,
+        ledger.latest_delay(entry.day, first, last, @terms.window_days),
+      )
+  }
 }
 
 fn Trial.check_new_day(self, today: Day, entries: [Entry]) {
