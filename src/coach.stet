@@ -1,6 +1,6 @@
 // The daily decision. A round spends its part of the budget, waits until its clicks can be judged,
 // and then lets about half of its ads through to the next.
-import ./compare { Judged }
+import ./compare { Figures, Judged }
 import ./delay { Estimate }
 import ./drops { Elimination }
 import ./ledger { Ledger }
@@ -38,17 +38,47 @@ pub fn opening(terms: Terms) -> Standing {
   }
 }
 
-// Whether an ad was dropped only on days that were `wait` days old, and on which both ads ran.
+// Whether an ad was dropped on just the days that were `wait` days old, and on which both ads ran:
+// each of those is cited once, and the totals and the evidence come from their figures alone.
 pub spec fn is_fair(elimination: Elimination, ledger: Ledger, today: Int, wait: Int) -> Bool {
-  every day in elimination.comparison.days {
-    day + wait <= today
-      and ran(ledger, elimination.comparison.ad, day)
-      and ran(ledger, elimination.comparison.rival, day)
+  opaque
+
+  comparison = elimination.comparison
+  (ad, rival, days) = (comparison.ad, comparison.rival, comparison.days)
+  cites_fair_days = every day: Size {
+    days.has(day)
+      == (day + wait <= today and ledger.at(ad, day).spend > 0 and ledger.at(rival, day).spend > 0)
   }
+
+  ad != rival
+    and cites_fair_days
+    and compare.is_rising(days)
+    and any pairs: List<(Figures, Figures)> {
+      comparison.is_worked_from(pairs) and pairs.size == days.size and every at, day in days {
+        pairs[at].0.are_of(ledger.at(ad, day)) and pairs[at].1.are_of(ledger.at(rival, day))
+      }
+    }
 }
 
-spec fn ran(ledger: Ledger, ad: Ad, day: Size) -> Bool {
-  ad < ledger.ads.size and day < ledger.ads[ad].size and ledger.ads[ad][day].spend > 0
+proof fn backed_is_fair(
+  elimination: Elimination,
+  judged: Judged,
+  ledger: Ledger,
+  today: Int,
+  wait: Int,
+) {
+  require judged.is_start_of(ledger, max(today - wait + 1, 0))
+  require judged.backs(elimination.comparison),
+    elimination.comparison.ad != elimination.comparison.rival
+  claim is_fair(elimination, ledger, today, wait)
+
+  comparison = elimination.comparison
+  pairs = judged.pairs(comparison.ad, comparison.rival, comparison.days)
+  prove comparison.is_worked_from(pairs)
+  prove every at, day in comparison.days {
+    pairs[at].0.are_of(ledger.at(comparison.ad, day))
+      and pairs[at].1.are_of(ledger.at(comparison.rival, day))
+  }
 }
 
 // `today` is the last day that the ledger covers.
@@ -76,7 +106,11 @@ pub fn decide(terms: Terms, ledger: Ledger, before: Standing, today: Day) -> Dec
     max_ads
   }
 
-  eliminations = drops.eliminate(edit survivors, Judged(ledger, judged_days), places)
+  judged = Judged(ledger, judged_days)
+  eliminations = drops.eliminate(edit survivors, judged, places)
+  prove every each in eliminations { is_fair(each, ledger, today, estimate.wait_days) } by {
+    backed_is_fair(each, judged, ledger, today, estimate.wait_days)
+  }
 
   has_winner = survivors.size == 1
   round = if stage is :between_rounds and not has_winner {

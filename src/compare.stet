@@ -9,15 +9,24 @@ pub data Figures { spend: Cents, clicks: Count, purchases: Int }
 pub data Judged { ads: List<List<Figures>> }
 
 pub fn Judged.new(ledger: Ledger, day_count: Size) -> Judged {
-  claim result.ads.size == ledger.ads.size
-  claim every ad in 0..ledger.ads.size {
-    result.ads[ad].size == min(day_count, ledger.ads[ad].size)
-      and every day, figures in result.ads[ad] { figures.spend == ledger.ads[ad][day].spend }
-  }
+  claim result.is_start_of(ledger, day_count)
 
   Judged {
     ads: ledger.ads.map(days => days.first_items(day_count).map(tally => figures_of(tally))),
   }
+}
+
+pub spec fn Judged.is_start_of(self, ledger: Ledger, day_count: Int) -> Bool {
+  @ads.size == ledger.ads.size and every ad in 0..ledger.ads.size {
+    @ads[ad].size == min(day_count, ledger.ads[ad].size)
+      and every day, figures in @ads[ad] { figures.are_of(ledger.ads[ad][day]) }
+  }
+}
+
+pub spec fn Figures.are_of(self, tally: Tally) -> Bool {
+  @spend == tally.spend
+    and @clicks == tally.clicks
+    and @purchases == tally.arrivals.sum(arrival => arrival.purchases)
 }
 
 fn figures_of(tally: Tally) -> Figures {
@@ -26,6 +35,10 @@ fn figures_of(tally: Tally) -> Figures {
 
 pub spec fn Judged.ran(self, ad: Int, day: Int) -> Bool {
   0 <= ad < @ads.size and 0 <= day < @ads[ad].size and @ads[ad][day].spend > 0
+}
+
+pub spec fn Judged.at(self, ad: Int, day: Int) -> Figures {
+  if @ran(ad, day) { @ads[ad][day] } else { Figures { spend: 0, clicks: 0, purchases: 0 } }
 }
 
 pub data Totals { spend_cents: Int, clicks: Int, purchases: Int }
@@ -42,14 +55,44 @@ pub data Comparison {
   evidence: F64,
 }
 
+// Whether the totals and the evidence come from these pairs of figures, and nothing else.
+pub spec fn Comparison.is_worked_from(self, pairs: [(Figures, Figures)]) -> Bool {
+  @totals.spend_cents == pairs.sum(pair => pair.0.spend)
+    and @totals.clicks == pairs.sum(pair => pair.0.clicks)
+    and @totals.purchases == pairs.sum(pair => pair.0.purchases)
+    and @rival_totals.spend_cents == pairs.sum(pair => pair.1.spend)
+    and @rival_totals.clicks == pairs.sum(pair => pair.1.clicks)
+    and @rival_totals.purchases == pairs.sum(pair => pair.1.purchases)
+    and identical(@evidence, weigh(pairs))
+}
+
+// Whether a comparison cites each day on which both ads ran once, and is worked from just those.
+pub spec fn Judged.backs(self, comparison: Comparison) -> Bool {
+  opaque
+
+  (ad, rival, days) = (comparison.ad, comparison.rival, comparison.days)
+  is_rising(days)
+    and comparison.is_worked_from(@pairs(ad, rival, days))
+    and every day: Size { days.has(day) == (@ran(ad, day) and @ran(rival, day)) }
+}
+
+pub spec fn Judged.pairs(self, ad: Int, rival: Int, days: [Size]) -> [(Figures, Figures)] {
+  days.map(day => (@at(ad, day), @at(rival, day)))
+}
+
+pub spec fn is_rising(days: [Size]) -> Bool {
+  every at in 1..days.size { days[at - 1] < days[at] }
+}
+
 pub fn Judged.compare(self, ad: Ad, rival: Ad) -> Comparison {
   require ad < @ads.size, rival < @ads.size
   claim result.ad == ad and result.rival == rival
-  claim every day: Size { result.days.has(day) == (@ran(ad, day) and @ran(rival, day)) }
+  claim @backs(result)
 
   (own, other) = (@ads[ad], @ads[rival])
   days = shared_days(own, other)
   pairs = days.map(day => (own[day], other[day]))
+  prove pairs == @pairs(ad, rival, days)
   Comparison {
     ad,
     rival,
@@ -61,6 +104,12 @@ pub fn Judged.compare(self, ad: Ad, rival: Ad) -> Comparison {
 }
 
 fn shared_days(own: [Figures], other: [Figures]) -> List<Size> {
+  claim is_rising(result)
+  claim every day: Size {
+    result.has(day)
+      == (day < min(own.size, other.size) and own[day].spend > 0 and other[day].spend > 0)
+  }
+
   var days = List<Size>()
   for day in 0..min(own.size, other.size) {
     if own[day].spend > 0 and other[day].spend > 0 { days.push(day) }

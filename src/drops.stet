@@ -26,9 +26,7 @@ fn grounds_for(evidence: F64, rivals: Size, places: Size) -> Grounds? {
 }
 
 spec fn is_from(judged: Judged, comparison: Comparison) -> Bool {
-  comparison.ad != comparison.rival and every day in comparison.days {
-    judged.ran(comparison.ad, day) and judged.ran(comparison.rival, day)
-  }
+  comparison.ad != comparison.rival and judged.backs(comparison)
 }
 
 // Removes the beaten ads from `survivors`, the most plainly beaten first. An ad can only lose to
