@@ -11,8 +11,16 @@ import ./terms { Ad, Day, Terms, max_ads, max_days }
 pub data Round { number: Int, first_day: Day, last_day: Day, entrants: Size }
 
 pub type Phase = running | waiting | finished
+
 pub type Survivors = List<Ad> where it.size >= 1
 pub data Standing { phase: Phase, round: Round, survivors: Survivors }
+
+pub spec fn Standing.times_in(self, ad: Int) -> Int { @survivors.count(each => each == ad) }
+
+// Whether each survivor is one of a trial's ads, and is listed once.
+pub spec fn Standing.is_among(self, ad_count: Int) -> Bool {
+  @survivors.size <= ad_count and every ad in @survivors { ad < ad_count and @times_in(ad) == 1 }
+}
 
 // What the coach made of the report that ran through `day`.
 pub data Decision { day: Day, delay: Estimate, eliminations: List<Elimination>, standing: Standing }
@@ -31,6 +39,10 @@ pub fn Decision.action(self) -> Action {
 }
 
 pub fn opening(terms: Terms) -> Standing {
+  claim result.is_among(terms.ads.size) and result.survivors.size == terms.ads.size
+  claim every ad in 0..terms.ads.size { result.times_in(ad) == 1 }
+  claim result.phase is :running
+
   Standing {
     phase: :running,
     round: schedule(terms, 1, 0, terms.ads.size, terms.budget_cents),
@@ -81,19 +93,46 @@ proof fn backed_is_fair(
   }
 }
 
+pub spec fn Decision.is_among(self, ad_count: Int) -> Bool {
+  @standing.is_among(ad_count) and every each in @eliminations { each.comparison.ad < ad_count }
+}
+
+// Whether a lone survivor ends the trial, having been clearly better than its last rival.
+pub spec fn Decision.has_honest_winner(self) -> Bool {
+  if @standing.survivors.size == 1 {
+    @standing.phase is :finished and drops.is_won_by(@eliminations, @standing.survivors[0])
+  }
+}
+
+// Whether each dropped ad had the evidence against it that its label needs. One that only trailed
+// went after the round's last day, and left at least two ads, and half of those that began the
+// round.
+pub spec fn Decision.has_earned_labels(self, before: Standing) -> Bool {
+  places = max((before.round.entrants + 1) / 2, 2)
+  every at, each in @eliminations {
+    each.is_earned(before.survivors.size - at - 1, places)
+      and (each.grounds is :clearly_worse or @day >= before.round.last_day)
+  }
+}
+
 // `today` is the last day that the ledger covers.
 pub fn decide(terms: Terms, ledger: Ledger, before: Standing, today: Day) -> Decision {
+  proved require before.is_among(terms.ads.size)
+  claim result.is_among(terms.ads.size)
   claim result.day == today and result.delay == delay.estimate(ledger, today, terms.window_days)
   claim every each in result.eliminations { is_fair(each, ledger, today, result.delay.wait_days) }
   claim every ad: Ad {
-    result.standing.survivors.has(ad)
-      == (before.survivors.has(ad)
-        and not result.eliminations.any(each => each.comparison.ad == ad))
+    result.standing.times_in(ad) + drops.times_dropped(result.eliminations, ad)
+      == before.times_in(ad)
   }
 
-  claim if result.standing.survivors.size == 1 and before.survivors.size > 1 {
-    result.eliminations.last()?.grounds == :clearly_worse
+  claim every each in result.eliminations {
+    before.survivors.has(each.comparison.ad)
+      and not result.standing.survivors.has(each.comparison.ad)
   }
+
+  claim if before.survivors.size > 1 { result.has_honest_winner() }
+  claim result.has_earned_labels(before)
 
   estimate = delay.estimate(ledger, today, terms.window_days)
   judged_days = delay.days_aged(today, estimate.wait_days)

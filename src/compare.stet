@@ -55,6 +55,8 @@ pub data Comparison {
   evidence: F64,
 }
 
+pub spec fn Comparison.is_between(self, ad: Ad, rival: Ad) -> Bool { @ad == ad and @rival == rival }
+
 // Whether the totals and the evidence come from these pairs of figures, and nothing else.
 pub spec fn Comparison.is_worked_from(self, pairs: [(Figures, Figures)]) -> Bool {
   @totals.spend_cents == pairs.sum(pair => pair.0.spend)

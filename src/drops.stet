@@ -16,6 +16,9 @@ const trailing_odds = 3.0
 
 // An ad that only trails is dropped if its rivals can fill all of the next round's `places`.
 fn grounds_for(evidence: F64, rivals: Size, places: Size) -> Grounds? {
+  claim (result == :clearly_worse) == is_clear(evidence, rivals)
+  claim if result == :trailing { evidence >= (3.0).ln() and rivals >= places }
+
   if evidence >= (clear_odds * F64(rivals)).ln() {
     :clearly_worse
   } else if rivals >= places and evidence >= trailing_odds.ln() {
@@ -25,14 +28,51 @@ fn grounds_for(evidence: F64, rivals: Size, places: Size) -> Grounds? {
   }
 }
 
+// The figures here are README.md's, and not the constants above, so that a slip in one is caught.
+pub spec fn is_clear(evidence: F64, rivals: Int) -> Bool {
+  Size.of(rivals) is some(count) and evidence >= (20.0 * F64(count)).ln()
+}
+
+// Whether an ad with this many rivals had the evidence against it that its label needs.
+pub spec fn Elimination.is_earned(self, rivals: Int, places: Int) -> Bool {
+  evidence = @comparison.evidence
+  match @grounds {
+    :clearly_worse => is_clear(evidence, rivals)
+    :trailing => evidence >= (3.0).ln() and not is_clear(evidence, rivals) and rivals >= places
+  }
+}
+
+pub spec fn times_dropped(eliminations: [Elimination], ad: Int) -> Int {
+  eliminations.count(each => each.comparison.ad == ad)
+}
+
+// Whether the last of these eliminations was on clear evidence, and in favor of this ad.
+pub spec fn is_won_by(eliminations: [Elimination], winner: Ad) -> Bool {
+  eliminations.last() is some(last)
+    and last.grounds is :clearly_worse
+    and last.comparison.rival == winner
+}
+
 spec fn is_from(judged: Judged, comparison: Comparison) -> Bool {
   comparison.ad != comparison.rival and judged.backs(comparison)
+}
+
+// Whether the judged days fail to show that `ad` is clearly worse than `rival`.
+pub spec fn holds_up(judged: Judged, ad: Ad, rival: Ad, rivals: Int) -> Bool {
+  opaque
+
+  any comparison: Comparison {
+    comparison.is_between(ad, rival)
+      and judged.backs(comparison)
+      and not is_clear(comparison.evidence, rivals)
+  }
 }
 
 // Removes the beaten ads from `survivors`, the most plainly beaten first. An ad can only lose to
 // one that's still in, since ads that ran on different days can beat each other in a circle.
 pub fn eliminate(edit survivors: List<Ad>, judged: Judged, places: Size) -> List<Elimination> {
   require places >= 2, survivors.size >= 1
+  proved require every ad: Ad { survivors.count_of(ad) <= 1 }
   claim survivors.size >= 1
   claim every ad in survivors { (old survivors).has(ad) }
   claim every ad in old survivors {
@@ -43,29 +83,100 @@ pub fn eliminate(edit survivors: List<Ad>, judged: Judged, places: Size) -> List
     is_from(judged, each.comparison) and not survivors.has(each.comparison.ad)
   }
 
-  claim if survivors.size == 1 and (old survivors).size > 1 {
-    result.last()?.grounds == :clearly_worse
+  claim if survivors.size == 1 and (old survivors).size > 1 { is_won_by(result, survivors[0]) }
+  claim every at, each in result { each.is_earned((old survivors).size - at - 1, places) }
+  claim survivors.size + result.size == (old survivors).size
+  claim every ad: Ad {
+    survivors.count_of(ad) + times_dropped(result, ad) == (old survivors).count_of(ad)
+  }
+
+  // An ad that's clearly worse than another survivor is never kept.
+  claim every ad in survivors {
+    every rival in survivors {
+      if ad != rival { holds_up(judged, ad, rival, survivors.size - 1) }
+    }
   }
 
   var dropped = List<Elimination>()
-  for comparison in strongest_first(survivors, judged) {
+  comparisons = strongest_first(survivors, judged)
+  for at, comparison in comparisons {
+    invariant survivors.size + dropped.size == (old survivors).size
+    invariant every i, each in dropped { each.is_earned((old survivors).size - i - 1, places) }
+    invariant every ad: Ad {
+      survivors.count_of(ad) + times_dropped(dropped, ad) == (old survivors).count_of(ad)
+    }
+
+    invariant every done in comparisons[..at] {
+      not survivors.has(done.ad) or not survivors.has(done.rival)
+    }
+
     if not survivors.has(comparison.ad) or not survivors.has(comparison.rival) { continue }
     others = survivors.filter(ad => ad != comparison.ad)
+    proof removes_one(survivors, comparison.ad)
     grounds = grounds_for(comparison.evidence, others.size, places) else break
     survivors = others
     dropped.push(Elimination { grounds, comparison })
   }
 
+  prove every each in comparisons {
+    if survivors.has(each.ad) and survivors.has(each.rival) {
+      not is_clear(each.evidence, survivors.size - 1)
+    }
+  }
+
+  prove every each in comparisons {
+    if survivors.has(each.ad) and survivors.has(each.rival) {
+      holds_up(judged, each.ad, each.rival, survivors.size - 1)
+    }
+  }
+
   dropped
+}
+
+proof fn removes_one(ads: [Ad], gone: Ad) {
+  claim ads.filter(ad => ad != gone).size + ads.count_of(gone) == ads.size
+}
+
+spec fn has_pair(comparisons: [Comparison], ad: Ad, rival: Ad) -> Bool {
+  any each in comparisons { each.is_between(ad, rival) }
 }
 
 // Compares each ad with each other one, both ways round.
 fn strongest_first(ads: [Ad], judged: Judged) -> List<Comparison> {
   claim every comparison in result { is_from(judged, comparison) }
+  claim every ad in ads {
+    every rival in ads {
+      if ad != rival { has_pair(result, ad, rival) }
+    }
+  }
+
+  claim every later in 0..result.size {
+    every at in 0..later {
+      every bar: F64 {
+        if result[later].evidence >= bar { result[at].evidence >= bar }
+      }
+    }
+  }
 
   var comparisons = List<Comparison>()
-  for ad in ads {
-    for rival in ads {
+  for at, ad in ads {
+    invariant every done in ads[..at] {
+      every other in ads {
+        if done != other { has_pair(comparisons, done, other) }
+      }
+    }
+
+    for next, rival in ads {
+      invariant every done in ads[..at] {
+        every other in ads {
+          if done != other { has_pair(comparisons, done, other) }
+        }
+      }
+
+      invariant every other in ads[..next] {
+        if ad != other { has_pair(comparisons, ad, other) }
+      }
+
       if ad != rival { comparisons.push(judged.compare(ad, rival)) }
     }
   }

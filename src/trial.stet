@@ -23,6 +23,18 @@ pub type Trial {
       stays_out(decision.eliminations, @decisions[later].standing)
     }
   }
+  // Each ad survives a decision or is dropped by it, if it was still in, and nothing follows the
+  // end.
+  claim every at, decision in @decisions {
+    decision.is_among(@terms.ads.size)
+      and (at == 0 or @decisions[at - 1].standing.phase is not :finished)
+      and every ad in 0..@terms.ads.size {
+        decision.standing.times_in(ad) + drops.times_dropped(decision.eliminations, ad)
+          == if at == 0 { 1 } else { @decisions[at - 1].standing.times_in(ad) }
+      }
+  }
+  // There's only a winner if its last rival was clearly worse.
+  claim every decision in @decisions { decision.has_honest_winner() }
 
 spec fn stays_out(eliminations: [Elimination], standing: Standing) -> Bool {
   every each in eliminations { not standing.survivors.has(each.comparison.ad) }
@@ -86,6 +98,7 @@ pub fn Trial.record(edit self, report: Report, now: Moment) {
     @decisions.last() is some(latest)
       and @terms.day_of(report.through) == latest.day
       and latest.delay == delay.estimate(@ledger, latest.day, @terms.window_days)
+      and latest.has_earned_labels(standing_after(@terms, @decisions[..@decisions.size - 1]))
       and every each in latest.eliminations {
         coach.is_fair(each, @ledger, latest.day, latest.delay.wait_days)
       }
