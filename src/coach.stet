@@ -1,6 +1,8 @@
 // The daily decision. A round spends its part of the budget, waits until its clicks can be judged,
 // and then lets about half of its ads through to the next.
-import ./compare { Figures, Judged }
+part soundness
+
+import ./compare { Comparison, Figures, Judged }
 import ./delay { Estimate }
 import ./drops { Elimination }
 import ./ledger { Ledger }
@@ -11,7 +13,6 @@ import ./terms { Ad, Day, Terms, max_ads, max_days }
 pub data Round { number: Int, first_day: Day, last_day: Day, entrants: Size }
 
 pub type Phase = running | waiting | finished
-
 pub type Survivors = List<Ad> where it.size >= 1
 pub data Standing { phase: Phase, round: Round, survivors: Survivors }
 
@@ -50,49 +51,6 @@ pub fn opening(terms: Terms) -> Standing {
   }
 }
 
-// Whether an ad was dropped on just the days that were `wait` days old, and on which both ads ran:
-// each of those is cited once, and the totals and the evidence come from their figures alone.
-pub spec fn is_fair(elimination: Elimination, ledger: Ledger, today: Int, wait: Int) -> Bool {
-  opaque
-
-  comparison = elimination.comparison
-  (ad, rival, days) = (comparison.ad, comparison.rival, comparison.days)
-  cites_fair_days = every day: Size {
-    days.has(day)
-      == (day + wait <= today and ledger.at(ad, day).spend > 0 and ledger.at(rival, day).spend > 0)
-  }
-
-  ad != rival
-    and cites_fair_days
-    and compare.is_rising(days)
-    and any pairs: List<(Figures, Figures)> {
-      comparison.is_worked_from(pairs) and pairs.size == days.size and every at, day in days {
-        pairs[at].0.are_of(ledger.at(ad, day)) and pairs[at].1.are_of(ledger.at(rival, day))
-      }
-    }
-}
-
-proof fn backed_is_fair(
-  elimination: Elimination,
-  judged: Judged,
-  ledger: Ledger,
-  today: Int,
-  wait: Int,
-) {
-  require judged.is_start_of(ledger, max(today - wait + 1, 0))
-  require judged.backs(elimination.comparison),
-    elimination.comparison.ad != elimination.comparison.rival
-  claim is_fair(elimination, ledger, today, wait)
-
-  comparison = elimination.comparison
-  pairs = judged.pairs(comparison.ad, comparison.rival, comparison.days)
-  prove comparison.is_worked_from(pairs)
-  prove every at, day in comparison.days {
-    pairs[at].0.are_of(ledger.at(comparison.ad, day))
-      and pairs[at].1.are_of(ledger.at(comparison.rival, day))
-  }
-}
-
 pub spec fn Decision.is_among(self, ad_count: Int) -> Bool {
   @standing.is_among(ad_count) and every each in @eliminations { each.comparison.ad < ad_count }
 }
@@ -104,23 +62,11 @@ pub spec fn Decision.has_honest_winner(self) -> Bool {
   }
 }
 
-// Whether each dropped ad had the evidence against it that its label needs. One that only trailed
-// went after the round's last day, and left at least two ads, and half of those that began the
-// round.
-pub spec fn Decision.has_earned_labels(self, before: Standing) -> Bool {
-  places = max((before.round.entrants + 1) / 2, 2)
-  every at, each in @eliminations {
-    each.is_earned(before.survivors.size - at - 1, places)
-      and (each.grounds is :clearly_worse or @day >= before.round.last_day)
-  }
-}
-
 // `today` is the last day that the ledger covers.
 pub fn decide(terms: Terms, ledger: Ledger, before: Standing, today: Day) -> Decision {
   proved require before.is_among(terms.ads.size)
+  claim result.day == today and result.is_sound(terms, ledger, before)
   claim result.is_among(terms.ads.size)
-  claim result.day == today and result.delay == delay.estimate(ledger, today, terms.window_days)
-  claim every each in result.eliminations { is_fair(each, ledger, today, result.delay.wait_days) }
   claim every ad: Ad {
     result.standing.times_in(ad) + drops.times_dropped(result.eliminations, ad)
       == before.times_in(ad)
@@ -132,7 +78,6 @@ pub fn decide(terms: Terms, ledger: Ledger, before: Standing, today: Day) -> Dec
   }
 
   claim if before.survivors.size > 1 { result.has_honest_winner() }
-  claim result.has_earned_labels(before)
 
   estimate = delay.estimate(ledger, today, terms.window_days)
   judged_days = delay.days_aged(today, estimate.wait_days)
@@ -147,9 +92,6 @@ pub fn decide(terms: Terms, ledger: Ledger, before: Standing, today: Day) -> Dec
 
   judged = Judged(ledger, judged_days)
   eliminations = drops.eliminate(edit survivors, judged, places)
-  prove every each in eliminations { is_fair(each, ledger, today, estimate.wait_days) } by {
-    backed_is_fair(each, judged, ledger, today, estimate.wait_days)
-  }
 
   has_winner = survivors.size == 1
   round = if stage is :between_rounds and not has_winner {
@@ -160,7 +102,22 @@ pub fn decide(terms: Terms, ledger: Ledger, before: Standing, today: Day) -> Dec
   }
 
   standing = Standing { phase: if has_winner { :finished } else { stage.phase }, round, survivors }
-  Decision { day: today, delay: estimate, eliminations, standing }
+  decision = Decision { day: today, delay: estimate, eliminations, standing }
+  prove every comparison: Comparison {
+    if judged.backs(comparison) and comparison.ad != comparison.rival {
+      is_fair(comparison, ledger, today, estimate.wait_days)
+    }
+  } by {
+    backed_is_fair(comparison, judged, ledger, today, estimate.wait_days)
+  }
+
+  prove every ad in decision.standing.survivors {
+    every rival in decision.standing.survivors {
+      if ad != rival { decision.clears(ledger, ad, rival) }
+    }
+  }
+
+  decision
 }
 
 // Where the money and the calendar leave a trial, and its phase unless it has a winner.

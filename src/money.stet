@@ -25,11 +25,35 @@ pub fn divide(cents: Size, ad_count: Size, survivors: [Ad]) -> List<Int> {
   decimal.split_by_weights(cents, weights) else panic("some ad always survives")
 }
 
+spec fn spent_on(ledger: Ledger, day: Int) -> Int {
+  claim result >= 0
+
+  ledger.ads.sum(days => if 0 <= day < days.size { days[day].spend } else { 0 })
+}
+
+// Whether any of the budget was spent on this day: some ad ran, and earlier days hadn't used it up.
+pub spec fn is_paid(budget: Int, ledger: Ledger, day: Int) -> Bool {
+  opaque
+
+  (any days in ledger.ads { 0 <= day < days.size and days[day].spend > 0 })
+    and range_list(0, day).sum(earlier => spent_on(ledger, earlier)) < budget
+}
+
 // How many days there are from the start through the last one that spent any of the budget. Ads
 // that are left running after the budget is gone don't add to them.
 pub fn paid_days(budget: Budget, ledger: Ledger) -> Size {
+  claim every day: Size {
+    if is_paid(budget, ledger, day) { day < result }
+  }
+
+  claim result == 0 or is_paid(budget, ledger, result - 1)
+
   var count = 0, left = Int(budget)
   for day in 0..(ledger.ads.map(days => days.size).max() else 0) {
+    invariant left == budget - range_list(0, day).sum(earlier => spent_on(ledger, earlier))
+    invariant every earlier in count..day { not is_paid(budget, ledger, earlier) }
+    invariant count == 0 or is_paid(budget, ledger, count - 1)
+
     spent = ledger.ads.sum(days => if day < days.size { days[day].spend } else { 0 })
     if spent > 0 and left > 0 { count = day + 1 }
     left -= spent

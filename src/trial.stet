@@ -3,7 +3,6 @@ import error
 import time { Date }
 import server/store
 import ./coach { Decision, Standing }
-import ./delay
 import ./drops { Elimination }
 import ./ledger { Entry, Ledger, Span }
 import ./money
@@ -97,11 +96,11 @@ pub fn Trial.record(edit self, report: Report, now: Moment) {
   claim if succeeds {
     @decisions.last() is some(latest)
       and @terms.day_of(report.through) == latest.day
-      and latest.delay == delay.estimate(@ledger, latest.day, @terms.window_days)
-      and latest.has_earned_labels(standing_after(@terms, @decisions[..@decisions.size - 1]))
-      and every each in latest.eliminations {
-        coach.is_fair(each, @ledger, latest.day, latest.delay.wait_days)
-      }
+      and latest.is_sound(
+        @terms,
+        @ledger,
+        standing_after(@terms, @decisions[..@decisions.size - 1]),
+      )
   }
 
   claim succeeds == (old self).accepts(report, now)

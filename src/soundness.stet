@@ -1,0 +1,108 @@
+// What it takes for a decision to be sound. None of this runs, and `decide` is proved to meet it.
+part of coach
+
+// `ledger` has the figures that the decision was made from, and `before` is the standing until
+// then.
+pub spec fn Decision.is_sound(self, terms: Terms, ledger: Ledger, before: Standing) -> Bool {
+  @delay == delay.estimate(ledger, @day, terms.window_days)
+    and (every each in @eliminations { is_fair(each.comparison, ledger, @day, @delay.wait_days) })
+    and @has_earned_labels(before)
+    and @keeps_no_loser(ledger)
+    and @is_well_timed(terms, ledger, before)
+}
+
+// Whether two ads were compared on just the days that were `wait` days old, and on which both ads
+// ran: each of those is cited once, and the totals and the evidence come from their figures alone.
+pub spec fn is_fair(comparison: Comparison, ledger: Ledger, today: Int, wait: Int) -> Bool {
+  opaque
+
+  (ad, rival, days) = (comparison.ad, comparison.rival, comparison.days)
+  cites_fair_days = every day: Size {
+    days.has(day)
+      == (day + wait <= today and ledger.at(ad, day).spend > 0 and ledger.at(rival, day).spend > 0)
+  }
+
+  ad != rival
+    and cites_fair_days
+    and compare.is_rising(days)
+    and any pairs: List<(Figures, Figures)> {
+      comparison.is_worked_from(pairs) and pairs.size == days.size and every at, day in days {
+        pairs[at].0.are_of(ledger.at(ad, day)) and pairs[at].1.are_of(ledger.at(rival, day))
+      }
+    }
+}
+
+// Whether each dropped ad had the evidence against it that its label needs. One that only trailed
+// left at least two ads, and at least half of those that began the round.
+pub spec fn Decision.has_earned_labels(self, before: Standing) -> Bool {
+  places = max((before.round.entrants + 1) / 2, 2)
+  every at, each in @eliminations { each.is_earned(before.survivors.size - at - 1, places) }
+}
+
+// Whether no survivor is clearly worse than another, on the days that are fair to compare.
+pub spec fn Decision.keeps_no_loser(self, ledger: Ledger) -> Bool {
+  opaque
+
+  survivors = @standing.survivors
+  every ad in survivors {
+    every rival in survivors {
+      if ad != rival { @clears(ledger, ad, rival) }
+    }
+  }
+}
+
+spec fn Decision.clears(self, ledger: Ledger, ad: Ad, rival: Ad) -> Bool {
+  opaque
+
+  any comparison: Comparison {
+    comparison.is_between(ad, rival)
+      and is_fair(comparison, ledger, @day, @delay.wait_days)
+      and not drops.is_clear(comparison.evidence, @standing.survivors.size - 1)
+  }
+}
+
+// Whether a tie, a pause, a new round or a cut for trailing comes only when the money and the age
+// of the clicks call for it.
+pub spec fn Decision.is_well_timed(self, terms: Terms, ledger: Ledger, before: Standing) -> Bool {
+  opaque
+
+  budget = terms.budget_cents
+  left = budget - ledger.ads.sum(days => days.sum(tally => tally.spend))
+  can_go_on = left >= min(terms.daily_cents, budget) and @day + 1 < 366
+  is_all_judged = every day: Size {
+    if money.is_paid(budget, ledger, day) { day + @delay.wait_days <= @day }
+  }
+
+  is_round_judged = every day in 0..=before.round.last_day {
+    if money.is_paid(budget, ledger, day) { day + @delay.wait_days <= @day }
+  }
+
+  ends_round = @standing.round != before.round
+    or any each in @eliminations { each.grounds is :trailing }
+
+  (not ends_round or (@day >= before.round.last_day and is_round_judged and can_go_on))
+    and match @standing.phase {
+      :running => left > 0 and @day < @standing.round.last_day
+      :waiting => not is_all_judged
+      :finished => @standing.survivors.size == 1 or (is_all_judged and not can_go_on)
+    }
+}
+
+proof fn backed_is_fair(
+  comparison: Comparison,
+  judged: Judged,
+  ledger: Ledger,
+  today: Int,
+  wait: Int,
+) {
+  require judged.is_start_of(ledger, max(today - wait + 1, 0))
+  require judged.backs(comparison), comparison.ad != comparison.rival
+  claim is_fair(comparison, ledger, today, wait)
+
+  pairs = judged.pairs(comparison.ad, comparison.rival, comparison.days)
+  prove comparison.is_worked_from(pairs)
+  prove every at, day in comparison.days {
+    pairs[at].0.are_of(ledger.at(comparison.ad, day))
+      and pairs[at].1.are_of(ledger.at(comparison.rival, day))
+  }
+}
