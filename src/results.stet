@@ -35,8 +35,54 @@ pub data Results {
 
 pub Results is Json { writes_null = true }
 
+// Whether this is what the client should be told of an elimination that was made on this day.
+spec fn Dropped.shows(self, terms: Terms, day: Int, elimination: Elimination) -> Bool {
+  comparison = elimination.comparison
+  terms.ads.get(comparison.ad) == @ad
+    and terms.ads.get(comparison.rival) == @rival
+    and @grounds == elimination.grounds
+    and @totals == comparison.totals
+    and @rival_totals == comparison.rival_totals
+    and time.days_between(terms.starts, @date) == day
+    and @compared_dates.size == comparison.days.size
+    and every at, date in @compared_dates {
+      time.days_between(terms.starts, date) == comparison.days[at]
+    }
+}
+
+// Whether each of these decisions' eliminations is shown, and nothing else is.
+spec fn shows_all(shown: [Dropped], terms: Terms, decisions: [Decision]) -> Bool {
+  shown.size == decisions.sum(decision => decision.eliminations.size)
+    and every decision in decisions {
+      every each in decision.eliminations {
+        any one in shown { one.shows(terms, decision.day, each) }
+      }
+    }
+}
+
+spec fn times_shown(shown: [Dropped], name: Str) -> Int { shown.count(each => each.ad == name) }
+
 pub fn of_trial(trial: Trial) -> Results {
-  claim (result.outcome is :winner) == (trial.standing().survivors.size == 1)
+  spec left = trial.standing().survivors
+  claim (result.outcome is :winner) == (left.size == 1)
+  claim (result.outcome is :undecided) == (trial.standing().phase is not :finished)
+  claim result.survivors.size == left.size
+    and every at, ad in left { result.survivors[at].ad == trial.terms.ads[ad] }
+
+  // The ad that's named as the winner is the one that's left, and it clearly beat its last rival.
+  claim if result.outcome is :winner {
+    result.summary.starts_with("“{result.survivors[0].ad}” wins.")
+      and result.eliminations.last() is some(last)
+      and last.grounds is :clearly_worse
+      and last.rival == result.survivors[0].ad
+  }
+
+  // Each ad is shown once, and a dropped one with its own rival, dates and figures.
+  claim every name in trial.terms.ads {
+    result.survivors.count(each => each.ad == name) + times_shown(result.eliminations, name) == 1
+  }
+
+  claim shows_all(result.eliminations, trial.terms, trial.decisions)
 
   (terms, standing) = (trial.terms, trial.standing())
   names = standing.survivors.map(ad => terms.ads[ad])
@@ -57,13 +103,14 @@ pub fn of_trial(trial: Trial) -> Results {
       :undecided => wording.undecided(standing.round.number, names.size)
     },
     survivors: if outcome is :tie { tied(trial) } else { names.map(ad => Survivor { ad }) },
-    eliminations: trial.decisions.flat_map(decision => {
-      decision.eliminations.map(each => dropped(terms, decision, each))
-    }),
+    eliminations: all_dropped(trial),
   }
 }
 
 fn tied(trial: Trial) -> List<Survivor> {
+  spec left = trial.standing().survivors
+  claim result.size == left.size and every at, ad in left { result[at].ad == trial.terms.ads[ad] }
+
   last = trial.decisions.last() else panic("only a decision finishes a trial")
   judged = Judged(trial.ledger, delay.days_aged(last.day, last.delay.wait_days))
   last.standing.survivors.map(ad => {
@@ -76,7 +123,48 @@ fn tied(trial: Trial) -> List<Survivor> {
   })
 }
 
+fn all_dropped(trial: Trial) -> List<Dropped> {
+  claim shows_all(result, trial.terms, trial.decisions)
+  claim every ad, name in trial.terms.ads {
+    times_shown(result, name) + trial.standing().times_in(ad) == 1
+  }
+
+  claim if trial.decisions.last() is some(decision) and decision.eliminations.last() is some(last) {
+    result.last() is some(shown) and shown.shows(trial.terms, decision.day, last)
+  }
+
+  var shown = List<Dropped>()
+  for at, decision in trial.decisions {
+    invariant shows_all(shown, trial.terms, trial.decisions[..at])
+    invariant every ad, name in trial.terms.ads {
+      times_shown(shown, name)
+          + (if at == 0 { 1 } else { trial.decisions[at - 1].standing.times_in(ad) })
+        == 1
+    }
+
+    invariant if at > 0 and trial.decisions[at - 1].eliminations.last() is some(last) {
+      shown.last() is some(one) and one.shows(trial.terms, trial.decisions[at - 1].day, last)
+    }
+
+    shown.append(dropped_by(trial.terms, decision))
+  }
+
+  shown
+}
+
+fn dropped_by(terms: Terms, decision: Decision) -> List<Dropped> {
+  claim result.size == decision.eliminations.size
+  claim every at, each in decision.eliminations { result[at].shows(terms, decision.day, each) }
+  claim every ad, name in terms.ads {
+    times_shown(result, name) == drops.times_dropped(decision.eliminations, ad)
+  }
+
+  decision.eliminations.map(each => dropped(terms, decision, each))
+}
+
 fn dropped(terms: Terms, decision: Decision, elimination: Elimination) -> Dropped {
+  claim result.shows(terms, decision.day, elimination)
+
   comparison = elimination.comparison
   Dropped {
     ad: terms.ads[comparison.ad],

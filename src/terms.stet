@@ -47,6 +47,8 @@ fn are_distinct(names: [Name]) -> Bool { Set.of(names).size == names.size }
 pub fn Terms.day_of(self, date: Date) -> Day? { Day.of(time.days_between(@starts, date)) }
 
 pub fn Terms.date_of(self, day: Int) -> Date {
+  claim time.days_between(@starts, result) == day
+
   @starts.plus_days(day) else panic("a trial's days end before the year 9999")
 }
 

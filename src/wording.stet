@@ -24,6 +24,8 @@ pub fn why_tied(names: [Name], hardest: Comparison?) -> Text {
 }
 
 pub fn win(winner: Str, eliminations: [Elimination]) -> Text {
+  claim result.starts_with("“{winner}” wins.")
+
   cuts = eliminations.count(each => each.grounds is :trailing)
   if cuts == 0 {
     return "“{winner}” wins. Every other ad was dropped on clear evidence."
