@@ -25,15 +25,19 @@ spec fn settled_within(ledger: Ledger, today: Day, window: Delay, wait: Int) -> 
   ledger.ads.sum(days => bought_within(days.first_items(max(today - window + 1, 0)), wait))
 }
 
+spec fn is_long_enough(ledger: Ledger, today: Day, window: Delay, wait: Int) -> Bool {
+  settled = settled_within(ledger, today, window, max_delay)
+  10 * settled_within(ledger, today, window, wait) >= 9 * settled
+    and (settled >= 20 or wait >= window)
+    and every days in ledger.ads {
+      4 * bought_within(days, wait) >= 3 * bought_within(days, max_delay)
+    }
+}
+
 // `today` is the last day that has been reported.
 pub fn estimate(ledger: Ledger, today: Day, window: Delay) -> Estimate {
-  claim 10 * settled_within(ledger, today, window, result.wait_days)
-    >= 9 * settled_within(ledger, today, window, max_delay)
-  claim every days in ledger.ads {
-    4 * bought_within(days, result.wait_days) >= 3 * bought_within(days, max_delay)
-  }
-
-  claim if settled_within(ledger, today, window, max_delay) < 20 { result.wait_days >= window }
+  claim is_long_enough(ledger, today, window, result.wait_days)
+  claim result.wait_days == 0 or not is_long_enough(ledger, today, window, result.wait_days - 1)
 
   settled_days = days_aged(today, window)
   settled_purchases = all_arrived(ledger, settled_days, max_delay)
@@ -70,6 +74,7 @@ inline fn shortest_wait(at_least: Delay, is_enough: fn(Delay) -> Bool) -> Delay 
   var low = at_least, high: Delay = max_delay
   while low < high {
     invariant at_least <= low <= high and (high == max_delay or is_enough(high))
+    invariant low == at_least or not is_enough(low - 1)
 
     middle = (low + high) / 2
     if is_enough(middle) { high = middle } else { low = middle + 1 }
