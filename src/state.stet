@@ -3,6 +3,7 @@
 import server/private_rows { Private }
 import server/saved_state { Tx }
 import server/store
+import ./access
 import ./trial { Trial }
 
 // A trial's key is its owner and its id. Every decision reads all of a trial's figures, so they're
@@ -40,11 +41,24 @@ pub State is saved_state.Stored {
     State { trials } = after
 
     only_own_trials = trials.all_changes(before.trials, ((owner, _), _, _) => owner == tx.user_id)
-    tx.guard_rule("a member can change only their own trials", only_own_trials)
+    kept_only_own_trials =
+      tx.keeps_rule("a member can change only their own trials", only_own_trials)
+    proved require kept_only_own_trials
 
     // A trial's owner decides who can read it.
     true_owner = trials.all_new_values(before.trials, row => row.owner, id => id == tx.user_id)
-    tx.guard_rule("a trial belongs to the member who wrote it", true_owner)
+    kept_true_owner = tx.keeps_rule("a trial belongs to the member who wrote it", true_owner)
+    proved require kept_true_owner
+
+    // `Trial.record` is proved to keep this, but a route could save another trial in its place.
+    writer = access.writer_for(tx)
+    keeps_history = trials.all_changes(before.trials, (_, old_row, new_row) => {
+      was = access.read_trial(writer, old_row else return true)
+      now = access.read_trial(writer, new_row else return true)
+      was is some(earlier) and now is some(later) and later.continues(earlier)
+    })
+
+    tx.guard_rule("a trial keeps its terms and its earlier decisions", keeps_history)
 
     // A request may break this rule, so it isn't one to prove. It has a message, so going over the
     // limit gets 409 and that text, and not 500.

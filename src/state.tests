@@ -1,12 +1,19 @@
 // These tests break each rule in `State.rules` on purpose. The routes never do, so nothing else
 // would notice if a rule were weakened or removed.
-import ./samples
+import ./ledger { Count }
+import ./report { Row }
+import ./samples { row }
+import ./terms { Terms }
 
 // Returns whether the rules let `user_id` make this edit, starting from a State in which Ann has
 // one trial.
 fn is_allowed(user_id: Str, make_edit: fn(edit State)) -> Bool {
   var before = State {}
   add_trial(edit before, "ann", 0)
+  is_allowed_from(before, user_id, make_edit)
+}
+
+fn is_allowed_from(before: State, user_id: Str, make_edit: fn(edit State)) -> Bool {
   var after = copy before, tx = saved_state.fake_tx(user_id, Moment.epoch())
   make_edit(edit after)
   saved_state.run_rules(before, after, edit tx)
@@ -26,6 +33,35 @@ test "a member can change only their own trials" {
 test "a trial belongs to the member who wrote it" {
   trial = Private("ann", Trial(samples.terms()))
   expect not is_allowed("bo", state => state.trials.insert(("bo", "1"), trial))
+}
+
+// Each pair is a report's day, and ad 1's purchases from day 0.
+fn reported(reports: [(Int, Count)], terms: Terms = samples.terms()) -> Private<Trial> {
+  var trial = Trial(terms)
+  for (day, purchases) in reports {
+    planned = [row(0, trial.next_day(), 500), row(1, trial.next_day(), 500)]
+    late: List<Row> = if trial.decisions.is_empty() { [] } else { [row(1, 0, 500, purchases)] }
+    trial.record(samples.report(day, late + planned), samples.date(99).start_of_day())
+  }
+
+  Private("ann", trial)
+}
+
+test "a trial keeps its terms and its earlier decisions" {
+  var before = State {}
+  before.trials.put(("ann", "0"), reported([(0, 0), (4, 1)]))
+  (is_fair, replacement) = each(
+    (true, reported([(0, 0), (4, 1), (5, 2)])),
+    (true, reported([(0, 0), (4, 2)])),
+    (false, reported([(0, 0), (4, 2), (5, 2)])),
+    (false, reported([(0, 0), (5, 1)])),
+    (false, reported([(1, 0), (4, 1)])),
+    (false, reported([(0, 0)])),
+    (false, reported([(0, 0), (4, 1)], Terms { ..samples.terms(), name: "Hats" })),
+  )
+
+  expect is_allowed_from(before, "ann", state => state.trials.put(("ann", "0"), replacement))
+    == is_fair
 }
 
 test "a member has at most 200 trials" {

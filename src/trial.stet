@@ -132,6 +132,17 @@ pub fn Trial.record(edit self, report: Report, now: Moment) {
   @decisions.push(coach.decide(@terms, @ledger, standing_after(@terms, @decisions), today))
 }
 
+// Whether this has an earlier version's terms and decisions, unless it corrects just the latest.
+pub fn Trial.continues(self, earlier: Trial) -> Bool {
+  @terms == earlier.terms and every at, decision in earlier.decisions {
+    @decisions.get(at) is some(kept)
+      and (kept == decision
+        or (kept.day == decision.day
+          and at == @decisions.size - 1
+          and at == earlier.decisions.size - 1))
+  }
+}
+
 spec fn Trial.accepts(self, report: Report, now: Moment) -> Bool {
   today = @terms.day_of(report.through) else return false
   is_correction = @decisions.last()?.day == today
