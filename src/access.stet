@@ -60,3 +60,31 @@ pub fn linked_trial(state: State, members: Members, token: Str) -> Trial {
   _ = error.found(members.get(stored.owner))
   stored.read(private_rows.read_as(stored.owner)) else panic("a row's owner can read it")
 }
+
+type Lookup = found(Trial) | refused(error.Error)
+
+fn look_up(state: State, viewer: Viewer, id: Str) -> Lookup {
+  :found(trial(state, viewer, id) catch refusal { return :refused(refusal) })
+}
+
+// Adding, changing or deleting someone else's trial makes no difference to what `trial` gives a
+// viewer, or to how it refuses. Nothing calls this, since it's only here to be proved.
+pub fn hides_others(
+  edit state: State,
+  viewer: Viewer,
+  asked_id: Str,
+  other_key: (Text, Text),
+  other_row: Private<Trial>?,
+) -> ProofOnly<Bool> fails nothing {
+  claim result
+
+  if other_key.0 == viewer.customer() { return proof_only(true) }
+  before = look_up(state, viewer, asked_id)
+  match other_row {
+    some(row) => state.trials.put(other_key, row)
+    none => state.trials.remove(other_key)
+  }
+
+  after = look_up(state, viewer, asked_id)
+  proof_only(identical(before, after))
+}

@@ -201,6 +201,21 @@ test "nobody else can tell that Ann has a trial" with scenarios {
   })
 }
 
+test "a client with a link to one of Ann's trials can't tell how another is going" with scenarios {
+  two_worlds.run(with_server, worlds => {
+    (ann, client) = (sign_up("ann"), anonymous())
+    (shown, hidden) = (open_trial(ann, samples.terms()), open_trial(ann, samples.terms()))
+    (link, _) = (new_link(ann, shown), new_link(ann, hidden))
+    _ = send_report(ann, shown, 3, [row(0, 0, 500), row(1, 0, 500, 20)])
+    _ = worlds.secretly(owner: ann, outsiders: [client], () => send_report(ann, hidden, 3, [
+      row(0, 0, 500, 20),
+      row(1, 0, 500),
+    ]))
+
+    expect client.get(link).status() == 200
+  })
+}
+
 test "an old session needs the password to delete the account" with scenarios {
   with_server(() => {
     ann = sign_up("ann")
