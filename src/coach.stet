@@ -132,11 +132,12 @@ fn stage_of(terms: Terms, ledger: Ledger, round: Round, today: Day, judged_days:
   remaining = money.remaining(terms.budget_cents, ledger)
   if today < round.last_day and remaining > 0 { return :spending }
 
-  paid_days = money.paid_days(terms.budget_cents, ledger)
   if remaining >= min(terms.daily_cents, terms.budget_cents) and today + 1 < max_days {
     // Stray clicks after the round's last day don't hold up the next round.
-    if judged_days >= min(paid_days, round.last_day + 1) { :between_rounds } else { :maturing }
+    paid_days = money.paid_days(terms.budget_cents, ledger, round.last_day)
+    if judged_days >= paid_days { :between_rounds } else { :maturing }
   } else {
+    paid_days = money.paid_days(terms.budget_cents, ledger)
     if judged_days >= paid_days { :exhausted } else { :maturing }
   }
 }

@@ -61,3 +61,12 @@ test "money that wasn't spent pays for another round, until the year is up" {
   expect first_round(samples.terms(), ledger, 364).standing.round.last_day == 365
   expect first_round(samples.terms(), ledger, 365).action() == :finish
 }
+
+test "stray clicks after a round don't hold up the next one, even if the round ended idle" {
+  (terms, idle) = (samples.terms(ads: 4), Tally {})
+  var ledger = steady(3, 2_500, [1, 1, 1, 1])
+  expect first_round(terms, ledger, 5).action() == :begin_round
+
+  ledger.ads[0].extend([idle, idle, Tally { spend: 1, clicks: 1 }])
+  expect first_round(terms, ledger, 5).action() == :begin_round
+}

@@ -1,7 +1,7 @@
 // What's left of the budget, and how a day's money is divided.
 import decimal
 import ./ledger { Ledger }
-import ./terms { Ad, Budget }
+import ./terms { Ad, Budget, Day }
 
 // An ad platform can spend more than it was asked to, and then nothing remains.
 pub fn remaining(budget: Budget, ledger: Ledger) -> Size {
@@ -39,17 +39,20 @@ pub spec fn is_paid(budget: Int, ledger: Ledger, day: Int) -> Bool {
     and range_list(0, day).sum(earlier => spent_on(ledger, earlier)) < budget
 }
 
-// How many days there are from the start through the last one that spent any of the budget. Ads
-// that are left running after the budget is gone don't add to them.
-pub fn paid_days(budget: Budget, ledger: Ledger) -> Size {
+// How many days there are from the start through the last one that spent any of the budget, leaving
+// out any after `last_day`. Ads that are left running after the budget is gone don't add to them.
+pub fn paid_days(budget: Budget, ledger: Ledger, last_day: Day? = none) -> Size {
   claim every day: Size {
-    if is_paid(budget, ledger, day) { day < result }
+    if day <= (last_day else day) and is_paid(budget, ledger, day) { day < result }
   }
 
   claim result == 0 or is_paid(budget, ledger, result - 1)
+  claim if last_day is some(last) { result <= last + 1 }
 
+  reported = ledger.ads.map(days => days.size).max() else 0
+  day_count = if last_day is some(last) { min(reported, last + 1) } else { reported }
   var count = 0, left = Int(budget)
-  for day in 0..(ledger.ads.map(days => days.size).max() else 0) {
+  for day in 0..day_count {
     invariant left == budget - range_list(0, day).sum(earlier => spent_on(ledger, earlier))
     invariant every earlier in count..day { not is_paid(budget, ledger, earlier) }
     invariant count == 0 or is_paid(budget, ledger, count - 1)

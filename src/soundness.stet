@@ -83,7 +83,7 @@ pub spec fn Decision.is_well_timed(self, terms: Terms, ledger: Ledger, before: S
   (not ends_round or (@day >= before.round.last_day and is_round_judged and can_go_on))
     and match @standing.phase {
       :running => left > 0 and @day < @standing.round.last_day
-      :waiting => not is_all_judged
+      :waiting => if can_go_on { not is_round_judged } else { not is_all_judged }
       :finished => @standing.survivors.size == 1 or (is_all_judged and not can_go_on)
     }
 }

@@ -1,0 +1,164 @@
+// Whole trials in which days are skipped, reports are mistyped and corrected, purchases are
+// refunded, and ads spend nothing or too much. Each answer is compared with the plain model's.
+import random { Rng }
+import ./ledger { Cents, Count }
+import ./model { Model, Sent }
+import ./report { Row }
+import ./results
+import ./samples { date }
+import ./trial { Trial }
+import ./views
+
+// What happened in a trial, to show that the random ones reach the cases that matter.
+type Event = skip | refund | idle_day | correction | drop_undone | cut | extra_round | winner | tie
+
+type Play { trial: Trial, model: Model, events: Set<Event> = Set() }
+
+fn Play.send(edit self, today: Int, sent: [Sent]) {
+  rows = sent.map(each => Row {
+    ..samples.row(each.ad, each.day, Cents(each.spend), Count(each.purchases)),
+    clicks: Count(each.clicks),
+  })
+
+  earlier = @trial.decisions.filter(decision => decision.day < today)
+  @trial.record(samples.report(today, rows), date(today + 1).start_of_day())
+  expect @trial.decisions[..@trial.decisions.size - 1] == earlier
+
+  @model.record(today, sent)
+  @check_drops(today)
+  @check_view(today)
+}
+
+fn Play.check_drops(edit self, today: Int) {
+  made = @trial.decisions[@trial.decisions.size - 1].eliminations
+  choices = made.map(each => (Int(each.comparison.ad), Int(each.comparison.rival)))
+  expected = @model.decide(today, choices)
+  shown = results.of_trial(@trial).eliminations.filter(each => each.date == date(today))
+  expect shown.size == expected.size
+  for at, (grounds, worst) in expected {
+    expect (shown[at].ad, shown[at].rival) == ("ad{worst.ad}", "ad{worst.rival}")
+    expect shown[at].grounds == grounds
+    expect shown[at].compared_dates == worst.days.map(day => date(day))
+    expect (shown[at].totals, shown[at].rival_totals) == (worst.totals, worst.rival_totals)
+    expect model.are_close(made[at].comparison.evidence.exp(), worst.odds)
+    if grounds is :trailing { @events.add(:cut) }
+  }
+
+  expect views.of_trial("id", @trial).decision?.dropped == shown.map(each => each.ad)
+}
+
+fn Play.check_view(self, today: Int) {
+  (view, verdict) = (views.of_trial("id", @trial), @model.latest())
+  delay = view.decision?.delay else panic("a report was sent")
+  expect (Int(delay.wait_days), delay.usual_days.map(days => Int(days))) == @model.delay(today)
+  expect view.status == verdict.phase and @trial.standing().round == verdict.round
+  expect view.spent_cents == @model.spent() and view.remaining_cents == @model.left()
+  expect view.plan.date == date(today + 1)
+  expect view.plan.allocations.map(each => each.cents) == @model.plan()
+  expect results.of_trial(@trial).survivors.map(each => each.ad)
+    == verdict.survivors.map(ad => "ad{ad}")
+}
+
+// The ad platform, with each ad's rate of purchases and its true rows so far.
+type Platform { rng: Rng, window: Int, rates: List<F64>, rows: List<Sent> = [] }
+
+// An ad may run when it shouldn't, spend nothing or too much, or get its clicks for nothing.
+fn Platform.run_ads(edit self, day: Int, plan: [Int]) {
+  for ad, cents in plan {
+    if cents > 0 or @rng.chance(0.03) {
+      spend = max(cents, 1) * [0, 50, 100, 100, 100, 100, 110, 160][@rng.below(8)] / 100
+      clicks = if spend == 0 and @rng.chance(0.7) { 0 } else { @rng.between(1, 50) }
+      @rows.push(Sent { ad, day, spend, clicks, purchases: 0 })
+    }
+  }
+}
+
+// Some purchases come after the window, and some purchases and some spending are paid back.
+fn Platform.settle(edit self, today: Int, edit events: Set<Event>) {
+  for edit row in @rows {
+    if row.clicks > 0 and today - row.day <= @window + 2 {
+      rate = @rates[row.ad] / if today - row.day <= @window { F64(@window + 1) } else { 20.0 }
+      for _ in 0..5 {
+        if @rng.chance(rate) { row.purchases += 1 }
+      }
+    }
+
+    if row.purchases > 0 and @rng.chance(0.02) {
+      row.purchases = @rng.below(row.purchases)
+      events.add(:refund)
+    }
+
+    if @rng.chance(0.002) { row.spend = 0 }
+  }
+}
+
+fn mistyped(edit rng: Rng, row: Sent) -> Sent {
+  match rng.below(4) {
+    0 => Sent { ..row, clicks: 99, purchases: row.purchases + 25 }
+    1 => Sent { ..row, purchases: 0 }
+    2 => Sent { ..row, spend: row.spend * 100 }
+    else => Sent { ..row, spend: 0 }
+  }
+}
+
+fn play(seed: u64) -> Set<Event> {
+  var rng = random.new(seed)
+  (ads, daily, window) = (rng.between(2, 6), rng.between(1, 300), rng.below(5))
+  terms = samples.terms(ads, rng.between(1, 16 * daily), daily, window)
+  rates = List.filled_by(ads, _ => [0.1, 0.4, 0.4, 0.7][rng.below(4)])
+  var platform = Platform { rng: random.new(seed +% 1), window, rates }
+  var game = Play { trial: Trial(terms), model: Model(terms) }
+
+  while game.trial.standing().phase is not :finished {
+    (first, plan, reported) = (game.trial.next_day(), game.trial.allocations(), copy platform.rows)
+    expect first < 366
+    today = first + if rng.chance(0.25) { rng.between(1, 6) } else { 0 }
+    if today > first { game.events.add(:skip) }
+    for day in first..=today {
+      if day == first or rng.chance(0.5) { platform.run_ads(day, plan) }
+      platform.settle(day, edit game.events)
+    }
+
+    // She sends the rows that have changed, and now and then all of them.
+    sends_all = rng.chance(0.2)
+    var rows = platform.rows.filter(row => sends_all or not reported.has(row))
+    rng.shuffle(edit rows)
+    if rows.any(row => row.day == first and row.spend == 0) { game.events.add(:idle_day) }
+    if rows.is_empty() or rng.chance(0.75) {
+      game.send(today, rows)
+      continue
+    }
+
+    game.send(today, [mistyped(edit rng, rows[0])] + rows[1..])
+    misled = game.trial.standing().survivors
+    game.send(today, if rng.chance(0.5) { rows[..1] } else { rows[..] })
+    game.events.add(:correction)
+    if game.trial.standing().survivors.any(ad => not misled.has(ad)) {
+      game.events.add(:drop_undone)
+    }
+  }
+
+  // Whatever was mistyped on the way, the trial ends with the platform's true figures.
+  for row in platform.rows {
+    tally = game.trial.ledger.ads[row.ad][row.day]
+    expect (Int(tally.spend), Int(tally.clicks), tally.purchases())
+      == (row.spend, row.clicks, row.purchases)
+  }
+
+  expect game.trial.ledger.spent() == platform.rows.sum(row => row.spend)
+  has_winner = game.model.latest().survivors.size == 1
+  expect results.of_trial(game.trial).outcome == if has_winner { :winner } else { :tie }
+  game.events.add(if has_winner { :winner } else { :tie })
+  if game.trial.standing().round.number > 3 { game.events.add(:extra_round) }
+  game.events
+}
+
+test "a messy trial goes as the plain model says" (seed: u64) { _ = play(seed) }
+
+test "messy trials have every kind of event, along with skips, refunds, idle days and corrections" {
+  mess: List<Event> = [:skip, :refund, :idle_day, :correction]
+  trials = List
+    .filled_by(300, seed => play(u64(seed)))
+    .filter(events => mess.all(each => events.has(each)))
+  for event in Event.all { expect trials.count(events => events.has(event)) >= 5 }
+}

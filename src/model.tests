@@ -1,0 +1,192 @@
+// A slow, plain coach, written from README.md and NOTES.md. It calls none of the real one's logic,
+// and has to stay that way, so that one slip can't change both.
+import ./coach { Phase, Round }
+import ./compare { Totals }
+import ./drops { Grounds }
+import ./terms { Terms }
+
+pub data Sent { ad: Int, day: Int, spend: Int, clicks: Int, purchases: Int }
+
+// One ad's clicks on one day, with a delay for each of its purchases.
+data Cell { spend: Int = 0, clicks: Int = 0, delays: List<Int> = [] }
+
+pub data Verdict { day: Int, phase: Phase, round: Round, survivors: List<Int> }
+
+pub data Match {
+  ad: Int,
+  rival: Int,
+  days: List<Int>,
+  totals: Totals,
+  rival_totals: Totals,
+  odds: F64,
+}
+
+pub type Model { terms: Terms, cells: Map<(Int, Int), Cell> = Map(), verdicts: List<Verdict> }
+
+pub fn Model.new(take terms: Terms) -> Model {
+  var model = Model { terms, verdicts: [] }
+  survivors = List.filled_by(model.terms.ads.size, ad => Int(ad))
+  round = model.round(1, 0, survivors.size)
+  model.verdicts.push(Verdict { day: -1, phase: :running, round, survivors })
+  model
+}
+
+pub fn Model.latest(self) -> Verdict { @verdicts[@verdicts.size - 1] }
+
+// Takes in a report's figures. A correction also takes back its date's verdict.
+pub fn Model.record(edit self, today: Int, rows: [Sent]) {
+  if @latest().day == today { _ = @verdicts.pop() }
+  for row in rows {
+    possible = List.filled_by(today - @latest().day, back => today - back - row.day)
+    delay = possible.first_where(days => days <= @terms.window_days) else min(possible[0], 90)
+    edit cell = @cells.get_or_insert((row.ad, row.day), Cell {})
+    (cell.spend, cell.clicks) = (row.spend, row.clicks)
+    cell.delays.truncate(row.purchases)
+    cell.delays.grow_to(row.purchases, delay)
+  }
+}
+
+fn Model.cell(self, ad: Int, day: Int) -> Cell { @cells.get((ad, day)) else Cell {} }
+
+pub fn Model.spent(self) -> Int { @cells.values().sum(cell => cell.spend) }
+pub fn Model.left(self) -> Int { max(@terms.budget_cents - @spent(), 0) }
+
+fn Model.delays(self, is_wanted: fn(Int, Int) -> Bool) -> List<Int> {
+  var delays = List<Int>()
+  for (ad, day), cell in @cells {
+    if is_wanted(ad, day) { delays.extend(cell.delays) }
+  }
+
+  delays.sorted()
+}
+
+// How long it takes for this share of some sorted delays to pass.
+fn quantile(delays: [Int], parts: Int, whole: Int) -> Int {
+  if delays.is_empty() { 0 } else { delays[(delays.size * parts).ceil_div(whole) - 1] }
+}
+
+// Returns the wait, and the usual delay if it has been learned.
+pub fn Model.delay(self, today: Int) -> (Int, Int?) {
+  settled = @delays((_, day) => day + @terms.window_days <= today)
+  var wait = quantile(settled, 9, 10)
+  for ad in 0..@terms.ads.size {
+    wait = max(wait, quantile(@delays((of, _) => of == ad), 3, 4))
+  }
+
+  if settled.size < 20 { return (max(wait, @terms.window_days), none) }
+  (wait, quantile(settled, 1, 2))
+}
+
+fn Model.totals(self, ad: Int, days: [Int]) -> Totals {
+  cells = days.map(day => @cell(ad, day))
+  Totals {
+    spend_cents: cells.sum(cell => cell.spend),
+    clicks: cells.sum(cell => cell.clicks),
+    purchases: cells.sum(cell => cell.delays.size),
+  }
+}
+
+// The chance that a day's purchases would be split as they were, if the rival's money went
+// `advantage` times as far.
+fn chance(own: Cell, rival: Cell, advantage: F64) -> F64 {
+  share = F64(own.spend) / (F64(own.spend) + F64(rival.spend) * advantage)
+  share.pow(F64(own.delays.size)) * (1.0 - share).pow(F64(rival.delays.size))
+}
+
+pub fn Model.compare(self, ad: Int, rival: Int, last_judged: Int) -> Match {
+  days = List
+    .filled_by(max(last_judged + 1, 0), day => Int(day))
+    .filter(day => @cell(ad, day).spend > 0 and @cell(rival, day).spend > 0)
+  var odds = 0.0
+  for advantage in [1.25, 1.5, 2.0, 3.0, 5.0] {
+    var ratio = 1.0
+    for day in days {
+      (own, other) = (@cell(ad, day), @cell(rival, day))
+      ratio *= chance(own, other, advantage) / chance(own, other, 1.0)
+    }
+
+    odds += ratio / 5.0
+  }
+
+  Match { ad, rival, days, totals: @totals(ad, days), rival_totals: @totals(rival, days), odds }
+}
+
+fn Model.is_judged_through(self, last_day: Int, last_judged: Int) -> Bool {
+  var spent = 0
+  for day in 0..=last_day {
+    cents = List.filled_by(@terms.ads.size, ad => @cell(ad, day).spend).sum()
+    if cents > 0 and spent < @terms.budget_cents and day > last_judged { return false }
+    spent += cents
+  }
+
+  true
+}
+
+fn rounds_for(ads: Int) -> Int { [1, 2, 4, 8, 16].count(fewer => fewer < ads) }
+
+fn Model.round(self, number: Int, first_day: Int, entrants: Int) -> Round {
+  rounds = (rounds_for(@terms.ads.size) - number + 1).clamp(1, rounds_for(entrants))
+  days = min(@left().ceil_div(@terms.daily_cents), 366 - first_day).ceil_div(rounds)
+  Round { number, first_day, last_day: first_day + days - 1, entrants }
+}
+
+// Makes the day's verdict, and returns the ads that it drops. Equal odds can round either way, so
+// `choices` has the ad and the rival to take at each drop, if theirs are as good as any.
+pub fn Model.decide(edit self, today: Int, choices: [(Int, Int)]) -> List<(Grounds, Match)> {
+  var verdict = Verdict { ..@latest(), day: today }
+  last_judged = today - @delay(today).0
+  is_spending = today < verdict.round.last_day and @left() > 0
+  can_go_on = @left() >= min(@terms.daily_cents, @terms.budget_cents) and today < 365
+  is_judged =
+    @is_judged_through(if can_go_on { verdict.round.last_day } else { today }, last_judged)
+  ends_round = not is_spending and is_judged and can_go_on
+
+  var dropped = List<(Grounds, Match)>()
+  while verdict.survivors.size > 1 {
+    rivals = verdict.survivors.size - 1
+    worst = @worst(verdict.survivors, last_judged, choices.get(dropped.size))
+    has_no_place = ends_round and rivals >= 2 and 2 * rivals >= verdict.round.entrants
+    is_clear = worst.odds >= 20.0 * F64(rivals)
+    if not is_clear and not (has_no_place and worst.odds >= 3.0) { break }
+    verdict.survivors.retain(ad => ad != worst.ad)
+    dropped.push((if is_clear { :clearly_worse } else { :trailing }, worst))
+  }
+
+  if verdict.survivors.size == 1 {
+    verdict.phase = :finished
+  } else if is_spending {
+    verdict.phase = :running
+  } else if ends_round {
+    verdict.phase = :running
+    verdict.round = @round(verdict.round.number + 1, today + 1, verdict.survivors.size)
+  } else {
+    verdict.phase = if is_judged { :finished } else { :waiting }
+  }
+
+  @verdicts.push(verdict)
+  dropped
+}
+
+fn Model.worst(self, ads: [Int], last_judged: Int, choice: (Int, Int)?) -> Match {
+  matches = ads.flat_map(ad => {
+    ads.filter(rival => rival != ad).map(rival => @compare(ad, rival, last_judged))
+  })
+
+  worst = matches.max_by(each => each.odds) else panic("there are two ads")
+  matches.first_where(each => choice == (each.ad, each.rival) and are_close(each.odds, worst.odds))
+    else worst
+}
+
+pub fn are_close(a: F64, b: F64) -> Bool { (a / b - 1.0).abs() < 1e-9 }
+
+// Deals out the next day's cents one at a time.
+pub fn Model.plan(self) -> List<Int> {
+  var plan = List.filled(@terms.ads.size, 0)
+  verdict = @latest()
+  if verdict.phase is not :running { return plan }
+  for cent in 0..min(@terms.daily_cents, @left()) {
+    plan[verdict.survivors[cent % verdict.survivors.size]] += 1
+  }
+
+  plan
+}
