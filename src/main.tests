@@ -131,8 +131,40 @@ test "a client's link shows the result and its reasons, with names escaped" with
     _ = send_report(ann, path, 3, [row(0, 0, 500), row(1, 0, 500, 20)])
     page = anonymous().get(link)
     expect page.contains("“ad1” wins") and page.contains("Clearly worse than “ad1”")
+    expect page.contains("<h2>Winner</h2>\n<dl><dt>ad1</dt><dd></dd></dl>")
     expect page.contains("<b>Boots") and not page.body.contains("<b>Boots")
     expect page.header("cache-control") == "no-store"
+  })
+}
+
+test "after a restart, the client's page has each tied or dropped ad with its own reason"
+    with scenarios {
+  with_server(() => {
+    ann = sign_up("ann")
+    path = open_trial(ann, samples.terms(ads: 4, budget: 40_000))
+    link = new_link(ann, path)
+    first = List.filled_by(4, ad => row(ad, 0, 2_500, [12, 0, 5, 13][ad]))
+    expect send_report(ann, path, 4, first).json_at("decision.dropped") == `["ad1","ad2"]`
+    _ = send_report(ann, path, 8, [row(0, 5, 15_000, 31), row(3, 5, 15_000, 30)])
+    kill()
+    start([])
+
+    results = ann.get("{path}/results")
+    reasons = ["survivors.0", "survivors.1", "eliminations.0", "eliminations.1"].map(
+      each => results.text_at("{each}.reason")
+    )
+    expect reasons[0].contains("“ad0” spent 175.00 for 43 purchases, and “ad3” spent 175.00")
+    expect reasons[1].contains("“ad3” spent 175.00 for 43 purchases, and “ad0” spent 175.00")
+    expect reasons[2].starts_with("Clearly worse than “ad3”") and reasons[2].contains("“ad1” spent")
+    expect reasons[3].contains("trailing “ad3”") and reasons[3].contains("“ad2” spent 25.00 for 5 ")
+
+    page = anonymous().get(link)
+    expect page.contains("2 ads are tied")
+    tied = "<dt>ad0</dt><dd>{reasons[0]}</dd><dt>ad3</dt><dd>{reasons[1]}</dd>"
+    expect page.contains("<h2>Tied</h2>\n<dl>{tied}</dl>")
+    dropped =
+      [1, 2].map(ad => "<dt>ad{ad} <small>2026-01-05</small></dt><dd>{reasons[ad + 1]}</dd>")
+    expect page.contains("<h2>Dropped</h2><dl>{dropped.join("")}</dl>")
   })
 }
 

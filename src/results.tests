@@ -53,3 +53,14 @@ test "totals that favor the dropped ad are explained" {
   expect results.eliminations[0].ad == "ad0"
   expect results.eliminations[0].reason.contains("The totals hide this")
 }
+
+test "a tied ad is set beside the survivor that came closest to beating it" {
+  rows: List<Row> = [row(0, 0, 40_000, 40), row(1, 0, 40_000, 50), row(2, 0, 40_000, 45)]
+  recent = [row(0, 4, 9_000, 70), row(1, 4, 9_000, 1)]
+  reasons =
+    results_after(samples.terms(ads: 3), [rows + recent]).survivors.map(each => each.reason else "")
+  expect reasons[0].ends_with(
+    "“ad0” spent 400.00 for 40 purchases, and “ad1” spent 400.00 for 50 purchases."
+  )
+  expect reasons[1].ends_with("and “ad2” spent 400.00 for 45 purchases.")
+}

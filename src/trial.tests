@@ -74,3 +74,13 @@ test "skipping reports doesn't get an ad dropped before its slow buyers come" {
   trial.report(10, [row(0, 0, 5_000, 4), row(0, 5, 5_000), row(1, 5, 5_000, 15)])
   expect trial.decisions[1].delay.wait_days == 10 and trial.standing().survivors == [0, 1]
 }
+
+test "purchases that a typo took away come back with the correction's date" {
+  var trial = Trial(samples.terms(window: 3))
+  trial.report(0, [row(0, 0, 5_000, 20), row(1, 0, 5_000, 20)])
+  trial.report(3, [row(0, 1, 0), row(1, 1, 0), row(0, 0, 5_000, 2)])
+  expect trial.standing().survivors == [1] and trial.decisions[1].delay.wait_days == 0
+
+  trial.report(3, [row(0, 0, 5_000, 20)])
+  expect trial.standing().survivors == [0, 1] and trial.decisions[1].delay.wait_days == 3
+}
