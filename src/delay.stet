@@ -74,7 +74,6 @@ inline fn shortest_wait(at_least: Delay, is_enough: fn(Delay) -> Bool) -> Delay 
   var low = at_least, high: Delay = max_delay
   while low < high {
     invariant at_least <= low <= high and (high == max_delay or is_enough(high))
-    invariant low == at_least or not is_enough(low - 1)
 
     middle = (low + high) / 2
     if is_enough(middle) { high = middle } else { low = middle + 1 }

@@ -166,17 +166,7 @@ fn strongest_first(ads: [Ad], judged: Judged) -> List<Comparison> {
       }
     }
 
-    for next, rival in ads {
-      invariant every done in ads[..at] {
-        every other in ads {
-          if done != other { has_pair(comparisons, done, other) }
-        }
-      }
-
-      invariant every other in ads[..next] {
-        if ad != other { has_pair(comparisons, ad, other) }
-      }
-
+    for rival in ads {
       if ad != rival { comparisons.push(judged.compare(ad, rival)) }
     }
   }

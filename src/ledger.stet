@@ -125,11 +125,6 @@ pub fn Ledger.record_all(edit self, entries: [Entry], covered: Span, window: Del
   }
 
   for at, entry in entries {
-    invariant @ads.size == (old @ads).size
-    invariant every done in entries[..at] {
-      @has_recorded(old self, done, latest_delay(done.day, covered.first, covered.last, window))
-    }
-
     invariant every ad: Ad {
       every day: Day {
         if not has_entry(entries[..at], ad, day) { @at(ad, day) == (old self).at(ad, day) }

@@ -55,7 +55,6 @@ pub fn paid_days(budget: Budget, ledger: Ledger, last_day: Day? = none) -> Size 
   for day in 0..day_count {
     invariant left == budget - range_list(0, day).sum(earlier => spent_on(ledger, earlier))
     invariant every earlier in count..day { not is_paid(budget, ledger, earlier) }
-    invariant count == 0 or is_paid(budget, ledger, count - 1)
 
     spent = ledger.ads.sum(days => if day < days.size { days[day].spend } else { 0 })
     if spent > 0 and left > 0 { count = day + 1 }

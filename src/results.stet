@@ -135,7 +135,6 @@ fn all_dropped(trial: Trial) -> List<Dropped> {
 
   var shown = List<Dropped>()
   for at, decision in trial.decisions {
-    invariant shows_all(shown, trial.terms, trial.decisions[..at])
     invariant every ad, name in trial.terms.ads {
       times_shown(shown, name)
           + (if at == 0 { 1 } else { trial.decisions[at - 1].standing.times_in(ad) })

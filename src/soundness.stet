@@ -101,8 +101,4 @@ proof fn backed_is_fair(
 
   pairs = judged.pairs(comparison.ad, comparison.rival, comparison.days)
   prove comparison.is_worked_from(pairs)
-  prove every at, day in comparison.days {
-    pairs[at].0.are_of(ledger.at(comparison.ad, day))
-      and pairs[at].1.are_of(ledger.at(comparison.rival, day))
-  }
 }

@@ -129,7 +129,14 @@ pub fn Trial.record(edit self, report: Report, now: Moment) {
 
   covered = Span { first: day_after(@decisions), last: today }
   @ledger.record_all(entries, covered, @terms.window_days)
-  @decisions.push(coach.decide(@terms, @ledger, standing_after(@terms, @decisions), today))
+  before = standing_after(@terms, @decisions)
+  decision = coach.decide(@terms, @ledger, before, today)
+
+  // The ads that were out stay out, since a decision only takes survivors away.
+  prove every earlier in @decisions { stays_out(earlier.eliminations, before) }
+  prove every ad in decision.standing.survivors { before.survivors.has(ad) }
+  prove every earlier in @decisions { stays_out(earlier.eliminations, decision.standing) }
+  @decisions.push(decision)
 }
 
 // Whether this has an earlier version's terms and decisions, unless it corrects just the latest.
