@@ -42,7 +42,7 @@ pub fn Decision.action(self) -> Action {
 pub fn opening(terms: Terms) -> Standing {
   claim result.is_among(terms.ads.size) and result.survivors.size == terms.ads.size
   claim every ad in 0..terms.ads.size { result.times_in(ad) == 1 }
-  claim result.phase is :running
+  claim result.phase is :running and result.round.entrants == terms.ads.size
 
   Standing {
     phase: :running,

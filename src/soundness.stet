@@ -7,6 +7,7 @@ pub spec fn Decision.is_sound(self, terms: Terms, ledger: Ledger, before: Standi
   @delay == delay.estimate(ledger, @day, terms.window_days)
     and (every each in @eliminations { is_fair(each.comparison, ledger, @day, @delay.wait_days) })
     and @has_earned_labels(before)
+    and (@standing.round == before.round or @standing.round.entrants == @standing.survivors.size)
     and @keeps_no_loser(ledger)
     and @is_well_timed(terms, ledger, before)
 }
