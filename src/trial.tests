@@ -84,3 +84,39 @@ test "purchases that a typo took away come back with the correction's date" {
   trial.report(3, [row(0, 0, 5_000, 20)])
   expect trial.standing().survivors == [0, 1] and trial.decisions[1].delay.wait_days == 3
 }
+
+// Reports each day up to this one, with 10.00 spent by each ad that's running. `delays` has a delay
+// for each purchase that an ad gets from a day's clicks, and is none if it didn't run.
+fn Trial.run_through(edit self, last: Int, delays: fn(Ad, Int) -> List<Int>?) {
+  for today in 0..=last {
+    if @standing().phase is :finished { return }
+    var rows = List<Row>()
+    for ad in 0..@terms.ads.size {
+      for day in 0..=today {
+        rows.push(match delays(ad, day) {
+          some(days) => row(ad, day, 1_000, Count(days.count(delay => day + delay <= today)))
+          none => row(ad, day, 0)
+        })
+      }
+    }
+
+    @report(today, rows)
+  }
+}
+
+test "an ad's recent quick buyers don't hide its slow ones" {
+  // Ad 0 is the best, with four purchases a day to the others' three, but three take 28 days.
+  var trial = Trial(samples.terms(ads: 12, budget: 1_680_000, daily: 12_000, window: 30))
+  trial.run_through(30, (ad, _) => if ad == 0 { [0, 28, 28, 28] } else { [0, 0, 0] })
+  expect trial.standing().survivors.has(0) and trial.decisions[30].delay.wait_days == 28
+}
+
+test "an ad that starts late isn't judged by its rival's quick buyers" {
+  // Ad 0 is twice as good, but it's approved a week late, and its buyers take five days.
+  var trial = Trial(samples.terms(daily: 2_000, window: 7))
+  trial.run_through(20, (ad, day) => {
+    if ad == 1 { List.filled(5, 0) } else if day >= 7 { List.filled(10, 5) } else { none }
+  })
+
+  expect trial.standing().survivors == [0]
+}
