@@ -30,9 +30,14 @@ spec fn is_long_enough(ledger: Ledger, today: Day, window: Delay, wait: Int) -> 
   10 * settled_within(ledger, today, window, wait) >= 9 * settled
     and (settled >= 20 or wait >= window)
     and every days in ledger.ads {
+      closed = days.first_items(max(today - window + 1, 0))
       4 * bought_within(days, wait) >= 3 * bought_within(days, max_delay)
+        and 4 * bought_within(closed, wait) >= 3 * bought_within(closed, max_delay)
+        and (wait >= window or has_spent(closed) or not has_spent(days))
     }
 }
+
+spec fn has_spent(days: [Tally]) -> Bool { any tally in days { tally.spend > 0 } }
 
 // `today` is the last day that has been reported.
 pub fn estimate(ledger: Ledger, today: Day, window: Delay) -> Estimate {
