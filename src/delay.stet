@@ -30,14 +30,16 @@ spec fn is_long_enough(ledger: Ledger, today: Day, window: Delay, wait: Int) -> 
   10 * settled_within(ledger, today, window, wait) >= 9 * settled
     and (settled >= 20 or wait >= window)
     and every days in ledger.ads {
-      closed = days.first_items(max(today - window + 1, 0))
+      own_settled = days.first_items(max(today - window + 1, 0))
       4 * bought_within(days, wait) >= 3 * bought_within(days, max_delay)
-        and 4 * bought_within(closed, wait) >= 3 * bought_within(closed, max_delay)
-        and (wait >= window or has_spent(closed) or not has_spent(days))
+        and 4 * bought_within(own_settled, wait) >= 3 * bought_within(own_settled, max_delay)
+        and (wait >= window or has_spent(own_settled) or not has_spent(days))
     }
 }
 
-spec fn has_spent(days: [Tally]) -> Bool { any tally in days { tally.spend > 0 } }
+spec fn has_spent(days: [Tally]) -> Bool {
+  any tally in days { tally.spend > 0 }
+}
 
 // `today` is the last day that has been reported.
 pub fn estimate(ledger: Ledger, today: Day, window: Delay) -> Estimate {
@@ -48,10 +50,17 @@ pub fn estimate(ledger: Ledger, today: Day, window: Delay) -> Estimate {
   settled_purchases = all_arrived(ledger, settled_days, max_delay)
   is_learned = settled_purchases >= purchases_to_learn
 
-  // The second test protects an ad whose buyers are slow, and too few to show in the total.
-  wait_days = shortest_wait(if is_learned { 0 } else { window }, wait => {
+  // Nothing is known yet about the buyers of an ad that started late.
+  has_newcomer =
+    ledger.ads.any(days => has_run(days) and not has_run(days.first_items(settled_days)))
+
+  // The tests of each ad protect one whose buyers are slow, and too few to show in the total. Its
+  // recent days can only add to the wait, since they'd make its slow buyers look rare.
+  wait_days = shortest_wait(if is_learned and not has_newcomer { 0 } else { window }, wait => {
     10 * all_arrived(ledger, settled_days, wait) >= 9 * settled_purchases
-      and ledger.ads.all(days => 4 * arrived(days, wait) >= 3 * arrived(days, max_delay))
+      and ledger.ads.all(days => {
+        have_most_arrived(days.first_items(settled_days), wait) and have_most_arrived(days, wait)
+      })
   })
 
   median =
@@ -61,6 +70,12 @@ pub fn estimate(ledger: Ledger, today: Day, window: Delay) -> Estimate {
 
 // How many of a trial's days, from its start, are at least `age` days before `today`.
 pub fn days_aged(today: Day, age: Delay) -> Size { max(today - age + 1, 0) }
+
+fn has_run(days: [Tally]) -> Bool { days.any(tally => tally.spend > 0) }
+
+fn have_most_arrived(days: [Tally], wait: Delay) -> Bool {
+  4 * arrived(days, wait) >= 3 * arrived(days, max_delay)
+}
 
 fn arrived(days: [Tally], wait: Delay) -> Int {
   claim result == bought_within(days, wait)

@@ -70,7 +70,14 @@ pub fn Model.delay(self, today: Int) -> (Int, Int?) {
   settled = @delays((_, day) => day + @terms.window_days <= today)
   var wait = quantile(settled, 9, 10)
   for ad in 0..@terms.ads.size {
+    own_settled = @delays((of, day) => of == ad and day + @terms.window_days <= today)
+    wait = max(wait, quantile(own_settled, 3, 4))
     wait = max(wait, quantile(@delays((of, _) => of == ad), 3, 4))
+
+    first_day = List.filled_by(today + 1, day => @cell(ad, day)).find_where(cell => cell.spend > 0)
+    if first_day is some(day) and day + @terms.window_days > today {
+      wait = max(wait, @terms.window_days)
+    }
   }
 
   if settled.size < 20 { return (max(wait, @terms.window_days), none) }
