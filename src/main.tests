@@ -90,6 +90,23 @@ test "a report is answered with a decision and the next day's money" with scenar
   })
 }
 
+test "a report with no purchases in it does no harm once it's corrected, even after a restart"
+    with scenarios {
+  with_server(() => {
+    ann = sign_up("ann")
+    path = open_trial(ann, samples.terms())
+    bought = [row(0, 0, 500, 20), row(1, 0, 500, 20)]
+    idle = [row(0, 2, 0), row(1, 2, 0)]
+    _ = send_report(ann, path, 1, bought)
+    expect send_report(ann, path, 60, [row(0, 0, 500), row(1, 0, 500)] + idle).status() == 200
+    kill()
+    start([])
+
+    expect send_report(ann, path, 60, bought).json_at("decision.delay")
+      == `{"wait_days":1,"usual_days":1,"settled_purchases":40}`
+  })
+}
+
 test "two corrections at the same time are both kept" with scenarios {
   with_server(() => {
     ann = sign_up("ann")

@@ -75,14 +75,14 @@ test "skipping reports doesn't get an ad dropped before its slow buyers come" {
   expect trial.decisions[1].delay.wait_days == 10 and trial.standing().survivors == [0, 1]
 }
 
-test "purchases that a typo took away come back with the correction's date" {
+test "purchases that a typo took away come back with their own dates" {
   var trial = Trial(samples.terms(window: 3))
   trial.report(0, [row(0, 0, 5_000, 20), row(1, 0, 5_000, 20)])
   trial.report(3, [row(0, 1, 0), row(1, 1, 0), row(0, 0, 5_000, 2)])
   expect trial.standing().survivors == [1] and trial.decisions[1].delay.wait_days == 0
 
   trial.report(3, [row(0, 0, 5_000, 20)])
-  expect trial.standing().survivors == [0, 1] and trial.decisions[1].delay.wait_days == 3
+  expect trial.standing().survivors == [0, 1] and trial.decisions[1].delay.wait_days == 0
 }
 
 // Reports each day up to this one, with 10.00 spent by each ad that's running. `delays` has a delay
