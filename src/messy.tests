@@ -12,16 +12,21 @@ import ./views
 // What happened in a trial, to show that the random ones reach the cases that matter.
 type Event = skip | refund | idle_day | correction | drop_undone | cut | extra_round | winner | tie
 
-type Play { trial: Trial, model: Model, events: Set<Event> = Set() }
+// `careful` is the same trial, but is never sent a typo.
+type Play { trial: Trial, careful: Trial, model: Model, events: Set<Event> = Set() }
 
-fn Play.send(edit self, today: Int, sent: [Sent]) {
+fn record(edit trial: Trial, today: Int, sent: [Sent]) {
   rows = sent.map(each => Row {
     ..samples.row(each.ad, each.day, Cents(each.spend), Count(each.purchases)),
     clicks: Count(each.clicks),
   })
 
+  trial.record(samples.report(today, rows), date(today + 1).start_of_day())
+}
+
+fn Play.send(edit self, today: Int, sent: [Sent]) {
   earlier = @trial.decisions.filter(decision => decision.day < today)
-  @trial.record(samples.report(today, rows), date(today + 1).start_of_day())
+  record(edit @trial, today, sent)
   expect @trial.decisions[..@trial.decisions.size - 1] == earlier
 
   @model.record(today, sent)
@@ -101,13 +106,29 @@ fn mistyped(edit rng: Rng, row: Sent) -> Sent {
   }
 }
 
+// Her tries at a correction may be wrong too, and spoil rows that hadn't changed.
+fn Play.send_with_typos(edit self, edit rng: Rng, today: Int, rows: [Sent], all_rows: [Sent]) {
+  @send(today, [mistyped(edit rng, rows[0])] + rows[1..])
+  tries = rng.below(3)
+  spoiled = all_rows.filter(row => row == rows[0] or (tries > 0 and rng.chance(0.4)))
+  for _ in 0..tries { @send(today, spoiled.map(row => mistyped(edit rng, row))) }
+
+  misled = @trial.standing().survivors
+  @send(
+    today,
+    if rng.chance(0.5) { spoiled } else { spoiled + rows.filter(row => not spoiled.has(row)) },
+  )
+  @events.add(:correction)
+  if @trial.standing().survivors.any(ad => not misled.has(ad)) { @events.add(:drop_undone) }
+}
+
 fn play(seed: u64) -> Set<Event> {
   var rng = random.new(seed)
   (ads, daily, window) = (rng.between(2, 6), rng.between(1, 300), rng.below(5))
   terms = samples.terms(ads, rng.between(1, 16 * daily), daily, window)
   rates = List.filled_by(ads, _ => [0.1, 0.4, 0.4, 0.7][rng.below(4)])
   var platform = Platform { rng: random.new(seed +% 1), window, rates }
-  var game = Play { trial: Trial(terms), model: Model(terms) }
+  var game = Play { trial: Trial(terms), careful: Trial(terms), model: Model(terms) }
 
   while game.trial.standing().phase is not :finished {
     (first, plan, reported) = (game.trial.next_day(), game.trial.allocations(), copy platform.rows)
@@ -126,16 +147,14 @@ fn play(seed: u64) -> Set<Event> {
     if rows.any(row => row.day == first and row.spend == 0) { game.events.add(:idle_day) }
     if rows.is_empty() or rng.chance(0.75) {
       game.send(today, rows)
-      continue
+    } else {
+      game.send_with_typos(edit rng, today, rows, platform.rows)
     }
 
-    game.send(today, [mistyped(edit rng, rows[0])] + rows[1..])
-    misled = game.trial.standing().survivors
-    game.send(today, if rng.chance(0.5) { rows[..1] } else { rows[..] })
-    game.events.add(:correction)
-    if game.trial.standing().survivors.any(ad => not misled.has(ad)) {
-      game.events.add(:drop_undone)
-    }
+    // Typos that have been corrected leave no mark on any decision, or on the delay that it
+    // learned.
+    record(edit game.careful, today, rows)
+    expect game.trial.decisions == game.careful.decisions
   }
 
   // Whatever was mistyped on the way, the trial ends with the platform's true figures.
