@@ -24,7 +24,7 @@
 - A second report for the latest date corrects it, and that date's decision is made afresh, even if it dropped an ad or finished the trial. An earlier date gets 409, and so does a later one once the trial has finished.
 - Days may be skipped. A purchase is then dated as late as it could have come, within the window if it could have come within it. A plan covers only the day after the latest report.
 - A lower purchase total takes back the latest purchases first. A purchase after the window still counts, and its delay is recorded as 90 days at most.
-- Purchases that a typo took away come back with the correction's date, so the wait can end up longer than if there had been no typo.
+- Purchases that a typo took away keep their dates if that date's report is corrected. If they only come back in a later date's report, they count as new.
 - Odd cents go to the survivors that are listed first.
 - A round lasts a fixed number of days, or until the budget is gone. Unspent money goes to later rounds, and pays for extra ones while a full day's is left.
 - Clicks after a round's last day don't hold up the next round. Those that the budget paid for do hold up a tie.

@@ -59,7 +59,7 @@ Make the client's link. Its `path` opens in a browser, with no account.
 
 Proved, for every call that returns:
 - **Reports.** A report is accepted exactly when its rows name the trial's ads and days, and it meets the rules for reports in NOTES.md. Each of its rows is then recorded, and every other figure is left as it was. A refused report leaves the trial as it was, and no report changes another date's decision. When a date ends in a time zone is only tested.
-- **The delay.** A new purchase is dated as late as it could have come, within the window if it could have come within it, and at most 90 days. The others keep their dates. The waiting time meets the conditions above, and a day less wouldn't. Which purchases a refund takes back, and the median that's shown, are only tested.
+- **The delay.** A new purchase is dated as late as it could have come, within the window if it could have come within it, and at most 90 days. The others keep their dates, and so do any that a report took away and its correction puts back. The waiting time meets the conditions above, and a day less wouldn't. Which purchases a refund takes back, and the median that's shown, are only tested.
 - **Comparing.** An elimination cites, once each, exactly the days that were at least the waiting time old and on which both ads spent money. Its totals and its evidence come from those days' figures alone, as they stood then. The formula for the evidence is only tested.
 - **Dropping.** *Clearly worse* and *trailing* each have the evidence given above. A trailing ad only goes once its round is over and the round's paid clicks can be judged, and never takes the field below half or below two. No ad is kept that's clearly worse than another survivor. Which ad goes first, that its rival was still in, and that every trailing ad that could be cut is cut, are only tested.
 - **Waiting and ties.** A new round waits for the last one's paid clicks. A tie waits for every paid click, and only comes when the year is up or less than a day's money is left. The coach only waits while one of those clicks is too recent. A round's length is only tested.
@@ -69,4 +69,4 @@ Proved, for every call that returns:
 
 Checked on every write: a trial keeps its terms and its earlier decisions, and a member has at most 200 trials.
 
-Also only tested: that each route saves and sends what the proved code worked out, the checks on a trial's terms, crashes and simultaneous reports. Random whole trials, which mix skipped days, corrections, refunds, overspending and days without spending, are compared after every report with a plain model of the coach. Last, there's how well the method picks. That is tried on 200 simulated trials for each case, with twelve ads and about 500 purchases in all. An ad twice as good as the rest won 189 and was never dropped. One that was a quarter better never won, and was dropped in 20. Twelve equal ads always tied.
+Also only tested: that each route saves and sends what the proved code worked out, the checks on a trial's terms, crashes and simultaneous reports. Random whole trials, which mix skipped days, corrections, refunds, overspending and days without spending, are compared after every report with a plain model of the coach, and with the same trial without its typos. Last, there's how well the method picks. That is tried on 200 simulated trials for each case, with twelve ads and about 500 purchases in all. An ad twice as good as the rest won 189 and was never dropped. One that was a quarter better never won, and was dropped in 20. Twelve equal ads always tied.

@@ -9,7 +9,16 @@ pub type Count = Int where 0 <= it <= 1_000_000_000
 pub data Arrival { delay: Delay, purchases: Count }
 
 // What came of one ad's clicks on one day. `arrivals` is in the order they were reported.
-pub data Tally { spend: Cents = 0, clicks: Count = 0, arrivals: List<Arrival> = [] }
+pub data Tally {
+  spend: Cents = 0,
+  clicks: Count = 0,
+  arrivals: List<Arrival> = [],
+  lowered: Box<Lowered>? = none,  // It's boxed because few tallies have one.
+}
+
+// The arrivals as they stood before a report through `day` lowered their total. That may have been
+// a typo, so a correction for that day starts from these.
+pub data Lowered { day: Day, arrivals: List<Arrival> }
 
 pub fn Tally.purchases(self) -> Int { @arrivals.sum(arrival => arrival.purchases) }
 
@@ -17,6 +26,11 @@ spec fn bought(arrivals: [Arrival]) -> Int { arrivals.sum(arrival => arrival.pur
 
 spec fn bought_after(arrivals: [Arrival], delay: Int) -> Int {
   arrivals.sum(arrival => if arrival.delay == delay { arrival.purchases } else { 0 })
+}
+
+// The arrivals that a report through this day starts from.
+spec fn Tally.known_on(self, day: Int) -> [Arrival] {
+  if @lowered is some(lowered) and lowered.day == day { lowered.arrivals } else { @arrivals }
 }
 
 // Whether `now` is what `was` becomes when a report gives this total, and dates new purchases at
@@ -40,10 +54,33 @@ spec fn is_dated(was: [Arrival], now: [Arrival], total: Int, delay: Int) -> Bool
     }
 }
 
+// Whether this is what `was` becomes when a report through `today` gives this total. Purchases that
+// it takes back keep their dates for a correction of that report, and for no other.
+spec fn Tally.follows(self, was: Tally, today: Int, total: Int, delay: Int) -> Bool {
+  opaque
+
+  known = was.known_on(today)
+  is_dated(known, @arrivals, total, delay)
+    and @known_on(today) == (if total < bought(known) { known } else { @arrivals[..] })
+    and every other: Day { other == today or @known_on(other) == @arrivals }
+}
+
+fn Tally.report_purchases(edit self, today: Day, total: Count, delay: Delay) {
+  claim @follows(old self, today, total, delay)
+  claim @spend == old @spend and @clicks == old @clicks
+
+  if @lowered.take() is some(lowered) and lowered.day == today { @arrivals = lowered.arrivals }
+  if total < @purchases() {
+    @lowered = Box.of(Lowered { day: today, arrivals: @arrivals })
+  }
+
+  @set_purchases(total, delay)
+}
+
 // A lower total is a refund or a correction, and takes back the latest arrivals first.
 fn Tally.set_purchases(edit self, total: Count, delay: Delay) {
   claim is_dated(old @arrivals, @arrivals, total, delay)
-  claim @spend == old @spend and @clicks == old @clicks
+  claim @spend == old @spend and @clicks == old @clicks and @lowered == old @lowered
 
   var kept = List<Arrival>(), left = total
   for at, arrival in @arrivals {
@@ -102,12 +139,13 @@ pub spec fn latest_delay(clicked: Int, first: Int, last: Int, window: Int) -> In
   if first <= clicked + window <= last { window } else { min(last - clicked, 90) }
 }
 
-// Whether this ledger holds an entry's figures, with the purchases that `was` lacks at this delay.
-pub spec fn Ledger.has_recorded(self, was: Ledger, entry: Entry, delay: Int) -> Bool {
+// Whether this ledger holds the figures of an entry that was reported through `today`, with the
+// purchases that `was` lacks at this delay.
+pub spec fn Ledger.has_recorded(self, was: Ledger, entry: Entry, today: Int, delay: Int) -> Bool {
   (then, now) = (was.at(entry.ad, entry.day), @at(entry.ad, entry.day))
   now.spend == entry.spend
     and now.clicks == entry.clicks
-    and is_dated(then.arrivals, now.arrivals, entry.purchases, delay)
+    and now.follows(then, today, entry.purchases, delay)
 }
 
 // Records a report's entries, which are each for a different ad or day.
@@ -115,7 +153,12 @@ pub fn Ledger.record_all(edit self, entries: [Entry], covered: Span, window: Del
   proved require are_distinct(entries)
   claim @ads.size == (old @ads).size
   claim every entry in entries {
-    @has_recorded(old self, entry, latest_delay(entry.day, covered.first, covered.last, window))
+    @has_recorded(
+      old self,
+      entry,
+      covered.last,
+      latest_delay(entry.day, covered.first, covered.last, window),
+    )
   }
 
   claim every ad: Ad {
@@ -150,7 +193,12 @@ pub spec fn are_distinct(entries: [Entry]) -> Bool {
 fn Ledger.record(edit self, entry: Entry, covered: Span, window: Delay) {
   require entry.ad < @ads.size, entry.day <= covered.last
   claim @ads.size == (old @ads).size
-  claim @has_recorded(old self, entry, latest_delay(entry.day, covered.first, covered.last, window))
+  claim @has_recorded(
+    old self,
+    entry,
+    covered.last,
+    latest_delay(entry.day, covered.first, covered.last, window),
+  )
   claim every ad: Ad {
     every day: Day {
       if ad != entry.ad or day != entry.day { @at(ad, day) == (old self).at(ad, day) }
@@ -162,7 +210,7 @@ fn Ledger.record(edit self, entry: Entry, covered: Span, window: Delay) {
   edit tally = days[entry.day]
   tally.spend = entry.spend
   tally.clicks = entry.clicks
-  tally.set_purchases(entry.purchases, arrival_delay(entry.day, covered, window))
+  tally.report_purchases(covered.last, entry.purchases, arrival_delay(entry.day, covered, window))
 }
 
 // A new purchase was made on one of the covered days. This takes the latest, so that a skipped

@@ -21,7 +21,12 @@ pub data Match {
   odds: F64,
 }
 
-pub type Model { terms: Terms, cells: Map<(Int, Int), Cell> = Map(), verdicts: List<Verdict> }
+pub type Model {
+  terms: Terms,
+  cells: Map<(Int, Int), Cell> = Map(),
+  earlier_cells: Map<(Int, Int), Cell> = Map(),  // As they were before the latest date's reports.
+  verdicts: List<Verdict>,
+}
 
 pub fn Model.new(take terms: Terms) -> Model {
   var model = Model { terms, verdicts: [] }
@@ -35,12 +40,13 @@ pub fn Model.latest(self) -> Verdict { @verdicts[@verdicts.size - 1] }
 
 // Takes in a report's figures. A correction also takes back its date's verdict.
 pub fn Model.record(edit self, today: Int, rows: [Sent]) {
-  if @latest().day == today { _ = @verdicts.pop() }
+  if @latest().day == today { _ = @verdicts.pop() } else { @earlier_cells = @cells }
   for row in rows {
     possible = List.filled_by(today - @latest().day, back => today - back - row.day)
     delay = possible.first_where(days => days <= @terms.window_days) else min(possible[0], 90)
     edit cell = @cells.get_or_insert((row.ad, row.day), Cell {})
     (cell.spend, cell.clicks) = (row.spend, row.clicks)
+    cell.delays = @earlier_cells.get((row.ad, row.day))?.delays else []
     cell.delays.truncate(row.purchases)
     cell.delays.grow_to(row.purchases, delay)
   }

@@ -173,6 +173,7 @@ spec fn Trial.has_recorded(self, was: Trial, row: Row, through: Date) -> Bool {
       and @ledger.has_recorded(
         was.ledger,
         entry,
+        last,
         ledger.latest_delay(entry.day, first, last, @terms.window_days),
       )
   }
