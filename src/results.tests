@@ -64,3 +64,21 @@ test "a tied ad is set beside the survivor that came closest to beating it" {
   )
   expect reasons[1].ends_with("and “ad2” spent 400.00 for 45 purchases.")
 }
+
+test "a win doesn't call a cut's evidence weaker, since it can be the stronger" {
+  // Ad 0 has two rivals, so odds of 32 only trail. That leaves ad 1 with one, so its 27 are clear.
+  rows: List<Row> = [row(0, 0, 5_000, 0), row(1, 0, 4_700, 0), row(2, 0, 5_000, 9)]
+  results = results_after(samples.terms(ads: 3), [rows])
+  expect results.eliminations.map(each => each.grounds) == [:trailing, :clearly_worse]
+  expect results.eliminations[0].reason.contains("about 32 times")
+  expect results.eliminations[1].reason.contains("about 27 times")
+  expect not results.summary.contains("weaker")
+}
+
+test "ads that ran together only on recent days aren't said never to have done so" {
+  // Ad 0 used up the budget before ad 1 was approved, and both were left running.
+  rows: List<Row> = [row(0, 0, 10_000, 4), row(1, 0, 0), row(0, 3, 500, 1), row(1, 3, 500, 1)]
+  results = results_after(samples.terms(budget: 10_000), [rows])
+  expect results.outcome == :tie
+  for each in results.survivors { expect each.reason?.contains("never ran") == false }
+}
