@@ -82,3 +82,22 @@ test "ads that ran together only on recent days aren't said never to have done s
   expect results.outcome == :tie
   for each in results.survivors { expect each.reason?.contains("never ran") == false }
 }
+
+test "what a tie says of the days that ads shared is true, whichever days each of them ran" {
+  // Days 0 and 1 are old enough to judge, and day 2 isn't. The first cent uses up the budget.
+  days: List<Int> = [0, 1, 2]
+  ran = List.filled_by(3, _ => days.filter(_ => each(false, true)))
+  if ran.all(own => not own.has(0) and not own.has(1)) { return }
+
+  rows =
+    List.filled_by(3, ad => days.map(day => row(ad, day, if ran[ad].has(day) { 100 } else { 0 })))
+  results = results_after(samples.terms(ads: 3, budget: 1), [rows.flat_map(own => own)])
+  expect results.outcome == :tie
+  for ad, survivor in results.survivors {
+    reason = survivor.reason else ""
+    shared = ran[ad].filter(day => ran.count(other => other.has(day)) >= 2)
+    expect reason.contains("never ran") == shared.is_empty()
+    expect reason.contains("too recent") == (shared == [2])
+    expect reason.contains("on which both ran") == shared.any(day => day < 2)
+  }
+}
