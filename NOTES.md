@@ -2,7 +2,7 @@
 
 ## Open questions about the spec
 - **What makes one ad better?** Taken to be more purchases for the money, and not for each click.
-- **How sure must a drop be?** A small budget seldom settles twelve ads. So the end of a round may cut an ad on weaker evidence, and its reason says so. The last rival only goes on clear evidence.
+- **How sure must a drop be?** A small budget seldom settles twelve ads. So the end of a round may cut an ad without clear evidence, and its reason says so. The last rival only goes on clear evidence.
 - **Does waiting cost money?** Taken to be no: between rounds every ad is paused, and the plan is all zeros.
 - **What if the ad platform spends more than was planned?** The report is accepted, since the money is gone. The excess is shown, and nothing is planned past the budget.
 - **When did a purchase come, if reports were skipped and its window had closed?** Taken to be as late as it could have, since an earlier guess can get an ad dropped too soon. After a long gap, a few such purchases can make the coach wait up to 90 days.
@@ -28,6 +28,6 @@
 - Odd cents go to the survivors that are listed first.
 - A round lasts a fixed number of days, or until the budget is gone. Unspent money goes to later rounds, and pays for extra ones while a full day's is left.
 - Clicks after a round's last day don't hold up the next round. Those that the budget paid for do hold up a tie.
-- An ad that never ran beside another can't be dropped, so it ends in a tie that says so.
+- An ad that never ran beside another on a day that's judged can't be dropped, so it ends in a tie that says so.
 - A trial's terms can't be changed. It has 2 to 32 ads, which may run for 366 days from its start. A member has at most 200 trials.
 - Amounts have no currency. A client's link is shown once, and ends with its trial or its owner's account.

@@ -2,10 +2,10 @@
 import json { Json }
 import time { Date }
 import ./coach { Decision }
-import ./compare { Judged, Totals }
+import ./compare { Comparison, Judged, Totals }
 import ./delay
 import ./drops { Elimination, Grounds }
-import ./terms { Terms }
+import ./terms { Ad, Terms }
 import ./trial { Trial }
 import ./wording
 
@@ -113,14 +113,25 @@ fn tied(trial: Trial) -> List<Survivor> {
 
   last = trial.decisions.last() else panic("only a decision finishes a trial")
   judged = Judged(trial.ledger, delay.days_aged(last.day, last.delay.wait_days))
-  last.standing.survivors.map(ad => {
-    comparisons = last.standing.survivors
-      .filter(rival => rival != ad)
-      .map(rival => judged.compare(ad, rival))
-      .filter(comparison => not comparison.days.is_empty())
-    hardest = comparisons.max_by(comparison => comparison.evidence)
-    Survivor { ad: trial.terms.ads[ad], reason: wording.why_tied(trial.terms.ads, hardest) }
+  reported = Judged(trial.ledger, last.day + 1)
+  survivors = last.standing.survivors
+  survivors.map(ad => {
+    fair = comparisons(judged, ad, survivors)
+    reason = match fair.max_by(comparison => comparison.evidence) {
+      some(hardest) => wording.why_tied(trial.terms.ads, hardest)
+      none => wording.why_uncompared(has_met: not comparisons(reported, ad, survivors).is_empty())
+    }
+
+    Survivor { ad: trial.terms.ads[ad], reason }
   })
+}
+
+// Compares an ad with each other survivor that it ran beside on any of these days.
+fn comparisons(days: Judged, ad: Ad, survivors: [Ad]) -> List<Comparison> {
+  survivors
+    .filter(rival => rival != ad)
+    .map(rival => days.compare(ad, rival))
+    .filter(comparison => not comparison.days.is_empty())
 }
 
 fn all_dropped(trial: Trial) -> List<Dropped> {

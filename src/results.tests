@@ -29,13 +29,13 @@ test "a reason cites only the days that were shared and old enough" {
       + "That's about 20 times likelier if “ad1” is better than if they're equal."
 }
 
-test "a win owns up to the ads that were cut on weaker evidence" {
+test "a win owns up to the ads that were cut for trailing" {
   first: List<Row> = [row(0, 0, 900, 0), row(1, 0, 900, 4), row(2, 0, 900, 5)]
   second: List<Row> = [row(1, 5, 900), row(2, 5, 900), row(1, 1, 900, 0), row(2, 1, 900, 40)]
   results = results_after(samples.terms(ads: 3), [first, second])
   expect results.eliminations.map(each => each.grounds) == [:trailing, :clearly_worse]
   expect results.eliminations[0].reason.contains("may have been bad luck")
-  expect results.summary.contains("1 ad went out earlier on weaker evidence")
+  expect results.summary.ends_with("1 ad was cut for trailing, which may have been bad luck.")
 }
 
 test "a slight lead is a tie, and an ad that never ran is said not to have been compared" {

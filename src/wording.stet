@@ -16,10 +16,16 @@ pub fn why_dropped(names: [Name], elimination: Elimination) -> Text {
 }
 
 // `hardest` is the strongest evidence that any other survivor has against this one.
-pub fn why_tied(names: [Name], hardest: Comparison?) -> Text {
-  match hardest {
-    some(comparison) => "No other survivor was clearly better. {figures(names, comparison)}"
-    none => "It never ran on the same day as another survivor, so it couldn't be compared."
+pub fn why_tied(names: [Name], hardest: Comparison) -> Text {
+  "No other survivor was clearly better. {figures(names, hardest)}"
+}
+
+// `has_met` says whether it ran beside another survivor at all.
+pub fn why_uncompared(has_met: Bool) -> Text {
+  if has_met {
+    "It only ran beside another survivor on days too recent to judge, so it couldn't be compared."
+  } else {
+    "It never ran on the same day as another survivor, so it couldn't be compared."
   }
 }
 
@@ -31,8 +37,8 @@ pub fn win(winner: Str, eliminations: [Elimination]) -> Text {
     return "“{winner}” wins. Every other ad was dropped on clear evidence."
   }
 
-  ads = cuts.with_noun("ad", "ads")
-  "“{winner}” wins. It clearly beat its last rival, but {ads} went out earlier on weaker evidence."
+  doubt = "{cuts.with_noun("ad was", "ads were")} cut for trailing, which may have been bad luck"
+  "“{winner}” wins. It clearly beat its last rival, but {doubt}."
 }
 
 pub fn tie(survivors: Size) -> Text {
