@@ -6,6 +6,16 @@
 - **Does waiting cost money?** Taken to be no: between rounds every ad is paused, and the plan is all zeros.
 - **What if the ad platform spends more than was planned?** The report is accepted, since the money is gone. The excess is shown, and nothing is planned past the budget.
 - **When did a purchase come, if reports were skipped and its window had closed?** Taken to be as late as it could have, since an earlier guess can get an ad dropped too soon. After a long gap, a few such purchases can make the coach wait up to 90 days.
+- **How many slow buyers may be missed?** Taken to be 1 in 10 overall, and 1 in 4 of one ad's. At 50 purchases a day, an equal ad with 18% slow buyers loses. An ad whose slow buyers haven't shown on any day yet is also judged too soon. Always waiting out the window would be safe, but slower.
+- **Which purchase was refunded?** Totals don't say, so it's taken to be the latest. Many refunds can erase the slow buyers, and shorten the wait. Refunds could be reported separately.
+- **May anyone sign up?** Taken to be yes. But 200 small reports can make one account hold 130 MB, and once memory is full, everyone's reports get 507. On a public address, it needs invitations or a quota of bytes.
+- **Can a report be withdrawn?** Taken to be no. One with too late a `through` can't be undone, and may drop an ad. Nor is there a route that lists the recorded rows.
+- **Did ads run on skipped days?** Taken to be no, unless rows say so. If she leaves out a weekend's rows, that money is planned again. A report could be made to list every day that it covers.
+- **What of an ad that can't be compared?** Taken to stay in. One that the platform rejected keeps its share of each plan and forces a tie. So does a poor one whose only rival was dropped first. She could be allowed to withdraw an ad.
+- **Is part of a day's money worth a round?** Taken to be no. So 199.00 at 100.00 a day ends after one round, with 99.00 unspent.
+- **May a cut settle the trial?** Taken to be yes. It lowers the bar for the last rival, which can then be clearly worse on the same day, at lower odds than the ad that was cut.
+- **Is each purchase a separate buyer?** Taken to be yes, so eight purchases from one click can win a trial. The ad account should count one for each click.
+- **Should a tie explain lopsided totals?** Taken to be no. It can show 29 purchases against 181 for the same money, if one ad spent more on a day that was good for both.
 
 ## Rules that must always hold
 1. No ad is dropped on the strength of clicks too recent to judge.
@@ -21,7 +31,7 @@
 - A date can be reported once it has ended at the trial's UTC offset, which doesn't follow daylight saving.
 - A report for a new date needs a row on the plan's date for each ad that the plan gave money, with zeros if it didn't run. Rows for other ads and dates are accepted, and count against the budget.
 - A row may have more purchases than clicks, but none without a click. A report can't have two rows for one ad and date.
-- A second report for the latest date corrects it, and that date's decision is made afresh, even if it dropped an ad or finished the trial. An earlier date gets 409, and so does a later one once the trial has finished.
+- A second report for the latest date corrects it, and that date's decision is made afresh, even if it dropped an ad or finished the trial. The first report's rows stand unless they're sent again. An earlier date gets 409, and so does a later one once the trial has finished.
 - Days may be skipped. A purchase is then dated as late as it could have come, within the window if it could have come within it. A plan covers only the day after the latest report.
 - A lower purchase total takes back the latest purchases first. A purchase after the window still counts, and its delay is recorded as 90 days at most.
 - Purchases that a typo took away keep their dates if that date's report is corrected. If they only come back in a later date's report, they count as new.

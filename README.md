@@ -53,13 +53,13 @@ Make the client's link. Its `path` opens in a browser, with no account.
 - **Rounds.** The budget is spread over as many rounds as it takes to halve the ads down to one, which is four for twelve. Survivors share each day's money equally. After a round the ads pause until its clicks can be judged.
 - **Comparing.** Two ads' purchases are weighed against their spending, day by day. The evidence is how many times likelier the figures are if the rival is better than if the two are equal.
 - **Dropping.** On any day, an ad is *clearly worse* at evidence of 20 times the number of its rivals. As a new round begins, ads that are *trailing* at evidence of 3 are cut too, down to half the field and never below two.
-- **The end.** The last ad left wins. If the money runs out first, the survivors tie, once every click that the budget paid for can be judged.
+- **The end.** The last ad left wins. If a round leaves less than a day's money, or the year is up, the survivors tie, once every click that the budget paid for can be judged.
 
 ## What's proved, and what's tested
 
 Proved, for every call that returns:
 - **Reports.** A report is accepted exactly when its rows name the trial's ads and days, and it meets the rules for reports in NOTES.md. Each of its rows is then recorded, and every other figure is left as it was. A refused report leaves the trial as it was, and no report changes another date's decision. When a date ends in a time zone is only tested.
-- **The delay.** A new purchase is dated as late as it could have come, within the window if it could have come within it, and at most 90 days. The others keep their dates, and so do any that a report took away and its correction puts back. The waiting time meets the conditions above, and a day less wouldn't. Which purchases a refund takes back, and the median that's shown, are only tested.
+- **The delay.** A new purchase is dated as late as it could have come, within the window if it could have come within it, and at most 90 days. The others keep their dates, and so do any that a report took away and its correction puts back. The waiting time meets the conditions above, and a day less wouldn't. That doesn't prove it long enough for an ad's real buyers, which is only tested, on ads whose buyers are the same every day. Which purchases a refund takes back, and the median that's shown, are only tested.
 - **Comparing.** An elimination cites, once each, exactly the days that were at least the waiting time old and on which both ads spent money. Its totals and its evidence come from those days' figures alone, as they stood then. The formula for the evidence is only tested.
 - **Dropping.** *Clearly worse* and *trailing* each have the evidence given above. A trailing ad only goes once its round is over and the round's paid clicks can be judged, and never takes the field below half or below two. No ad is kept that's clearly worse than another survivor. Which ad goes first, that its rival was still in, and that every trailing ad that could be cut is cut, are only tested.
 - **Waiting and ties.** A new round waits for the last one's paid clicks. A tie waits for every paid click, and only comes when the year is up or less than a day's money is left. The coach only waits while one of those clicks is too recent. A round's length is only tested.
