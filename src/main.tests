@@ -5,6 +5,7 @@ import server/access_test { Customer }
 import server/request_search
 import server/scenarios { Reply, TestClient, anonymous, as_user, kill, start, wait }
 import server/two_worlds
+import ./ledger { Cents, Count }
 import ./report { Row }
 import ./samples { row }
 import ./terms { Terms }
@@ -87,6 +88,22 @@ test "a report is answered with a decision and the next day's money" with scenar
 
     expect send_report(ann, path, 4, []).text_at("status") == "finished"
     expect ann.get("{path}/results").text_at("outcome") == "tie"
+  })
+}
+
+test "a report that skips days has to say what was spent on them" with scenarios {
+  with_server(() => {
+    ann = sign_up("ann")
+    path = open_trial(ann, samples.terms(budget: 40_000))
+    first = [row(0, 0, 5_000, 2), row(1, 0, 5_000, 2)]
+    refused = send_report(ann, path, 2, first)
+    expect refused.status() == 400 and refused.text_at("field") == "rows"
+    expect refused.text_at("message") == "rows: needs a row for “ad0” on 2026-01-02"
+    expect ann.get(path).int_at("remaining_cents") == 40_000
+
+    (spend, purchases, left) = each((5_000, 2, 10_000), (0, 0, 30_000))
+    later = List.filled_by(4, at => row(at % 2, 1 + at / 2, Cents(spend), Count(purchases)))
+    expect send_report(ann, path, 2, first + later).int_at("remaining_cents") == left
   })
 }
 
