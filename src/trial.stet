@@ -105,6 +105,13 @@ pub fn Trial.record(edit self, report: Report, now: Moment) {
 
   claim succeeds == (old self).accepts(report, now)
 
+  // While the plan gives an ad money, no day passes without a row that says what it spent.
+  claim every ad, cents in (old self).allocations() {
+    every day in (old self).next_day()..min(@next_day(), 366) {
+      cents == 0 or any row in report.rows { row.is_for(@terms, ad, day) }
+    }
+  }
+
   // Each row is recorded, and every other figure is left as it was.
   claim if succeeds {
     every row in report.rows { @has_recorded(old self, row, report.through) }

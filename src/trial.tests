@@ -42,6 +42,21 @@ test "reports go forward, and a row that's sent again is counted once" {
   expect refusal(trial, 0, []) == "stale_report"
 }
 
+test "whichever rows she leaves out, money that the ads spent is never planned again" {
+  // The daily two cents go to ads 0 and 1, which spend them on every day. Ad 2 gets nothing.
+  var trial = Trial(samples.terms(ads: 3, budget: 100, daily: 2))
+  if each(false, true) { trial.report(0, [row(0, 0, 1), row(1, 0, 1)]) }
+  (first, days) = (trial.next_day(), each(1..=4))
+  ran = List.filled_by(2 * days, at => row(at % 2, first + at / 2, 1))
+  sent = ran.filter(_ => each(false, true))
+  trial.report(first + days - 1, sent.reversed()) catch e {
+    expect e.status == 400 and sent != ran
+    return
+  }
+
+  expect trial.remaining() == 100 - 2 * (first + days)
+}
+
 test "the last day gets what's left, and an overspent budget gives nothing" {
   var trial = Trial(samples.terms(budget: 15_001))
   expect trial.allocations() == [5_000, 5_000]
