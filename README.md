@@ -41,7 +41,7 @@ Make the client's link. Its `path` opens in a browser, with no account.
 | `POST /trials` | Opens a trial. `window_days` is the ad account's conversion window (30 if left out), and `utc_offset_minutes` is its time zone (0) |
 | `GET /trials`, `DELETE /trials/:id` | Lists your trials, or deletes one |
 | `GET /trials/:id` | The round, the money, the latest decision with the learned delay, and the next day's plan |
-| `POST /trials/:id/reports` | Takes running totals by click date, as they stood at the end of `through`, and answers as the route above. **Send every row that has changed:** one that's left out is taken to have had no more purchases |
+| `POST /trials/:id/reports` | Takes running totals by click date, as they stood at the end of `through`, and answers as the route above. **Send every row that has changed:** one that's left out is taken to have had no more purchases. Each ad that the plan gave money needs a row on every date from the plan's through `through`, with zeros where it didn't run |
 | `GET /trials/:id/decisions` | Each report's decision |
 | `GET /trials/:id/results` | What the client sees, as JSON, with the dates behind each elimination |
 | `POST` or `DELETE /trials/:id/client-link` | Makes a link in place of any earlier one, or withdraws it |
@@ -58,7 +58,7 @@ Make the client's link. Its `path` opens in a browser, with no account.
 ## What's proved, and what's tested
 
 Proved, for every call that returns:
-- **Reports.** A report is accepted exactly when its rows name the trial's ads and days, and it meets the rules for reports in NOTES.md. Each of its rows is then recorded, and every other figure is left as it was. A refused report leaves the trial as it was, and no report changes another date's decision. When a date ends in a time zone is only tested.
+- **Reports.** A report is accepted exactly when its rows name the trial's ads and days, and it meets the rules for reports in NOTES.md. Each of its rows is then recorded, and every other figure is left as it was. No report moves a trial past one of its 366 days without a row for each ad that the plan gave money. A refused report leaves the trial as it was, and no report changes another date's decision. When a date ends in a time zone, and the message that names a missing row, are only tested.
 - **The delay.** A new purchase is dated as late as it could have come, within the window if it could have come within it, and at most 90 days. The others keep their dates, and so do any that a report took away and its correction puts back. The waiting time meets the conditions above, and a day less wouldn't. That doesn't prove it long enough for an ad's real buyers, which is only tested, on ads whose buyers are the same every day. Which purchases a refund takes back, and the median that's shown, are only tested.
 - **Comparing.** An elimination cites, once each, exactly the days that were at least the waiting time old and on which both ads spent money. Its totals and its evidence come from those days' figures alone, as they stood then. The formula for the evidence is only tested.
 - **Dropping.** *Clearly worse* and *trailing* each have the evidence given above. A trailing ad only goes once its round is over and the round's paid clicks can be judged, and never takes the field below half or below two. No ad is kept that's clearly worse than another survivor. Which ad goes first, that its rival was still in, and that every trailing ad that could be cut is cut, are only tested.

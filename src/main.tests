@@ -3,11 +3,11 @@ import json
 import tasks
 import server/access_test { Customer }
 import server/request_search
-import server/scenarios { Reply, TestClient, anonymous, as_user, kill, start, wait }
+import server/scenarios { Reply, TestClient, anonymous, as_user, checkpoint, kill, start, wait }
 import server/two_worlds
 import ./ledger { Cents, Count }
 import ./report { Row }
-import ./samples { row }
+import ./samples { row, with_zeros }
 import ./terms { Terms }
 
 fn with_server(scenario: fn()) { scenarios.run(main, scenario) }
@@ -107,15 +107,26 @@ test "a report that skips days has to say what was spent on them" with scenarios
   })
 }
 
+test "an ad that lacks a row is named exactly, and only to its owner" with scenarios {
+  with_server(() => {
+    (ann, since) = (sign_up("ann"), checkpoint())
+    name = `"Déjà vu" {date} {ad}`
+    path = open_trial(ann, Terms { ..samples.terms(), ads: ["ad0", name] })
+    expect send_report(ann, path, 0, [row(0, 0, 5)]).text_at("message")
+      == "rows: needs a row for “{name}” on 2026-01-01"
+    expect since.places_reached("Déjà vu").is_empty()
+  })
+}
+
 test "a report with no purchases in it does no harm once it's corrected, even after a restart"
     with scenarios {
   with_server(() => {
     ann = sign_up("ann")
     path = open_trial(ann, samples.terms())
     bought = [row(0, 0, 500, 20), row(1, 0, 500, 20)]
-    idle = [row(0, 2, 0), row(1, 2, 0)]
-    _ = send_report(ann, path, 1, bought)
-    expect send_report(ann, path, 60, [row(0, 0, 500), row(1, 0, 500)] + idle).status() == 200
+    blank = [row(0, 0, 500), row(1, 0, 500)]
+    _ = send_report(ann, path, 1, with_zeros(bought, 1, 1))
+    expect send_report(ann, path, 60, with_zeros(blank, 2, 60)).status() == 200
     kill()
     start([])
 
@@ -162,7 +173,7 @@ test "a client's link shows the result and its reasons, with names escaped" with
     link = new_link(ann, path)
     expect anonymous().get(link).contains("no result yet")
 
-    _ = send_report(ann, path, 3, [row(0, 0, 500), row(1, 0, 500, 20)])
+    _ = send_report(ann, path, 3, with_zeros([row(0, 0, 500), row(1, 0, 500, 20)], 1, 3))
     page = anonymous().get(link)
     expect page.contains("“ad1” wins") and page.contains("Clearly worse than “ad1”")
     expect page.contains("<h2>Winner</h2>\n<dl><dt>ad1</dt><dd></dd></dl>")
@@ -177,9 +188,10 @@ test "after a restart, the client's page has each tied or dropped ad with its ow
     ann = sign_up("ann")
     path = open_trial(ann, samples.terms(ads: 4, budget: 40_000))
     link = new_link(ann, path)
-    first = List.filled_by(4, ad => row(ad, 0, 2_500, [12, 0, 5, 13][ad]))
+    first = with_zeros(List.filled_by(4, ad => row(ad, 0, 2_500, [12, 0, 5, 13][ad])), 1, 4, ads: 4)
     expect send_report(ann, path, 4, first).json_at("decision.dropped") == `["ad1","ad2"]`
-    _ = send_report(ann, path, 8, [row(0, 5, 15_000, 31), row(3, 5, 15_000, 30)])
+    second = with_zeros([row(0, 5, 15_000, 31), row(3, 5, 15_000, 30)], 6, 8, ads: 4)
+    _ = send_report(ann, path, 8, second)
     kill()
     start([])
 
@@ -230,11 +242,14 @@ fn set_up_customer(name: Str) -> Customer {
   // This one is won at once, so that its decision and its result have the customer's name in them.
   loser = "{name}'s ad"
   won = open_trial(owner, Terms { ..samples.terms(), ads: [loser, "ad1"] })
-  reply = send_report(owner, won, 3, [Row { ..row(0, 0, 500), ad: loser }, row(1, 0, 500, 20)])
+  rows = with_zeros([row(0, 0, 500), row(1, 0, 500, 20)], 1, 3)
+    .map(each => if each.ad == "ad0" { Row { ..each, ad: loser } } else { each })
+  reply = send_report(owner, won, 3, rows)
   expect reply.text_at("decision.dropped.0") == loser
 
   path = open_trial(owner, Terms { ..samples.terms(), name: "{name}'s boots" })
-  expect send_report(owner, path, 3, [row(0, 0, 500, 1), row(1, 0, 500, 3)]).status() == 200
+  close = with_zeros([row(0, 0, 500, 1), row(1, 0, 500, 3)], 1, 3)
+  expect send_report(owner, path, 3, close).status() == 200
   expect owner.get(new_link(owner, path)).status() == 200
   Customer { people: [owner], leavers: [(spare, spare.new_request("POST", "/logout", ""))] }
 }
@@ -272,11 +287,9 @@ test "a client with a link to one of Ann's trials can't tell how another is goin
     (ann, client) = (sign_up("ann"), anonymous())
     (shown, hidden) = (open_trial(ann, samples.terms()), open_trial(ann, samples.terms()))
     (link, _) = (new_link(ann, shown), new_link(ann, hidden))
-    _ = send_report(ann, shown, 3, [row(0, 0, 500), row(1, 0, 500, 20)])
-    _ = worlds.secretly(owner: ann, outsiders: [client], () => send_report(ann, hidden, 3, [
-      row(0, 0, 500, 20),
-      row(1, 0, 500),
-    ]))
+    _ = send_report(ann, shown, 3, with_zeros([row(0, 0, 500), row(1, 0, 500, 20)], 1, 3))
+    secret = with_zeros([row(0, 0, 500, 20), row(1, 0, 500)], 1, 3)
+    _ = worlds.secretly(owner: ann, outsiders: [client], () => send_report(ann, hidden, 3, secret))
 
     expect client.get(link).status() == 200
   })

@@ -34,6 +34,16 @@ fn Play.send(edit self, today: Int, sent: [Sent]) {
   @check_view(today)
 }
 
+fn Play.check_acceptance(self, today: Int, sent: [Sent]) {
+  var trial = copy @trial
+  record(edit trial, today, sent) catch e {
+    expect e.status == 400 and not @model.is_complete(today, sent)
+    return
+  }
+
+  expect @model.is_complete(today, sent)
+}
+
 fn Play.check_drops(edit self, today: Int) {
   made = @trial.decisions[@trial.decisions.size - 1].eliminations
   choices = made.map(each => (Int(each.comparison.ad), Int(each.comparison.rival)))
@@ -74,6 +84,14 @@ fn Platform.run_ads(edit self, day: Int, plan: [Int]) {
       spend = max(cents, 1) * [0, 50, 100, 100, 100, 100, 110, 160][@rng.below(8)] / 100
       clicks = if spend == 0 and @rng.chance(0.7) { 0 } else { @rng.between(1, 50) }
       @rows.push(Sent { ad, day, spend, clicks, purchases: 0 })
+    }
+  }
+}
+
+fn Platform.pause_ads(edit self, day: Int, plan: [Int]) {
+  for ad, cents in plan {
+    if cents > 0 {
+      @rows.push(Sent { ad, day, spend: 0, clicks: 0, purchases: 0 })
     }
   }
 }
@@ -136,7 +154,12 @@ fn play(seed: u64) -> Set<Event> {
     today = first + if rng.chance(0.25) { rng.between(1, 6) } else { 0 }
     if today > first { game.events.add(:skip) }
     for day in first..=today {
-      if day == first or rng.chance(0.5) { platform.run_ads(day, plan) }
+      if day == first or rng.chance(0.5) {
+        platform.run_ads(day, plan)
+      } else {
+        platform.pause_ads(day, plan)
+      }
+
       platform.settle(day, edit game.events)
     }
 
@@ -144,6 +167,7 @@ fn play(seed: u64) -> Set<Event> {
     sends_all = rng.chance(0.2)
     var rows = platform.rows.filter(row => sends_all or not reported.has(row))
     rng.shuffle(edit rows)
+    game.check_acceptance(today, rows.filter(_ => rng.chance(0.9)))
     if rows.any(row => row.day == first and row.spend == 0) { game.events.add(:idle_day) }
     if rows.is_empty() or rng.chance(0.75) {
       game.send(today, rows)

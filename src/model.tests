@@ -38,6 +38,15 @@ pub fn Model.new(take terms: Terms) -> Model {
 
 pub fn Model.latest(self) -> Verdict { @verdicts[@verdicts.size - 1] }
 
+// Whether a report for a new date says what was spent on every day by each ad that has money.
+pub fn Model.is_complete(self, today: Int, rows: [Sent]) -> Bool {
+  every ad, cents in @plan() {
+    every day in @latest().day + 1..=min(today, 365) {
+      cents == 0 or rows.any(row => row.ad == ad and row.day == day)
+    }
+  }
+}
+
 // Takes in a report's figures. A correction also takes back its date's verdict.
 pub fn Model.record(edit self, today: Int, rows: [Sent]) {
   if @latest().day == today { _ = @verdicts.pop() } else { @earlier_cells = @cells }

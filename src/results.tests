@@ -1,11 +1,12 @@
 import ./report { Row }
 import ./samples { row }
 
-// The reports are for day 4 and each day after it.
+// The reports are for day 4 and each day after it, and have zeros where they have no row.
 fn results_after(terms: Terms, reports: [List<Row>]) -> Results {
   var trial = Trial(terms)
   for at, rows in reports {
-    trial.record(samples.report(4 + at, rows), samples.date(99).start_of_day())
+    all = samples.with_zeros(rows, trial.next_day(), 4 + at, terms.ads.size)
+    trial.record(samples.report(4 + at, all), samples.date(99).start_of_day())
   }
 
   of_trial(trial)

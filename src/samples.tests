@@ -31,3 +31,18 @@ pub fn row(ad: Ad, day: Int, spend: Cents, purchases: Count = 0) -> Row {
 }
 
 pub fn report(day: Int, rows: [Row]) -> Report { Report { through: date(day), rows } }
+
+// Adds a row of zeros for each ad and each day from `first` through `last` that has none.
+pub fn with_zeros(rows: [Row], first: Int, last: Int, ads: Size = 2) -> List<Row> {
+  var all = copy rows
+  for day in first..=last {
+    for ad in 0..ads {
+      zeros = Row { ..row(ad, day, 0), clicks: 0 }
+      if not rows.any(each => each.ad == zeros.ad and each.click_date == zeros.click_date) {
+        all.push(zeros)
+      }
+    }
+  }
+
+  all
+}

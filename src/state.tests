@@ -41,7 +41,10 @@ fn reported(reports: [(Int, Count)], terms: Terms = samples.terms()) -> Private<
   for (day, purchases) in reports {
     planned = [row(0, trial.next_day(), 500), row(1, trial.next_day(), 500)]
     late: List<Row> = if trial.decisions.is_empty() { [] } else { [row(1, 0, 500, purchases)] }
-    trial.record(samples.report(day, late + planned), samples.date(99).start_of_day())
+    trial.record(
+      samples.report(day, late + samples.with_zeros(planned, trial.next_day(), day)),
+      samples.date(99).start_of_day(),
+    )
   }
 
   Private("ann", trial)

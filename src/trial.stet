@@ -7,7 +7,7 @@ import ./drops { Elimination }
 import ./ledger { Entry, Ledger, Span }
 import ./money
 import ./report { Report, Row, invalid }
-import ./terms { Ad, Day, Terms }
+import ./terms { Ad, Day, Terms, max_days }
 
 pub type Trial {
   pub readonly terms: Terms,
@@ -162,7 +162,9 @@ spec fn Trial.accepts(self, report: Report, now: Moment) -> Bool {
   is_correction = @decisions.last()?.day == today
   is_next = today >= @next_day() and @standing().phase is not :finished
   has_planned_rows = every ad, cents in @allocations() {
-    cents == 0 or any row in report.rows { row.is_for(@terms, ad, @next_day()) }
+    every day in @next_day()..min(today + 1, 366) {
+      cents == 0 or any row in report.rows { row.is_for(@terms, ad, day) }
+    }
   }
 
   @terms.has_ended(report.through, now)
@@ -195,9 +197,32 @@ fn Trial.check_new_day(self, today: Day, entries: [Entry]) {
   if @standing().phase is :finished { fail error.conflict("the trial is over", code: "finished") }
 
   // Spending that was left out would be handed out a second time.
-  for ad, cents in @allocations() {
-    if cents > 0 and not entries.any(entry => entry.ad == ad and entry.day == planned_day) {
-      fail invalid("rows", "needs a row on the plan's date for each ad that the plan gave money")
+  if first_gap(entries, @allocations(), planned_day, min(today + 1, max_days)) is some((ad, day)) {
+    fail report.missing_row(@terms.ads[ad], @terms.date_of(day))
+  }
+}
+
+// Returns the earliest day in `first..end` on which an ad with money has no entry, and that ad.
+fn first_gap(entries: [Entry], allocations: [Int], first: Day, end: Day) -> (Ad, Day)? {
+  claim (result is none) == every ad, cents in allocations {
+    every day in first..end { cents <= 0 or ledger.has_entry(entries, ad, day) }
+  }
+
+  claim if result is some((lacking, gap)) {
+    first <= gap < end
+      and (allocations.get(lacking) else 0) > 0
+      and not ledger.has_entry(entries, lacking, gap)
+      and every ad, cents in allocations {
+        every day in first..gap { cents <= 0 or ledger.has_entry(entries, ad, day) }
+      }
+  }
+
+  sent = Set.of(entries.map(entry => (entry.ad, entry.day)))
+  for day in first..end {
+    for ad, cents in allocations {
+      if cents > 0 and not sent.has((ad, day)) { return (ad, day) }
     }
   }
+
+  none
 }

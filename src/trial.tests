@@ -1,6 +1,6 @@
 import ./ledger { Cents, Count }
 import ./report { Row }
-import ./samples { row }
+import ./samples { row, with_zeros }
 import ./terms { Ad }
 
 fn Trial.report(edit self, day: Int, rows: [Row]) {
@@ -21,7 +21,8 @@ fn refusal(trial: Trial, day: Int, rows: [Row]) -> Text? {
 test "a report with a bad date or row is refused" {
   trial = Trial(samples.terms())
   good: List<Row> = [row(0, 0, 10), row(1, 0, 10)]
-  expect refusal(trial, 499, good) is none
+  expect refusal(trial, 499, with_zeros(good, 1, 365)) is none
+  expect refusal(trial, 499, with_zeros(good, 1, 364)) == "rows"
   expect refusal(trial, 500, good) == "through"
   expect refusal(trial, -1, []) == "through"
   expect refusal(trial, 0, [row(0, 0, 10)]) == "rows"
@@ -50,7 +51,9 @@ test "whichever rows she leaves out, money that the ads spent is never planned a
   ran = List.filled_by(2 * days, at => row(at % 2, first + at / 2, 1))
   sent = ran.filter(_ => each(false, true))
   trial.report(first + days - 1, sent.reversed()) catch e {
-    expect e.status == 400 and sent != ran
+    missing = ran.first_where(one => not sent.has(one)) else panic("a full report was refused")
+    expect e.status == 400
+      and e.sentence()?.1 == [("date", "{missing.click_date}"), ("ad", missing.ad)]
     return
   }
 
@@ -68,7 +71,7 @@ test "the last day gets what's left, and an overspent budget gives nothing" {
 
 test "correcting a typo takes back the drop that it caused" {
   var trial = Trial(samples.terms())
-  trial.report(3, [row(0, 0, 5_000, 4), row(1, 0, 5_000, 55)])
+  trial.report(3, with_zeros([row(0, 0, 5_000, 4), row(1, 0, 5_000, 55)], 1, 3))
   expect trial.standing().survivors == [1] and trial.allocations() == [0, 0]
   expect refusal(trial, 4, []) == "finished"
 
@@ -85,15 +88,15 @@ test "no figures for recent clicks can get an ad dropped" (figures: [(Cents, Cou
 test "skipping reports doesn't get an ad dropped before its slow buyers come" {
   // The window is set too short: ad 1's buyers come at once, and ad 0's take ten days.
   var trial = Trial(samples.terms(window: 3))
-  trial.report(4, [row(0, 0, 5_000), row(1, 0, 5_000, 4)])
-  trial.report(10, [row(0, 0, 5_000, 4), row(0, 5, 5_000), row(1, 5, 5_000, 15)])
+  trial.report(4, with_zeros([row(0, 0, 5_000), row(1, 0, 5_000, 4)], 1, 4))
+  trial.report(10, with_zeros([row(0, 0, 5_000, 4), row(0, 5, 5_000), row(1, 5, 5_000, 15)], 6, 10))
   expect trial.decisions[1].delay.wait_days == 10 and trial.standing().survivors == [0, 1]
 }
 
 test "purchases that a typo took away come back with their own dates" {
   var trial = Trial(samples.terms(window: 3))
   trial.report(0, [row(0, 0, 5_000, 20), row(1, 0, 5_000, 20)])
-  trial.report(3, [row(0, 1, 0), row(1, 1, 0), row(0, 0, 5_000, 2)])
+  trial.report(3, with_zeros([row(0, 0, 5_000, 2)], 1, 3))
   expect trial.standing().survivors == [1] and trial.decisions[1].delay.wait_days == 0
 
   trial.report(3, [row(0, 0, 5_000, 20)])

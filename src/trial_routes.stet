@@ -1,4 +1,6 @@
 // The specialist's routes.
+import error
+import json { Json }
 import server/http { Created, Reply, Request, Response, SignedIn }
 import server/private_rows { Private }
 import server/verbs { Verbs }
@@ -20,8 +22,21 @@ pub fn add_routes(edit router: http.Router<Text>) {
 
   // A report may repeat every row of a trial's year.
   router.with(http.Options { max_body: 8 << 20, cpu: 2s }, group => {
-    group.write("POST /trials/:id/reports", add_report)
+    group.with_errors(explain, reports => reports.write("POST /trials/:id/reports", add_report))
   })
+}
+
+data Refusal is Json { error: Text, message: Text, field: Text }
+
+// Sends a refused field's sentence as the message, which `http.coded_errors` doesn't do.
+fn explain(_: Request, refusal: error.Error) -> Response {
+  (sentence, values) = refusal.sentence() else fail refusal
+  field = error.field_of(refusal)
+  if field == "" { fail refusal }
+
+  var message = "{field}: {sentence}"
+  for (name, value) in values { message = message.replace("\{{name}}", value) }
+  http.json(refusal.status, json.encode(Refusal { error: "bad_request", message, field }))
 }
 
 fn create(caller: SignedIn<Text>, request: Request, terms: Terms) -> Response {
