@@ -166,6 +166,70 @@ fn new_link(client: TestClient, path: Str) -> Text {
   client.post("{path}/client-link", "").text_at("path")
 }
 
+fn withdraw(client: TestClient, path: Str, day: Int) -> Reply {
+  client.delete("{path}/reports/{samples.date(day)}")
+}
+
+test "a mistyped date that crowned the wrong ad can be withdrawn, but only that one step"
+    with scenarios {
+  with_server(() => {
+    ann = sign_up("ann")
+    path = open_trial(ann, samples.terms(budget: 10_000))
+    first = send_report(ann, path, 0, [row(0, 0, 5_000), row(1, 0, 5_000, 9)])
+    expect first.text_at("decision.action") == "wait"
+    expect send_report(ann, path, 19, []).json_at("decision.dropped") == `["ad0"]`
+    link = new_link(ann, path)
+    expect anonymous().get(link).contains("“ad1” wins")
+
+    withdrawn = withdraw(ann, path, 19)
+    expect withdrawn.status() == 200 and withdrawn.body == ann.get(path).body
+    expect withdrawn.text_at("status") == "waiting"
+    expect withdrawn.text_at("plan.date") == "2026-01-02"
+    expect ann.get("{path}/decisions").int_at("decisions.size") == 1
+    expect anonymous().get(link).contains("no result yet")
+
+    for day in [19, 0, -1, 900] { expect withdraw(ann, path, day).status() == 409 }
+    for text in ["yesterday", "2026-02-30", "2026-1-1"] {
+      expect ann.delete("{path}/reports/{text}").status() == 400
+    }
+
+    expect ann.get(path).body == first.body
+    expect send_report(ann, path, 3, [row(0, 0, 5_000, 30)]).status() == 200
+    expect anonymous().get(link).contains("“ad0” wins")
+    expect withdraw(sign_up("bo"), path, 3).status() == 404
+    expect withdraw(ann, path, 3).status() == 200
+  })
+}
+
+test "a withdrawal takes back a date's corrections too, even after a restart" with scenarios {
+  with_server(() => {
+    ann = sign_up("ann")
+    path = open_trial(ann, samples.terms(budget: 40_000, window: 0))
+    kept = send_report(ann, path, 0, [row(0, 0, 5_000, 2), row(1, 0, 5_000, 2)])
+    second = [row(0, 1, 5_000, 2), row(1, 1, 5_000, 2), row(0, 0, 7_000, 1)]
+    expect send_report(ann, path, 1, second).int_at("remaining_cents") == 18_000
+    expect send_report(ann, path, 1, [row(1, 0, 5_000, 5)]).status() == 200
+    kill()
+    start([])
+
+    withdrawn = withdraw(ann, path, 1)
+    expect withdrawn.body == kept.body and withdrawn.int_at("remaining_cents") == 30_000
+    expect withdrawn.int_at("decision.delay.settled_purchases") == 4
+  })
+}
+
+test "withdrawing a trial's only report leaves it as it was opened" with scenarios {
+  with_server(() => {
+    ann = sign_up("ann")
+    opened = ann.post("/trials", json.encode(samples.terms()))
+    path = "/trials/{opened.text_at("id")}"
+    for _ in 0..2 {
+      expect send_report(ann, path, 0, [row(0, 0, 5_000, 2), row(1, 0, 5_000)]).status() == 200
+      expect withdraw(ann, path, 0).body == opened.body
+    }
+  })
+}
+
 test "a client's link shows the result and its reasons, with names escaped" with scenarios {
   with_server(() => {
     ann = sign_up("ann")
