@@ -1,5 +1,6 @@
 // These tests run the real server on a simulated network, disk and clock.
 import json
+import random
 import tasks
 import server/access_test { Customer }
 import server/request_search
@@ -226,6 +227,59 @@ test "withdrawing a trial's only report leaves it as it was opened" with scenari
     for _ in 0..2 {
       expect send_report(ann, path, 0, [row(0, 0, 5_000, 2), row(1, 0, 5_000)]).status() == 200
       expect withdraw(ann, path, 0).body == opened.body
+    }
+  })
+}
+
+// Any day's totals may rise or fall, and every day from `first` on has its rows.
+fn draw_rows(edit rng: random.Rng, first: Int, today: Int) -> List<Row> {
+  var rows = List<Row>()
+  for day in 0..=today {
+    for ad in 0..3 {
+      if day >= first or rng.chance(0.3) {
+        rows.push(row(ad, day, Cents(rng.below(3) * 1_000), Count(rng.below(8))))
+      }
+    }
+  }
+
+  rows
+}
+
+// All that can be read of a trial, apart from its id.
+fn everything(client: TestClient, path: Str) -> List<Text> {
+  reads = ["", "/decisions", "/results"].map(part => client.get("{path}{part}").body)
+  (reads + [anonymous().get(new_link(client, path)).body]).map(
+    body => body.replace(path.trim_prefix("/trials/"), "")
+  )
+}
+
+test "a trial reads and goes on like one that was never sent its withdrawn reports" (seed: u64)
+    with scenarios {
+  with_server(() => {
+    var rng = random.new(seed)
+    (ann, terms) = (sign_up("ann"), samples.terms(3, 30_000, 3_000, window: rng.below(3)))
+    path = open_trial(ann, terms)
+    var twin = open_trial(ann, terms), kept = List<(Int, List<Row>)>(), is_followed = true
+    for _ in 0..12 {
+      latest = kept.last()?.0 else -1
+      if rng.chance(0.35) {
+        expect withdraw(ann, path, latest).status() == if is_followed { 409 } else { 200 }
+        if not is_followed { kept.retain(((day, _)) => day != latest) }
+        is_followed = true
+        twin = open_trial(ann, terms)
+        for (day, rows) in kept { expect send_report(ann, twin, day, rows).status() == 200 }
+      } else {
+        day = if latest >= 0 and rng.chance(0.5) { latest } else { latest + rng.between(1, 3) }
+        rows = draw_rows(edit rng, latest + 1, day)
+        status = send_report(ann, path, day, rows).status()
+        expect status == send_report(ann, twin, day, rows).status()
+        if status == 200 {
+          kept.push((day, rows))
+          if day > latest { is_followed = false }
+        }
+      }
+
+      expect everything(ann, path) == everything(ann, twin)
     }
   })
 }
