@@ -9,7 +9,7 @@
 - **How many slow buyers may be missed?** Taken to be 1 in 10 overall, and 1 in 4 of one ad's. At 50 purchases a day, an equal ad with 18% slow buyers loses. An ad whose slow buyers haven't shown on any day yet is also judged too soon. Always waiting out the window would be safe, but slower.
 - **Which purchase was refunded?** Totals don't say, so it's taken to be the latest. Many refunds can erase the slow buyers, and shorten the wait. Refunds could be reported separately.
 - **May anyone sign up?** Taken to be yes. But 200 small reports can make one account hold 130 MB, and once memory is full, everyone's reports get 507. On a public address, it needs invitations or a quota of bytes.
-- **Can a report be withdrawn?** Taken to be no. One with too late a `through` can't be undone, and may drop an ad. Nor is there a route that lists the recorded rows.
+- **Can the recorded rows be listed?** Taken to be no. There's no route for it.
 - **What of an ad that can't be compared?** Taken to stay in. One that the platform rejected keeps its share of each plan and forces a tie. So does a poor one whose only rival was dropped first. She could be allowed to withdraw an ad.
 - **Is part of a day's money worth a round?** Taken to be no. So 199.00 at 100.00 a day ends after one round, with 99.00 unspent.
 - **May a cut settle the trial?** Taken to be yes. It lowers the bar for the last rival, which can then be clearly worse on the same day, at lower odds than the ad that was cut.
@@ -25,6 +25,7 @@
 6. A refused report changes nothing, and no report rewrites an earlier day's decision.
 7. Only I can see or change my trials. My client's link shows that one trial, until I withdraw it.
 8. While the plan gives an ad money, no day passes without my saying what it spent.
+9. A withdrawn report leaves no mark on any later decision or plan.
 
 ## Other rules
 - An ad ran on a day if it spent money on it. Free clicks aren't compared.
@@ -32,6 +33,8 @@
 - A report for a new date needs a row for each ad that the plan gave money, on every date from the plan's through `through`, with zeros where it didn't run. Otherwise it gets 400, naming the earliest missing date and the first ad that lacks it. Dates past the trial's 366 days need no rows. Rows for other ads and dates are accepted, and count against the budget.
 - A row may have more purchases than clicks, but none without a click. A report can't have two rows for one ad and date.
 - A second report for the latest date corrects it, and that date's decision is made afresh, even if it dropped an ad or finished the trial. The first report's rows stand unless they're sent again. An earlier date gets 409, and so does a later one once the trial has finished.
+- The latest date's report can be withdrawn, with all its corrections, even if it dropped an ad or finished the trial. The trial is then as if that date had never been reported, so the date before can be corrected again. The client's link is left as it is.
+- Withdrawal goes back one step only. A date gets 409 if it has no report, if a later date's accepted report has ever followed it, or if it was first reported before the service had withdrawals. A withdrawn date that's reported again starts afresh. Anything but a real date, as YYYY-MM-DD, gets 400. A refusal changes nothing.
 - A report may cover several days. A purchase is then dated as late as it could have come, within the window if it could have come within it. A plan covers only the day after the latest report.
 - A lower purchase total takes back the latest purchases first. A purchase after the window still counts, and its delay is recorded as 90 days at most.
 - Purchases that a typo took away keep their dates if that date's report is corrected. If they only come back in a later date's report, they count as new.

@@ -149,6 +149,27 @@ test "two corrections at the same time are both kept" with scenarios {
   })
 }
 
+test "of two withdrawals and a later report at the same time, none undoes another's work"
+    with scenarios {
+  with_server(() => {
+    ann = sign_up("ann")
+    path = open_trial(ann, samples.terms())
+    for day in 0..2 {
+      _ = send_report(ann, path, day, [row(0, day, 1), row(1, day, 1)])
+    }
+
+    statuses = simulate(only: [], () => tasks.map_index(3, at => {
+      if at < 2 { return withdraw(ann, path, 1).status() }
+      send_report(ann, path, 2, [row(0, 2, 10), row(1, 2, 10)]).status()
+    }))
+
+    // Once day 1 is withdrawn, the report lacks its rows. Once it's followed, it has to stay.
+    spent = ann.get(path).int_at("spent_cents")
+    expect (statuses.sorted(), spent)
+      == if statuses[2] == 200 { ([200, 409, 409], 24) } else { ([200, 400, 409], 2) }
+  })
+}
+
 test "whatever fails, an acknowledged report is kept, and a retry doesn't count it twice"
     with scenarios {
   with_server(() => {
@@ -368,6 +389,8 @@ fn set_up_customer(name: Str) -> Customer {
   path = open_trial(owner, Terms { ..samples.terms(), name: "{name}'s boots" })
   close = with_zeros([row(0, 0, 500, 1), row(1, 0, 500, 3)], 1, 3)
   expect send_report(owner, path, 3, close).status() == 200
+  expect withdraw(owner, path, 3).status() == 200
+  expect send_report(owner, path, 3, close).status() == 200
   expect owner.get(new_link(owner, path)).status() == 200
   Customer { people: [owner], leavers: [(spare, spare.new_request("POST", "/logout", ""))] }
 }
@@ -396,6 +419,7 @@ test "nobody else can tell that Ann has a trial" with scenarios {
     )
     for outsider in [bo, anonymous()] {
       _ = send_report(outsider, "/trials/{created.text_at("id")}", 0, [row(0, 0, 5), row(1, 0, 5)])
+      _ = withdraw(outsider, "/trials/{created.text_at("id")}", 0)
     }
   })
 }
@@ -409,7 +433,7 @@ test "a client with a link to one of Ann's trials can't tell how another is goin
     secret = with_zeros([row(0, 0, 500, 20), row(1, 0, 500)], 1, 3)
     _ = worlds.secretly(owner: ann, outsiders: [client], () => send_report(ann, hidden, 3, secret))
 
-    expect client.get(link).status() == 200
+    expect client.get(link).status() == 200 and withdraw(client, hidden, 3).status() == 401
   })
 }
 

@@ -50,7 +50,7 @@ pub State is saved_state.Stored {
     kept_true_owner = tx.keeps_rule("a trial belongs to the member who wrote it", true_owner)
     proved require kept_true_owner
 
-    // `Trial.record` is proved to keep this, but a route could save another trial in its place.
+    // A report or a withdrawal keeps to this, but a route could save another trial in its place.
     writer = access.writer_for(tx)
     keeps_history = trials.all_changes(before.trials, (_, old_row, new_row) => {
       was = access.read_trial(writer, old_row else return true)

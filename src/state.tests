@@ -36,7 +36,7 @@ test "a trial belongs to the member who wrote it" {
 }
 
 // Each pair is a report's day, and ad 1's purchases from day 0.
-fn reported(reports: [(Int, Count)], terms: Terms = samples.terms()) -> Private<Trial> {
+fn after_reports(reports: [(Int, Count)], terms: Terms = samples.terms()) -> Trial {
   var trial = Trial(terms)
   for (day, purchases) in reports {
     planned = [row(0, trial.next_day(), 500), row(1, trial.next_day(), 500)]
@@ -47,7 +47,11 @@ fn reported(reports: [(Int, Count)], terms: Terms = samples.terms()) -> Private<
     )
   }
 
-  Private("ann", trial)
+  trial
+}
+
+fn reported(reports: [(Int, Count)], terms: Terms = samples.terms()) -> Private<Trial> {
+  Private("ann", after_reports(reports, terms))
 }
 
 test "a trial keeps its terms and its earlier decisions" {
@@ -63,6 +67,26 @@ test "a trial keeps its terms and its earlier decisions" {
     (false, reported([(0, 0), (4, 1)], Terms { ..samples.terms(), name: "Hats" })),
   )
 
+  expect is_allowed_from(before, "ann", state => state.trials.put(("ann", "0"), replacement))
+    == is_fair
+}
+
+fn withdrawn(reports: [(Int, Count)], day: Int) -> Private<Trial> {
+  var trial = after_reports(reports)
+  trial.withdraw(samples.date(day))
+  Private("ann", trial)
+}
+
+test "only a withdrawal takes a decision away, and only the latest" {
+  var before = State {}
+  (is_fair, was, replacement) = each(
+    (true, reported([(0, 0), (4, 1)]), withdrawn([(0, 0), (4, 1)], 4)),
+    (false, reported([(0, 0), (4, 1)]), withdrawn([(0, 0)], 0)),
+    (false, withdrawn([(0, 0), (4, 1)], 4), withdrawn([(0, 0)], 0)),
+    (false, reported([(0, 0), (1, 0), (2, 0)]), withdrawn([(0, 0), (1, 1), (2, 0)], 2)),
+  )
+
+  before.trials.put(("ann", "0"), was)
   expect is_allowed_from(before, "ann", state => state.trials.put(("ann", "0"), replacement))
     == is_fair
 }

@@ -8,12 +8,14 @@ import ./ledger { Entry, Ledger, Span }
 import ./money
 import ./report { Report, Row, invalid }
 import ./terms { Ad, Day, Terms, max_days }
+import ./undo { Undo }
 
 pub type Trial {
   pub readonly terms: Terms,
   pub readonly ledger: Ledger,
   pub readonly decisions: List<Decision>,
   pub link_hash: Text? = none,  // The hash of the token in the client's link, if there is one.
+  undo: Undo? = none,           // It's none unless the latest date's report can be withdrawn.
 }
   // An ad that has been dropped never comes back.
   // allow(slow-guard): a trial is over within max_days + max_delay reports.
@@ -105,6 +107,15 @@ pub fn Trial.record(edit self, report: Report, now: Moment) {
 
   claim succeeds == (old self).accepts(report, now)
 
+  // A new date can be withdrawn, and a correction makes no difference to that.
+  claim if @decisions.size > (old @decisions).size {
+    @can_return_to(old @ledger)
+  } else {
+    (@undo is none) == ((old @undo) is none) and every was: Ledger {
+      if (old self).can_return_to(was) { @can_return_to(was) }
+    }
+  }
+
   // While the plan gives an ad money, no day passes without a row that says what it spent.
   claim every ad, cents in (old self).allocations() {
     every day in (old self).next_day()..min(@next_day(), 366) {
@@ -128,14 +139,13 @@ pub fn Trial.record(edit self, report: Report, now: Moment) {
   if not @terms.has_ended(report.through, now) { fail invalid("through", "hasn't ended yet") }
   today = @terms.day_of(report.through) else fail invalid("through", "is outside the trial")
   entries = report.entries(@terms)
-  if @decisions.last()?.day == today {
-    _ = @decisions.pop()
-  } else {
-    @check_new_day(today, entries)
-  }
+  is_correction = @decisions.last()?.day == today
+  earlier_ledger = if is_correction { @undone() } else { some(copy @ledger) }
+  if is_correction { _ = @decisions.pop() } else { @check_new_day(today, entries) }
 
   covered = Span { first: day_after(@decisions), last: today }
   @ledger.record_all(entries, covered, @terms.window_days)
+  @undo = earlier_ledger.map(was => Undo(was, @ledger))
   before = standing_after(@terms, @decisions)
   decision = coach.decide(@terms, @ledger, before, today)
 
@@ -146,14 +156,87 @@ pub fn Trial.record(edit self, report: Report, now: Moment) {
   @decisions.push(decision)
 }
 
-// Whether this has an earlier version's terms and decisions, unless it corrects just the latest.
+spec fn Trial.can_return_to(self, was: Ledger) -> Bool {
+  @undo is some(undo) and undo.restores(@ledger, was)
+}
+
+// The ledger as it was before the latest date's first report, if that can be withdrawn.
+fn Trial.undone(self) -> Ledger? { @undo.map(undo => undo.applied_to(@ledger)) }
+
+// Takes back the latest date's report, with all its corrections. It only goes back one step.
+pub fn Trial.withdraw(edit self, date: Date) {
+  claim succeeds
+    == ((old @undo) is not none
+      and (old @decisions).last() is some(latest)
+      and time.days_between(@terms.starts, date) == latest.day)
+  claim if fails { identical(self, old self) }
+  claim if succeeds {
+    @undo is none
+      and (old self).can_return_to(@ledger)
+      and @decisions.size == (old @decisions).size - 1
+      and every at, kept in @decisions { identical(kept, (old @decisions)[at]) }
+  }
+
+  day = @terms.day_of(date)
+  if not @decisions.any(decision => decision.day == day) {
+    fail error.conflict("that date has no report", code: "no_report")
+  }
+
+  if @decisions.last()?.day != day { fail too_late() }
+  @ledger = @undone() else fail too_late()
+  @undo = none
+  _ = @decisions.pop()
+}
+
+fn too_late() -> error.Error {
+  error.conflict("that report can no longer be withdrawn", code: "too_late")
+}
+
+// Reporting a new date, correcting it any number of times and withdrawing it leaves a trial as it
+// was, except that the date before can't be withdrawn. Nothing calls this, since it's only here to
+// be proved.
+pub fn withdrawal_leaves_no_mark(
+  edit trial: Trial,
+  first: Report,
+  corrections: [Report],
+  now: Moment,
+) -> ProofOnly<Bool> fails nothing {
+  claim result
+
+  before = Trial { ..trial, undo: none }
+  if trial.decisions.last()?.day == trial.terms.day_of(first.through) { return proof_only(true) }
+  trial.record(first, now) catch _ { return proof_only(true) }
+  for correction in corrections {
+    invariant trial.terms == before.terms and trial.link_hash == before.link_hash
+    invariant trial.can_return_to(before.ledger)
+    invariant trial.decisions.size == before.decisions.size + 1
+      and trial.decisions.last()?.day == trial.terms.day_of(first.through)
+      and every at, earlier in before.decisions { identical(trial.decisions[at], earlier) }
+
+    if correction.through == first.through {
+      trial.record(correction, now) catch _ {}
+    }
+  }
+
+  trial.withdraw(first.through) catch _ { return proof_only(false) }
+  prove identical(trial.ledger, before.ledger)
+  prove trial.decisions.size == before.decisions.size
+  prove every at, earlier in before.decisions { identical(trial.decisions[at], earlier) }
+  prove identical(trial.decisions, before.decisions)
+  prove identical(trial.terms, before.terms)
+  proof_only(identical(trial, before))
+}
+
+// Whether this has an earlier version's terms and decisions, unless it corrects or withdraws just
+// the latest.
 pub fn Trial.continues(self, earlier: Trial) -> Bool {
   @terms == earlier.terms and every at, decision in earlier.decisions {
-    @decisions.get(at) is some(kept)
-      and (kept == decision
-        or (kept.day == decision.day
-          and at == @decisions.size - 1
-          and at == earlier.decisions.size - 1))
+    is_latest = at == earlier.decisions.size - 1
+    match @decisions.get(at) {
+      some(kept) =>
+        kept == decision or (kept.day == decision.day and is_latest and at == @decisions.size - 1)
+      none => is_latest and @undo is none and earlier.undone() == @ledger
+    }
   }
 }
 

@@ -103,6 +103,29 @@ test "purchases that a typo took away come back with their own dates" {
   expect trial.standing().survivors == [0, 1] and trial.decisions[1].delay.wait_days == 0
 }
 
+test "after a withdrawal, a typo on the date before can still be corrected without a mark" {
+  var trial = Trial(samples.terms(window: 3))
+  trial.report(0, [row(0, 0, 5_000, 20), row(1, 0, 5_000, 20)])
+  trial.report(3, with_zeros([row(0, 0, 5_000, 19)], 1, 3))
+  trial.report(9, with_zeros([row(0, 0, 5_000, 18)], 4, 9))
+  trial.withdraw(samples.date(9))
+  trial.report(3, [row(0, 0, 5_000, 20)])
+  expect trial.ledger.ads[0][0].arrivals == trial.ledger.ads[1][0].arrivals
+  expect trial.withdraw(samples.date(3)) fails error.Error { status: 409, .. }
+}
+
+test "a date that was stored before reports could be withdrawn can't be, even once it's corrected" {
+  var trial = Trial(samples.terms())
+  trial.report(0, [row(0, 0, 10), row(1, 0, 10)])
+  trial.undo = none
+  trial.report(0, [row(0, 0, 20)])
+  expect trial.withdraw(samples.date(0)) fails error.Error { status: 409, .. }
+
+  trial.report(1, [row(0, 1, 10), row(1, 1, 10)])
+  trial.withdraw(samples.date(1))
+  expect trial.ledger.spent() == 30
+}
+
 // Reports each day up to this one, with 10.00 spent by each ad that's running. `delays` has a delay
 // for each purchase that an ad gets from a day's clicks, and is none if it didn't run.
 fn Trial.run_through(edit self, last: Int, delays: fn(Ad, Int) -> List<Int>?) {

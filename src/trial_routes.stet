@@ -1,11 +1,12 @@
 // The specialist's routes.
 import error
 import json { Json }
+import time { Date }
 import server/http { Created, Reply, Request, Response, SignedIn }
 import server/private_rows { Private }
 import server/verbs { Verbs }
 import ./access
-import ./report { Report }
+import ./report { Report, invalid }
 import ./results { Results }
 import ./state { database }
 import ./terms { Terms }
@@ -23,6 +24,7 @@ pub fn add_routes(edit router: http.Router<Text>) {
   // A report may repeat every row of a trial's year.
   router.with(http.Options { max_body: 8 << 20, cpu: 2s }, group => {
     group.with_errors(explain, reports => reports.write("POST /trials/:id/reports", add_report))
+    group.write("DELETE /trials/:id/reports/:date", withdraw_report)
   })
 }
 
@@ -93,6 +95,17 @@ fn add_report(caller: SignedIn<Text>, request: Request, id: Str, report: Report)
     viewer = access.writer_for(tx)
     var trial = access.trial(state, viewer, id)
     trial.record(report, tx.now)
+    state.trials.put(viewer.key(id), Private(tx.user_id, trial))
+    http.json_of(200, views.of_trial(id, trial))
+  })
+}
+
+// `date` is read here, since a path that didn't fit its type would get 404.
+fn withdraw_report(caller: SignedIn<Text>, request: Request, id: Str, date: Str) -> Response {
+  database.write(request, caller, (state, tx) => {
+    viewer = access.writer_for(tx)
+    var trial = access.trial(state, viewer, id)
+    trial.withdraw(Date.parse(date) else fail invalid("date", "must be a date, as YYYY-MM-DD"))
     state.trials.put(viewer.key(id), Private(tx.user_id, trial))
     http.json_of(200, views.of_trial(id, trial))
   })

@@ -1,5 +1,5 @@
 #!/usr/bin/env python3
-"""Sends the built server the largest report, and reads it all back after a kill."""
+"""Sends the built server the largest report, reads it all back after a kill, and withdraws it."""
 import datetime
 import json
 import os
@@ -17,15 +17,15 @@ def start():
     return server
 
 
-def fetch(path, body=None):
+def fetch(path, body=None, method=None):
     data = None if body is None else json.dumps(body).encode()
-    request = urllib.request.Request(os.environ["URL"] + path, data, headers)
+    request = urllib.request.Request(os.environ["URL"] + path, data, headers, method=method)
     with urllib.request.urlopen(request, timeout=60) as response:
         return response.read().decode()
 
 
-def call(path, body=None):
-    return json.loads(fetch(path, body))
+def call(path, body=None, method=None):
+    return json.loads(fetch(path, body, method))
 
 
 def date(day):
@@ -49,6 +49,10 @@ try:
     token = call("/join", dict(name="ann", password="a long password"))["token"]
     headers["authorization"] = "Bearer " + token
     path = "/trials/" + call("/trials", terms)["id"]
+
+    # The largest report then changes every row, so that there's the most to put back.
+    cheap = [dict(row, spend_cents=1, purchases=0) for row in rows]
+    before = call(path + "/reports", dict(through=date(DAYS - 1), rows=cheap))
     trial = call(path + "/reports", dict(through=date(DAYS + 90), rows=rows))
     assert trial["spent_cents"] == ADS * DAYS * MOST_CENTS
     link = call(path + "/client-link", {})["path"]
@@ -59,9 +63,12 @@ try:
 
     assert call(path) == trial
     assert call("/trials")["trials"][0]["status"] == "finished"
-    assert call(path + "/decisions")["decisions"][0]["dropped"] == ads[:1]
+    assert call(path + "/decisions")["decisions"][1]["dropped"] == ads[:1]
     assert len(call(path + "/results")["eliminations"][0]["compared_dates"]) == DAYS
     assert "31 ads are tied" in fetch(link)
+
+    assert call(path + "/reports/" + date(DAYS + 90), method="DELETE") == before
+    assert "no result yet" in fetch(link)
 
     server.terminate()
     assert server.wait(20) == 0, "the server didn't stop cleanly"
