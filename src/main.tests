@@ -445,3 +445,38 @@ test "an old session needs the password to delete the account" with scenarios {
     expect ann.call("DELETE", "/me", `{"password":"ann password"}`).status() == 204
   })
 }
+
+fn try_joining(name: Str, code: Str?) -> Reply {
+  fields = json.object().put("name", name).put("password", "{name} password")
+  body = if code is some(text) { fields.put("code", text).finish() } else { fields.finish() }
+  anonymous().post("/join", body)
+}
+
+fn can_log_in(name: Str) -> Bool {
+  anonymous().post("/login", "name={name}&password={name}+password", :form).status() == 200
+}
+
+test "with a join code, only those who have it can join, and members and clients need none"
+    with scenarios {
+  with_server(() => {
+    ann = sign_up("ann")
+    link = new_link(ann, open_trial(ann, samples.terms()))
+    start(["JOIN_CODE=open sesame"])
+    for name in ["bo", "ann"] {
+      expect try_joining(name, none).status() == 403
+      expect try_joining(name, "Open sesame").status() == 403
+    }
+
+    expect not can_log_in("bo")
+    expect try_joining("bo", "open sesame").status() == 200 and can_log_in("bo")
+    expect try_joining("ann", "open sesame").status() == 409
+    expect can_log_in("ann") and anonymous().get(link).status() == 200
+  })
+}
+
+test "an empty join code stops the service from starting" with scenarios {
+  scenarios.run(main, autostart: false, () => {
+    ended = scenarios.start_command("JOIN_CODE=")
+    expect ended.wait_for_exit(10s) == 2 and ended.stderr().contains("JOIN_CODE")
+  })
+}
