@@ -4,6 +4,7 @@
 import cores
 import settings
 import system
+import server/account
 import server/auth
 import server/config
 import server/http
@@ -26,6 +27,10 @@ claim never uses private_rows.read_as except [
   access.writer_for,
   access.linked_trial,
 ]
+
+// There's only one way to get an account.
+claim never uses account.sign_up_with_rules except [accounts.join]
+claim never uses members.add_account except [accounts.join]
 
 fn add_routes(edit router: http.Router<Text>) {
   accounts.add_routes(edit router)

@@ -4,7 +4,9 @@ import random
 import tasks
 import server/access_test { Customer }
 import server/request_search
-import server/scenarios { Reply, TestClient, anonymous, as_user, checkpoint, kill, start, wait }
+import server/scenarios {
+  Reply, TestClient, anonymous, as_user, checkpoint, count_writes_containing, kill, start, wait,
+}
 import server/two_worlds
 import ./ledger { Cents, Count }
 import ./report { Row }
@@ -471,6 +473,33 @@ test "with a join code, only those who have it can join, and members and clients
     expect try_joining("bo", "open sesame").status() == 200 and can_log_in("bo")
     expect try_joining("ann", "open sesame").status() == 409
     expect can_log_in("ann") and anonymous().get(link).status() == 200
+  })
+}
+
+test "nothing but the exact code makes an account, and the code goes nowhere" (guess: Text)
+    with scenarios {
+  code = " sésame+1 "
+  scenarios.run(main, settings: ["JOIN_CODE={code}"], () => {
+    since = checkpoint()
+    near: List<Text> = ["", code.trim(), code.upper_ascii(), code.first_bytes(5), "{code}\0"]
+    var replies = (near + [guess, "{code}{guess}!"])
+      .filter(text => text != code)
+      .map(text => try_joining("bo", text))
+    for odd in ["null", "true", "1", "[]", json.encode([code]), `"unclosed`] {
+      body = `{"name":"bo","password":"bo password","code":` + odd + "}"
+      replies.push(anonymous().post("/join", body))
+    }
+
+    form = "name=bo&password=bo+password&code="
+    replies.push(anonymous().post("/join", "{form}{code}", :form))  // Its + is read as a space.
+    replies.push(anonymous().post("/join", ""))
+    for reply in replies { expect reply.status() == 403 }
+    expect not can_log_in("bo")
+
+    replies.push(anonymous().post("/join", "{form}{code.percent_encode()}", :form))
+    expect can_log_in("bo")
+    expect not replies.any(reply => reply.contains("sésame"))
+    expect since.places_reached("sésame").is_empty() and count_writes_containing("sésame") == 0
   })
 }
 
