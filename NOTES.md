@@ -1,6 +1,7 @@
 # Notes
 
 ## Open questions about the spec
+- **Should guesses at the join code be limited?** Taken to be no, since every wrong code is to get 403. So the code has to be too long to guess.
 - **What makes one ad better?** Taken to be more purchases for the money, and not for each click.
 - **How sure must a drop be?** A small budget seldom settles twelve ads. So the end of a round may cut an ad without clear evidence, and its reason says so. The last rival only goes on clear evidence.
 - **Does waiting cost money?** Taken to be no: between rounds every ad is paused, and the plan is all zeros.
@@ -8,7 +9,6 @@
 - **When did a purchase come, if reports were skipped and its window had closed?** Taken to be as late as it could have, since an earlier guess can get an ad dropped too soon. After a long gap, a few such purchases can make the coach wait up to 90 days.
 - **How many slow buyers may be missed?** Taken to be 1 in 10 overall, and 1 in 4 of one ad's. At 50 purchases a day, an equal ad with 18% slow buyers loses. An ad whose slow buyers haven't shown on any day yet is also judged too soon. Always waiting out the window would be safe, but slower.
 - **Which purchase was refunded?** Totals don't say, so it's taken to be the latest. Many refunds can erase the slow buyers, and shorten the wait. Refunds could be reported separately.
-- **May anyone sign up?** Taken to be yes. But 200 small reports can make one account hold 130 MB, and once memory is full, everyone's reports get 507. On a public address, it needs invitations or a quota of bytes.
 - **Can the recorded rows be listed?** Taken to be no. There's no route for it.
 - **What of an ad that can't be compared?** Taken to stay in. One that the platform rejected keeps its share of each plan and forces a tie. So does a poor one whose only rival was dropped first. She could be allowed to withdraw an ad.
 - **Is part of a day's money worth a round?** Taken to be no. So 199.00 at 100.00 a day ends after one round, with 99.00 unspent.
@@ -26,6 +26,7 @@
 7. Only I can see or change my trials. My client's link shows that one trial, until I withdraw it.
 8. While the plan gives an ad money, no day passes without my saying what it spent.
 9. A withdrawn report leaves no mark on any later decision or plan.
+10. With a join code set, nobody gets an account without it.
 
 ## Other rules
 - An ad ran on a day if it spent money on it. Free clicks aren't compared.
@@ -44,3 +45,4 @@
 - An ad that never ran beside another on a day that's judged can't be dropped, so it ends in a tie that says so.
 - A trial's terms can't be changed. It has 2 to 32 ads, which may run for 366 days from its start. A member has at most 200 trials.
 - Amounts have no currency. A client's link is shown once, and ends with its trial or its owner's account.
+- With `JOIN_CODE` set, a missing, wrong or unreadable `code` gets 403, whether or not the name is taken. Case and spaces count. The code is never logged or sent back. Without the setting, `code` is ignored.

@@ -6,6 +6,8 @@ An HTTP service that guides a search advertiser through rounds of an ad trial, a
 
 That serves http://127.0.0.1:8080 and keeps its data in data/. `HOST`, `PORT` and `DATA` change those, and `HOSTS` lists the names that it answers to.
 
+**Set `JOIN_CODE` before going public.** Without it, anyone can sign up. With it, `POST /join` needs exactly that text in `code`, while logging in and clients' links need none. Make it long and random, since wrong guesses aren't limited. An empty `JOIN_CODE` stops the service from starting. Give it only to people you trust: members are trusted not to fill the memory, and once it's full, everyone's reports get 507.
+
 ## A short trial
 
 Sign up, and use the `token` that comes back as `$TOKEN`:
@@ -37,7 +39,7 @@ Make the client's link. Its `path` opens in a browser, with no account.
 
 | Route | What it does |
 |-|-|
-| `POST /join`, `POST /login`, `POST /logout`, `DELETE /me` | Accounts |
+| `POST /join`, `POST /login`, `POST /logout`, `DELETE /me` | Accounts. Joining needs a `code` too, if `JOIN_CODE` is set |
 | `POST /trials` | Opens a trial. `window_days` is the ad account's conversion window (30 if left out), and `utc_offset_minutes` is its time zone (0) |
 | `GET /trials`, `DELETE /trials/:id` | Lists your trials, or deletes one |
 | `GET /trials/:id` | The round, the money, the latest decision with the learned delay, and the next day's plan |
@@ -68,6 +70,7 @@ Proved, for every call that returns:
 - **Money.** A plan's allocations are never negative, and add up exactly to its total. While a round runs, that's the daily amount or what's left of the budget after the recorded spending, whichever is less. Otherwise it's 0. A dropped ad gets no money and stays out, unless the report that dropped it is corrected or withdrawn. Some ad always survives.
 - **The client's result.** It names a winner exactly when one ad is left. It names that ad, and the last one dropped was clearly worse than it. Every ad is listed once, and a dropped one with its own rival, grounds, dates and totals. The sentences that give the reasons, including a tie's figures, and the page that shows them are only tested.
 - **Access.** No route changes another member's trial. A stored trial is only opened for its owner, or for its link's token, and other members' trials make no difference to looking one up by its id, or to the refusal. That trusts sign-in and the store. That the list of trials and the client's page give nothing else away, and that a link ends when it's withdrawn, are only tested.
+- **Joining.** Only `POST /join` makes accounts, and only once the check of the join code has passed. With a code, that check passes for exactly that text. Reading the setting and the request's `code`, and that the code isn't logged or sent back, are only tested.
 
 Checked on every write: a trial keeps its terms and its decisions, unless the latest is corrected or withdrawn, and a member has at most 200 trials.
 

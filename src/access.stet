@@ -3,6 +3,7 @@
 
 import codec
 import error
+import settings
 import sha256
 import server/http
 import server/members { Members }
@@ -10,6 +11,32 @@ import server/private_rows { Private, Reader }
 import server/saved_state { Tx }
 import ./state { State }
 import ./trial { Trial }
+
+// What someone has to know to get an account. With no secret, anyone may join.
+pub type JoinCode { secret: settings.Secret? }
+
+pub fn JoinCode.from_settings() -> JoinCode {
+  secret = settings.secret("JOIN_CODE")
+
+  // `settings` takes an empty variable for an unset one, which would let everyone in.
+  if secret is none and Env.names().has("JOIN_CODE") {
+    fail settings.invalid("JOIN_CODE", "can't be empty. Set a code, or unset it to let anyone join")
+  }
+
+  JoinCode { secret }
+}
+
+pub fn JoinCode.admits(self, sent: Text?) -> Bool {
+  claim result
+    == if @secret is some(secret) {
+      sent is some(text) and text.bytes == secret.expose().bytes
+    } else {
+      true
+    }
+
+  secret = @secret else return true
+  sent is some(text) and sha256.constant_time_eq(text, secret.expose())
+}
 
 // Who is asking. The field is private, so that handlers can't test a role or read a row themselves.
 pub check Viewer { reader: Reader }

@@ -1,8 +1,11 @@
 // Signing up, logging in and leaving.
+import error
+import settings
 import server/account
 import server/http { Anyone, NoLimit, Request, Response, SignedIn }
 import server/members
 import server/verbs { Verbs }
+import ./access { JoinCode }
 import ./state { database, State }
 
 pub fn add_routes(edit router: http.Router<Text>) {
@@ -20,6 +23,15 @@ pub fn add_routes(edit router: http.Router<Text>) {
 
 // server/members limits these two itself. Give any other route that lets anyone write a rate limit.
 fn join(_: Anyone<NoLimit>, request: Request) -> Response {
+  claim before members.sign_up_by_name(_, _) { JoinCode.admits returned true }
+
+  // This comes first, so that a stranger can't learn which names are taken. A code that can't be
+  // read is refused as a missing one is.
+  sent = account.text_if_sent(request, "code") catch error.Error { status: 400, .. } { none }
+  if not settings.Given<JoinCode>.get().admits(sent) {
+    fail error.forbidden("joining needs the right code", code: "join_code")
+  }
+
   members.sign_up_by_name(request, database)
 }
 

@@ -509,3 +509,11 @@ test "an empty join code stops the service from starting" with scenarios {
     expect ended.wait_for_exit(10s) == 2 and ended.stderr().contains("JOIN_CODE")
   })
 }
+
+test "without a join code, whatever is sent as one is ignored" with scenarios {
+  with_server(() => {
+    code = each(`"anything"`, `""`, "null", "1")
+    body = `{"name":"bo","password":"bo password","code":` + code + "}"
+    expect anonymous().post("/join", body).status() == 200 and can_log_in("bo")
+  })
+}
