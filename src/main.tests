@@ -355,6 +355,37 @@ test "after a restart, the client's page has each tied or dropped ad with its ow
   })
 }
 
+test "a tie explains its totals if they look lopsided, and not otherwise" with scenarios {
+  with_server(() => {
+    ann = sign_up("ann")
+    path = open_trial(ann, samples.terms(budget: 200_000, daily: 100_000, window: 0))
+    (is_lopsided, first, second) = each(
+      (
+        true,
+        [row(0, 0, 90_000, 180), row(1, 0, 10_000, 20)],
+        [row(0, 1, 10_000, 1), row(1, 1, 90_000, 9)],
+      ),
+      (
+        false,
+        [row(0, 0, 50_000, 15), row(1, 0, 50_000, 14)],
+        [row(0, 1, 50_000, 16), row(1, 1, 50_000, 15)],
+      ),
+    )
+
+    _ = send_report(ann, path, 0, first)
+    _ = send_report(ann, path, 1, second)
+    (results, page) = (ann.get("{path}/results"), anonymous().get(new_link(ann, path)))
+    expect results.text_at("outcome") == "tie"
+    caveat = " The totals mislead, since ads are compared day by day, "
+      + "and these two spent their money on different days."
+    for at in 0..2 {
+      reason = results.text_at("survivors.{at}.reason")
+      expect reason.ends_with(if is_lopsided { "purchases.{caveat}" } else { "purchases." })
+      expect page.contains("<dt>ad{at}</dt><dd>{reason}</dd>")
+    }
+  })
+}
+
 test "a link ends when it's replaced or withdrawn, or its trial or account is deleted"
     with scenarios {
   with_server(() => {
