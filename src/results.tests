@@ -1,3 +1,5 @@
+import random
+import ./ledger { Cents, Count }
 import ./report { Row }
 import ./samples { row }
 
@@ -101,4 +103,45 @@ test "what a tie says of the days that ads shared is true, whichever days each o
     expect reason.contains("too recent") == (shared == [2])
     expect reason.contains("on which both ran") == shared.any(day => day < 2)
   }
+}
+
+// Whether the coach would drop either ad, if these rows' totals were one day's figures.
+fn look_decisive(own: [Row], rival: [Row], survivors: Size) -> Bool {
+  totals = List.filled_by(2, ad => {
+    rows = if ad == 0 { own } else { rival }
+    row(ad, 0, Cents(rows.sum(one => one.spend_cents)), Count(rows.sum(one => one.purchases)))
+  })
+
+  not results_after(samples.terms(ads: survivors, budget: 1), [totals]).eliminations.is_empty()
+}
+
+// Plays a trial of a sale and a quiet day, over which each ad spreads its money unevenly, and some
+// ads sell nothing. Returns whether each tied ad's totals had to be explained.
+fn check_tied_totals(seed: u64) -> List<Bool> {
+  var rng = random.new(seed)
+  ads = List.filled_by(rng.between(2, 6), ad => {
+    (sale, quiet, rate) = (rng.between(1, 20), rng.between(1, 20), min(rng.below(5), 1))
+    [row(ad, 0, 100 * sale, 6 * sale * rate), row(ad, 1, 100 * quiet, quiet * rate)]
+  })
+
+  results = results_after(samples.terms(ads: ads.size, budget: 1), [ads.flat_map(own => own[..])])
+  if results.outcome is not :tie { return [] }
+  results.survivors.map(survivor => {
+    reason = survivor.reason else ""
+    own = ads.first_where(rows => rows[0].ad == survivor.ad) else panic("it's one of the ads")
+    rival = ads.first_where(rows => reason.contains(", and “{rows[0].ad}” spent"))
+      else panic("every ad ran on both days")
+    needs_explaining = look_decisive(own, rival, results.survivors.size)
+    expect reason.contains("The totals mislead") == needs_explaining
+    needs_explaining
+  })
+}
+
+test "a tie explains its totals exactly when they'd settle the matter alone" (seed: u64) {
+  _ = check_tied_totals(seed)
+}
+
+test "that holds in 500 trials, which have many reasons of each kind" {
+  explained = List.filled_by(500, seed => check_tied_totals(u64(seed))).flat_map(each => each)
+  expect explained.count(each => each) >= 50 and explained.count(each => not each) >= 50
 }
