@@ -14,7 +14,6 @@
 - **Is part of a day's money worth a round?** Taken to be no. So 199.00 at 100.00 a day ends after one round, with 99.00 unspent.
 - **May a cut settle the trial?** Taken to be yes. It lowers the bar for the last rival, which can then be clearly worse on the same day, at lower odds than the ad that was cut.
 - **Is each purchase a separate buyer?** Taken to be yes, so eight purchases from one click can win a trial. The ad account should count one for each click.
-- **Should a tie explain lopsided totals?** Taken to be no. It can show 29 purchases against 181 for the same money, if one ad spent more on a day that was good for both.
 
 ## Rules that must always hold
 1. No ad is dropped on the strength of clicks too recent to judge.
@@ -43,6 +42,7 @@
 - A round lasts a fixed number of days, or until the budget is gone. Unspent money goes to later rounds, and pays for extra ones while a full day's is left.
 - Clicks after a round's last day don't hold up the next round. Those that the budget paid for do hold up a tie.
 - An ad that never ran beside another on a day that's judged can't be dropped, so it ends in a tie that says so.
+- A tied ad's reason adds that its totals mislead if, taken as a single day's figures, they'd make either of the two ads clearly worse with that many survivors.
 - A trial's terms can't be changed. It has 2 to 32 ads, which may run for 366 days from its start. A member has at most 200 trials.
 - Amounts have no currency. A client's link is shown once, and ends with its trial or its owner's account.
 - With `JOIN_CODE` set, a missing, wrong or unreadable `code` gets 403, whether or not the name is taken. Case and spaces count. The code is never logged or sent back. Without the setting, `code` is ignored.

@@ -68,7 +68,7 @@ Proved, for every call that returns:
 - **Dropping.** *Clearly worse* and *trailing* each have the evidence given above. A trailing ad only goes once its round is over and the round's paid clicks can be judged, and never takes the field below half or below two. No ad is kept that's clearly worse than another survivor. Which ad goes first, that its rival was still in, and that every trailing ad that could be cut is cut, are only tested.
 - **Waiting and ties.** A new round waits for the last one's paid clicks. A tie waits for every paid click, and only comes when the year is up or less than a day's money is left. The coach only waits while one of those clicks is too recent. A round's length is only tested.
 - **Money.** A plan's allocations are never negative, and add up exactly to its total. While a round runs, that's the daily amount or what's left of the budget after the recorded spending, whichever is less. Otherwise it's 0. A dropped ad gets no money and stays out, unless the report that dropped it is corrected or withdrawn. Some ad always survives.
-- **The client's result.** It names a winner exactly when one ad is left. It names that ad, and the last one dropped was clearly worse than it. Every ad is listed once, and a dropped one with its own rival, grounds, dates and totals. The sentences that give the reasons, including a tie's figures, and the page that shows them are only tested.
+- **The client's result.** It names a winner exactly when one ad is left. It names that ad, and the last one dropped was clearly worse than it. Every ad is listed once, and a dropped one with its own rival, grounds, dates and totals. The sentences that give the reasons, including a tie's figures and its warning when they mislead, and the page that shows them are only tested.
 - **Access.** No route changes another member's trial. A stored trial is only opened for its owner, or for its link's token, and other members' trials make no difference to looking one up by its id, or to the refusal. That trusts sign-in and the store. That the list of trials and the client's page give nothing else away, and that a link ends when it's withdrawn, are only tested.
 - **Joining.** Only `POST /join` makes accounts, and only once the check of the join code has passed. With a code, that check passes for exactly that text. Reading the setting and the request's `code`, and that the code isn't logged or sent back, are only tested.
 

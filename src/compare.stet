@@ -43,6 +43,10 @@ pub spec fn Judged.at(self, ad: Int, day: Int) -> Figures {
 
 pub data Totals { spend_cents: Int, clicks: Int, purchases: Int }
 
+fn Figures.totals(self) -> Totals {
+  Totals { spend_cents: @spend, clicks: @clicks, purchases: @purchases }
+}
+
 pub data Comparison {
   ad: Ad,
   rival: Ad,
@@ -134,8 +138,17 @@ const advantages: List<F64> = [1.25, 1.5, 2.0, 3.0, 5.0]
 // The mean of the guesses' likelihood ratios. Unlike a p-value, it can be looked at every day: for
 // two equal ads, the chance that it ever reaches n is at most 1 in n (Ville's inequality).
 fn weigh(pairs: [(Figures, Figures)]) -> F64 {
-  logs = advantages.map(advantage => pairs.sum(((own, rival)) => log_ratio(own, rival, advantage)))
+  log_of_mean(advantages.map(advantage => {
+    pairs.sum(((own, rival)) => log_ratio(own.totals(), rival.totals(), advantage))
+  }))
+}
 
+// The evidence that there would be against `own`, if these totals were a single day's figures.
+pub fn weigh_as_one_day(own: Totals, rival: Totals) -> F64 {
+  log_of_mean(advantages.map(advantage => log_ratio(own, rival, advantage)))
+}
+
+fn log_of_mean(logs: [F64]) -> F64 {
   // The largest is factored out, so that `exp` can't overflow.
   largest = logs.max_by(log => log) else panic("there are advantages to try")
   largest + (logs.sum(log => (log - largest).exp()) / F64(logs.size)).ln()
@@ -143,8 +156,8 @@ fn weigh(pairs: [(Figures, Figures)]) -> F64 {
 
 // Equal ads would split a day's purchases as they split its spending. Only that split is weighed,
 // so a sale or a slow Sunday favors neither ad, even if one of them spent more on it.
-fn log_ratio(own: Figures, rival: Figures, advantage: F64) -> F64 {
-  rival_share = F64(rival.spend) / F64(own.spend + rival.spend)
+fn log_ratio(own: Totals, rival: Totals, advantage: F64) -> F64 {
+  rival_share = F64(rival.spend_cents) / F64(own.spend_cents + rival.spend_cents)
   F64(rival.purchases) * advantage.ln()
     - F64(own.purchases + rival.purchases) * (1.0 + rival_share * (advantage - 1.0)).ln()
 }

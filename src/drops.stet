@@ -19,13 +19,17 @@ fn grounds_for(evidence: F64, rivals: Size, places: Size) -> Grounds? {
   claim (result == :clearly_worse) == is_clear(evidence, rivals)
   claim if result == :trailing { evidence >= (3.0).ln() and rivals >= places }
 
-  if evidence >= (clear_odds * F64(rivals)).ln() {
+  if is_clearly_worse(evidence, rivals) {
     :clearly_worse
   } else if rivals >= places and evidence >= trailing_odds.ln() {
     :trailing
   } else {
     none
   }
+}
+
+pub fn is_clearly_worse(evidence: F64, rivals: Size) -> Bool {
+  evidence >= (clear_odds * F64(rivals)).ln()
 }
 
 // The figures here are README.md's, and not the constants above, so that a slip in one is caught.

@@ -118,7 +118,7 @@ fn tied(trial: Trial) -> List<Survivor> {
   survivors.map(ad => {
     fair = comparisons(judged, ad, survivors)
     reason = match fair.max_by(comparison => comparison.evidence) {
-      some(hardest) => wording.why_tied(trial.terms.ads, hardest)
+      some(hardest) => wording.why_tied(trial.terms.ads, hardest, rivals: survivors.size - 1)
       none => wording.why_uncompared(has_met: not comparisons(reported, ad, survivors).is_empty())
     }
 

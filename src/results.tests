@@ -145,3 +145,13 @@ test "that holds in 500 trials, which have many reasons of each kind" {
   explained = List.filled_by(500, seed => check_tied_totals(u64(seed))).flat_map(each => each)
   expect explained.count(each => each) >= 50 and explained.count(each => not each) >= 50
 }
+
+test "totals are explained even if they're more than one day's figures could be" {
+  sale: List<Row> = [
+    row(0, 0, 100_000_000_000, 1_000_000_000),
+    row(1, 0, 1_000_000_000, 10_000_000),
+  ]
+  quiet = [row(0, 1, 1_000_000_000, 1_000), row(1, 1, 100_000_000_000, 100_000)]
+  results = results_after(samples.terms(), [sale + quiet])
+  expect results.survivors.count(each => each.reason?.contains("The totals mislead") == true) == 2
+}

@@ -12,12 +12,12 @@ pub fn why_dropped(names: [Name], elimination: Elimination) -> Text {
   }
 
   odds = "That's {times(comparison.evidence)} times likelier if “{rival}” is better"
-  "{verdict} {figures(names, comparison)} {odds} than if they're equal.{caveat(comparison)}"
+  "{verdict} {figures(names, comparison)} {odds} than if they're equal.{drop_caveat(comparison)}"
 }
 
 // `hardest` is the strongest evidence that any other survivor has against this one.
-pub fn why_tied(names: [Name], hardest: Comparison) -> Text {
-  "No other survivor was clearly better. {figures(names, hardest)}"
+pub fn why_tied(names: [Name], hardest: Comparison, rivals: Size) -> Text {
+  "No other survivor was clearly better. {figures(names, hardest)}{tie_caveat(hardest, rivals)}"
 }
 
 // `has_met` says whether it ran beside another survivor at all.
@@ -66,9 +66,19 @@ fn times(evidence: F64) -> Text {
 }
 
 // An ad can lose on every day and still have the better totals, if it spent more on the good days.
-fn caveat(comparison: Comparison) -> Str {
+fn drop_caveat(comparison: Comparison) -> Str {
   (own, rival) = (comparison.totals, comparison.rival_totals)
   if i128(own.purchases) * rival.spend_cents < i128(rival.purchases) * own.spend_cents { return "" }
 
   " The totals hide this, since more of this ad's money went on days that were good for both."
+}
+
+// For the same reason, two ads can be level on every day, and far apart in their totals.
+fn tie_caveat(comparison: Comparison, rivals: Size) -> Text {
+  (own, rival) = (comparison.totals, comparison.rival_totals)
+  evidence = [compare.weigh_as_one_day(own, rival), compare.weigh_as_one_day(rival, own)]
+  if not evidence.any(each => drops.is_clearly_worse(each, rivals)) { return "" }
+
+  " The totals mislead, since ads are compared day by day, "
+    + "and these two spent their money on different days."
 }
