@@ -2,24 +2,12 @@
 
 ## Open questions about the spec
 - **Should guesses at the join code be limited?** Taken to be no, since every wrong code is to get 403. So the code has to be too long to guess.
-- **What makes one ad better?** Taken to be more purchases for the money, and not for each click.
-- **How sure must a drop be?** A small budget seldom settles twelve ads. So the end of a round may cut an ad without clear evidence, and its reason says so. The last rival only goes on clear evidence.
-- **Does waiting cost money?** Taken to be no: between rounds every ad is paused, and the plan is all zeros.
-- **What if the ad platform spends more than was planned?** The report is accepted, since the money is gone. The excess is shown, and nothing is planned past the budget.
-- **When did a purchase come, if reports were skipped and its window had closed?** Taken to be as late as it could have, since an earlier guess can get an ad dropped too soon. After a long gap, a few such purchases can make the coach wait up to 90 days.
-- **How many slow buyers may be missed?** Taken to be 1 in 10 overall, and 1 in 4 of one ad's. At 50 purchases a day, an equal ad with 18% slow buyers loses. An ad whose slow buyers haven't shown on any day yet is also judged too soon. Always waiting out the window would be safe, but slower.
-- **Which purchase was refunded?** Totals don't say, so it's taken to be the latest. Many refunds can erase the slow buyers, and shorten the wait. Refunds could be reported separately.
-- **Can the recorded rows be listed?** Taken to be no. There's no route for it.
-- **What of an ad that can't be compared?** Taken to stay in. One that the platform rejected keeps its share of each plan and forces a tie. So does a poor one whose only rival was dropped first. She could be allowed to withdraw an ad.
-- **Is part of a day's money worth a round?** Taken to be no. So 199.00 at 100.00 a day ends after one round, with 99.00 unspent.
-- **May a cut settle the trial?** Taken to be yes. It lowers the bar for the last rival, which can then be clearly worse on the same day, at lower odds than the ad that was cut.
-- **Is each purchase a separate buyer?** Taken to be yes, so eight purchases from one click can win a trial. The ad account should count one for each click.
 
 ## Rules that must always hold
 1. No ad is dropped on the strength of clicks too recent to judge.
 2. A day's allocations add up exactly, in cents, and never exceed what's left of the budget.
 3. Two ads are compared only over days on which both ran.
-4. A dropped ad gets no more money, and some ad always survives.
+4. A dropped ad gets no more money, unless the report that dropped it is corrected or withdrawn, and some ad always survives.
 5. A winner is named only when its last rival was clearly worse. Otherwise the client is told it's a tie.
 6. A refused report changes nothing, and no report rewrites an earlier day's decision.
 7. Only I can see or change my trials. My client's link shows that one trial, until I withdraw it.
@@ -46,3 +34,17 @@
 - A trial's terms can't be changed. It has 2 to 32 ads, which may run for 366 days from its start. A member has at most 200 trials.
 - Amounts have no currency. A client's link is shown once, and ends with its trial or its owner's account.
 - With `JOIN_CODE` set, a missing, wrong or unreadable `code` gets 403, whether or not the name is taken. Case and spaces count. The code is never logged or sent back. Without the setting, `code` is ignored.
+
+### Settled by the owner
+- **What makes one ad better?** More purchases for the money, and not for each click.
+- **How sure must a drop be?** A small budget seldom settles twelve ads. So the end of a round may cut an ad without clear evidence, and its reason says so. The last rival only goes on clear evidence.
+- **Does waiting cost money?** No. Between rounds every ad is paused, and the plan is all zeros.
+- **What if the ad platform spends more than was planned?** The report is accepted, since the money is gone. The excess is shown, and nothing is planned past the budget.
+- **When did a purchase come, if reports were skipped and its window had closed?** As late as it could have, since an earlier guess can get an ad dropped too soon. After a long gap, a few such purchases can make the coach wait up to 90 days.
+- **How many slow buyers may be missed?** 1 in 10 overall, and 1 in 4 of one ad's. The coach doesn't always wait out the window.
+- **Which purchase was refunded?** The latest, since totals don't say.
+- **Can the recorded rows be listed?** No.
+- **What of an ad that can't be compared?** It stays in. One that the platform rejected keeps its share of each plan and forces a tie. So does a poor one whose only rival was dropped first.
+- **Is part of a day's money worth a round?** No. So 199.00 at 100.00 a day ends after one round, with 99.00 unspent.
+- **May a cut settle the trial?** Yes. It lowers the bar for the last rival, which can then be clearly worse on the same day, at lower odds than the ad that was cut.
+- **Is each purchase a separate buyer?** Yes.

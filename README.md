@@ -58,6 +58,12 @@ Make the client's link. Its `path` opens in a browser, with no account.
 - **Dropping.** On any day, an ad is *clearly worse* at evidence of 20 times the number of its rivals. As a new round begins, ads that are *trailing* at evidence of 3 are cut too, down to half the field and never below two.
 - **The end.** The last ad left wins. If a round leaves less than a day's money, or the year is up, the survivors tie, once every click that the budget paid for can be judged.
 
+## Limits
+
+- **Slow buyers can be missed.** The wait may leave out 1 in 10 purchases overall, and 1 in 4 of one ad's. At 50 purchases a day, an equal ad with 18% slow buyers loses. An ad whose slow buyers haven't shown on any day yet is also judged too soon.
+- **Refunds can shorten the wait.** Totals don't say which purchase was refunded, so it's taken to be the latest. Many refunds can erase the slow buyers.
+- **Each purchase counts as a separate buyer,** so eight purchases from one click can win a trial. Have the ad account count one for each click.
+
 ## What's proved, and what's tested
 
 Proved, for every call that returns:
