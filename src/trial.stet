@@ -220,10 +220,6 @@ pub fn withdrawal_leaves_no_mark(
 
   trial.withdraw(first.through) catch _ { return proof_only(false) }
   prove identical(trial.ledger, before.ledger)
-  prove trial.decisions.size == before.decisions.size
-  prove every at, earlier in before.decisions { identical(trial.decisions[at], earlier) }
-  prove identical(trial.decisions, before.decisions)
-  prove identical(trial.terms, before.terms)
   proof_only(identical(trial, before))
 }
 
