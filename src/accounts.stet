@@ -24,6 +24,8 @@ pub fn add_routes(edit router: http.Router<Text>) {
 // server/members limits these two itself. Give any other route that lets anyone write a rate limit.
 fn join(_: Anyone<NoLimit>, request: Request) -> Response {
   claim before members.sign_up_by_name(_, _) { JoinCode.admits returned true }
+  claim never uses account.sign_up_with_rules except [members.sign_up_by_name]
+  claim never uses members.add_account except [members.sign_up_by_name]
 
   // This comes first, so that a stranger can't learn which names are taken. A code that can't be
   // read is refused as a missing one is.

@@ -170,6 +170,7 @@ pub fn Trial.withdraw(edit self, date: Date) {
       and (old @decisions).last() is some(latest)
       and time.days_between(@terms.starts, date) == latest.day)
   claim if fails { identical(self, old self) }
+  claim @terms == old @terms and @link_hash == old @link_hash
   claim if succeeds {
     @undo is none
       and (old self).can_return_to(@ledger)
