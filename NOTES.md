@@ -1,7 +1,8 @@
 # Notes
 
 ## Open questions about the spec
-- **Should guesses at the join code be limited?** Taken to be no, since every wrong code is to get 403. So the code has to be too long to guess.
+- **What if I skip `wait_ends`, and report through a later date?** That's taken to promise nothing. A day that closes in between can lengthen the wait, and the reply then has a new `wait_ends`. A report through `wait_ends` itself always ends the wait, if no figures have changed.
+- **Is an elimination in doubt if a compared date's spending is corrected to nothing?** That date is left out of the new evidence, by rule 3. If none is left the evidence is exactly 1, so it's taken not to be in doubt.
 
 ## Rules that must always hold
 1. No ad is dropped on the strength of clicks too recent to judge.
@@ -14,6 +15,9 @@
 8. While the plan gives an ad money, no day passes without my saying what it spent.
 9. A withdrawn report leaves no mark on any later decision or plan.
 10. With a join code set, nobody gets an account without it.
+11. No ad without a purchase is dropped before it has run on a closed day.
+12. On the same figures, past delays never lengthen `wait_days`, and don't affect it when `from_past` is false.
+13. If no figures change, the wait is over once I've reported through `wait_ends`.
 
 ## Other rules
 - An ad ran on a day if it spent money on it. Free clicks aren't compared.
@@ -31,6 +35,13 @@
 - Clicks after a round's last day don't hold up the next round. Those that the budget paid for do hold up a tie.
 - An ad that never ran beside another on a day that's judged can't be dropped, so it ends in a tie that says so.
 - A tied ad's reason adds that its totals mislead if, taken as a single day's figures, they'd make either of the two ads clearly worse with that many survivors.
+- In `past_delays`, each `days` is 0 to 90 and appears once, each `purchases` is 0 to a billion, and they total at least 20. Anything else gets 400, even a null. They come back as sent, and a trial without them has no such field. A delay longer than the window counts as the window.
+- Past delays stand in for the whole window's wait until closed days have 20 purchases, and while any ad, even a dropped one, has run only on unclosed days. `from_past` is true exactly then, even if something else makes the wait longer. Until 20 purchases have settled, `usual_days` is their median. They never count as settled purchases, or in a comparison.
+- With past delays, an ad that has run only on unclosed days and has no purchase can't be dropped. It keeps its share, counts as a rival and takes a place in the next round. It doesn't hold that round up, but a tie waits for it. A purchase on any day ends that, even one that's too recent to judge, unless it's refunded. A tie doesn't wait for an ad that never ran, or for one that was dropped.
+- If a decision had `from_past`, the reason for each ad that it dropped, and the summary of a tie that it declared, add "The wait for late buyers drew on earlier sales."
+- Such an elimination is `in_doubt` while its evidence would be below 1, against the same rival on its compared dates, with the figures as they now stand. Its reason then ends "Later figures have put this in doubt.", and the summary ends "An ad may have been dropped too soon." The ad stays out, and the outcome and the cited figures don't change.
+- While a trial is `waiting`, `wait_ends` is the earliest new date through which a report with no rows would end the wait, though a winner may come sooner. Otherwise it's null. The list of trials doesn't show it.
+- A trial's delays are its own purchases from closed days, as of its latest report, in rising `days` and with no zero counts. They're given as recorded, even if they're past the window, or too few or too many to open a trial with.
 - A trial's terms can't be changed. It has 2 to 32 ads, which may run for 366 days from its start. A member has at most 200 trials.
 - Amounts have no currency. A client's link is shown once, and ends with its trial or its owner's account.
 - With `JOIN_CODE` set, a missing, wrong or unreadable `code` gets 403, whether or not the name is taken. Case and spaces count. The code is never logged or sent back. Without the setting, `code` is ignored.
@@ -48,3 +59,4 @@
 - **Is part of a day's money worth a round?** No. So 199.00 at 100.00 a day ends after one round, with 99.00 unspent.
 - **May a cut settle the trial?** Yes. It lowers the bar for the last rival, which can then be clearly worse on the same day, at lower odds than the ad that was cut.
 - **Is each purchase a separate buyer?** Yes.
+- **Are guesses at the join code limited?** No. Every wrong code gets 403, so the code has to be too long to guess.
