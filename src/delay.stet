@@ -4,10 +4,7 @@
 // So it's learned from the settled days, whose conversion window has closed.
 import json { Json }
 import ./ledger { Ledger, Tally }
-import ./terms { Day, Delay, max_delay }
-
-// With fewer settled purchases than this, the coach waits out the whole window.
-pub const purchases_to_learn = 20
+import ./terms { Day, Delay, max_delay, purchases_to_learn }
 
 pub data Estimate {
   wait_days: Delay,    // A click is judged once it's this many days old.

@@ -419,7 +419,8 @@ fn set_up_customer(name: Str) -> Customer {
   reply = send_report(owner, won, 3, rows)
   expect reply.text_at("decision.dropped.0") == loser
 
-  path = open_trial(owner, Terms { ..samples.terms(), name: "{name}'s boots" })
+  past_delays = samples.past([(0, 12), (2, 8)])
+  path = open_trial(owner, Terms { ..samples.terms(), name: "{name}'s boots", past_delays })
   close = with_zeros([row(0, 0, 500, 1), row(1, 0, 500, 3)], 1, 3)
   expect send_report(owner, path, 3, close).status() == 200
   expect withdraw(owner, path, 3).status() == 200
@@ -546,5 +547,61 @@ test "without a join code, whatever is sent as one is ignored" with scenarios {
     code = each(`"anything"`, `""`, "null", "1")
     body = `{"name":"bo","password":"bo password","code":` + code + "}"
     expect anonymous().post("/join", body).status() == 200 and can_log_in("bo")
+  })
+}
+
+// The scenes from here on have ads named A, B and C, and start on January 1, 2024.
+const usual_past = `[{"days":0,"purchases":8},{"days":1,"purchases":7},`
+  + `{"days":2,"purchases":3},{"days":7,"purchases":2}]`
+
+fn january_terms(budget: Int, daily: Int, past: Str?, ads: Size = 2, window: Int = 30) -> Text {
+  names = json.encode(["A", "B", "C"][..ads])
+  money = "\"budget_cents\":{budget},\"daily_cents\":{daily}"
+  delays = if past is some(list) { ",\"past_delays\":{list}" } else { "" }
+  dates = "\"starts\":\"2024-01-01\",\"window_days\":{window}"
+  "\{\"name\":\"Boots\",\"ads\":{names},{money},{dates}{delays}}"
+}
+
+fn open_in_january(client: TestClient, terms: Str) -> Text {
+  "/trials/{client.post("/trials", terms).text_at("id")}"
+}
+
+test "past delays come back as they were sent, even after a restart" with scenarios {
+  with_server(() => {
+    ann = sign_up("ann")
+    unsorted = `[{"days":90,"purchases":1000000000},{"days":4,"purchases":0},`
+      + `{"days":0,"purchases":1000000000}]`
+    past = each(usual_past, unsorted)
+    path = open_in_january(ann, january_terms(10_000, 10_000, past))
+    plain = open_in_january(ann, january_terms(10_000, 10_000, none))
+    kill()
+    start([])
+    expect ann.get(path).json_at("terms.past_delays") == past
+    expect not ann.get(plain).contains("past_delays")
+  })
+}
+
+test "past delays that make no sense are refused, and make no trial" with scenarios {
+  with_server(() => {
+    ann = sign_up("ann")
+    for past in [
+      "[]",
+      `[{"days":0,"purchases":10},{"days":1,"purchases":9}]`,
+      `[{"days":3,"purchases":20},{"days":1,"purchases":5},{"days":3,"purchases":0}]`,
+      `[{"days":91,"purchases":20}]`,
+      `[{"days":-1,"purchases":20}]`,
+      `[{"days":1.5,"purchases":20}]`,
+      `[{"days":0,"purchases":50},{"days":1,"purchases":-1}]`,
+      `[{"days":0,"purchases":1000000001}]`,
+      `[{"purchases":20}]`,
+      `[{"days":0,"purchases":20,"clicks":90}]`,
+      `{"days":0,"purchases":20}`,
+      "null",
+    ] {
+      reply = ann.post("/trials", january_terms(10_000, 10_000, past))
+      expect reply.status() == 400 and reply.text_at("field").starts_with("past_delays")
+    }
+
+    expect ann.get("/trials").int_at("trials.size") == 0
   })
 }

@@ -2,7 +2,7 @@
 import time { Date }
 import ./ledger { Cents, Count }
 import ./report { Report, Row }
-import ./terms { Ad, Budget, Delay, Terms }
+import ./terms { Ad, Budget, Delay, PastDelay, PastDelays, Terms }
 
 // Day 0 is January 1, 2026, which is long past on a scene's clock.
 pub fn date(day: Int) -> Date {
@@ -24,6 +24,11 @@ pub fn terms(
     starts: date(0),
     window_days: window,
   }
+}
+
+// Each pair is a delay and a number of purchases.
+pub fn past(counts: [(Delay, Count)]) -> PastDelays {
+  counts.map(((days, purchases)) => PastDelay { days, purchases })
 }
 
 pub fn row(ad: Ad, day: Int, spend: Cents, purchases: Count = 0) -> Row {

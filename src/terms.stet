@@ -1,6 +1,7 @@
 // What the specialist fixes when she opens a trial, and the trial's calendar.
 import json { Json }
 import time { Date }
+import ./ledger { Count }
 
 pub const max_ads = 32
 pub const max_cents = 100_000_000_000
@@ -28,10 +29,19 @@ pub type Budget = Int where 1 <= it <= max_cents
 // Whole days from a click to its purchase.
 pub type Delay = Int where 0 <= it <= max_delay
 
+// It takes this many purchases to say how long buyers take.
+pub const purchases_to_learn = 20
+
+// How many purchases from before the trial came this many days after their click.
+pub data PastDelay { days: Delay, purchases: Count }
+
+pub type PastDelays = List<PastDelay>
+  where are_usable(it), "must give each number of days once, and total at least 20 purchases"
+
 pub type StartDate = Date where 2000 <= it.year <= 2999, "must be in the years 2000 to 2999"
 pub type UtcOffset = Int where -720 <= it <= 840
 
-pub data Terms is Json {
+pub data Terms {
   name: Name,
   ads: AdNames,
   budget_cents: Budget,
@@ -39,6 +49,14 @@ pub data Terms is Json {
   starts: StartDate,
   window_days: Delay = 30,  // How long after a click the ad account still credits a purchase.
   utc_offset_minutes: UtcOffset = 0,  // The ad account's time zone, which says when a day is over.
+  past_delays: PastDelays? = none,
+}
+
+pub Terms is Json { null_is_none = false }
+
+fn are_usable(past: [PastDelay]) -> Bool {
+  Set.of(past.map(each => each.days)).size == past.size
+    and past.sum(each => each.purchases) >= purchases_to_learn
 }
 
 fn are_distinct(names: [Name]) -> Bool { Set.of(names).size == names.size }
