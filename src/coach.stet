@@ -79,7 +79,7 @@ pub fn decide(terms: Terms, ledger: Ledger, before: Standing, today: Day) -> Dec
 
   claim if before.survivors.size > 1 { result.has_honest_winner() }
 
-  estimate = delay.estimate(ledger, today, terms.window_days)
+  estimate = delay.estimate(ledger, today, terms.window_days, terms.past_delays)
   judged_days = delay.days_aged(today, estimate.wait_days)
   stage = stage_of(terms, ledger, before.round, today, judged_days)
 

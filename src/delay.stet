@@ -1,15 +1,17 @@
 // Learns how long people take to buy, and so how old a click has to be before it's judged.
 //
 // Recent clicks have only had time to show their quick buyers, and would make the delay look short.
-// So it's learned from the settled days, whose conversion window has closed.
+// So it's learned from the settled days, whose conversion window has closed. Until those say
+// enough, the coach waits out the window, unless the trial has past delays to stand in for them.
 import json { Json }
 import ./ledger { Ledger, Tally }
-import ./terms { Day, Delay, max_delay, purchases_to_learn }
+import ./terms { Day, Delay, PastDelay, PastDelays, max_delay, purchases_to_learn }
 
 pub data Estimate {
   wait_days: Delay,    // A click is judged once it's this many days old.
-  usual_days: Delay?,  // The median delay, or none until it's been learned.
+  usual_days: Delay?,  // The median delay, or none until it's known.
   settled_purchases: Int,
+  from_past: Bool = false,  // Whether the trial's past delays stood in for the whole window.
 }
 
 pub Estimate is Json { writes_null = true }
@@ -22,15 +24,38 @@ spec fn settled_within(ledger: Ledger, today: Day, window: Delay, wait: Int) -> 
   ledger.ads.sum(days => bought_within(days.first_items(max(today - window + 1, 0)), wait))
 }
 
-spec fn is_long_enough(ledger: Ledger, today: Day, window: Delay, wait: Int) -> Bool {
+spec fn knows_too_little(ledger: Ledger, today: Day, window: Delay) -> Bool {
+  settled_within(ledger, today, window, max_delay) < 20 or any days in ledger.ads {
+    has_spent(days) and not has_spent(days.first_items(max(today - window + 1, 0)))
+  }
+}
+
+// Whether 9 in 10 past purchases came within `wait`. A delay past the window counts as the window.
+spec fn covers_past(past: [PastDelay], window: Delay, wait: Int) -> Bool {
+  10 * past.sum(each => if min(each.days, window) <= wait { each.purchases } else { 0 })
+    >= 9 * past.sum(each => each.purchases)
+}
+
+spec fn is_long_enough(
+  ledger: Ledger,
+  today: Day,
+  window: Delay,
+  past: PastDelays?,
+  wait: Int,
+) -> Bool {
+  is_cautious = if past is some(delays) {
+    covers_past(delays, window, wait)
+  } else {
+    wait >= window
+  }
+
   settled = settled_within(ledger, today, window, max_delay)
   10 * settled_within(ledger, today, window, wait) >= 9 * settled
-    and (settled >= 20 or wait >= window)
+    and (is_cautious or not knows_too_little(ledger, today, window))
     and every days in ledger.ads {
       own_settled = days.first_items(max(today - window + 1, 0))
       4 * bought_within(days, wait) >= 3 * bought_within(days, max_delay)
         and 4 * bought_within(own_settled, wait) >= 3 * bought_within(own_settled, max_delay)
-        and (wait >= window or has_spent(own_settled) or not has_spent(days))
     }
 }
 
@@ -39,30 +64,63 @@ spec fn has_spent(days: [Tally]) -> Bool {
 }
 
 // `today` is the last day that has been reported.
-pub fn estimate(ledger: Ledger, today: Day, window: Delay) -> Estimate {
-  claim is_long_enough(ledger, today, window, result.wait_days)
-  claim result.wait_days == 0 or not is_long_enough(ledger, today, window, result.wait_days - 1)
+pub fn estimate(ledger: Ledger, today: Day, window: Delay, past: PastDelays? = none) -> Estimate {
+  claim is_long_enough(ledger, today, window, past, result.wait_days)
+  claim result.wait_days == 0
+    or not is_long_enough(ledger, today, window, past, result.wait_days - 1)
+  claim result.from_past == (past is not none and knows_too_little(ledger, today, window))
+  claim result.settled_purchases == settled_within(ledger, today, window, max_delay)
 
-  settled_days = days_aged(today, window)
-  settled_purchases = all_arrived(ledger, settled_days, max_delay)
-  is_learned = settled_purchases >= purchases_to_learn
+  settled = Settled(ledger, today, window)
+  Estimate {
+    wait_days: shortest_wait(wait => is_enough(ledger, settled, window, past, wait)),
+    usual_days: if settled.purchases >= purchases_to_learn {
+      shortest_wait(wait => 2 * all_arrived(ledger, settled.days, wait) >= settled.purchases)
+    } else {
+      past.map(delays => min(past_median(delays), window))
+    },
+    settled_purchases: settled.purchases,
+    from_past: past is not none and settled.is_too_little,
+  }
+}
+
+// The days whose window has closed, and whether they're too little to learn the delay from.
+data Settled { days: Size, purchases: Int, is_too_little: Bool }
+
+fn Settled.new(ledger: Ledger, today: Day, window: Delay) -> Settled {
+  days = days_aged(today, window)
+  purchases = all_arrived(ledger, days, max_delay)
 
   // Nothing is known yet about the buyers of an ad that started late.
-  has_newcomer =
-    ledger.ads.any(days => has_run(days) and not has_run(days.first_items(settled_days)))
+  has_newcomer = ledger.ads.any(own => has_run(own) and not has_run(own.first_items(days)))
+  Settled { days, purchases, is_too_little: purchases < purchases_to_learn or has_newcomer }
+}
+
+fn is_enough(
+  ledger: Ledger,
+  settled: Settled,
+  window: Delay,
+  past: PastDelays?,
+  wait: Delay,
+) -> Bool {
+  if settled.is_too_little and wait < window {
+    delays = past else return false
+    if 10 * past_arrived(delays, wait) < 9 * past_arrived(delays, max_delay) { return false }
+  }
 
   // The tests of each ad protect one whose buyers are slow, and too few to show in the total. Its
   // recent days can only add to the wait, since they'd make its slow buyers look rare.
-  wait_days = shortest_wait(if is_learned and not has_newcomer { 0 } else { window }, wait => {
-    10 * all_arrived(ledger, settled_days, wait) >= 9 * settled_purchases
-      and ledger.ads.all(days => {
-        have_most_arrived(days.first_items(settled_days), wait) and have_most_arrived(days, wait)
-      })
+  10 * all_arrived(ledger, settled.days, wait) >= 9 * settled.purchases and ledger.ads.all(days => {
+    have_most_arrived(days.first_items(settled.days), wait) and have_most_arrived(days, wait)
   })
+}
 
-  median =
-    shortest_wait(0, wait => 2 * all_arrived(ledger, settled_days, wait) >= settled_purchases)
-  Estimate { wait_days, usual_days: if is_learned { median } else { none }, settled_purchases }
+fn past_arrived(past: [PastDelay], wait: Delay) -> Int {
+  past.sum(each => if each.days <= wait { each.purchases } else { 0 })
+}
+
+fn past_median(past: [PastDelay]) -> Delay {
+  shortest_wait(wait => 2 * past_arrived(past, wait) >= past_arrived(past, max_delay))
 }
 
 // How many of a trial's days, from its start, are at least `age` days before `today`.
@@ -87,14 +145,22 @@ fn all_arrived(ledger: Ledger, day_count: Size, wait: Delay) -> Int {
 }
 
 // A binary search. The longest wait is always enough, since no delay is recorded as longer.
-inline fn shortest_wait(at_least: Delay, is_enough: fn(Delay) -> Bool) -> Delay {
-  var low = at_least, high: Delay = max_delay
+inline fn shortest_wait(suffices: fn(Delay) -> Bool) -> Delay {
+  var low: Delay = 0, high: Delay = max_delay
   while low < high {
-    invariant at_least <= low <= high and (high == max_delay or is_enough(high))
+    invariant low <= high and (high == max_delay or suffices(high))
 
     middle = (low + high) / 2
-    if is_enough(middle) { high = middle } else { low = middle + 1 }
+    if suffices(middle) { high = middle } else { low = middle + 1 }
   }
 
   high
+}
+
+// On the same figures, past delays never lengthen the wait, and only affect it when they stand in.
+pub proof fn past_delays_only_shorten(ledger: Ledger, today: Day, window: Delay, past: PastDelays) {
+  spec informed = estimate(ledger, today, window, past)
+  spec plain = estimate(ledger, today, window, none)
+  claim informed.wait_days <= plain.wait_days
+  claim informed.from_past or informed.wait_days == plain.wait_days
 }

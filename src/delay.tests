@@ -1,4 +1,5 @@
 import ./ledger { Arrival, Count }
+import ./samples
 
 // Each pair is a delay and a number of purchases.
 fn tally(arrivals: [(Delay, Count)]) -> Tally {
@@ -39,4 +40,25 @@ test "one ad's slow buyers are waited for" {
 
 test "a window that was set too short is outwaited" {
   expect estimate(Ledger { ads: [[tally([(1, 5), (10, 5)])]] }, 12, 3).wait_days == 10
+}
+
+test "past delays are waited for to nine in ten, in any order" {
+  expect estimate(Ledger(2), 0, 30, samples.past([(25, 10), (0, 50), (6, 40)]))
+    == Estimate { wait_days: 6, usual_days: 0, settled_purchases: 0, from_past: true }
+  expect estimate(Ledger(2), 0, 30, samples.past([(25, 11), (0, 49), (6, 40)]))
+    == Estimate { wait_days: 25, usual_days: 6, settled_purchases: 0, from_past: true }
+}
+
+test "past delays give way to twenty settled purchases, except while an ad is new" {
+  past = samples.past([(9, 500)])
+  expect estimate(Ledger { ads: [[tally([(1, 19)])]] }, 30, 30, past)
+    == Estimate { wait_days: 9, usual_days: 9, settled_purchases: 19, from_past: true }
+
+  var ledger = Ledger { ads: [[tally([(1, 20)])]] }
+  expect estimate(ledger, 30, 30, past)
+    == Estimate { wait_days: 1, usual_days: 1, settled_purchases: 20, from_past: false }
+
+  ledger.ads.push([Tally {}, Tally { spend: 1 }])
+  expect estimate(ledger, 30, 30, past)
+    == Estimate { wait_days: 9, usual_days: 1, settled_purchases: 20, from_past: true }
 }

@@ -2,6 +2,7 @@
 import json
 import random
 import tasks
+import time { Date }
 import server/access_test { Customer }
 import server/request_search
 import server/scenarios {
@@ -9,7 +10,7 @@ import server/scenarios {
 }
 import server/two_worlds
 import ./ledger { Cents, Count }
-import ./report { Row }
+import ./report { Report, Row }
 import ./samples { row, with_zeros }
 import ./terms { Terms }
 
@@ -134,7 +135,7 @@ test "a report with no purchases in it does no harm once it's corrected, even af
     start([])
 
     expect send_report(ann, path, 60, bought).json_at("decision.delay")
-      == `{"wait_days":1,"usual_days":1,"settled_purchases":40}`
+      == `{"wait_days":1,"usual_days":1,"settled_purchases":40,"from_past":false}`
   })
 }
 
@@ -603,5 +604,78 @@ test "past delays that make no sense are refused, and make no trial" with scenar
     }
 
     expect ann.get("/trials").int_at("trials.size") == 0
+  })
+}
+
+// Each row is an ad, a day of January, its spending and its purchases.
+fn send_january(
+  client: TestClient,
+  path: Str,
+  through: Int,
+  rows: [(Text, Int, Cents, Count)],
+) -> Reply {
+  sent = rows.map(((ad, day, spend_cents, purchases)) => Row {
+    ad,
+    click_date: january(day),
+    spend_cents,
+    clicks: 100,
+    purchases,
+  })
+
+  reply =
+    client.post("{path}/reports", json.encode(Report { through: january(through), rows: sent }))
+  expect reply.status() == 200
+  reply
+}
+
+fn january(day: Int) -> Date { Date.of(2024, 1, day) else panic("it's a day of January") }
+
+test "past delays name a winner after two days, and not thirty" with scenarios {
+  with_server(() => {
+    ann = sign_up("ann")
+    path = open_in_january(ann, january_terms(10_000, 10_000, usual_past))
+    rows: List<(Text, Int, Cents, Count)> = [("A", 1, 5_000, 1), ("B", 1, 5_000, 12)]
+    for reply in [send_january(ann, path, 1, rows), send_january(ann, path, 2, [])] {
+      expect reply.text_at("decision.action") == "wait"
+      expect reply.json_at("decision.delay")
+        == `{"wait_days":2,"usual_days":1,"settled_purchases":0,"from_past":true}`
+    }
+
+    won = send_january(ann, path, 3, [])
+    expect won.text_at("status") == "finished"
+    results = ann.get("{path}/results")
+    expect results.text_at("outcome") == "winner" and results.text_at("survivors.0.ad") == "B"
+
+    plain = send_january(ann, open_in_january(ann, january_terms(10_000, 10_000, none)), 1, rows)
+    expect plain.json_at("decision.delay")
+      == `{"wait_days":30,"usual_days":null,"settled_purchases":0,"from_past":false}`
+  })
+}
+
+test "an ad's own slow buyers lengthen a wait that past delays set" with scenarios {
+  with_server(() => {
+    ann = sign_up("ann")
+    path = open_in_january(ann, january_terms(20_000, 10_000, usual_past))
+    first = send_january(ann, path, 1, [("A", 1, 5_000, 1), ("B", 1, 5_000, 2)])
+    expect first.text_at("status") == "running"
+    second = send_january(ann, path, 2, [("A", 2, 5_000, 1), ("B", 2, 5_000, 2)])
+    expect second.int_at("decision.delay.wait_days") == 2
+    slower = send_january(ann, path, 4, [("A", 1, 5_000, 5)])
+    expect slower.text_at("status") == "waiting" and slower.int_at("decision.delay.wait_days") == 3
+
+    _ = send_january(ann, path, 5, [])
+    results = ann.get("{path}/results")
+    expect results.text_at("outcome") == "tie"
+  })
+}
+
+test "a past delay that's longer than the window counts as the window" with scenarios {
+  with_server(() => {
+    (ann, past) = (sign_up("ann"), `[{"days":30,"purchases":20}]`)
+    path = open_in_january(ann, january_terms(10_000, 10_000, past, window: 5))
+    reply = send_january(ann, path, 1, [("A", 1, 5_000, 1), ("B", 1, 5_000, 12)])
+    expect reply.json_at("decision.delay")
+      == `{"wait_days":5,"usual_days":5,"settled_purchases":0,"from_past":true}`
+    expect reply.json_at("terms.past_delays") == past
   })
 }

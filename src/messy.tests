@@ -6,6 +6,7 @@ import ./model { Model, Sent }
 import ./report { Row }
 import ./results
 import ./samples { date }
+import ./terms { Delay, PastDelays, Terms }
 import ./trial { Trial }
 import ./views
 
@@ -65,7 +66,8 @@ fn Play.check_drops(edit self, today: Int) {
 fn Play.check_view(self, today: Int) {
   (view, verdict) = (views.of_trial("id", @trial), @model.latest())
   delay = view.decision?.delay else panic("a report was sent")
-  expect (Int(delay.wait_days), delay.usual_days.map(days => Int(days))) == @model.delay(today)
+  expect (Int(delay.wait_days), delay.usual_days.map(days => Int(days)), delay.from_past)
+    == @model.delay(today)
   expect view.status == verdict.phase and @trial.standing().round == verdict.round
   expect view.spent_cents == @model.spent() and view.remaining_cents == @model.left()
   expect view.plan.date == date(today + 1)
@@ -140,10 +142,23 @@ fn Play.send_with_typos(edit self, edit rng: Rng, today: Int, rows: [Sent], all_
   if @trial.standing().survivors.any(ad => not misled.has(ad)) { @events.add(:drop_undone) }
 }
 
-fn play(seed: u64) -> Set<Event> {
+// Most past buyers are quick, and a few may have come after the window.
+fn draw_past(edit rng: Rng) -> PastDelays {
+  quick = Delay(rng.below(2))
+  var counts: List<(Delay, Count)> = [(quick, Count(rng.between(20, 40)))]
+  for days in 2..7 {
+    if rng.chance(0.3) { counts.push((Delay(days), Count(rng.below(6)))) }
+  }
+
+  rng.shuffle(edit counts)
+  samples.past(counts)
+}
+
+fn play(seed: u64, has_past: Bool) -> Set<Event> {
   var rng = random.new(seed)
   (ads, daily, window) = (rng.between(2, 6), rng.between(1, 300), rng.below(5))
-  terms = samples.terms(ads, rng.between(1, 16 * daily), daily, window)
+  var terms = samples.terms(ads, rng.between(1, 16 * daily), daily, window)
+  if has_past { terms.past_delays = draw_past(edit rng) }
   rates = List.filled_by(ads, _ => [0.1, 0.4, 0.4, 0.7][rng.below(4)])
   var platform = Platform { rng: random.new(seed +% 1), window, rates }
   var game = Play { trial: Trial(terms), careful: Trial(terms), model: Model(terms) }
@@ -196,12 +211,14 @@ fn play(seed: u64) -> Set<Event> {
   game.events
 }
 
-test "a messy trial goes as the plain model says" (seed: u64) { _ = play(seed) }
+test "a messy trial goes as the plain model says" (seed: u64) { _ = play(seed, has_past: false) }
+
+test "so does one with past delays" (seed: u64) { _ = play(seed, has_past: true) }
 
 test "messy trials have every kind of event, along with skips, refunds, idle days and corrections" {
   mess: List<Event> = [:skip, :refund, :idle_day, :correction]
   trials = List
-    .filled_by(300, seed => play(u64(seed)))
+    .filled_by(300, seed => play(u64(seed), has_past: false))
     .filter(events => mess.all(each => events.has(each)))
   for event in Event.all { expect trials.count(events => events.has(event)) >= 5 }
 }

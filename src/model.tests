@@ -80,23 +80,38 @@ fn quantile(delays: [Int], parts: Int, whole: Int) -> Int {
   if delays.is_empty() { 0 } else { delays[(delays.size * parts).ceil_div(whole) - 1] }
 }
 
-// Returns the wait, and the usual delay if it has been learned.
-pub fn Model.delay(self, today: Int) -> (Int, Int?) {
+// A delay for each past purchase, in order.
+fn Model.past(self) -> List<Int>? {
+  past = try @terms.past_delays
+  past
+    .flat_map(each => List.filled(each.purchases, Int(min(each.days, @terms.window_days))))
+    .sorted()
+}
+
+// Whether an ad has run, but only on days that haven't closed.
+fn Model.is_new(self, ad: Int, today: Int) -> Bool {
+  first_day = List.filled_by(today + 1, day => @cell(ad, day)).find_where(cell => cell.spend > 0)
+  first_day is some(day) and day + @terms.window_days > today
+}
+
+// Returns the wait, the usual delay if it's known, and whether past delays stood in.
+pub fn Model.delay(self, today: Int) -> (Int, Int?, Bool) {
   settled = @delays((_, day) => day + @terms.window_days <= today)
-  var wait = quantile(settled, 9, 10)
+  var wait = quantile(settled, 9, 10), is_unsure = settled.size < 20
   for ad in 0..@terms.ads.size {
     own_settled = @delays((of, day) => of == ad and day + @terms.window_days <= today)
     wait = max(wait, quantile(own_settled, 3, 4))
     wait = max(wait, quantile(@delays((of, _) => of == ad), 3, 4))
-
-    first_day = List.filled_by(today + 1, day => @cell(ad, day)).find_where(cell => cell.spend > 0)
-    if first_day is some(day) and day + @terms.window_days > today {
-      wait = max(wait, @terms.window_days)
-    }
+    if @is_new(ad, today) { is_unsure = true }
   }
 
-  if settled.size < 20 { return (max(wait, @terms.window_days), none) }
-  (wait, quantile(settled, 1, 2))
+  past = @past()
+  if is_unsure {
+    wait = max(wait, past.map(delays => quantile(delays, 9, 10)) else Int(@terms.window_days))
+  }
+
+  known = if settled.size >= 20 { some(settled) } else { copy past }
+  (wait, known.map(delays => quantile(delays, 1, 2)), is_unsure and past is not none)
 }
 
 fn Model.totals(self, ad: Int, days: [Int]) -> Totals {

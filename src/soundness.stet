@@ -4,7 +4,7 @@ part of coach
 // `ledger` has the figures that the decision was made from, and `before` is the standing until
 // then.
 pub spec fn Decision.is_sound(self, terms: Terms, ledger: Ledger, before: Standing) -> Bool {
-  @delay == delay.estimate(ledger, @day, terms.window_days)
+  @delay == delay.estimate(ledger, @day, terms.window_days, terms.past_delays)
     and (every each in @eliminations { is_fair(each.comparison, ledger, @day, @delay.wait_days) })
     and @has_earned_labels(before)
     and (@standing.round == before.round or @standing.round.entrants == @standing.survivors.size)
