@@ -81,7 +81,7 @@ pub fn decide(terms: Terms, ledger: Ledger, before: Standing, today: Day) -> Dec
 
   estimate = delay.estimate(ledger, today, terms.window_days, terms.past_delays)
   judged_days = delay.days_aged(today, estimate.wait_days)
-  stage = stage_of(terms, ledger, before.round, today, judged_days)
+  stage = stage_of(terms, ledger, before, today, judged_days)
 
   var survivors: List<Ad> = copy before.survivors
   places = if stage is :between_rounds {
@@ -91,7 +91,8 @@ pub fn decide(terms: Terms, ledger: Ledger, before: Standing, today: Day) -> Dec
   }
 
   judged = Judged(ledger, judged_days)
-  eliminations = drops.eliminate(edit survivors, judged, places)
+  spared = before.survivors.filter(ad => delay.awaits_first_buyer(terms, ledger, today, ad))
+  eliminations = drops.eliminate(edit survivors, judged, places, spared)
 
   has_winner = survivors.size == 1
   round = if stage is :between_rounds and not has_winner {
@@ -113,7 +114,9 @@ pub fn decide(terms: Terms, ledger: Ledger, before: Standing, today: Day) -> Dec
 
   prove every ad in decision.standing.survivors {
     every rival in decision.standing.survivors {
-      if ad != rival { decision.clears(ledger, ad, rival) }
+      if ad != rival and not is_spared(terms, ledger, today, ad) {
+        decision.clears(ledger, ad, rival)
+      }
     }
   }
 
@@ -128,7 +131,14 @@ table Stage      | phase: Phase {
   exhausted      | :finished
 }
 
-fn stage_of(terms: Terms, ledger: Ledger, round: Round, today: Day, judged_days: Size) -> Stage {
+fn stage_of(
+  terms: Terms,
+  ledger: Ledger,
+  before: Standing,
+  today: Day,
+  judged_days: Size,
+) -> Stage {
+  round = before.round
   remaining = money.remaining(terms.budget_cents, ledger)
   if today < round.last_day and remaining > 0 { return :spending }
 
@@ -138,7 +148,8 @@ fn stage_of(terms: Terms, ledger: Ledger, round: Round, today: Day, judged_days:
     if judged_days >= paid_days { :between_rounds } else { :maturing }
   } else {
     paid_days = money.paid_days(terms.budget_cents, ledger)
-    if judged_days >= paid_days { :exhausted } else { :maturing }
+    awaits_buyer = before.survivors.any(ad => delay.awaits_first_buyer(terms, ledger, today, ad))
+    if judged_days >= paid_days and not awaits_buyer { :exhausted } else { :maturing }
   }
 }
 

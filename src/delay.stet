@@ -5,7 +5,7 @@
 // enough, the coach waits out the window, unless the trial has past delays to stand in for them.
 import json { Json }
 import ./ledger { Ledger, Tally }
-import ./terms { Day, Delay, PastDelay, PastDelays, max_delay, purchases_to_learn }
+import ./terms { Ad, Day, Delay, PastDelay, PastDelays, Terms, max_delay, purchases_to_learn }
 
 pub data Estimate {
   wait_days: Delay,    // A click is judged once it's this many days old.
@@ -92,7 +92,7 @@ fn Settled.new(ledger: Ledger, today: Day, window: Delay) -> Settled {
   purchases = all_arrived(ledger, days, max_delay)
 
   // Nothing is known yet about the buyers of an ad that started late.
-  has_newcomer = ledger.ads.any(own => has_run(own) and not has_run(own.first_items(days)))
+  has_newcomer = ledger.ads.any(own => is_newcomer(own, days))
   Settled { days, purchases, is_too_little: purchases < purchases_to_learn or has_newcomer }
 }
 
@@ -123,10 +123,23 @@ fn past_median(past: [PastDelay]) -> Delay {
   shortest_wait(wait => 2 * past_arrived(past, wait) >= past_arrived(past, max_delay))
 }
 
+// Whether an ad has no purchase, and has run only on unclosed days. Past delays would have it
+// judged before its own buyers, who may just be slow, have had the window to come in.
+pub fn awaits_first_buyer(terms: Terms, ledger: Ledger, today: Day, ad: Ad) -> Bool {
+  terms.past_delays is not none
+    and ledger.ads.get(ad) is some(days)
+    and is_newcomer(days, days_aged(today, terms.window_days))
+    and days.all(tally => tally.purchases() == 0)
+}
+
 // How many of a trial's days, from its start, are at least `age` days before `today`.
 pub fn days_aged(today: Day, age: Delay) -> Size { max(today - age + 1, 0) }
 
 fn has_run(days: [Tally]) -> Bool { days.any(tally => tally.spend > 0) }
+
+fn is_newcomer(days: [Tally], settled_days: Size) -> Bool {
+  has_run(days) and not has_run(days.first_items(settled_days))
+}
 
 fn have_most_arrived(days: [Tally], wait: Delay) -> Bool {
   4 * arrived(days, wait) >= 3 * arrived(days, max_delay)

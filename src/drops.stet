@@ -74,7 +74,13 @@ pub spec fn holds_up(judged: Judged, ad: Ad, rival: Ad, rivals: Int) -> Bool {
 
 // Removes the beaten ads from `survivors`, the most plainly beaten first. An ad can only lose to
 // one that's still in, since ads that ran on different days can beat each other in a circle.
-pub fn eliminate(edit survivors: List<Ad>, judged: Judged, places: Size) -> List<Elimination> {
+// A `spared` ad is never removed, but still counts as a rival.
+pub fn eliminate(
+  edit survivors: List<Ad>,
+  judged: Judged,
+  places: Size,
+  spared: [Ad],
+) -> List<Elimination> {
   require places >= 2, survivors.size >= 1
   proved require every ad: Ad { survivors.count_of(ad) <= 1 }
   claim survivors.size >= 1
@@ -94,10 +100,12 @@ pub fn eliminate(edit survivors: List<Ad>, judged: Judged, places: Size) -> List
     survivors.count_of(ad) + times_dropped(result, ad) == (old survivors).count_of(ad)
   }
 
-  // An ad that's clearly worse than another survivor is never kept.
+  claim every each in result { not spared.has(each.comparison.ad) }
+
+  // No other ad is kept if it's clearly worse than another survivor.
   claim every ad in survivors {
     every rival in survivors {
-      if ad != rival { holds_up(judged, ad, rival, survivors.size - 1) }
+      if ad != rival and not spared.has(ad) { holds_up(judged, ad, rival, survivors.size - 1) }
     }
   }
 
@@ -111,9 +119,10 @@ pub fn eliminate(edit survivors: List<Ad>, judged: Judged, places: Size) -> List
     }
 
     invariant every done in comparisons[..at] {
-      not survivors.has(done.ad) or not survivors.has(done.rival)
+      spared.has(done.ad) or not survivors.has(done.ad) or not survivors.has(done.rival)
     }
 
+    if spared.has(comparison.ad) { continue }
     if not survivors.has(comparison.ad) or not survivors.has(comparison.rival) { continue }
     others = survivors.filter(ad => ad != comparison.ad)
     proof removes_one(survivors, comparison.ad)
@@ -123,13 +132,13 @@ pub fn eliminate(edit survivors: List<Ad>, judged: Judged, places: Size) -> List
   }
 
   prove every each in comparisons {
-    if survivors.has(each.ad) and survivors.has(each.rival) {
+    if survivors.has(each.ad) and survivors.has(each.rival) and not spared.has(each.ad) {
       not is_clear(each.evidence, survivors.size - 1)
     }
   }
 
   prove every each in comparisons {
-    if survivors.has(each.ad) and survivors.has(each.rival) {
+    if survivors.has(each.ad) and survivors.has(each.rival) and not spared.has(each.ad) {
       holds_up(judged, each.ad, each.rival, survivors.size - 1)
     }
   }

@@ -1,7 +1,7 @@
 import ./compare { Figures }
 
 // Each ad has a list of its daily purchases, with none for a day that it didn't run.
-fn dropped(ads: [List<Int?>], places: Size) -> List<(Int, Grounds)> {
+fn dropped(ads: [List<Int?>], places: Size, spared: [Ad] = []) -> List<(Int, Grounds)> {
   judged = Judged {
     ads: ads.map(days => days.map(day => match day {
       some(purchases) => Figures { spend: 1_000, clicks: 100, purchases }
@@ -10,7 +10,8 @@ fn dropped(ads: [List<Int?>], places: Size) -> List<(Int, Grounds)> {
   }
 
   var survivors = List.filled_by(ads.size, ad => Ad(ad))
-  eliminate(edit survivors, judged, places).map(each => (Int(each.comparison.ad), each.grounds))
+  eliminate(edit survivors, judged, places, spared)
+    .map(each => (Int(each.comparison.ad), each.grounds))
 }
 
 test "a clearly worse ad goes, and more rivals take more evidence" {
@@ -38,4 +39,10 @@ test "an ad that never ran beside another is kept" {
 
 test "one of three ads that beat each other in a circle survives" {
   expect dropped([[50, none, 0], [0, 50, none], [none, 0, 50]], 2).size < 3
+}
+
+test "a spared ad is kept on any evidence, and takes up a place" {
+  expect dropped([[0], [99]], 2, spared: [0]).is_empty()
+  expect dropped([[1], [0], [7], [7]], 3, spared: [1]) == [(0, :trailing)]
+  expect dropped([[0], [1], [99]], 2, spared: [0]) == [(1, :clearly_worse)]
 }

@@ -679,3 +679,41 @@ test "a past delay that's longer than the window counts as the window" with scen
     expect reply.json_at("terms.past_delays") == past
   })
 }
+
+test "an ad with no purchase is only dropped once it has run on a closed day" with scenarios {
+  with_server(() => {
+    ann = sign_up("ann")
+    path = open_in_january(ann, january_terms(10_000, 10_000, usual_past))
+    first = send_january(ann, path, 1, [("A", 1, 5_000, 0), ("B", 1, 5_000, 22)])
+    expect first.int_at("decision.delay.wait_days") == 2
+    more = send_january(ann, path, 3, [("B", 1, 5_000, 25)])
+    for reply in [more, send_january(ann, path, 30, [])] {
+      expect reply.text_at("decision.action") == "wait"
+    }
+
+    expect send_january(ann, path, 31, []).json_at("decision.delay")
+      == `{"wait_days":2,"usual_days":0,"settled_purchases":25,"from_past":false}`
+    results = ann.get("{path}/results")
+    expect results.text_at("outcome") == "winner" and results.text_at("survivors.0.ad") == "B"
+  })
+}
+
+// Returns the trial's path, and the reply that drops B.
+fn drop_b_early(client: TestClient) -> (Text, Reply) {
+  path = open_in_january(client, january_terms(18_000, 9_000, usual_past, ads: 3))
+  first =
+    send_january(client, path, 1, [("A", 1, 3_000, 0), ("B", 1, 3_000, 1), ("C", 1, 3_000, 15)])
+  expect first.text_at("status") == "waiting"
+  (path, send_january(client, path, 3, []))
+}
+
+test "an ad with no purchase keeps its share, and doesn't hold up the next round" with scenarios {
+  with_server(() => {
+    ann = sign_up("ann")
+    (_, reply) = drop_b_early(ann)
+    expect reply.text_at("decision.action") == "begin_round"
+    expect reply.json_at("decision.dropped") == `["B"]`
+    expect reply.json_at("plan.allocations")
+      == `[{"ad":"A","cents":4500},{"ad":"B","cents":0},{"ad":"C","cents":4500}]`
+  })
+}

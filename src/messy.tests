@@ -57,10 +57,18 @@ fn Play.check_drops(edit self, today: Int) {
     expect shown[at].compared_dates == worst.days.map(day => date(day))
     expect (shown[at].totals, shown[at].rival_totals) == (worst.totals, worst.rival_totals)
     expect model.are_close(made[at].comparison.evidence.exp(), worst.odds)
+    expect @has_had_its_chance(made[at].comparison.ad, today)
     if grounds is :trailing { @events.add(:cut) }
   }
 
   expect views.of_trial("id", @trial).decision?.dropped == shown.map(each => each.ad)
+}
+
+// Whether an ad has a purchase, or has run on a closed day.
+fn Play.has_had_its_chance(self, ad: Size, today: Int) -> Bool {
+  any day, tally in @trial.ledger.ads[ad] {
+    tally.purchases() > 0 or (tally.spend > 0 and day + @trial.terms.window_days <= today)
+  }
 }
 
 fn Play.check_view(self, today: Int) {

@@ -94,6 +94,10 @@ fn Model.is_new(self, ad: Int, today: Int) -> Bool {
   first_day is some(day) and day + @terms.window_days > today
 }
 
+pub fn Model.is_spared(self, ad: Int, today: Int) -> Bool {
+  @terms.past_delays is not none and @is_new(ad, today) and @delays((of, _) => of == ad).is_empty()
+}
+
 // Returns the wait, the usual delay if it's known, and whether past delays stood in.
 pub fn Model.delay(self, today: Int) -> (Int, Int?, Bool) {
   settled = @delays((_, day) => day + @terms.window_days <= today)
@@ -178,10 +182,11 @@ pub fn Model.decide(edit self, today: Int, choices: [(Int, Int)]) -> List<(Groun
     @is_judged_through(if can_go_on { verdict.round.last_day } else { today }, last_judged)
   ends_round = not is_spending and is_judged and can_go_on
 
+  spared = verdict.survivors.filter(ad => @is_spared(ad, today))
   var dropped = List<(Grounds, Match)>()
   while verdict.survivors.size > 1 {
     rivals = verdict.survivors.size - 1
-    worst = @worst(verdict.survivors, last_judged, choices.get(dropped.size))
+    worst = @worst(verdict.survivors, spared, last_judged, choices.get(dropped.size)) else break
     has_no_place = ends_round and rivals >= 2 and 2 * rivals >= verdict.round.entrants
     is_clear = worst.odds >= 20.0 * F64(rivals)
     if not is_clear and not (has_no_place and worst.odds >= 3.0) { break }
@@ -197,19 +202,19 @@ pub fn Model.decide(edit self, today: Int, choices: [(Int, Int)]) -> List<(Groun
     verdict.phase = :running
     verdict.round = @round(verdict.round.number + 1, today + 1, verdict.survivors.size)
   } else {
-    verdict.phase = if is_judged { :finished } else { :waiting }
+    verdict.phase = if is_judged and spared.is_empty() { :finished } else { :waiting }
   }
 
   @verdicts.push(verdict)
   dropped
 }
 
-fn Model.worst(self, ads: [Int], last_judged: Int, choice: (Int, Int)?) -> Match {
-  matches = ads.flat_map(ad => {
+fn Model.worst(self, ads: [Int], spared: [Int], last_judged: Int, choice: (Int, Int)?) -> Match? {
+  matches = ads.filter(ad => not spared.has(ad)).flat_map(ad => {
     ads.filter(rival => rival != ad).map(rival => @compare(ad, rival, last_judged))
   })
 
-  worst = matches.max_by(each => each.odds) else panic("there are two ads")
+  worst = try matches.max_by(each => each.odds)
   matches.first_where(each => choice == (each.ad, each.rival) and are_close(each.odds, worst.odds))
     else worst
 }

@@ -8,7 +8,8 @@ pub spec fn Decision.is_sound(self, terms: Terms, ledger: Ledger, before: Standi
     and (every each in @eliminations { is_fair(each.comparison, ledger, @day, @delay.wait_days) })
     and @has_earned_labels(before)
     and (@standing.round == before.round or @standing.round.entrants == @standing.survivors.size)
-    and @keeps_no_loser(ledger)
+    and (every each in @eliminations { not is_spared(terms, ledger, @day, each.comparison.ad) })
+    and @keeps_no_loser(terms, ledger)
     and @is_well_timed(terms, ledger, before)
 }
 
@@ -40,14 +41,29 @@ pub spec fn Decision.has_earned_labels(self, before: Standing) -> Bool {
   every at, each in @eliminations { each.is_earned(before.survivors.size - at - 1, places) }
 }
 
-// Whether no survivor is clearly worse than another, on the days that are fair to compare.
-pub spec fn Decision.keeps_no_loser(self, ledger: Ledger) -> Bool {
+// Whether a trial has past delays, and this ad has run only on unclosed days and has no purchase.
+pub spec fn is_spared(terms: Terms, ledger: Ledger, today: Int, ad: Int) -> Bool {
+  terms.past_delays is not none
+    and is_untried(ledger, terms.window_days, today, ad)
+    and any tally in ledger.ads[ad] { tally.spend > 0 }
+}
+
+// Whether one of the ledger's ads has no purchase, and hasn't run on a closed day.
+pub spec fn is_untried(ledger: Ledger, window: Int, today: Int, ad: Int) -> Bool {
+  0 <= ad < ledger.ads.size and every day, tally in ledger.ads[ad] {
+    tally.arrivals.sum(each => each.purchases) == 0 and (tally.spend == 0 or day + window > today)
+  }
+}
+
+// Whether no survivor is clearly worse than another, on the days that are fair to compare, unless
+// it has to be spared.
+pub spec fn Decision.keeps_no_loser(self, terms: Terms, ledger: Ledger) -> Bool {
   opaque
 
   survivors = @standing.survivors
   every ad in survivors {
     every rival in survivors {
-      if ad != rival { @clears(ledger, ad, rival) }
+      if ad != rival and not is_spared(terms, ledger, @day, ad) { @clears(ledger, ad, rival) }
     }
   }
 }
@@ -74,6 +90,7 @@ pub spec fn Decision.is_well_timed(self, terms: Terms, ledger: Ledger, before: S
     if money.is_paid(budget, ledger, day) { day + @delay.wait_days <= @day }
   }
 
+  awaits_buyer = any ad in @standing.survivors { is_spared(terms, ledger, @day, ad) }
   is_round_judged = every day in 0..=before.round.last_day {
     if money.is_paid(budget, ledger, day) { day + @delay.wait_days <= @day }
   }
@@ -84,8 +101,9 @@ pub spec fn Decision.is_well_timed(self, terms: Terms, ledger: Ledger, before: S
   (not ends_round or (@day >= before.round.last_day and is_round_judged and can_go_on))
     and match @standing.phase {
       :running => left > 0 and @day < @standing.round.last_day
-      :waiting => if can_go_on { not is_round_judged } else { not is_all_judged }
-      :finished => @standing.survivors.size == 1 or (is_all_judged and not can_go_on)
+      :waiting => if can_go_on { not is_round_judged } else { not is_all_judged or awaits_buyer }
+      :finished =>
+        @standing.survivors.size == 1 or (is_all_judged and not awaits_buyer and not can_go_on)
     }
 }
 

@@ -1,7 +1,7 @@
 import ./ledger { Cents, Count }
 import ./report { Row }
 import ./samples { row, with_zeros }
-import ./terms { Ad }
+import ./terms { Ad, Terms }
 
 fn Trial.report(edit self, day: Int, rows: [Row]) {
   @record(samples.report(day, rows), samples.date(500).start_of_day())
@@ -160,4 +160,35 @@ test "an ad that starts late isn't judged by its rival's quick buyers" {
   })
 
   expect trial.standing().survivors == [0]
+}
+
+// Its past buyers all bought on the day of their click.
+fn with_quick_past(terms: Terms) -> Trial {
+  Trial(Terms { ..terms, past_delays: samples.past([(0, 20)]) })
+}
+
+test "past delays don't cost the best ad its place, if all of its buyers are slow" {
+  var trial = with_quick_past(samples.terms(daily: 2_000, window: 14))
+  trial.run_through(40, (ad, _) => if ad == 0 { List.filled(10, 14) } else { List.filled(5, 0) })
+  expect trial.standing().survivors == [0]
+}
+
+test "an ad is spared while it has no purchase, however it came to have none" {
+  var trial = with_quick_past(samples.terms(ads: 3))
+  trial.report(0, [row(0, 0, 900, 1), row(1, 0, 900, 1), row(2, 0, 900, 1)])
+  trial.report(1, with_zeros([row(0, 0, 900, 0), row(1, 1, 900, 40), row(0, 1, 900)], 1, 1, ads: 3))
+  expect trial.standing().survivors.has(0)
+
+  // A free click's purchase isn't compared, but it shows that the ad's buyers have begun to come.
+  trial.report(2, with_zeros([row(0, 2, 0, 1)], 2, 2, ads: 3))
+  expect not trial.standing().survivors.has(0)
+}
+
+test "a tie doesn't wait for an ad that never ran, or for a dropped one whose buyer was refunded" {
+  var trial = with_quick_past(samples.terms(ads: 4, budget: 6_000, daily: 3_000, window: 30))
+  trial.report(0, [row(0, 0, 0), row(1, 0, 1_000, 1), row(2, 0, 1_000, 30), row(3, 0, 1_000, 30)])
+  expect trial.standing().survivors == [0, 2, 3]
+
+  trial.report(1, [row(0, 1, 0), row(1, 0, 1_000, 0), row(2, 1, 1_500, 9), row(3, 1, 1_500, 9)])
+  expect trial.standing().phase == :finished
 }
