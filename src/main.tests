@@ -630,6 +630,8 @@ fn send_january(
 
 fn january(day: Int) -> Date { Date.of(2024, 1, day) else panic("it's a day of January") }
 
+const drew_on_past = " The wait for late buyers drew on earlier sales."
+
 test "past delays name a winner after two days, and not thirty" with scenarios {
   with_server(() => {
     ann = sign_up("ann")
@@ -645,6 +647,9 @@ test "past delays name a winner after two days, and not thirty" with scenarios {
     expect won.text_at("status") == "finished"
     results = ann.get("{path}/results")
     expect results.text_at("outcome") == "winner" and results.text_at("survivors.0.ad") == "B"
+    expect results.text_at("eliminations.0.reason").ends_with("if they're equal.{drew_on_past}")
+    expect results.text_at("summary") == "“B” wins. Every other ad was dropped on clear evidence."
+    expect anonymous().get(new_link(ann, path)).contains("{drew_on_past}</dd>")
 
     plain = send_january(ann, open_in_january(ann, january_terms(10_000, 10_000, none)), 1, rows)
     expect plain.json_at("decision.delay")
@@ -666,6 +671,8 @@ test "an ad's own slow buyers lengthen a wait that past delays set" with scenari
     _ = send_january(ann, path, 5, [])
     results = ann.get("{path}/results")
     expect results.text_at("outcome") == "tie"
+    expect results.text_at("summary").ends_with("tell them apart.{drew_on_past}")
+    expect anonymous().get(new_link(ann, path)).contains("{drew_on_past}</p>")
   })
 }
 
@@ -695,6 +702,8 @@ test "an ad with no purchase is only dropped once it has run on a closed day" wi
       == `{"wait_days":2,"usual_days":0,"settled_purchases":25,"from_past":false}`
     results = ann.get("{path}/results")
     expect results.text_at("outcome") == "winner" and results.text_at("survivors.0.ad") == "B"
+    expect results.text_at("eliminations.0.reason").ends_with("if they're equal.")
+    expect results.text_at("summary") == "“B” wins. Every other ad was dropped on clear evidence."
   })
 }
 

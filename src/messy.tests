@@ -57,6 +57,7 @@ fn Play.check_drops(edit self, today: Int) {
     expect shown[at].compared_dates == worst.days.map(day => date(day))
     expect (shown[at].totals, shown[at].rival_totals) == (worst.totals, worst.rival_totals)
     expect model.are_close(made[at].comparison.evidence.exp(), worst.odds)
+    expect shown[at].reason.contains("drew on earlier sales") == @model.delay(today).2
     expect @has_had_its_chance(made[at].comparison.ad, today)
     if grounds is :trailing { @events.add(:cut) }
   }
@@ -214,6 +215,8 @@ fn play(seed: u64, has_past: Bool) -> Set<Event> {
   expect game.trial.ledger.spent() == platform.rows.sum(row => row.spend)
   has_winner = game.model.latest().survivors.size == 1
   expect results.of_trial(game.trial).outcome == if has_winner { :winner } else { :tie }
+  expect results.of_trial(game.trial).summary.contains("drew on earlier sales")
+    == (not has_winner and game.model.delay(game.model.latest().day).2)
   game.events.add(if has_winner { :winner } else { :tie })
   if game.trial.standing().round.number > 3 { game.events.add(:extra_round) }
   game.events

@@ -99,7 +99,7 @@ pub fn of_trial(trial: Trial) -> Results {
     outcome,
     summary: match outcome {
       :winner => wording.win(names[0], trial.decisions.flat_map(decision => decision.eliminations))
-      :tie => wording.tie(names.size)
+      :tie => wording.tie(names.size, from_past: trial.decisions.last()?.delay.from_past == true)
       :undecided => wording.undecided(standing.round.number, names.size)
     },
     survivors: if outcome is :tie { tied(trial) } else { names.map(ad => Survivor { ad }) },
@@ -180,7 +180,7 @@ fn dropped(terms: Terms, decision: Decision, elimination: Elimination) -> Droppe
     ad: terms.ads[comparison.ad],
     date: terms.date_of(decision.day),
     grounds: elimination.grounds,
-    reason: wording.why_dropped(terms.ads, elimination),
+    reason: wording.why_dropped(terms.ads, elimination, decision.delay.from_past),
     rival: terms.ads[comparison.rival],
     compared_dates: comparison.days.map(day => terms.date_of(day)),
     totals: comparison.totals,

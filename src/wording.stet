@@ -3,7 +3,7 @@ import ./compare { Comparison, Totals }
 import ./drops { Elimination }
 import ./terms { Name }
 
-pub fn why_dropped(names: [Name], elimination: Elimination) -> Text {
+pub fn why_dropped(names: [Name], elimination: Elimination, from_past: Bool) -> Text {
   comparison = elimination.comparison
   rival = names[comparison.rival]
   verdict = match elimination.grounds {
@@ -13,6 +13,7 @@ pub fn why_dropped(names: [Name], elimination: Elimination) -> Text {
 
   odds = "That's {times(comparison.evidence)} times likelier if “{rival}” is better"
   "{verdict} {figures(names, comparison)} {odds} than if they're equal.{drop_caveat(comparison)}"
+    + past_caveat(from_past)
 }
 
 // `hardest` is the strongest evidence that any other survivor has against this one.
@@ -41,8 +42,9 @@ pub fn win(winner: Str, eliminations: [Elimination]) -> Text {
   "“{winner}” wins. It clearly beat its last rival, but {doubt}."
 }
 
-pub fn tie(survivors: Size) -> Text {
+pub fn tie(survivors: Size, from_past: Bool) -> Text {
   "{survivors} ads are tied. They may not be equally good, but this trial couldn't tell them apart."
+    + past_caveat(from_past)
 }
 
 pub fn undecided(round: Int, survivors: Size) -> Text {
@@ -63,6 +65,10 @@ fn performance(name: Str, totals: Totals) -> Text {
 
 fn times(evidence: F64) -> Text {
   if evidence > F64(1_000).ln() { "over 1,000" } else { "about {evidence.exp().to_fixed(0)}" }
+}
+
+fn past_caveat(from_past: Bool) -> Str {
+  if from_past { " The wait for late buyers drew on earlier sales." } else { "" }
 }
 
 // An ad can lose on every day and still have the better totals, if it spent more on the good days.
