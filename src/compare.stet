@@ -109,6 +109,14 @@ pub fn Judged.compare(self, ad: Ad, rival: Ad) -> Comparison {
   }
 }
 
+// The evidence on a comparison's days, with the figures as they now stand. If a day's spending has
+// been corrected to nothing, the two ads didn't both run on it after all.
+pub fn Comparison.weigh_again(self, ledger: Ledger) -> F64 {
+  (own, other) = (ledger.ads[@ad], ledger.ads[@rival])
+  days = @days.filter(day => own[day].spend > 0 and other[day].spend > 0)
+  weigh(days.map(day => (figures_of(own[day]), figures_of(other[day]))))
+}
+
 fn shared_days(own: [Figures], other: [Figures]) -> List<Size> {
   claim is_rising(result)
   claim every day: Size {

@@ -726,3 +726,34 @@ test "an ad with no purchase keeps its share, and doesn't hold up the next round
       == `[{"ad":"A","cents":4500},{"ad":"B","cents":0},{"ad":"C","cents":4500}]`
   })
 }
+
+test "a drop is in doubt for just as long as later figures tell against it" with scenarios {
+  with_server(() => {
+    ann = sign_up("ann")
+    (path, dropped) = drop_b_early(ann)
+    link = new_link(ann, path)
+    sure = ann.get("{path}/results")
+    expect sure.json_at("eliminations.0.in_doubt") == "false"
+    (reason, summary) = (sure.text_at("eliminations.0.reason"), sure.text_at("summary"))
+    expect reason.contains("for 1 purchase, and “C” spent 30.00 for 15 purchases.")
+    expect reason.ends_with(drew_on_past)
+
+    late = send_january(ann, path, 4, [("A", 4, 4_500, 0), ("C", 4, 4_500, 9), ("B", 1, 3_000, 14)])
+    expect late.text_at("status") == "waiting"
+    (doubted, page) = (ann.get("{path}/results"), anonymous().get(link))
+    doubted_reason = "{reason} Later figures have put this in doubt."
+    doubted_summary = "{summary} An ad may have been dropped too soon."
+    expect doubted.json_at("eliminations.0.in_doubt") == "true"
+    expect doubted.text_at("eliminations.0.reason") == doubted_reason
+    expect doubted.int_at("eliminations.0.totals.purchases") == 1
+    expect doubted.text_at("summary") == doubted_summary and doubted.int_at("survivors.size") == 2
+    expect page.contains("<p>{doubted_summary}</p>") and page.contains("<dd>{doubted_reason}</dd>")
+
+    _ = send_january(ann, path, 4, [("B", 1, 3_000, 8)])
+    expect ann.get("{path}/results").body == sure.body
+
+    kill()
+    start([])
+    expect ann.delete("{path}/reports/2024-01-04").body == dropped.body
+  })
+}

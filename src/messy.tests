@@ -13,8 +13,17 @@ import ./views
 // What happened in a trial, to show that the random ones reach the cases that matter.
 type Event = skip | refund | idle_day | correction | drop_undone | cut | extra_round | winner | tie
 
+// The same, for what only a trial with past delays can have.
+type PastEvent = early_drop | spared | tie_held_up | doubt
+
 // `careful` is the same trial, but is never sent a typo.
-type Play { trial: Trial, careful: Trial, model: Model, events: Set<Event> = Set() }
+type Play {
+  trial: Trial,
+  careful: Trial,
+  model: Model,
+  events: Set<Event> = Set(),
+  past_events: Set<PastEvent> = Set(),
+}
 
 fn record(edit trial: Trial, today: Int, sent: [Sent]) {
   rows = sent.map(each => Row {
@@ -32,7 +41,9 @@ fn Play.send(edit self, today: Int, sent: [Sent]) {
 
   @model.record(today, sent)
   @check_drops(today)
+  @check_doubts()
   @check_view(today)
+  @note_spared(today)
 }
 
 fn Play.check_acceptance(self, today: Int, sent: [Sent]) {
@@ -63,6 +74,31 @@ fn Play.check_drops(edit self, today: Int) {
   }
 
   expect views.of_trial("id", @trial).decision?.dropped == shown.map(each => each.ad)
+}
+
+fn Play.check_doubts(edit self) {
+  var expected = List<Bool>()
+  for decision in @trial.decisions {
+    for each in decision.eliminations {
+      cited = each.comparison
+      odds = @model.compare_on(cited.ad, cited.rival, cited.days.map(day => Int(day))).odds
+      expected.push(decision.delay.from_past and odds < 1.0)
+      if decision.delay.from_past { @past_events.add(:early_drop) }
+    }
+  }
+
+  shown = results.of_trial(@trial)
+  expect shown.eliminations.map(each => each.in_doubt) == expected
+  expect shown.eliminations.map(each => each.reason.ends_with("put this in doubt.")) == expected
+  expect shown.summary.ends_with("dropped too soon.") == expected.has(true)
+  if expected.has(true) { @past_events.add(:doubt) }
+}
+
+fn Play.note_spared(edit self, today: Int) {
+  verdict = @model.latest()
+  if not verdict.survivors.any(ad => @model.is_spared(ad, today)) { return }
+  @past_events.add(:spared)
+  if verdict.phase is :waiting and @model.left() == 0 { @past_events.add(:tie_held_up) }
 }
 
 // Whether an ad has a purchase, or has run on a closed day.
@@ -163,7 +199,7 @@ fn draw_past(edit rng: Rng) -> PastDelays {
   samples.past(counts)
 }
 
-fn play(seed: u64, has_past: Bool) -> Set<Event> {
+fn play(seed: u64, has_past: Bool) -> Play {
   var rng = random.new(seed)
   (ads, daily, window) = (rng.between(2, 6), rng.between(1, 300), rng.below(5))
   var terms = samples.terms(ads, rng.between(1, 16 * daily), daily, window)
@@ -219,7 +255,7 @@ fn play(seed: u64, has_past: Bool) -> Set<Event> {
     == (not has_winner and game.model.delay(game.model.latest().day).2)
   game.events.add(if has_winner { :winner } else { :tie })
   if game.trial.standing().round.number > 3 { game.events.add(:extra_round) }
-  game.events
+  game
 }
 
 test "a messy trial goes as the plain model says" (seed: u64) { _ = play(seed, has_past: false) }
@@ -229,7 +265,12 @@ test "so does one with past delays" (seed: u64) { _ = play(seed, has_past: true)
 test "messy trials have every kind of event, along with skips, refunds, idle days and corrections" {
   mess: List<Event> = [:skip, :refund, :idle_day, :correction]
   trials = List
-    .filled_by(300, seed => play(u64(seed), has_past: false))
+    .filled_by(300, seed => play(u64(seed), has_past: false).events)
     .filter(events => mess.all(each => events.has(each)))
   for event in Event.all { expect trials.count(events => events.has(event)) >= 5 }
+}
+
+test "messy trials with past delays have every kind of event that those bring" {
+  trials = List.filled_by(600, seed => play(u64(seed), has_past: true).past_events)
+  for event in PastEvent.all { expect trials.count(events => events.has(event)) >= 5 }
 }

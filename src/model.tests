@@ -135,9 +135,11 @@ fn chance(own: Cell, rival: Cell, advantage: F64) -> F64 {
 }
 
 pub fn Model.compare(self, ad: Int, rival: Int, last_judged: Int) -> Match {
-  days = List
-    .filled_by(max(last_judged + 1, 0), day => Int(day))
-    .filter(day => @cell(ad, day).spend > 0 and @cell(rival, day).spend > 0)
+  @compare_on(ad, rival, List.filled_by(max(last_judged + 1, 0), day => Int(day)))
+}
+
+pub fn Model.compare_on(self, ad: Int, rival: Int, candidates: [Int]) -> Match {
+  days = candidates.filter(day => @cell(ad, day).spend > 0 and @cell(rival, day).spend > 0)
   var odds = 0.0
   for advantage in [1.25, 1.5, 2.0, 3.0, 5.0] {
     var ratio = 1.0

@@ -5,6 +5,7 @@ import ./coach { Decision }
 import ./compare { Comparison, Judged, Totals }
 import ./delay
 import ./drops { Elimination, Grounds }
+import ./ledger { Ledger }
 import ./terms { Ad, Terms }
 import ./trial { Trial }
 import ./wording
@@ -23,6 +24,7 @@ pub data Dropped {
   compared_dates: List<Date>,
   totals: Totals,
   rival_totals: Totals,
+  in_doubt: Bool,
 }
 
 pub data Results {
@@ -94,16 +96,20 @@ pub fn of_trial(trial: Trial) -> Results {
     :undecided
   }
 
+  summary = match outcome {
+    :winner => wording.win(names[0], trial.decisions.flat_map(decision => decision.eliminations))
+    :tie => wording.tie(names.size, from_past: trial.decisions.last()?.delay.from_past == true)
+    :undecided => wording.undecided(standing.round.number, names.size)
+  }
+
+  eliminations = all_dropped(trial)
+  has_doubt = eliminations.any(each => each.in_doubt)
   Results {
     name: terms.name,
     outcome,
-    summary: match outcome {
-      :winner => wording.win(names[0], trial.decisions.flat_map(decision => decision.eliminations))
-      :tie => wording.tie(names.size, from_past: trial.decisions.last()?.delay.from_past == true)
-      :undecided => wording.undecided(standing.round.number, names.size)
-    },
+    summary: if has_doubt { summary + wording.doubt_caveat } else { summary },
     survivors: if outcome is :tie { tied(trial) } else { names.map(ad => Survivor { ad }) },
-    eliminations: all_dropped(trial),
+    eliminations,
   }
 }
 
@@ -156,34 +162,36 @@ fn all_dropped(trial: Trial) -> List<Dropped> {
       shown.last() is some(one) and one.shows(trial.terms, trial.decisions[at - 1].day, last)
     }
 
-    shown.append(dropped_by(trial.terms, decision))
+    shown.append(dropped_by(trial.terms, trial.ledger, decision))
   }
 
   shown
 }
 
-fn dropped_by(terms: Terms, decision: Decision) -> List<Dropped> {
+fn dropped_by(terms: Terms, ledger: Ledger, decision: Decision) -> List<Dropped> {
   claim result.size == decision.eliminations.size
   claim every at, each in decision.eliminations { result[at].shows(terms, decision.day, each) }
   claim every ad, name in terms.ads {
     times_shown(result, name) == drops.times_dropped(decision.eliminations, ad)
   }
 
-  decision.eliminations.map(each => dropped(terms, decision, each))
+  decision.eliminations.map(each => dropped(terms, ledger, decision, each))
 }
 
-fn dropped(terms: Terms, decision: Decision, elimination: Elimination) -> Dropped {
+fn dropped(terms: Terms, ledger: Ledger, decision: Decision, elimination: Elimination) -> Dropped {
   claim result.shows(terms, decision.day, elimination)
 
-  comparison = elimination.comparison
+  (comparison, from_past) = (elimination.comparison, decision.delay.from_past)
+  in_doubt = from_past and comparison.weigh_again(ledger) < (1.0).ln()
   Dropped {
     ad: terms.ads[comparison.ad],
     date: terms.date_of(decision.day),
     grounds: elimination.grounds,
-    reason: wording.why_dropped(terms.ads, elimination, decision.delay.from_past),
+    reason: wording.why_dropped(terms.ads, elimination, from_past, in_doubt),
     rival: terms.ads[comparison.rival],
     compared_dates: comparison.days.map(day => terms.date_of(day)),
     totals: comparison.totals,
     rival_totals: comparison.rival_totals,
+    in_doubt,
   }
 }

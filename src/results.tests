@@ -155,3 +155,57 @@ test "totals are explained even if they're more than one day's figures could be"
   results = results_after(samples.terms(), [sale + quiet])
   expect results.survivors.count(each => each.reason?.contains("The totals mislead") == true) == 2
 }
+
+// Its past buyers all bought on the day of their click.
+fn informed_terms() -> Terms {
+  Terms { ..samples.terms(ads: 3, daily: 2_700, window: 30), past_delays: samples.past([(0, 20)]) }
+}
+
+// Ad 0 is dropped for days 0 and 1. The `later` reports are for day 2 and each day after it.
+fn after_early_drop(terms: Terms, later: [List<Row>]) -> Results {
+  var trial = Trial(terms)
+  first = List.filled_by(2, day => List.filled_by(3, ad => row(ad, day, 900, [1, 9, 9][ad])))
+  for day, rows in first + later {
+    all = samples.with_zeros(rows, day, day, ads: 3)
+    trial.record(samples.report(day, all), samples.date(99).start_of_day())
+  }
+
+  results = of_trial(trial)
+  expect results.eliminations[0].ad == "ad0" and results.eliminations[0].compared_dates.size == 2
+  results
+}
+
+test "only a drop that drew on past delays can be put in doubt, and only by its own dates" {
+  (terms, later, is_doubted) = each(
+    (informed_terms(), row(0, 0, 900, 50), true),
+    (informed_terms(), row(0, 2, 900, 50), false),
+    (Terms { ..informed_terms(), window_days: 0 }, row(0, 0, 900, 50), false),
+    (samples.terms(ads: 3, window: 0), row(0, 0, 900, 50), false),
+  )
+
+  results = after_early_drop(terms, [[later, row(1, 2, 900), row(2, 2, 900)]])
+  expect results.eliminations[0].in_doubt == is_doubted
+}
+
+test "a doubt is weighed without the dates on which an ad turns out not to have run" {
+  idle: List<Row> = [row(0, 0, 0, 50), row(1, 0, 0, 9), row(2, 0, 0, 9)]
+  (later, is_doubted) = each(
+    (copy idle[..1], false),
+    (idle + [row(0, 1, 900, 9)], true),
+    (idle + [row(0, 1, 0, 9)], false),
+  )
+
+  expect after_early_drop(informed_terms(), [later]).eliminations[0].in_doubt == is_doubted
+}
+
+test "a doubt comes last in a tie's summary or a win's, and changes neither outcome" {
+  (last, outcome, ending) = each(
+    (row(1, 2, 1_350, 9), Outcome.tie, "drew on earlier sales."),
+    (row(1, 2, 1_350, 90), Outcome.winner, "on clear evidence."),
+  )
+
+  terms = Terms { ..informed_terms(), budget_cents: 8_100 }
+  results = after_early_drop(terms, [[last, row(2, 2, 1_350, 9), row(0, 1, 900, 50)], []])
+  expect results.outcome == outcome
+  expect results.summary.ends_with("{ending} An ad may have been dropped too soon.")
+}

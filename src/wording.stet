@@ -3,7 +3,12 @@ import ./compare { Comparison, Totals }
 import ./drops { Elimination }
 import ./terms { Name }
 
-pub fn why_dropped(names: [Name], elimination: Elimination, from_past: Bool) -> Text {
+pub fn why_dropped(
+  names: [Name],
+  elimination: Elimination,
+  from_past: Bool,
+  in_doubt: Bool,
+) -> Text {
   comparison = elimination.comparison
   rival = names[comparison.rival]
   verdict = match elimination.grounds {
@@ -14,6 +19,7 @@ pub fn why_dropped(names: [Name], elimination: Elimination, from_past: Bool) -> 
   odds = "That's {times(comparison.evidence)} times likelier if “{rival}” is better"
   "{verdict} {figures(names, comparison)} {odds} than if they're equal.{drop_caveat(comparison)}"
     + past_caveat(from_past)
+    + if in_doubt { " Later figures have put this in doubt." } else { "" }
 }
 
 // `hardest` is the strongest evidence that any other survivor has against this one.
@@ -50,6 +56,9 @@ pub fn tie(survivors: Size, from_past: Bool) -> Text {
 pub fn undecided(round: Int, survivors: Size) -> Text {
   "There's no result yet. The trial is in round {round}, with {survivors} ads still in."
 }
+
+// This follows any summary, while an elimination is in doubt.
+pub const doubt_caveat = " An ad may have been dropped too soon."
 
 fn figures(names: [Name], comparison: Comparison) -> Text {
   days = comparison.days.size.with_noun("day", "days")
