@@ -81,7 +81,7 @@ pub fn decide(terms: Terms, ledger: Ledger, before: Standing, today: Day) -> Dec
 
   estimate = delay.estimate(ledger, today, terms.window_days, terms.past_delays)
   judged_days = delay.days_aged(today, estimate.wait_days)
-  stage = stage_of(terms, ledger, before, today, judged_days)
+  stage = stage_of(terms, ledger, before, today)
 
   var survivors: List<Ad> = copy before.survivors
   places = if stage is :between_rounds {
@@ -131,26 +131,37 @@ table Stage      | phase: Phase {
   exhausted      | :finished
 }
 
-fn stage_of(
-  terms: Terms,
-  ledger: Ledger,
-  before: Standing,
-  today: Day,
-  judged_days: Size,
-) -> Stage {
-  round = before.round
+fn stage_of(terms: Terms, ledger: Ledger, before: Standing, today: Day) -> Stage {
   remaining = money.remaining(terms.budget_cents, ledger)
-  if today < round.last_day and remaining > 0 { return :spending }
+  if today < before.round.last_day and remaining > 0 { return :spending }
 
   if remaining >= min(terms.daily_cents, terms.budget_cents) and today + 1 < max_days {
     // Stray clicks after the round's last day don't hold up the next round.
-    paid_days = money.paid_days(terms.budget_cents, ledger, round.last_day)
-    if judged_days >= paid_days { :between_rounds } else { :maturing }
+    paid_days = money.paid_days(terms.budget_cents, ledger, before.round.last_day)
+    if delay.can_judge(terms, ledger, today, paid_days) { :between_rounds } else { :maturing }
+  } else if before.survivors.any(ad => delay.awaits_first_buyer(terms, ledger, today, ad)) {
+    :maturing
   } else {
     paid_days = money.paid_days(terms.budget_cents, ledger)
-    awaits_buyer = before.survivors.any(ad => delay.awaits_first_buyer(terms, ledger, today, ad))
-    if judged_days >= paid_days and not awaits_buyer { :exhausted } else { :maturing }
+    if delay.can_judge(terms, ledger, today, paid_days) { :exhausted } else { :maturing }
   }
+}
+
+// Whether these figures would leave a trial waiting on this day, unless it had a winner.
+pub fn must_wait(terms: Terms, ledger: Ledger, before: Standing, today: Day) -> Bool {
+  stage_of(terms, ledger, before, today) is :maturing
+}
+
+// The first day from `first` on that would end a wait, if the figures stayed as they are. Each day
+// is tried, since one that closes can lengthen the wait or shorten it. It takes at most `max_delay`
+// tries, by when every reported day is closed and old enough.
+pub fn wait_ends(terms: Terms, ledger: Ledger, before: Standing, first: Day) -> Day {
+  claim result >= first and not must_wait(terms, ledger, before, result)
+  claim every day in first..result { must_wait(terms, ledger, before, Day(day)) }
+
+  var day = first
+  while must_wait(terms, ledger, before, day) { day += 1 }
+  day
 }
 
 // Gives a round an equal part of the days that the remaining money pays for. A round after the

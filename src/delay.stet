@@ -84,6 +84,19 @@ pub fn estimate(ledger: Ledger, today: Day, window: Delay, past: PastDelays? = n
   }
 }
 
+// Whether a trial's first `day_count` days are all old enough to judge. This tries just one wait,
+// so it's several times quicker than `estimate`.
+pub fn can_judge(terms: Terms, ledger: Ledger, today: Day, day_count: Size) -> Bool {
+  spec wait = estimate(ledger, today, terms.window_days, terms.past_delays).wait_days
+  claim result == (day_count <= days_aged(today, wait))
+
+  age = today - (day_count - 1)
+  if day_count == 0 or age >= max_delay { return true }
+  if age < 0 { return false }
+  settled = Settled(ledger, today, terms.window_days)
+  is_enough(ledger, settled, terms.window_days, terms.past_delays, age)
+}
+
 // The days whose window has closed, and whether they're too little to learn the delay from.
 data Settled { days: Size, purchases: Int, is_too_little: Bool }
 

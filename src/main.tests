@@ -639,12 +639,13 @@ test "past delays name a winner after two days, and not thirty" with scenarios {
     rows: List<(Text, Int, Cents, Count)> = [("A", 1, 5_000, 1), ("B", 1, 5_000, 12)]
     for reply in [send_january(ann, path, 1, rows), send_january(ann, path, 2, [])] {
       expect reply.text_at("decision.action") == "wait"
+      expect reply.text_at("wait_ends") == "2024-01-03"
       expect reply.json_at("decision.delay")
         == `{"wait_days":2,"usual_days":1,"settled_purchases":0,"from_past":true}`
     }
 
     won = send_january(ann, path, 3, [])
-    expect won.text_at("status") == "finished"
+    expect won.text_at("status") == "finished" and won.json_at("wait_ends") == "null"
     results = ann.get("{path}/results")
     expect results.text_at("outcome") == "winner" and results.text_at("survivors.0.ad") == "B"
     expect results.text_at("eliminations.0.reason").ends_with("if they're equal.{drew_on_past}")
@@ -652,6 +653,7 @@ test "past delays name a winner after two days, and not thirty" with scenarios {
     expect anonymous().get(new_link(ann, path)).contains("{drew_on_past}</dd>")
 
     plain = send_january(ann, open_in_january(ann, january_terms(10_000, 10_000, none)), 1, rows)
+    expect plain.text_at("wait_ends") == "2024-01-31"
     expect plain.json_at("decision.delay")
       == `{"wait_days":30,"usual_days":null,"settled_purchases":0,"from_past":false}`
   })
@@ -662,11 +664,13 @@ test "an ad's own slow buyers lengthen a wait that past delays set" with scenari
     ann = sign_up("ann")
     path = open_in_january(ann, january_terms(20_000, 10_000, usual_past))
     first = send_january(ann, path, 1, [("A", 1, 5_000, 1), ("B", 1, 5_000, 2)])
-    expect first.text_at("status") == "running"
+    expect first.text_at("status") == "running" and first.json_at("wait_ends") == "null"
     second = send_january(ann, path, 2, [("A", 2, 5_000, 1), ("B", 2, 5_000, 2)])
     expect second.int_at("decision.delay.wait_days") == 2
+    expect second.text_at("wait_ends") == "2024-01-04"
     slower = send_january(ann, path, 4, [("A", 1, 5_000, 5)])
     expect slower.text_at("status") == "waiting" and slower.int_at("decision.delay.wait_days") == 3
+    expect slower.text_at("wait_ends") == "2024-01-05"
 
     _ = send_january(ann, path, 5, [])
     results = ann.get("{path}/results")
@@ -683,7 +687,7 @@ test "a past delay that's longer than the window counts as the window" with scen
     reply = send_january(ann, path, 1, [("A", 1, 5_000, 1), ("B", 1, 5_000, 12)])
     expect reply.json_at("decision.delay")
       == `{"wait_days":5,"usual_days":5,"settled_purchases":0,"from_past":true}`
-    expect reply.json_at("terms.past_delays") == past
+    expect reply.json_at("terms.past_delays") == past and reply.text_at("wait_ends") == "2024-01-06"
   })
 }
 
@@ -693,6 +697,7 @@ test "an ad with no purchase is only dropped once it has run on a closed day" wi
     path = open_in_january(ann, january_terms(10_000, 10_000, usual_past))
     first = send_january(ann, path, 1, [("A", 1, 5_000, 0), ("B", 1, 5_000, 22)])
     expect first.int_at("decision.delay.wait_days") == 2
+    expect first.text_at("wait_ends") == "2024-01-31"
     more = send_january(ann, path, 3, [("B", 1, 5_000, 25)])
     for reply in [more, send_january(ann, path, 30, [])] {
       expect reply.text_at("decision.action") == "wait"
@@ -712,7 +717,7 @@ fn drop_b_early(client: TestClient) -> (Text, Reply) {
   path = open_in_january(client, january_terms(18_000, 9_000, usual_past, ads: 3))
   first =
     send_january(client, path, 1, [("A", 1, 3_000, 0), ("B", 1, 3_000, 1), ("C", 1, 3_000, 15)])
-  expect first.text_at("status") == "waiting"
+  expect first.text_at("wait_ends") == "2024-01-03"
   (path, send_january(client, path, 3, []))
 }
 
@@ -739,7 +744,7 @@ test "a drop is in doubt for just as long as later figures tell against it" with
     expect reason.ends_with(drew_on_past)
 
     late = send_january(ann, path, 4, [("A", 4, 4_500, 0), ("C", 4, 4_500, 9), ("B", 1, 3_000, 14)])
-    expect late.text_at("status") == "waiting"
+    expect late.text_at("wait_ends") == "2024-01-31"
     (doubted, page) = (ann.get("{path}/results"), anonymous().get(link))
     doubted_reason = "{reason} Later figures have put this in doubt."
     doubted_summary = "{summary} An ad may have been dropped too soon."

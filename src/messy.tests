@@ -43,6 +43,7 @@ fn Play.send(edit self, today: Int, sent: [Sent]) {
   @check_drops(today)
   @check_doubts()
   @check_view(today)
+  @check_wait(today)
   @note_spared(today)
 }
 
@@ -94,6 +95,23 @@ fn Play.check_doubts(edit self) {
   if expected.has(true) { @past_events.add(:doubt) }
 }
 
+// With no new figures, the wait lasts until the day that she's told, whether she reports every day
+// or only on that one.
+fn Play.check_wait(self, today: Int) {
+  end = @trial.wait_ends() else return
+  var at_once = copy @trial, daily = copy @trial
+  record(edit at_once, end, [])
+  expect at_once.standing().phase is not :waiting
+
+  for day in today + 1..=end {
+    expect daily.wait_ends() == end
+    record(edit daily, day, [])
+    if daily.standing().survivors.size == 1 { return }
+  }
+
+  expect daily.standing().phase is not :waiting
+}
+
 fn Play.note_spared(edit self, today: Int) {
   verdict = @model.latest()
   if not verdict.survivors.any(ad => @model.is_spared(ad, today)) { return }
@@ -115,6 +133,7 @@ fn Play.check_view(self, today: Int) {
     == @model.delay(today)
   expect view.status == verdict.phase and @trial.standing().round == verdict.round
   expect view.spent_cents == @model.spent() and view.remaining_cents == @model.left()
+  expect view.wait_ends == @model.wait_ends().map(day => date(day))
   expect view.plan.date == date(today + 1)
   expect view.plan.allocations.map(each => each.cents) == @model.plan()
   expect results.of_trial(@trial).survivors.map(each => each.ad)

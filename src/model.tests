@@ -165,6 +165,27 @@ fn Model.is_judged_through(self, last_day: Int, last_judged: Int) -> Bool {
   true
 }
 
+fn Model.can_go_on(self, today: Int) -> Bool {
+  @left() >= min(@terms.daily_cents, @terms.budget_cents) and today < 365
+}
+
+// Whether it's late enough for the next round, or else for a tie.
+fn Model.is_wait_over(self, today: Int) -> Bool {
+  (verdict, last_judged) = (@latest(), today - @delay(today).0)
+  if @can_go_on(today) {
+    return @is_judged_through(verdict.round.last_day, last_judged)
+  }
+
+  @is_judged_through(today, last_judged) and not verdict.survivors.any(ad => @is_spared(ad, today))
+}
+
+pub fn Model.wait_ends(self) -> Int? {
+  if @latest().phase is not :waiting { return none }
+  var day = @latest().day + 1
+  while not @is_wait_over(day) { day += 1 }
+  day
+}
+
 fn rounds_for(ads: Int) -> Int { [1, 2, 4, 8, 16].count(fewer => fewer < ads) }
 
 fn Model.round(self, number: Int, first_day: Int, entrants: Int) -> Round {
@@ -179,10 +200,8 @@ pub fn Model.decide(edit self, today: Int, choices: [(Int, Int)]) -> List<(Groun
   var verdict = Verdict { ..@latest(), day: today }
   last_judged = today - @delay(today).0
   is_spending = today < verdict.round.last_day and @left() > 0
-  can_go_on = @left() >= min(@terms.daily_cents, @terms.budget_cents) and today < 365
-  is_judged =
-    @is_judged_through(if can_go_on { verdict.round.last_day } else { today }, last_judged)
-  ends_round = not is_spending and is_judged and can_go_on
+  is_over = @is_wait_over(today)
+  ends_round = not is_spending and is_over and @can_go_on(today)
 
   spared = verdict.survivors.filter(ad => @is_spared(ad, today))
   var dropped = List<(Grounds, Match)>()
@@ -204,7 +223,7 @@ pub fn Model.decide(edit self, today: Int, choices: [(Int, Int)]) -> List<(Groun
     verdict.phase = :running
     verdict.round = @round(verdict.round.number + 1, today + 1, verdict.survivors.size)
   } else {
-    verdict.phase = if is_judged and spared.is_empty() { :finished } else { :waiting }
+    verdict.phase = if is_over { :finished } else { :waiting }
   }
 
   @verdicts.push(verdict)

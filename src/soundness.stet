@@ -11,6 +11,9 @@ pub spec fn Decision.is_sound(self, terms: Terms, ledger: Ledger, before: Standi
     and (every each in @eliminations { not is_spared(terms, ledger, @day, each.comparison.ad) })
     and @keeps_no_loser(terms, ledger)
     and @is_well_timed(terms, ledger, before)
+    and (@standing.phase is :waiting)
+      == (@standing.survivors.size > 1 and must_wait(terms, ledger, before, @day))
+    and (@standing.phase is not :waiting or @standing.round == before.round)
 }
 
 // Whether two ads were compared on just the days that were `wait` days old, and on which both ads

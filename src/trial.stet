@@ -79,6 +79,15 @@ pub fn Trial.allocations(self) -> List<Int> {
   money.divide(@allowance(), @terms.ads.size, @standing().survivors)
 }
 
+// While the trial waits, the first new day through which a report with no rows would end that.
+pub fn Trial.wait_ends(self) -> Day? {
+  claim (result is not none) == (@standing().phase is :waiting)
+
+  standing = @standing()
+  if standing.phase is not :waiting { return none }
+  coach.wait_ends(@terms, @ledger, standing, @next_day())
+}
+
 // Takes in a report, and decides what comes next. A second report for the latest date corrects the
 // first, and that date's decision is made afresh, so that a typo needn't cost an ad its place.
 pub fn Trial.record(edit self, report: Report, now: Moment) {
@@ -135,6 +144,8 @@ pub fn Trial.record(edit self, report: Report, now: Moment) {
       }
     }
   }
+
+  claim if report.rows.is_empty() { @ledger == old @ledger }
 
   if not @terms.has_ended(report.through, now) { fail invalid("through", "hasn't ended yet") }
   today = @terms.day_of(report.through) else fail invalid("through", "is outside the trial")
@@ -222,6 +233,23 @@ pub fn withdrawal_leaves_no_mark(
   trial.withdraw(first.through) catch _ { return proof_only(false) }
   prove identical(trial.ledger, before.ledger)
   proof_only(identical(trial, before))
+}
+
+// While a trial waits, a report with no rows through `wait_ends` ends that. One through an earlier
+// new date doesn't, unless it brings a winner, and it leaves `wait_ends` as it was. So this goes
+// for any run of such reports. Nothing calls this, since it's only here to be proved.
+pub fn wait_ends_as_told(edit trial: Trial, report: Report, now: Moment) -> ProofOnly<Bool>
+    fails nothing {
+  claim result
+
+  end = trial.wait_ends() else return proof_only(true)
+  day = trial.terms.day_of(report.through) else return proof_only(true)
+  is_due = trial.next_day() <= day <= end and trial.terms.has_ended(report.through, now)
+  if not is_due or not report.rows.is_empty() { return proof_only(true) }
+
+  trial.record(report, now) catch _ { return proof_only(false) }
+  if day == end { return proof_only(trial.standing().phase is not :waiting) }
+  proof_only(trial.standing().survivors.size == 1 or trial.wait_ends() == end)
 }
 
 // Whether this has an earlier version's terms and decisions, unless it corrects or withdraws just

@@ -192,3 +192,40 @@ test "a tie doesn't wait for an ad that never ran, or for a dropped one whose bu
   trial.report(1, [row(0, 1, 0), row(1, 0, 1_000, 0), row(2, 1, 1_500, 9), row(3, 1, 1_500, 9)])
   expect trial.standing().phase == :finished
 }
+
+test "a wait ends early if a day that closes teaches the delay" {
+  var trial = Trial(samples.terms(budget: 20_000, window: 30))
+  for day in 0..2 {
+    trial.report(day, [row(0, day, 5_000, 10), row(1, day, 5_000, 10)])
+  }
+
+  expect trial.wait_ends() == 30
+}
+
+test "a report that skips the end of a wait can find it on again, since another day has closed" {
+  // A fifth of day 0's buyers were slow, which is too few to count until that day closes.
+  var trial = Trial(Terms {
+    ..samples.terms(budget: 20_000, window: 7),
+    past_delays: samples.past([(1, 20)]),
+  })
+
+  trial.report(0, [row(0, 0, 5_000, 8), row(1, 0, 5_000, 8)])
+  later: List<Row> = [
+    row(0, 0, 5_000, 10),
+    row(1, 0, 5_000, 10),
+    row(0, 5, 5_000),
+    row(1, 5, 5_000),
+  ]
+  trial.report(5, with_zeros(later, 1, 4))
+  expect trial.wait_ends() == 6
+  trial.report(7, [])
+  expect trial.wait_ends() == 10
+}
+
+test "the longest wait ends 90 days after the year does" {
+  var trial = Trial(samples.terms(window: 90))
+  trial.report(365, with_zeros([row(0, 365, 50, 1)], 0, 365))
+  expect trial.wait_ends() == 455
+  trial.report(455, [])
+  expect trial.standing().phase == :finished
+}

@@ -10,6 +10,7 @@ pub data TrialView {
   id: Text,
   terms: Terms,
   status: Phase,
+  wait_ends: Date?,
   round: RoundView,
   spent_cents: Int,
   remaining_cents: Int,
@@ -33,11 +34,15 @@ pub fn of_trial(id: Str, trial: Trial) -> TrialView {
     each.ad == trial.terms.ads[ad] and each.cents == trial.allocations()[ad]
   }
 
+  claim result.wait_ends.map(date => time.days_between(trial.terms.starts, date))
+    == trial.wait_ends().map(day => Int(day))
+
   (terms, standing) = (trial.terms, trial.standing())
   TrialView {
     id,
     terms,
     status: standing.phase,
+    wait_ends: trial.wait_ends().map(day => terms.date_of(day)),
     round: RoundView {
       number: standing.round.number,
       first_date: terms.date_of(standing.round.first_day),
