@@ -145,6 +145,23 @@ pub fn awaits_first_buyer(terms: Terms, ledger: Ledger, today: Day, ad: Ad) -> B
     and days.all(tally => tally.purchases() == 0)
 }
 
+// Like a PastDelay, but a trial's days can add up to more purchases than that holds.
+pub data DelayCount { days: Delay, purchases: Int }
+
+// The purchases from closed days, by rising delay, leaving out the delays that none of them had.
+pub fn settled_delays(ledger: Ledger, today: Day, window: Delay) -> List<DelayCount> {
+  var counts = [0; max_delay + 1]
+  for days in ledger.ads {
+    for tally in days.first_items(days_aged(today, window)) {
+      for each in tally.arrivals { counts[each.delay] += each.purchases }
+    }
+  }
+
+  List
+    .filled_by(counts.size, days => DelayCount { days, purchases: counts[days] })
+    .filter(each => each.purchases > 0)
+}
+
 // How many of a trial's days, from its start, are at least `age` days before `today`.
 pub fn days_aged(today: Day, age: Delay) -> Size { max(today - age + 1, 0) }
 

@@ -62,3 +62,10 @@ test "past delays give way to twenty settled purchases, except while an ad is ne
   expect estimate(ledger, 30, 30, past)
     == Estimate { wait_days: 9, usual_days: 1, settled_purchases: 20, from_past: true }
 }
+
+test "settled delays are given as recorded, however late or many" {
+  most = tally([(90, 1_000_000_000)])
+  ledger = Ledger { ads: [[most, tally([(7, 1), (2, 3)]), tally([(0, 9)])], [most]] }
+  expect settled_delays(ledger, 4, 3).map(each => (Int(each.days), each.purchases))
+    == [(2, 3), (7, 1), (90, 2_000_000_000)]
+}

@@ -271,7 +271,7 @@ fn draw_rows(edit rng: random.Rng, first: Int, today: Int) -> List<Row> {
 
 // All that can be read of a trial, apart from its id.
 fn everything(client: TestClient, path: Str) -> List<Text> {
-  reads = ["", "/decisions", "/results"].map(part => client.get("{path}{part}").body)
+  reads = ["", "/decisions", "/results", "/delays"].map(part => client.get("{path}{part}").body)
   (reads + [anonymous().get(new_link(client, path)).body]).map(
     body => body.replace(path.trim_prefix("/trials/"), "")
   )
@@ -760,5 +760,24 @@ test "a drop is in doubt for just as long as later figures tell against it" with
     kill()
     start([])
     expect ann.delete("{path}/reports/2024-01-04").body == dropped.body
+  })
+}
+
+test "a trial's delays come from its closed days, and can open the next trial" with scenarios {
+  with_server(() => {
+    ann = sign_up("ann")
+    path = open_in_january(ann, january_terms(10_000, 10_000, each(some(usual_past), none)))
+    expect ann.get("{path}/delays").body == `{"past_delays":[]}`
+    _ = send_january(ann, path, 1, [("A", 1, 5_000, 0), ("B", 1, 5_000, 22)])
+    _ = send_january(ann, path, 3, [("B", 1, 5_000, 25)])
+    _ = send_january(ann, path, 30, [])
+    expect ann.get("{path}/delays").body == `{"past_delays":[]}`
+
+    _ = send_january(ann, path, 31, [])
+    learned = ann.get("{path}/delays").json_at("past_delays")
+    expect learned == `[{"days":0,"purchases":22},{"days":2,"purchases":3}]`
+    expect ann.post("/trials", january_terms(10_000, 10_000, learned)).status() == 201
+    expect sign_up("bo").get("{path}/delays").status() == 404
+    expect anonymous().get("{path}/delays").status() == 401
   })
 }

@@ -80,6 +80,11 @@ fn quantile(delays: [Int], parts: Int, whole: Int) -> Int {
   if delays.is_empty() { 0 } else { delays[(delays.size * parts).ceil_div(whole) - 1] }
 }
 
+// A delay for each purchase from a closed day, in order.
+pub fn Model.settled(self, today: Int) -> List<Int> {
+  @delays((_, day) => day + @terms.window_days <= today)
+}
+
 // A delay for each past purchase, in order.
 fn Model.past(self) -> List<Int>? {
   past = try @terms.past_delays
@@ -100,7 +105,7 @@ pub fn Model.is_spared(self, ad: Int, today: Int) -> Bool {
 
 // Returns the wait, the usual delay if it's known, and whether past delays stood in.
 pub fn Model.delay(self, today: Int) -> (Int, Int?, Bool) {
-  settled = @delays((_, day) => day + @terms.window_days <= today)
+  settled = @settled(today)
   var wait = quantile(settled, 9, 10), is_unsure = settled.size < 20
   for ad in 0..@terms.ads.size {
     own_settled = @delays((of, day) => of == ad and day + @terms.window_days <= today)

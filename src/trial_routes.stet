@@ -11,7 +11,7 @@ import ./results { Results }
 import ./state { database }
 import ./terms { Terms }
 import ./trial { Trial }
-import ./views { History, TrialList, TrialSummary, TrialView }
+import ./views { Delays, History, TrialList, TrialSummary, TrialView }
 
 pub fn add_routes(edit router: http.Router<Text>) {
   router.write("POST /trials", create)
@@ -20,6 +20,7 @@ pub fn add_routes(edit router: http.Router<Text>) {
   router.write("DELETE /trials/:id", delete)
   router.read("GET /trials/:id/decisions", history)
   router.read("GET /trials/:id/results", show_results)
+  router.read("GET /trials/:id/delays", show_delays)
 
   // A report may repeat every row of a trial's year.
   router.with(http.Options { max_body: 8 << 20, cpu: 2s }, group => {
@@ -88,6 +89,10 @@ fn show_results(caller: SignedIn<Text>, request: Request, id: Str) -> Results {
   database.read(request, state => {
     results.of_trial(access.trial(state, access.viewer_for(caller), id))
   })
+}
+
+fn show_delays(caller: SignedIn<Text>, request: Request, id: Str) -> Delays {
+  database.read(request, state => views.delays(access.trial(state, access.viewer_for(caller), id)))
 }
 
 fn add_report(caller: SignedIn<Text>, request: Request, id: Str, report: Report) -> Response {

@@ -2,7 +2,7 @@
 import json { Json }
 import time { Date }
 import ./coach { Action, Decision, Phase }
-import ./delay { Estimate }
+import ./delay { DelayCount, Estimate }
 import ./terms { Terms }
 import ./trial { Trial }
 
@@ -94,6 +94,14 @@ pub History is Json { writes_null = true }
 
 pub fn history(trial: Trial) -> History {
   History { decisions: trial.decisions.map(decision => of_decision(trial.terms, decision)) }
+}
+
+// It's laid out so that it can go in the next trial's terms.
+pub data Delays is Json { past_delays: List<DelayCount> }
+
+pub fn delays(trial: Trial) -> Delays {
+  latest = trial.decisions.last() else return Delays { past_delays: [] }
+  Delays { past_delays: delay.settled_delays(trial.ledger, latest.day, trial.terms.window_days) }
 }
 
 pub data TrialSummary { id: Text, name: Text, status: Phase }
