@@ -71,16 +71,17 @@ pub fn estimate(ledger: Ledger, today: Day, window: Delay, past: PastDelays? = n
   claim result.from_past == (past is not none and knows_too_little(ledger, today, window))
   claim result.settled_purchases == settled_within(ledger, today, window, max_delay)
 
-  settled = Settled(ledger, today, window)
+  settled_days = days_aged(today, window)
+  settled_purchases = all_arrived(ledger, settled_days, max_delay)
   Estimate {
-    wait_days: shortest_wait(wait => is_enough(ledger, settled, window, past, wait)),
-    usual_days: if settled.purchases >= purchases_to_learn {
-      shortest_wait(wait => 2 * all_arrived(ledger, settled.days, wait) >= settled.purchases)
+    wait_days: shortest_wait(wait => is_enough(ledger, today, window, past, wait)),
+    usual_days: if settled_purchases >= purchases_to_learn {
+      shortest_wait(wait => 2 * all_arrived(ledger, settled_days, wait) >= settled_purchases)
     } else {
       past.map(delays => min(past_median(delays), window))
     },
-    settled_purchases: settled.purchases,
-    from_past: past is not none and settled.is_too_little,
+    settled_purchases,
+    from_past: past is not none and is_unsure(ledger, settled_days, settled_purchases),
   }
 }
 
@@ -93,40 +94,66 @@ pub fn can_judge(terms: Terms, ledger: Ledger, today: Day, day_count: Size) -> B
   age = today - (day_count - 1)
   if day_count == 0 or age >= max_delay { return true }
   if age < 0 { return false }
-  settled = Settled(ledger, today, terms.window_days)
-  is_enough(ledger, settled, terms.window_days, terms.past_delays, age)
+  is_enough(ledger, today, terms.window_days, terms.past_delays, age)
 }
 
-// The days whose window has closed, and whether they're too little to learn the delay from.
-data Settled { days: Size, purchases: Int, is_too_little: Bool }
+// `wait_ends` calls this for each day ahead, so it reads each purchase only once.
+fn is_enough(ledger: Ledger, today: Day, window: Delay, past: PastDelays?, wait: Delay) -> Bool {
+  claim result == is_long_enough(ledger, today, window, past, wait)
 
-fn Settled.new(ledger: Ledger, today: Day, window: Delay) -> Settled {
-  days = days_aged(today, window)
-  purchases = all_arrived(ledger, days, max_delay)
-
-  // Nothing is known yet about the buyers of an ad that started late.
-  has_newcomer = ledger.ads.any(own => is_newcomer(own, days))
-  Settled { days, purchases, is_too_little: purchases < purchases_to_learn or has_newcomer }
-}
-
-fn is_enough(
-  ledger: Ledger,
-  settled: Settled,
-  window: Delay,
-  past: PastDelays?,
-  wait: Delay,
-) -> Bool {
-  if settled.is_too_little and wait < window {
-    delays = past else return false
-    if 10 * past_arrived(delays, wait) < 9 * past_arrived(delays, max_delay) { return false }
+  settled_days = days_aged(today, window)
+  var overall = Share {}
+  for days in ledger.ads {
+    // The tests of each ad protect one whose buyers are slow, and too few to show in the total. Its
+    // recent days can only add to the wait, since they'd make its slow buyers look rare.
+    split = min(settled_days, days.size)
+    settled = Share(days[..split], wait)
+    so_far = settled.plus(Share(days[split..], wait))
+    if not settled.is_most() or not so_far.is_most() { return false }
+    overall = overall.plus(settled)
   }
 
-  // The tests of each ad protect one whose buyers are slow, and too few to show in the total. Its
-  // recent days can only add to the wait, since they'd make its slow buyers look rare.
-  10 * all_arrived(ledger, settled.days, wait) >= 9 * settled.purchases and ledger.ads.all(days => {
-    have_most_arrived(days.first_items(settled.days), wait) and have_most_arrived(days, wait)
-  })
+  10 * overall.arrived >= 9 * overall.purchases
+    and (not is_unsure(ledger, settled_days, overall.purchases)
+      or wait >= cautious_wait(window, past))
 }
+
+// Whether the settled days are too little to learn the delay from. They say nothing about the
+// buyers of an ad that started late.
+fn is_unsure(ledger: Ledger, settled_days: Size, settled_purchases: Int) -> Bool {
+  settled_purchases < purchases_to_learn or ledger.ads.any(days => is_newcomer(days, settled_days))
+}
+
+// The least that the coach waits while it's unsure.
+fn cautious_wait(window: Delay, past: PastDelays?) -> Delay {
+  delays = past else return window
+  total = past_arrived(delays, max_delay)
+  min(shortest_wait(wait => 10 * past_arrived(delays, wait) >= 9 * total), window)
+}
+
+// Some days' purchases, and how many of them came within a wait.
+data Share { arrived: Int = 0, purchases: Int = 0 }
+
+fn Share.new(days: [Tally], wait: Delay) -> Share {
+  claim result.arrived == bought_within(days, wait)
+  claim result.purchases == bought_within(days, max_delay)
+
+  var share = Share {}
+  for tally in days {
+    for each in tally.arrivals {
+      share.purchases += each.purchases
+      if each.delay <= wait { share.arrived += each.purchases }
+    }
+  }
+
+  share
+}
+
+fn Share.plus(self, other: Share) -> Share {
+  Share { arrived: @arrived + other.arrived, purchases: @purchases + other.purchases }
+}
+
+fn Share.is_most(self) -> Bool { 4 * @arrived >= 3 * @purchases }
 
 fn past_arrived(past: [PastDelay], wait: Delay) -> Int {
   past.sum(each => if each.days <= wait { each.purchases } else { 0 })
@@ -169,10 +196,6 @@ fn has_run(days: [Tally]) -> Bool { days.any(tally => tally.spend > 0) }
 
 fn is_newcomer(days: [Tally], settled_days: Size) -> Bool {
   has_run(days) and not has_run(days.first_items(settled_days))
-}
-
-fn have_most_arrived(days: [Tally], wait: Delay) -> Bool {
-  4 * arrived(days, wait) >= 3 * arrived(days, max_delay)
 }
 
 fn arrived(days: [Tally], wait: Delay) -> Int {
