@@ -114,7 +114,7 @@ pub fn decide(terms: Terms, ledger: Ledger, before: Standing, today: Day) -> Dec
 
   prove every ad in decision.standing.survivors {
     every rival in decision.standing.survivors {
-      if ad != rival and not is_spared(terms, ledger, today, ad) {
+      if ad != rival and not delay.is_spared(terms, ledger, today, ad) {
         decision.clears(ledger, ad, rival)
       }
     }
@@ -132,6 +132,8 @@ table Stage      | phase: Phase {
 }
 
 fn stage_of(terms: Terms, ledger: Ledger, before: Standing, today: Day) -> Stage {
+  claim (result is :maturing) == must_wait(terms, ledger, before, today)
+
   remaining = money.remaining(terms.budget_cents, ledger)
   if today < before.round.last_day and remaining > 0 { return :spending }
 
@@ -147,11 +149,6 @@ fn stage_of(terms: Terms, ledger: Ledger, before: Standing, today: Day) -> Stage
   }
 }
 
-// Whether these figures would leave a trial waiting on this day, unless it had a winner.
-pub fn must_wait(terms: Terms, ledger: Ledger, before: Standing, today: Day) -> Bool {
-  stage_of(terms, ledger, before, today) is :maturing
-}
-
 // The first day from `first` on that would end a wait, if the figures stayed as they are. Each day
 // is tried, since one that closes can lengthen the wait or shorten it. It takes at most `max_delay`
 // tries, by when every reported day is closed and old enough.
@@ -160,7 +157,7 @@ pub fn wait_ends(terms: Terms, ledger: Ledger, before: Standing, first: Day) -> 
   claim every day in first..result { must_wait(terms, ledger, before, Day(day)) }
 
   var day = first
-  while must_wait(terms, ledger, before, day) { day += 1 }
+  while stage_of(terms, ledger, before, day) is :maturing { day += 1 }
   day
 }
 

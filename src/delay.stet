@@ -43,20 +43,70 @@ spec fn is_long_enough(
   past: PastDelays?,
   wait: Int,
 ) -> Bool {
-  is_cautious = if past is some(delays) {
-    covers_past(delays, window, wait)
-  } else {
-    wait >= window
-  }
+  plays_safe = if past is some(delays) { covers_past(delays, window, wait) } else { wait >= window }
 
   settled = settled_within(ledger, today, window, max_delay)
   10 * settled_within(ledger, today, window, wait) >= 9 * settled
-    and (is_cautious or not knows_too_little(ledger, today, window))
+    and (plays_safe or not knows_too_little(ledger, today, window))
     and every days in ledger.ads {
       own_settled = days.first_items(max(today - window + 1, 0))
       4 * bought_within(days, wait) >= 3 * bought_within(days, max_delay)
         and 4 * bought_within(own_settled, wait) >= 3 * bought_within(own_settled, max_delay)
     }
+}
+
+// The shortest wait that's long enough.
+pub spec fn least_wait(ledger: Ledger, today: Day, window: Delay, past: PastDelays?) -> Int {
+  opaque
+
+  claim 0 <= result <= 90
+
+  range_list(0, 90).find_where(wait => is_long_enough(ledger, today, window, past, wait)) else 90
+}
+
+proof fn enough_from_least_on(
+  ledger: Ledger,
+  today: Day,
+  window: Delay,
+  past: PastDelays?,
+  wait: Delay,
+) {
+  spec least = least_wait(ledger, today, window, past)
+  claim is_long_enough(ledger, today, window, past, wait) == (wait >= least)
+
+  prove is_long_enough(ledger, today, window, past, 90)
+  prove is_long_enough(ledger, today, window, past, least)
+  if wait >= least { longer_is_enough(ledger, today, window, past, least, wait) }
+  prove if wait < least { range_list(0, 90)[wait] == wait }
+}
+
+proof fn longer_is_enough(
+  ledger: Ledger,
+  today: Day,
+  window: Delay,
+  past: PastDelays?,
+  wait: Int,
+  longer: Int,
+) {
+  require wait <= longer, is_long_enough(ledger, today, window, past, wait)
+  claim is_long_enough(ledger, today, window, past, longer)
+
+  spec count = max(today - window + 1, 0)
+  prove every days in ledger.ads {
+    bought_within(days, wait) <= bought_within(days, longer)
+      and bought_within(days.first_items(count), wait)
+        <= bought_within(days.first_items(count), longer)
+  } by {
+    more_come_later(days, wait, longer)
+    more_come_later(days.first_items(count), wait, longer)
+  }
+
+  prove settled_within(ledger, today, window, wait) <= settled_within(ledger, today, window, longer)
+}
+
+proof fn more_come_later(days: [Tally], wait: Int, longer: Int) {
+  require wait <= longer
+  claim bought_within(days, wait) <= bought_within(days, longer)
 }
 
 spec fn has_spent(days: [Tally]) -> Bool {
@@ -68,13 +118,17 @@ pub fn estimate(ledger: Ledger, today: Day, window: Delay, past: PastDelays? = n
   claim is_long_enough(ledger, today, window, past, result.wait_days)
   claim result.wait_days == 0
     or not is_long_enough(ledger, today, window, past, result.wait_days - 1)
+  claim result.wait_days == least_wait(ledger, today, window, past)
   claim result.from_past == (past is not none and knows_too_little(ledger, today, window))
   claim result.settled_purchases == settled_within(ledger, today, window, max_delay)
 
   settled_days = days_aged(today, window)
   settled_purchases = all_arrived(ledger, settled_days, max_delay)
+  wait_days = shortest_wait(wait => is_enough(ledger, today, window, past, wait))
+  proof enough_from_least_on(ledger, today, window, past, wait_days)
+  proof enough_from_least_on(ledger, today, window, past, max(wait_days - 1, 0))
   Estimate {
-    wait_days: shortest_wait(wait => is_enough(ledger, today, window, past, wait)),
+    wait_days,
     usual_days: if settled_purchases >= purchases_to_learn {
       shortest_wait(wait => 2 * all_arrived(ledger, settled_days, wait) >= settled_purchases)
     } else {
@@ -88,12 +142,13 @@ pub fn estimate(ledger: Ledger, today: Day, window: Delay, past: PastDelays? = n
 // Whether a trial's first `day_count` days are all old enough to judge. This tries just one wait,
 // so it's several times quicker than `estimate`.
 pub fn can_judge(terms: Terms, ledger: Ledger, today: Day, day_count: Size) -> Bool {
-  spec wait = estimate(ledger, today, terms.window_days, terms.past_delays).wait_days
-  claim result == (day_count <= days_aged(today, wait))
+  spec wait = least_wait(ledger, today, terms.window_days, terms.past_delays)
+  claim result == (day_count <= max(today - wait + 1, 0))
 
   age = today - (day_count - 1)
   if day_count == 0 or age >= max_delay { return true }
   if age < 0 { return false }
+  proof enough_from_least_on(ledger, today, terms.window_days, terms.past_delays, age)
   is_enough(ledger, today, terms.window_days, terms.past_delays, age)
 }
 
@@ -103,7 +158,12 @@ fn is_enough(ledger: Ledger, today: Day, window: Delay, past: PastDelays?, wait:
 
   settled_days = days_aged(today, window)
   var overall = Share {}
-  for days in ledger.ads {
+  for at, days in ledger.ads {
+    invariant overall.arrived
+      == ledger.ads[..at].sum(own => bought_within(own.first_items(settled_days), wait))
+    invariant overall.purchases
+      == ledger.ads[..at].sum(own => bought_within(own.first_items(settled_days), max_delay))
+
     // The tests of each ad protect one whose buyers are slow, and too few to show in the total. Its
     // recent days can only add to the wait, since they'd make its slow buyers look rare.
     split = min(settled_days, days.size)
@@ -114,8 +174,7 @@ fn is_enough(ledger: Ledger, today: Day, window: Delay, past: PastDelays?, wait:
   }
 
   10 * overall.arrived >= 9 * overall.purchases
-    and (not is_unsure(ledger, settled_days, overall.purchases)
-      or wait >= cautious_wait(window, past))
+    and (not is_unsure(ledger, settled_days, overall.purchases) or is_cautious(window, past, wait))
 }
 
 // Whether the settled days are too little to learn the delay from. They say nothing about the
@@ -124,11 +183,14 @@ fn is_unsure(ledger: Ledger, settled_days: Size, settled_purchases: Int) -> Bool
   settled_purchases < purchases_to_learn or ledger.ads.any(days => is_newcomer(days, settled_days))
 }
 
-// The least that the coach waits while it's unsure.
-fn cautious_wait(window: Delay, past: PastDelays?) -> Delay {
-  delays = past else return window
-  total = past_arrived(delays, max_delay)
-  min(shortest_wait(wait => 10 * past_arrived(delays, wait) >= 9 * total), window)
+// Whether a wait will do while the coach is unsure.
+fn is_cautious(window: Delay, past: PastDelays?, wait: Delay) -> Bool {
+  claim result
+    == if past is some(delays) { covers_past(delays, window, wait) } else { wait >= window }
+
+  if wait >= window { return true }
+  delays = past else return false
+  10 * past_arrived(delays, wait) >= 9 * past_arrived(delays, max_delay)
 }
 
 // Some days' purchases, and how many of them came within a wait.
@@ -163,9 +225,27 @@ fn past_median(past: [PastDelay]) -> Delay {
   shortest_wait(wait => 2 * past_arrived(past, wait) >= past_arrived(past, max_delay))
 }
 
+// Whether a trial has past delays, and this ad has run only on unclosed days and has no purchase.
+pub spec fn is_spared(terms: Terms, ledger: Ledger, today: Int, ad: Int) -> Bool {
+  opaque
+
+  terms.past_delays is not none
+    and is_untried(ledger, terms.window_days, today, ad)
+    and any tally in ledger.ads[ad] { tally.spend > 0 }
+}
+
+// Whether one of the ledger's ads has no purchase, and hasn't run on a closed day.
+pub spec fn is_untried(ledger: Ledger, window: Int, today: Int, ad: Int) -> Bool {
+  0 <= ad < ledger.ads.size and every day, tally in ledger.ads[ad] {
+    tally.arrivals.sum(each => each.purchases) == 0 and (tally.spend == 0 or day + window > today)
+  }
+}
+
 // Whether an ad has no purchase, and has run only on unclosed days. Past delays would have it
 // judged before its own buyers, who may just be slow, have had the window to come in.
 pub fn awaits_first_buyer(terms: Terms, ledger: Ledger, today: Day, ad: Ad) -> Bool {
+  claim result == is_spared(terms, ledger, today, ad)
+
   terms.past_delays is not none
     and ledger.ads.get(ad) is some(days)
     and is_newcomer(days, days_aged(today, terms.window_days))
@@ -229,4 +309,7 @@ pub proof fn past_delays_only_shorten(ledger: Ledger, today: Day, window: Delay,
   spec plain = estimate(ledger, today, window, none)
   claim informed.wait_days <= plain.wait_days
   claim informed.from_past or informed.wait_days == plain.wait_days
+
+  enough_from_least_on(ledger, today, window, past, plain.wait_days)
+  enough_from_least_on(ledger, today, window, none, informed.wait_days)
 }

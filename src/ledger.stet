@@ -151,6 +151,7 @@ pub spec fn Ledger.has_recorded(self, was: Ledger, entry: Entry, today: Int, del
 // Records a report's entries, which are each for a different ad or day.
 pub fn Ledger.record_all(edit self, entries: [Entry], covered: Span, window: Delay) {
   proved require are_distinct(entries)
+  claim if entries.is_empty() { identical(self, old self) }
   claim @ads.size == (old @ads).size
   claim every entry in entries {
     @has_recorded(

@@ -8,12 +8,12 @@ pub spec fn Decision.is_sound(self, terms: Terms, ledger: Ledger, before: Standi
     and (every each in @eliminations { is_fair(each.comparison, ledger, @day, @delay.wait_days) })
     and @has_earned_labels(before)
     and (@standing.round == before.round or @standing.round.entrants == @standing.survivors.size)
-    and (every each in @eliminations { not is_spared(terms, ledger, @day, each.comparison.ad) })
+    and (every each in @eliminations {
+      not delay.is_spared(terms, ledger, @day, each.comparison.ad)
+    })
     and @keeps_no_loser(terms, ledger)
     and @is_well_timed(terms, ledger, before)
-    and (@standing.phase is :waiting)
-      == (@standing.survivors.size > 1 and must_wait(terms, ledger, before, @day))
-    and (@standing.phase is not :waiting or @standing.round == before.round)
+    and @waits_if_it_must(terms, ledger, before)
 }
 
 // Whether two ads were compared on just the days that were `wait` days old, and on which both ads
@@ -44,20 +44,6 @@ pub spec fn Decision.has_earned_labels(self, before: Standing) -> Bool {
   every at, each in @eliminations { each.is_earned(before.survivors.size - at - 1, places) }
 }
 
-// Whether a trial has past delays, and this ad has run only on unclosed days and has no purchase.
-pub spec fn is_spared(terms: Terms, ledger: Ledger, today: Int, ad: Int) -> Bool {
-  terms.past_delays is not none
-    and is_untried(ledger, terms.window_days, today, ad)
-    and any tally in ledger.ads[ad] { tally.spend > 0 }
-}
-
-// Whether one of the ledger's ads has no purchase, and hasn't run on a closed day.
-pub spec fn is_untried(ledger: Ledger, window: Int, today: Int, ad: Int) -> Bool {
-  0 <= ad < ledger.ads.size and every day, tally in ledger.ads[ad] {
-    tally.arrivals.sum(each => each.purchases) == 0 and (tally.spend == 0 or day + window > today)
-  }
-}
-
 // Whether no survivor is clearly worse than another, on the days that are fair to compare, unless
 // it has to be spared.
 pub spec fn Decision.keeps_no_loser(self, terms: Terms, ledger: Ledger) -> Bool {
@@ -66,7 +52,7 @@ pub spec fn Decision.keeps_no_loser(self, terms: Terms, ledger: Ledger) -> Bool 
   survivors = @standing.survivors
   every ad in survivors {
     every rival in survivors {
-      if ad != rival and not is_spared(terms, ledger, @day, ad) { @clears(ledger, ad, rival) }
+      if ad != rival and not delay.is_spared(terms, ledger, @day, ad) { @clears(ledger, ad, rival) }
     }
   }
 }
@@ -93,7 +79,7 @@ pub spec fn Decision.is_well_timed(self, terms: Terms, ledger: Ledger, before: S
     if money.is_paid(budget, ledger, day) { day + @delay.wait_days <= @day }
   }
 
-  awaits_buyer = any ad in @standing.survivors { is_spared(terms, ledger, @day, ad) }
+  awaits_buyer = any ad in @standing.survivors { delay.is_spared(terms, ledger, @day, ad) }
   is_round_judged = every day in 0..=before.round.last_day {
     if money.is_paid(budget, ledger, day) { day + @delay.wait_days <= @day }
   }
@@ -108,6 +94,60 @@ pub spec fn Decision.is_well_timed(self, terms: Terms, ledger: Ledger, before: S
       :finished =>
         @standing.survivors.size == 1 or (is_all_judged and not awaits_buyer and not can_go_on)
     }
+}
+
+// Whether these figures would leave a trial waiting on this day, unless it had a winner.
+pub spec fn must_wait(terms: Terms, ledger: Ledger, before: Standing, today: Day) -> Bool {
+  opaque
+
+  budget = terms.budget_cents
+  left = budget - ledger.ads.sum(days => days.sum(tally => tally.spend))
+  wait = delay.least_wait(ledger, today, terms.window_days, terms.past_delays)
+  if today < before.round.last_day and left > 0 { return false }
+  if left >= min(terms.daily_cents, budget) and today + 1 < 366 {
+    any day in 0..=before.round.last_day {
+      money.is_paid(budget, ledger, day) and day + wait > today
+    }
+  } else {
+    (any day: Size { money.is_paid(budget, ledger, day) and day + wait > today })
+      or any ad in before.survivors { delay.is_spared(terms, ledger, today, ad) }
+  }
+}
+
+// Whether the trial waits just when it must, and then keeps its round and its spared ads.
+pub spec fn Decision.waits_if_it_must(
+  self,
+  terms: Terms,
+  ledger: Ledger,
+  before: Standing,
+) -> Bool {
+  is_waiting = @standing.phase is :waiting
+  is_waiting == (@standing.survivors.size > 1 and must_wait(terms, ledger, before, @day))
+    and (not is_waiting or @standing.round == before.round)
+    and (every ad in @standing.survivors { before.survivors.has(ad) })
+    and every ad in before.survivors {
+      if delay.is_spared(terms, ledger, @day, ad) { @standing.survivors.has(ad) }
+    }
+}
+
+// A decision to wait makes no difference to which later days would end the wait.
+pub proof fn waiting_changes_nothing(
+  decision: Decision,
+  terms: Terms,
+  ledger: Ledger,
+  before: Standing,
+  later: Day,
+) {
+  require decision.waits_if_it_must(terms, ledger, before), decision.standing.phase is :waiting
+  require later >= decision.day
+  claim must_wait(terms, ledger, decision.standing, later)
+    == must_wait(terms, ledger, before, later)
+
+  prove every ad in before.survivors {
+    if delay.is_spared(terms, ledger, later, ad) {
+      delay.is_spared(terms, ledger, decision.day, ad)
+    }
+  }
 }
 
 proof fn backed_is_fair(

@@ -145,7 +145,7 @@ pub fn Trial.record(edit self, report: Report, now: Moment) {
     }
   }
 
-  claim if report.rows.is_empty() { @ledger == old @ledger }
+  claim if report.rows.is_empty() { identical(@ledger, old @ledger) }
 
   if not @terms.has_ended(report.through, now) { fail invalid("through", "hasn't ended yet") }
   today = @terms.day_of(report.through) else fail invalid("through", "is outside the trial")
@@ -247,9 +247,18 @@ pub fn wait_ends_as_told(edit trial: Trial, report: Report, now: Moment) -> Proo
   is_due = trial.next_day() <= day <= end and trial.terms.has_ended(report.through, now)
   if not is_due or not report.rows.is_empty() { return proof_only(true) }
 
+  spec before = trial.standing()
   trial.record(report, now) catch _ { return proof_only(false) }
+  spec latest = trial.decisions[trial.decisions.size - 1]
+  prove latest.day == day and latest.waits_if_it_must(trial.terms, trial.ledger, before)
   if day == end { return proof_only(trial.standing().phase is not :waiting) }
-  proof_only(trial.standing().survivors.size == 1 or trial.wait_ends() == end)
+  if trial.standing().survivors.size == 1 { return proof_only(true) }
+
+  prove latest.standing.phase is :waiting
+  later_end = trial.wait_ends() else return proof_only(false)
+  proof coach.waiting_changes_nothing(latest, trial.terms, trial.ledger, before, end)
+  proof coach.waiting_changes_nothing(latest, trial.terms, trial.ledger, before, later_end)
+  proof_only(later_end == end)
 }
 
 // Whether this has an earlier version's terms and decisions, unless it corrects or withdraws just
