@@ -79,6 +79,11 @@ pub fn decide(terms: Terms, ledger: Ledger, before: Standing, today: Day) -> Dec
 
   claim if before.survivors.size > 1 { result.has_honest_winner() }
 
+  // No ad without a purchase is dropped before it has run on a closed day.
+  claim every each in result.eliminations {
+    not delay.is_untried(ledger, terms.window_days, today, each.comparison.ad)
+  }
+
   estimate = delay.estimate(ledger, today, terms.window_days, terms.past_delays)
   judged_days = delay.days_aged(today, estimate.wait_days)
   stage = stage_of(terms, ledger, before, today)
@@ -118,6 +123,13 @@ pub fn decide(terms: Terms, ledger: Ledger, before: Standing, today: Day) -> Dec
         decision.clears(ledger, ad, rival)
       }
     }
+  }
+
+  prove decision.is_sound(terms, ledger, before)
+  prove every at, each in decision.eliminations {
+    not delay.is_untried(ledger, terms.window_days, today, each.comparison.ad)
+  } by {
+    untried_ad_stays(decision, terms, ledger, before, at)
   }
 
   decision

@@ -146,6 +146,9 @@ const advantages: List<F64> = [1.25, 1.5, 2.0, 3.0, 5.0]
 // The mean of the guesses' likelihood ratios. Unlike a p-value, it can be looked at every day: for
 // two equal ads, the chance that it ever reaches n is at most 1 in n (Ville's inequality).
 fn weigh(pairs: [(Figures, Figures)]) -> F64 {
+  claim if pairs.is_empty() { result == 0.0 }
+
+  if pairs.is_empty() { return 0.0 }  // The formula agrees, but a proof can't follow it.
   log_of_mean(advantages.map(advantage => {
     pairs.sum(((own, rival)) => log_ratio(own.totals(), rival.totals(), advantage))
   }))

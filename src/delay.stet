@@ -303,6 +303,23 @@ inline fn shortest_wait(suffices: fn(Delay) -> Bool) -> Delay {
   high
 }
 
+// Without past delays, none of an ad's clicks are judged before it has run on a closed day.
+pub proof fn newcomer_waits_out_window(
+  ledger: Ledger,
+  today: Day,
+  window: Delay,
+  ad: Ad,
+  day: Size,
+) {
+  require is_untried(ledger, window, today, ad), ledger.at(ad, day).spend > 0
+  claim least_wait(ledger, today, window, none) >= window
+
+  spec days = ledger.ads[ad]
+  prove has_spent(days) and not has_spent(days.first_items(max(today - window + 1, 0)))
+  prove knows_too_little(ledger, today, window)
+  enough_from_least_on(ledger, today, window, none, Delay(least_wait(ledger, today, window, none)))
+}
+
 // On the same figures, past delays never lengthen the wait, and only affect it when they stand in.
 pub proof fn past_delays_only_shorten(ledger: Ledger, today: Day, window: Delay, past: PastDelays) {
   spec informed = estimate(ledger, today, window, past)

@@ -5,6 +5,7 @@ part of coach
 // then.
 pub spec fn Decision.is_sound(self, terms: Terms, ledger: Ledger, before: Standing) -> Bool {
   @delay == delay.estimate(ledger, @day, terms.window_days, terms.past_delays)
+    and @delay.wait_days == delay.least_wait(ledger, @day, terms.window_days, terms.past_delays)
     and (every each in @eliminations { is_fair(each.comparison, ledger, @day, @delay.wait_days) })
     and @has_earned_labels(before)
     and (@standing.round == before.round or @standing.round.entrants == @standing.survivors.size)
@@ -148,6 +149,45 @@ pub proof fn waiting_changes_nothing(
       delay.is_spared(terms, ledger, decision.day, ad)
     }
   }
+}
+
+// It takes evidence to drop an ad, and so a judged day on which it ran. With past delays an untried
+// ad is spared, and without them it has no such day.
+proof fn untried_ad_stays(
+  decision: Decision,
+  terms: Terms,
+  ledger: Ledger,
+  before: Standing,
+  at: Size,
+) {
+  require decision.is_sound(terms, ledger, before), at < decision.eliminations.size
+  require 1 <= before.survivors.size - at - 1 <= max_ads
+
+  spec comparison = decision.eliminations[at].comparison
+  claim not delay.is_untried(ledger, terms.window_days, decision.day, comparison.ad)
+
+  prove is_fair(comparison, ledger, decision.day, decision.delay.wait_days)
+  prove not delay.is_spared(terms, ledger, decision.day, comparison.ad)
+  takes_some_evidence(
+    decision.eliminations[at],
+    before.survivors.size - at - 1,
+    max((before.round.entrants + 1) / 2, 2),
+  )
+  prove comparison.days.size > 0
+  spec day = comparison.days[0]
+  prove comparison.days.has(day)
+  prove ledger.at(comparison.ad, day).spend > 0 and day + decision.delay.wait_days <= decision.day
+  if terms.past_delays is none
+      and delay.is_untried(ledger, terms.window_days, decision.day, comparison.ad) {
+    delay.newcomer_waits_out_window(ledger, decision.day, terms.window_days, comparison.ad, day)
+  }
+}
+
+proof fn takes_some_evidence(elimination: Elimination, rivals: Size, places: Int) {
+  require 1 <= rivals <= max_ads, elimination.is_earned(rivals, places)
+  claim elimination.comparison.evidence > 0.0
+
+  prove (20.0 * F64(rivals)).ln() > 0.0 and (3.0).ln() > 0.0
 }
 
 proof fn backed_is_fair(
