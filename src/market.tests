@@ -4,6 +4,7 @@ import random
 import ./ledger { Cents, Count }
 import ./report { Row }
 import ./samples
+import ./terms { Delay, PastDelays, Terms }
 import ./trial { Trial }
 
 // An ad's chance of a purchase from each 50-cent click, and the days that its buyers add to the
@@ -28,8 +29,9 @@ fn buy_clicks(edit rng: random.Rng, ad: Size, day: Int, cents: Int, truth: Truth
 }
 
 // Follows the coach's plans, with 6,000.00 to spend at 240.00 a day, until it finishes.
-fn play(seed: Int, truths: [Truth]) -> Trial {
-  var trial = Trial(samples.terms(ads: truths.size, budget: 600_000, daily: 24_000, window: 21))
+fn play(seed: Int, truths: [Truth], past_delays: PastDelays? = none) -> Trial {
+  terms = samples.terms(ads: truths.size, budget: 600_000, daily: 24_000, window: 21)
+  var trial = Trial(Terms { ..terms, past_delays })
   var rng = random.new(u64(seed)), past = List<Clicks>()
   while trial.standing().phase is not :finished {
     (day, plan) = (trial.next_day(), trial.allocations())
@@ -48,11 +50,15 @@ fn play(seed: Int, truths: [Truth]) -> Trial {
   trial
 }
 
-// Plays 200 trials of ad 0 against eleven ordinary ads, and returns the survivors of each.
-fn survivors_with(first: Truth) -> List<List<Size>> {
+// Plays 200 trials of ad 0 against eleven ordinary ads.
+fn trials_with(first: Truth, past_delays: PastDelays?) -> List<Trial> {
   var truths = List.filled(12, Truth { rate: 0.04 })
   truths[0] = first
-  List.filled_by(200, seed => play(seed, truths).standing().survivors)
+  List.filled_by(200, seed => play(seed, truths, past_delays))
+}
+
+fn survivors_with(first: Truth, past_delays: PastDelays? = none) -> List<List<Size>> {
+  trials_with(first, past_delays).map(trial => trial.standing().survivors)
 }
 
 test "an ad that's twice as good usually wins, and is hardly ever dropped" {
@@ -85,4 +91,30 @@ test "the market's delay is learned" {
   // Half of its purchases come within 3 days, and nine in ten within 10.
   last = play(1, List.filled(12, Truth { rate: 0.04 })).decisions.last() else panic("it was played")
   expect last.delay.usual_days is some(2..=3) and 10 <= last.delay.wait_days <= 12
+}
+
+// The delays of about 1,000 of an ordinary ad's buyers.
+fn known_delays() -> PastDelays {
+  samples.past(List.filled_by(22, days => {
+    (Delay(days), Count((200.0 * (0.8).pow(F64(days))).to_int_clamped(0, 200)))
+  }))
+}
+
+test "past delays find an ad that's twice as good as often, and days sooner" {
+  set_time_limit(120s)
+
+  best = Truth { rate: 0.08 }
+  (informed, plain) = (trials_with(best, known_delays()), trials_with(best, none))
+  expect informed.count(trial => trial.standing().survivors == [0]) >= 160
+  expect informed.count(trial => not trial.standing().survivors.has(0)) <= 4
+  expect informed.sum(trial => trial.next_day() + 5) <= plain.sum(trial => trial.next_day())
+}
+
+test "past delays seldom give twelve equal ads a winner" {
+  expect survivors_with(Truth { rate: 0.04 }, known_delays()).count(ads => ads.size == 1) <= 10
+}
+
+test "the best ad is seldom dropped for having slower buyers than the past's" {
+  ends = survivors_with(Truth { rate: 0.08, extra_days: 12 }, known_delays())
+  expect ends.count(ads => not ads.has(0)) <= 4
 }

@@ -1,5 +1,8 @@
 #!/usr/bin/env python3
-"""Sends the built server the largest report, reads it all back after a kill, and withdraws it."""
+"""Sends the built server the largest report, reads it all back after a kill, and withdraws it.
+
+Then it does the longest wait, in a trial with the most past delays.
+"""
 import datetime
 import json
 import os
@@ -69,6 +72,20 @@ try:
 
     assert call(path + "/reports/" + date(DAYS + 90), method="DELETE") == before
     assert "no result yet" in fetch(link)
+
+    # With the longest list of past delays, the first ad is spared until the year's last day closes.
+    past = [dict(days=days, purchases=MOST_CLICKS) for days in range(91)]
+    path = "/trials/" + call("/trials", dict(terms, past_delays=past))["id"]
+    late = [dict(row, spend_cents=0) if row["ad"] == ads[0] else row for row in rows]
+    late[DAYS - 1] = rows[DAYS - 1]
+    trial = call(path + "/reports", dict(through=date(DAYS - 1), rows=late))
+    assert trial["terms"]["past_delays"] == past and trial["decision"]["delay"]["from_past"]
+    assert trial["wait_ends"] == date(DAYS + 89)
+    trial = call(path + "/reports", dict(through=trial["wait_ends"], rows=[]))
+    assert trial["decision"]["dropped"] == ads[:1] and trial["wait_ends"] is None
+    delays = call(path + "/delays")["past_delays"]
+    assert [each["days"] for each in delays] == list(range(91))
+    assert sum(each["purchases"] for each in delays) == (ADS - 1) * DAYS * MOST_CLICKS
 
     server.terminate()
     assert server.wait(20) == 0, "the server didn't stop cleanly"
