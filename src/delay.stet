@@ -74,8 +74,6 @@ proof fn enough_from_least_on(
   spec least = least_wait(ledger, today, window, past)
   claim is_long_enough(ledger, today, window, past, wait) == (wait >= least)
 
-  prove is_long_enough(ledger, today, window, past, 90)
-  prove is_long_enough(ledger, today, window, past, least)
   if wait >= least { longer_is_enough(ledger, today, window, past, least, wait) }
   prove if wait < least { range_list(0, 90)[wait] == wait }
 }
@@ -97,11 +95,8 @@ proof fn longer_is_enough(
       and bought_within(days.first_items(count), wait)
         <= bought_within(days.first_items(count), longer)
   } by {
-    more_come_later(days, wait, longer)
     more_come_later(days.first_items(count), wait, longer)
   }
-
-  prove settled_within(ledger, today, window, wait) <= settled_within(ledger, today, window, longer)
 }
 
 proof fn more_come_later(days: [Tally], wait: Int, longer: Int) {
@@ -126,7 +121,6 @@ pub fn estimate(ledger: Ledger, today: Day, window: Delay, past: PastDelays? = n
   settled_purchases = all_arrived(ledger, settled_days, max_delay)
   wait_days = shortest_wait(wait => is_enough(ledger, today, window, past, wait))
   proof enough_from_least_on(ledger, today, window, past, wait_days)
-  proof enough_from_least_on(ledger, today, window, past, max(wait_days - 1, 0))
   Estimate {
     wait_days,
     usual_days: if settled_purchases >= purchases_to_learn {
@@ -294,6 +288,7 @@ fn all_arrived(ledger: Ledger, day_count: Size, wait: Delay) -> Int {
 inline fn shortest_wait(suffices: fn(Delay) -> Bool) -> Delay {
   var low: Delay = 0, high: Delay = max_delay
   while low < high {
+    // `high` is always a wait that will do.
     invariant low <= high and (high == max_delay or suffices(high))
 
     middle = (low + high) / 2
@@ -301,23 +296,6 @@ inline fn shortest_wait(suffices: fn(Delay) -> Bool) -> Delay {
   }
 
   high
-}
-
-// Without past delays, none of an ad's clicks are judged before it has run on a closed day.
-pub proof fn newcomer_waits_out_window(
-  ledger: Ledger,
-  today: Day,
-  window: Delay,
-  ad: Ad,
-  day: Size,
-) {
-  require is_untried(ledger, window, today, ad), ledger.at(ad, day).spend > 0
-  claim least_wait(ledger, today, window, none) >= window
-
-  spec days = ledger.ads[ad]
-  prove has_spent(days) and not has_spent(days.first_items(max(today - window + 1, 0)))
-  prove knows_too_little(ledger, today, window)
-  enough_from_least_on(ledger, today, window, none, Delay(least_wait(ledger, today, window, none)))
 }
 
 // On the same figures, past delays never lengthen the wait, and only affect it when they stand in.

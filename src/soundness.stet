@@ -143,12 +143,6 @@ pub proof fn waiting_changes_nothing(
   require later >= decision.day
   claim must_wait(terms, ledger, decision.standing, later)
     == must_wait(terms, ledger, before, later)
-
-  prove every ad in before.survivors {
-    if delay.is_spared(terms, ledger, later, ad) {
-      delay.is_spared(terms, ledger, decision.day, ad)
-    }
-  }
 }
 
 // It takes evidence to drop an ad, and so a judged day on which it ran. With past delays an untried
@@ -166,21 +160,13 @@ proof fn untried_ad_stays(
   spec comparison = decision.eliminations[at].comparison
   claim not delay.is_untried(ledger, terms.window_days, decision.day, comparison.ad)
 
-  prove is_fair(comparison, ledger, decision.day, decision.delay.wait_days)
-  prove not delay.is_spared(terms, ledger, decision.day, comparison.ad)
   takes_some_evidence(
     decision.eliminations[at],
     before.survivors.size - at - 1,
     max((before.round.entrants + 1) / 2, 2),
   )
-  prove comparison.days.size > 0
   spec day = comparison.days[0]
   prove comparison.days.has(day)
-  prove ledger.at(comparison.ad, day).spend > 0 and day + decision.delay.wait_days <= decision.day
-  if terms.past_delays is none
-      and delay.is_untried(ledger, terms.window_days, decision.day, comparison.ad) {
-    delay.newcomer_waits_out_window(ledger, decision.day, terms.window_days, comparison.ad, day)
-  }
 }
 
 proof fn takes_some_evidence(elimination: Elimination, rivals: Size, places: Int) {
