@@ -1,8 +1,7 @@
 # Notes
 
 ## Open questions about the spec
-- **What if I skip `wait_ends`, and report through a later date?** That's taken to promise nothing. A day that closes in between can lengthen the wait, and the reply then has a new `wait_ends`. A report through `wait_ends` itself always ends the wait, if no figures have changed.
-- **Is an elimination in doubt if a compared date's spending is corrected to nothing?** That date is left out of the new evidence, by rule 3. If none is left the evidence is exactly 1, so it's taken not to be in doubt.
+- **May a pull leave fewer than two ads?** It's taken not to, and gets 400, though the ticket sets no such limit. Leaving none would break rule 4. Leaving one would make it the winner though its last rival wasn't clearly worse, against rule 5. So a rejected ad that's one of the last two still keeps its share and forces a tie, even if the other clearly beat every ad that was dropped. Should such a pull end the trial instead, and what would the client be told?
 
 ## Rules that must always hold
 1. No ad is dropped on the strength of clicks too recent to judge.
@@ -18,6 +17,9 @@
 11. No ad without a purchase is dropped before it has run on a closed day.
 12. On the same figures, past delays never lengthen `wait_days`, and don't affect it when `from_past` is false.
 13. If no figures change, the wait is over once I've reported through `wait_ends`.
+14. A pulled ad gets no more money, unless the report that pulled it is corrected or withdrawn.
+15. No ad is dropped for losing to one that has been pulled by then.
+16. The client sees every ad exactly once: still in, dropped or pulled.
 
 ## Other rules
 - An ad ran on a day if it spent money on it. Free clicks aren't compared.
@@ -27,6 +29,11 @@
 - A second report for the latest date corrects it, and that date's decision is made afresh, even if it dropped an ad or finished the trial. The first report's rows stand unless they're sent again. An earlier date gets 409, and so does a later one once the trial has finished.
 - The latest date's report can be withdrawn, with all its corrections, even if it dropped an ad or finished the trial. The trial is then as if that date had never been reported, so the date before can be corrected again. The client's link is left as it is.
 - Withdrawal goes back one step only. A date gets 409 if it has no report, if a later date's accepted report has ever followed it, or if it was first reported before the service had withdrawals. A withdrawn date that's reported again starts afresh. Anything but a real date, as YYYY-MM-DD, gets 400. A refusal changes nothing.
+- A report's `pulled` names ads that were still in before its date, once each, and leaves at least two. Anything else gets 400, even a null. The report needs the same rows as any other.
+- Pulled ads leave first, and the coach then decides among the rest. A pulled ad isn't a survivor or a rival, and no tie waits for it. The round keeps its dates and its number of entrants. The ad's figures, including later rows, count towards the budget and the wait as a dropped ad's do. Earlier eliminations stand, even if it was their rival.
+- A correction without `pulled` keeps that date's list. One with it replaces the list, so `[]` puts the ads back, and it may name an ad that the same date's earlier report dropped. Withdrawing the date puts them back too.
+- A decision's `pulled` has that date's names, in the trial's order. Pulling isn't an elimination, so it doesn't show in `dropped` or make the action `drop`. The results' `pulled` has each ad and its date, by date and then in the trial's order. Both are empty if nothing was pulled.
+- If any ads were pulled, the client's page lists them with their dates under "Pulled", and says "Taken out by the advertiser, and not on the trial's evidence." A winner's summary then says "Every other ad that wasn't pulled" in place of "Every other ad".
 - A report may cover several days. A purchase is then dated as late as it could have come, within the window if it could have come within it. A plan covers only the day after the latest report.
 - A lower purchase total takes back the latest purchases first. A purchase after the window still counts, and its delay is recorded as 90 days at most.
 - Purchases that a typo took away keep their dates if that date's report is corrected. If they only come back in a later date's report, they count as new.
@@ -36,11 +43,11 @@
 - An ad that never ran beside another on a day that's judged can't be dropped, so it ends in a tie that says so.
 - A tied ad's reason adds that its totals mislead if, taken as a single day's figures, they'd make either of the two ads clearly worse with that many survivors.
 - In `past_delays`, each `days` is 0 to 90 and appears once, each `purchases` is 0 to a billion, and they total at least 20. Anything else gets 400, even a null. They come back as sent, and a trial without them has no such field. A delay longer than the window counts as the window.
-- Past delays stand in for the whole window's wait until closed days have 20 purchases, and while any ad, even a dropped one, has run only on unclosed days. `from_past` is true exactly then, even if something else makes the wait longer. Until 20 purchases have settled, `usual_days` is their median. They never count as settled purchases, or in a comparison.
-- With past delays, an ad that has run only on unclosed days and has no purchase can't be dropped. It keeps its share, counts as a rival and takes a place in the next round. It doesn't hold that round up, but a tie waits for it. A purchase on any day ends that, even one that's too recent to judge, unless it's refunded. A tie doesn't wait for an ad that never ran, or for one that was dropped.
+- Past delays stand in for the whole window's wait until closed days have 20 purchases, and while any ad, even a dropped or pulled one, has run only on unclosed days. `from_past` is true exactly then, even if something else makes the wait longer. Until 20 purchases have settled, `usual_days` is their median. They never count as settled purchases, or in a comparison.
+- With past delays, an ad that has run only on unclosed days and has no purchase can't be dropped. It keeps its share, counts as a rival and takes a place in the next round. It doesn't hold that round up, but a tie waits for it. A purchase on any day ends that, even one that's too recent to judge, unless it's refunded. A tie doesn't wait for an ad that never ran, or for one that was dropped or pulled.
 - If a decision had `from_past`, the reason for each ad that it dropped, and the summary of a tie that it declared, add "The wait for late buyers drew on earlier sales."
 - Such an elimination is `in_doubt` while its evidence would be below 1, against the same rival on its compared dates, with the figures as they now stand. Its reason then ends "Later figures have put this in doubt.", and the summary ends "An ad may have been dropped too soon." The ad stays out, and the outcome and the cited figures don't change.
-- While a trial is `waiting`, `wait_ends` is the earliest new date through which a report with no rows would end the wait, though a winner may come sooner. Otherwise it's null. The list of trials doesn't show it.
+- While a trial is `waiting`, `wait_ends` is the earliest new date through which a report with no rows and no pull would end the wait, though a winner may come sooner. Otherwise it's null. The list of trials doesn't show it.
 - A trial's delays are its own purchases from closed days, as of its latest report, in rising `days` and with no zero counts. They're given as recorded, even if they're past the window, or too few or too many to open a trial with.
 - A trial's terms can't be changed. It has 2 to 32 ads, which may run for 366 days from its start. A member has at most 200 trials.
 - Amounts have no currency. A client's link is shown once, and ends with its trial or its owner's account.
@@ -55,8 +62,10 @@
 - **How many slow buyers may be missed?** 1 in 10 overall, and 1 in 4 of one ad's. The coach doesn't always wait out the window.
 - **Which purchase was refunded?** The latest, since totals don't say.
 - **Can the recorded rows be listed?** No.
-- **What of an ad that can't be compared?** It stays in. One that the platform rejected keeps its share of each plan and forces a tie. So does a poor one whose only rival was dropped first.
+- **What of an ad that can't be compared?** It stays in, unless I pull it. Until then, one that the platform rejected keeps its share of each plan and forces a tie. So does a poor one whose only rival was dropped first.
 - **Is part of a day's money worth a round?** No. So 199.00 at 100.00 a day ends after one round, with 99.00 unspent.
 - **May a cut settle the trial?** Yes. It lowers the bar for the last rival, which can then be clearly worse on the same day, at lower odds than the ad that was cut.
 - **Is each purchase a separate buyer?** Yes.
 - **Are guesses at the join code limited?** No. Every wrong code gets 403, so the code has to be too long to guess.
+- **What if I skip `wait_ends`, and report through a later date?** That promises nothing. A day that closes in between can lengthen the wait, and the reply then has a new `wait_ends`. A report through `wait_ends` itself always ends the wait, if no figures have changed.
+- **Is an elimination in doubt if a compared date's spending is corrected to nothing?** That date is left out of the new evidence, by rule 3. If none is left the evidence is exactly 1, so it isn't in doubt.
