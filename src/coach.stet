@@ -23,8 +23,28 @@ pub spec fn Standing.is_among(self, ad_count: Int) -> Bool {
   @survivors.size <= ad_count and every ad in @survivors { ad < ad_count and @times_in(ad) == 1 }
 }
 
+pub fn Standing.without(self, pulled: [Ad]) -> Standing {
+  Standing { ..self, survivors: @survivors.filter(ad => not pulled.has(ad)) }
+}
+
 // What the coach made of the report that ran through `day`.
-pub data Decision { day: Day, delay: Estimate, eliminations: List<Elimination>, standing: Standing }
+pub data Decision {
+  day: Day,
+  delay: Estimate,
+  eliminations: List<Elimination>,
+  standing: Standing,
+  pulled: List<Ad> = [],  // The ads that the report took out, in the trial's order.
+}
+
+// How many times this decision takes an ad out, by dropping it or by pulling it.
+pub spec fn Decision.times_out(self, ad: Int) -> Int {
+  drops.times_dropped(@eliminations, ad) + @pulled.count(each => each == ad)
+}
+
+// Whether an ad is neither a survivor nor the rival that another was dropped for.
+pub spec fn Decision.leaves_out(self, ad: Ad) -> Bool {
+  not @standing.survivors.has(ad) and every each in @eliminations { each.comparison.rival != ad }
+}
 
 pub type Action = keep_running | wait | drop | begin_round | finish
 
@@ -52,7 +72,9 @@ pub fn opening(terms: Terms) -> Standing {
 }
 
 pub spec fn Decision.is_among(self, ad_count: Int) -> Bool {
-  @standing.is_among(ad_count) and every each in @eliminations { each.comparison.ad < ad_count }
+  @standing.is_among(ad_count)
+    and (every each in @eliminations { each.comparison.ad < ad_count })
+    and every ad in @pulled { ad < ad_count }
 }
 
 // Whether a lone survivor ends the trial, having been clearly better than its last rival.
@@ -62,28 +84,35 @@ pub spec fn Decision.has_honest_winner(self) -> Bool {
   }
 }
 
-// `today` is the last day that the ledger covers.
-pub fn decide(terms: Terms, ledger: Ledger, before: Standing, today: Day) -> Decision {
-  proved require before.is_among(terms.ads.size)
-  claim result.day == today and result.is_sound(terms, ledger, before)
+// `today` is the last day that the ledger covers. The `pulled` ads leave first, and the decision is
+// made among the rest.
+pub fn decide(
+  terms: Terms,
+  ledger: Ledger,
+  earlier: Standing,
+  today: Day,
+  pulled: [Ad] = [],
+) -> Decision {
+  proved require earlier.is_among(terms.ads.size)
+  spec rest = earlier.without(pulled)
+  claim result.day == today and result.is_sound(terms, ledger, rest)
   claim result.is_among(terms.ads.size)
   claim every ad: Ad {
-    result.standing.times_in(ad) + drops.times_dropped(result.eliminations, ad)
-      == before.times_in(ad)
+    result.standing.times_in(ad) + result.times_out(ad) == earlier.times_in(ad)
   }
 
   claim every each in result.eliminations {
-    before.survivors.has(each.comparison.ad)
-      and not result.standing.survivors.has(each.comparison.ad)
+    rest.survivors.has(each.comparison.ad) and not result.standing.survivors.has(each.comparison.ad)
   }
 
-  claim if before.survivors.size > 1 { result.has_honest_winner() }
+  claim if rest.survivors.size > 1 { result.has_honest_winner() }
 
   // No ad without a purchase is dropped before it has run on a closed day.
   claim every each in result.eliminations {
     not delay.is_untried(ledger, terms.window_days, today, each.comparison.ad)
   }
 
+  before = earlier.without(pulled)
   estimate = delay.estimate(ledger, today, terms.window_days, terms.past_delays)
   judged_days = delay.days_aged(today, estimate.wait_days)
   stage = stage_of(terms, ledger, before, today)
@@ -108,7 +137,7 @@ pub fn decide(terms: Terms, ledger: Ledger, before: Standing, today: Day) -> Dec
   }
 
   standing = Standing { phase: if has_winner { :finished } else { stage.phase }, round, survivors }
-  decision = Decision { day: today, delay: estimate, eliminations, standing }
+  decision = Decision { day: today, delay: estimate, eliminations, standing, pulled }
   prove every comparison: Comparison {
     if judged.backs(comparison) and comparison.ad != comparison.rival {
       is_fair(comparison, ledger, today, estimate.wait_days)

@@ -420,6 +420,12 @@ fn set_up_customer(name: Str) -> Customer {
   reply = send_report(owner, won, 3, rows)
   expect reply.text_at("decision.dropped.0") == loser
 
+  rejected = "{name}'s rejected ad"
+  thinned =
+    open_trial(owner, Terms { ..samples.terms(daily: 2), ads: ["ad0", "ad1", rejected, "ad3"] })
+  pull = Report { ..samples.report(0, with_zeros([], 0, 0)), pulled: [rejected, "ad3"] }
+  expect owner.post("{thinned}/reports", json.encode(pull)).text_at("decision.pulled.0") == rejected
+
   past_delays = samples.past([(0, 12), (2, 8)])
   path = open_trial(owner, Terms { ..samples.terms(), name: "{name}'s boots", past_delays })
   close = with_zeros([row(0, 0, 500, 1), row(1, 0, 500, 3)], 1, 3)
@@ -551,12 +557,12 @@ test "without a join code, whatever is sent as one is ignored" with scenarios {
   })
 }
 
-// The scenes from here on have ads named A, B and C, and start on January 1, 2024.
+// The scenes from here on have ads named A, B and so on, and start on January 1, 2024.
 const usual_past = `[{"days":0,"purchases":8},{"days":1,"purchases":7},`
   + `{"days":2,"purchases":3},{"days":7,"purchases":2}]`
 
 fn january_terms(budget: Int, daily: Int, past: Str?, ads: Size = 2, window: Int = 30) -> Text {
-  names = json.encode(["A", "B", "C"][..ads])
+  names = json.encode(["A", "B", "C", "D"][..ads])
   money = "\"budget_cents\":{budget},\"daily_cents\":{daily}"
   delays = if past is some(list) { ",\"past_delays\":{list}" } else { "" }
   dates = "\"starts\":\"2024-01-01\",\"window_days\":{window}"
@@ -607,23 +613,35 @@ test "past delays that make no sense are refused, and make no trial" with scenar
   })
 }
 
-// Each row is an ad, a day of January, its spending and its purchases.
-fn send_january(
+// Each row is an ad, a day of January, its spending and its purchases. `pulled` is any JSON.
+fn try_january(
   client: TestClient,
   path: Str,
   through: Int,
   rows: [(Text, Int, Cents, Count)],
+  pulled: Str? = none,
 ) -> Reply {
   sent = rows.map(((ad, day, spend_cents, purchases)) => Row {
     ad,
     click_date: january(day),
     spend_cents,
-    clicks: 100,
+    clicks: if spend_cents > 0 { 100 } else { 0 },
     purchases,
   })
 
-  reply =
-    client.post("{path}/reports", json.encode(Report { through: january(through), rows: sent }))
+  pull = if pulled is some(list) { ",\"pulled\":{list}" } else { "" }
+  body = json.encode(Report { through: january(through), rows: sent })
+  client.post("{path}/reports", body.trim_suffix("}") + pull + "}")
+}
+
+fn send_january(
+  client: TestClient,
+  path: Str,
+  through: Int,
+  rows: [(Text, Int, Cents, Count)],
+  pulled: Str? = none,
+) -> Reply {
+  reply = try_january(client, path, through, rows, pulled)
   expect reply.status() == 200
   reply
 }
@@ -779,5 +797,169 @@ test "a trial's delays come from its closed days, and can open the next trial" w
     expect ann.post("/trials", january_terms(10_000, 10_000, learned)).status() == 201
     expect sign_up("bo").get("{path}/delays").status() == 404
     expect anonymous().get("{path}/delays").status() == 401
+  })
+}
+
+// A first day on which the platform rejected B.
+const b_rejected: List<(Text, Int, Cents, Count)> = [
+  ("A", 1, 3_000, 2),
+  ("B", 1, 0, 0),
+  ("C", 1, 3_000, 3),
+]
+
+fn open_with_three(client: TestClient, budget: Int = 36_000, window: Int = 3) -> Text {
+  open_in_january(client, january_terms(budget, 9_000, none, ads: 3, window))
+}
+
+fn planned(reply: Reply) -> List<Int> {
+  List.filled_by(
+    reply.int_at("plan.allocations.size"),
+    ad => reply.int_at("plan.allocations.{ad}.cents"),
+  )
+}
+
+test "a pulled ad's share goes to the rest, and its later rows count against the budget"
+    with scenarios {
+  with_server(() => {
+    ann = sign_up("ann")
+    path = open_with_three(ann)
+    first = send_january(ann, path, 1, b_rejected, pulled: `["B"]`)
+    expect first.text_at("decision.action") == "keep_running"
+    expect first.json_at("decision.pulled") == `["B"]` and first.json_at("decision.dropped") == "[]"
+    expect planned(first) == [4_500, 0, 4_500] and first.text_at("round.last_date") == "2024-01-02"
+
+    second = send_january(ann, path, 2, [("A", 2, 4_500, 3), ("C", 2, 4_500, 3), ("B", 1, 500, 0)])
+    expect second.text_at("decision.action") == "wait" and second.json_at("decision.pulled") == "[]"
+    expect second.int_at("remaining_cents") == 20_500
+      and second.text_at("wait_ends") == "2024-01-05"
+    expect ann.get("{path}/decisions").json_at("decisions.0.pulled") == `["B"]`
+    expect try_january(ann, path, 3, [], pulled: `["B"]`).status() == 400
+  })
+}
+
+test "a correction keeps or replaces its date's pulls, and a withdrawal takes them back"
+    with scenarios {
+  with_server(() => {
+    ann = sign_up("ann")
+    path = open_with_three(ann)
+    first = send_january(ann, path, 1, b_rejected, pulled: `["B"]`)
+    expect send_january(ann, path, 1, []).body == first.body
+    expect planned(send_january(ann, path, 1, [], pulled: "[]")) == [3_000, 3_000, 3_000]
+    replaced = send_january(ann, path, 1, [], pulled: `["C"]`)
+    expect planned(replaced) == [4_500, 4_500, 0] and replaced.json_at("decision.pulled") == `["C"]`
+    kill()
+    start([])
+    expect ann.get(path).body == replaced.body
+
+    expect ann.delete("{path}/reports/2024-01-01").status() == 200
+    expect planned(send_january(ann, path, 1, b_rejected)) == [3_000, 3_000, 3_000]
+  })
+}
+
+test "no ad is dropped for losing to one that's pulled on the same date" with scenarios {
+  with_server(() => {
+    ann = sign_up("ann")
+    rows: List<(Text, Int, Cents, Count)> = [
+      ("A", 1, 3_000, 1),
+      ("B", 1, 3_000, 20),
+      ("C", 1, 3_000, 2),
+    ]
+    reply = send_january(ann, open_with_three(ann, window: 0), 1, rows, pulled: `["B"]`)
+    expect reply.text_at("decision.action") == "keep_running"
+    expect reply.json_at("decision.dropped") == "[]" and planned(reply) == [4_500, 0, 4_500]
+
+    plain = open_with_three(ann, window: 0)
+    _ = send_january(ann, plain, 1, rows)
+    expect ann.get("{plain}/results").text_at("summary").starts_with("“B” wins.")
+
+    // A correction goes by who was in before its date, and not by what that date first decided.
+    expect send_january(ann, plain, 1, [], pulled: `["A"]`).json_at("decision.dropped") == `["C"]`
+    expect send_january(ann, plain, 1, [], pulled: `["B"]`).json_at("decision")
+      == reply.json_at("decision")
+  })
+}
+
+test "a tie doesn't wait for a pulled ad's first buyer" with scenarios {
+  with_server(() => {
+    ann = sign_up("ann")
+    path = open_in_january(ann, january_terms(9_000, 9_000, `[{"days":2,"purchases":20}]`, ads: 3))
+    first = send_january(ann, path, 1, [("A", 1, 3_000, 0), ("B", 1, 3_000, 4), ("C", 1, 3_000, 5)])
+    expect first.text_at("wait_ends") == "2024-01-31"
+    second = send_january(ann, path, 2, [], pulled: `["A"]`)
+    expect second.text_at("decision.action") == "wait"
+      and second.text_at("wait_ends") == "2024-01-03"
+
+    _ = send_january(ann, path, 3, [])
+    results = ann.get("{path}/results")
+    expect results.text_at("summary").starts_with("2 ads are tied.")
+    expect [0, 1].map(at => results.text_at("survivors.{at}.ad")) == ["B", "C"]
+  })
+}
+
+test "a dropped ad can't be pulled, and stays dropped if its rival is" with scenarios {
+  with_server(() => {
+    ann = sign_up("ann")
+    path = open_in_january(ann, january_terms(48_000, 12_000, none, ads: 4, window: 0))
+    _ = send_january(ann, path, 1, [
+      ("A", 1, 3_000, 1),
+      ("B", 1, 3_000, 15),
+      ("C", 1, 3_000, 14),
+      ("D", 1, 3_000, 13),
+    ])
+    dropped = ann.get("{path}/results")
+    expect dropped.text_at("eliminations.0.ad") == "A"
+      and dropped.text_at("eliminations.0.rival") == "B"
+
+    rows: List<(Text, Int, Cents, Count)> = [("B", 2, 0, 0), ("C", 2, 4_000, 9), ("D", 2, 4_000, 9)]
+    for pulled in [`["A"]`, `["B","C"]`, `["C","D"]`] {
+      expect try_january(ann, path, 2, rows, pulled).status() == 400
+    }
+
+    reply = send_january(ann, path, 2, rows, pulled: `["B"]`)
+    expect reply.text_at("decision.action") == "begin_round"
+      and planned(reply) == [0, 0, 6_000, 6_000]
+    expect ann.get("{path}/results").json_at("eliminations") == dropped.json_at("eliminations")
+  })
+}
+
+test "a pull that makes no sense or leaves fewer than two ads is refused, and changes nothing"
+    with scenarios {
+  with_server(() => {
+    ann = sign_up("ann")
+    path = open_with_three(ann)
+    expect try_january(ann, path, 1, [b_rejected[0], b_rejected[2]], pulled: `["B"]`).status()
+      == 400
+    expect ann.get("{path}/decisions").int_at("decisions.size") == 0
+
+    is_correction = each(false, true)
+    if is_correction { _ = send_january(ann, path, 1, b_rejected, pulled: `["C"]`) }
+    before = everything(ann, path)
+    for (pulled, field) in [
+      (`["Z"]`, "pulled[0]"),
+      (`["B","B"]`, "pulled[1]"),
+      (`"B"`, "pulled"),
+      ("null", "pulled"),
+      ("[null]", "pulled[0]"),
+      (`["A","B"]`, "pulled"),
+      (`["A","B","C"]`, "pulled"),
+    ] {
+      reply = try_january(ann, path, 1, b_rejected, pulled)
+      expect reply.status() == 400 and reply.text_at("field") == field
+      expect everything(ann, path) == before
+    }
+  })
+}
+
+test "of two pulls at the same time that would leave one ad, only one stands" with scenarios {
+  with_server(() => {
+    ann = sign_up("ann")
+    path = open_with_three(ann, budget: 9_000)
+    _ = send_january(ann, path, 1, [("A", 1, 3_000, 2), ("B", 1, 3_000, 2), ("C", 1, 3_000, 2)])
+    statuses = simulate(only: [], () => {
+      tasks.map_index(2, at => try_january(ann, path, 2 + at, [], [`["A"]`, `["B"]`][at]).status())
+    })
+
+    expect statuses == [200, 400] or statuses == [409, 200]
+    expect ann.get("{path}/results").int_at("survivors.size") == 2
   })
 }

@@ -1,4 +1,4 @@
-// The specialist's daily report, and the checks on its rows.
+// The specialist's daily report, and the checks on its rows and on the ads that it pulls.
 import error
 import json { Json }
 import time { Date }
@@ -9,7 +9,9 @@ import ./terms { Ad, Day, Name, Terms, max_days }
 pub data Row { ad: Name, click_date: Date, spend_cents: Cents, clicks: Count, purchases: Count }
 
 // Everything that's known at the end of `through`. A row that's left out hasn't changed.
-pub data Report is Json { through: Date, rows: List<Row> }
+pub data Report { through: Date, rows: List<Row>, pulled: List<Name>? = none }
+
+pub Report is Json { null_is_none = false }
 
 // Whether a row names this ad and this day of the trial.
 pub spec fn Row.is_for(self, terms: Terms, ad: Int, day: Int) -> Bool {
@@ -85,6 +87,24 @@ pub fn Report.entries(self, terms: Terms) -> List<Entry> {
   }
 
   entries
+}
+
+// The ads that a report's `pulled` names, in the order of those that were still in before its date.
+pub fn ads_to_pull(names: [Name], terms: Terms, still_in: [Ad]) -> List<Ad> {
+  for at, name in names {
+    if not still_in.any(ad => terms.ads[ad] == name) {
+      fail invalid("pulled[{at}]", "isn't an ad that was still in before this date")
+    }
+
+    if names[..at].has(name) { fail invalid("pulled[{at}]", "repeats an earlier ad") }
+  }
+
+  // A lone ad would win, though its last rival hadn't been clearly worse.
+  if still_in.count(ad => not names.has(terms.ads[ad])) < 2 {
+    fail invalid("pulled", "must leave at least two ads in the trial")
+  }
+
+  still_in.filter(ad => names.has(terms.ads[ad]))
 }
 
 pub fn invalid(field: Str, take reason: error.Sentence) -> error.Error {

@@ -2,7 +2,7 @@
 part of coach
 
 // `ledger` has the figures that the decision was made from, and `before` is the standing until
-// then.
+// then, without the ads that it pulled.
 pub spec fn Decision.is_sound(self, terms: Terms, ledger: Ledger, before: Standing) -> Bool {
   @delay == delay.estimate(ledger, @day, terms.window_days, terms.past_delays)
     and @delay.wait_days == delay.least_wait(ledger, @day, terms.window_days, terms.past_delays)

@@ -6,7 +6,7 @@ import ./coach { Decision, Standing }
 import ./drops { Elimination }
 import ./ledger { Entry, Ledger, Span }
 import ./money
-import ./report { Report, Row, invalid }
+import ./report { Report, Row, ads_to_pull, invalid }
 import ./terms { Ad, Day, Terms, max_days }
 import ./undo { Undo }
 
@@ -24,13 +24,20 @@ pub type Trial {
       stays_out(decision.eliminations, @decisions[later].standing)
     }
   }
-  // Each ad survives a decision or is dropped by it, if it was still in, and nothing follows the
-  // end.
+  // Nor does one that has been pulled, and from then on no ad is dropped for losing to it.
+  // allow(slow-guard): a trial has at most max_ads to pull.
+  claim every at, decision in @decisions {
+    every ad in decision.pulled {
+      every later in at..@decisions.size { @decisions[later].leaves_out(ad) }
+    }
+  }
+  // Each ad that was still in survives a decision, or is dropped or pulled by it, and nothing
+  // follows the end.
   claim every at, decision in @decisions {
     decision.is_among(@terms.ads.size)
       and (at == 0 or @decisions[at - 1].standing.phase is not :finished)
       and every ad in 0..@terms.ads.size {
-        decision.standing.times_in(ad) + drops.times_dropped(decision.eliminations, ad)
+        decision.standing.times_in(ad) + decision.times_out(ad)
           == if at == 0 { 1 } else { @decisions[at - 1].standing.times_in(ad) }
       }
   }
@@ -90,6 +97,7 @@ pub fn Trial.wait_ends(self) -> Day? {
 
 // Takes in a report, and decides what comes next. A second report for the latest date corrects the
 // first, and that date's decision is made afresh, so that a typo needn't cost an ad its place.
+// It pulls the same ads as the first, unless it has a list of its own.
 pub fn Trial.record(edit self, report: Report, now: Moment) {
   claim if fails { identical(self, old self) }
   claim @terms == old @terms and @link_hash == old @link_hash
@@ -152,13 +160,17 @@ pub fn Trial.record(edit self, report: Report, now: Moment) {
   entries = report.entries(@terms)
   is_correction = @decisions.last()?.day == today
   earlier_ledger = if is_correction { @undone() } else { some(copy @ledger) }
-  if is_correction { _ = @decisions.pop() } else { @check_new_day(today, entries) }
+  if not is_correction { @check_new_day(today, entries) }
+
+  before = standing_after(@terms, @decisions[..@decisions.size - if is_correction { 1 } else { 0 }])
+  named = report.pulled.map(names => ads_to_pull(names, @terms, before.survivors))
+  corrected = if is_correction { @decisions.pop() } else { none }
+  pulled = named else corrected?.pulled else []
 
   covered = Span { first: day_after(@decisions), last: today }
   @ledger.record_all(entries, covered, @terms.window_days)
   @undo = earlier_ledger.map(was => Undo(was, @ledger))
-  before = standing_after(@terms, @decisions)
-  decision = coach.decide(@terms, @ledger, before, today)
+  decision = coach.decide(@terms, @ledger, before, today, pulled)
 
   // The ads that were out stay out, since a decision only takes survivors away.
   prove every earlier in @decisions { stays_out(earlier.eliminations, before) }

@@ -76,6 +76,7 @@ pub data DecisionView {
   action: Action,
   round: Int,
   dropped: List<Text>,
+  pulled: List<Text>,
   delay: Estimate,
 }
 
@@ -85,6 +86,7 @@ fn of_decision(terms: Terms, decision: Decision) -> DecisionView {
     action: decision.action(),
     round: decision.standing.round.number,
     dropped: decision.eliminations.map(each => terms.ads[each.comparison.ad]),
+    pulled: decision.pulled.map(ad => terms.ads[ad]),
     delay: decision.delay,
   }
 }
