@@ -8,7 +8,7 @@ import server/private_rows { Private }
 import server/saved_state { Tx }
 import server/verbs { Verbs }
 import ./access
-import ./results { Results }
+import ./results { Pulled, Results }
 import ./state { database, State }
 
 pub fn add_routes(edit router: http.Router<Text>) {
@@ -88,9 +88,21 @@ fn draw(shown: Results) -> Html {
     <p>{shown.summary}</p>
     <h2>{heading}</h2>
     <dl>{survivors}</dl>
-    {eliminations}
+    {eliminations}{draw_pulled(shown.pulled)}
     <p><small>Ads are compared by purchases for the money. People take time to buy, so each
     comparison leaves out the clicks that were then too recent to judge.</small></p>
     </html>
+    """
+}
+
+fn draw_pulled(pulled: [Pulled]) -> Html {
+  if pulled.is_empty() { return "" }
+
+  var ads = List<Html>()
+  for each in pulled { ads.push("<li>{each.ad} <small>{each.date}</small></li>") }
+  """
+    <h2>Pulled</h2>
+    <p>Taken out by the advertiser, and not on the trial's evidence.</p>
+    <ul>{ads}</ul>
     """
 }

@@ -12,7 +12,7 @@ import server/two_worlds
 import ./ledger { Cents, Count }
 import ./report { Report, Row }
 import ./samples { row, with_zeros }
-import ./terms { Terms }
+import ./terms { Name, Terms }
 
 fn with_server(scenario: fn()) { scenarios.run(main, scenario) }
 
@@ -807,6 +807,9 @@ const b_rejected: List<(Text, Int, Cents, Count)> = [
   ("C", 1, 3_000, 3),
 ]
 
+const pulled_heading =
+  "<h2>Pulled</h2>\n" + "<p>Taken out by the advertiser, and not on the trial's evidence.</p>\n"
+
 fn open_with_three(client: TestClient, budget: Int = 36_000, window: Int = 3) -> Text {
   open_in_january(client, january_terms(budget, 9_000, none, ads: 3, window))
 }
@@ -827,6 +830,13 @@ test "a pulled ad's share goes to the rest, and its later rows count against the
     expect first.text_at("decision.action") == "keep_running"
     expect first.json_at("decision.pulled") == `["B"]` and first.json_at("decision.dropped") == "[]"
     expect planned(first) == [4_500, 0, 4_500] and first.text_at("round.last_date") == "2024-01-02"
+
+    results = ann.get("{path}/results")
+    expect results.json_at("survivors") == `[{"ad":"A"},{"ad":"C"}]`
+    expect results.json_at("eliminations") == "[]"
+    expect results.json_at("pulled") == `[{"ad":"B","date":"2024-01-01"}]`
+    page = anonymous().get(new_link(ann, path))
+    expect page.contains("{pulled_heading}<ul><li>B <small>2024-01-01</small></li></ul>")
 
     second = send_january(ann, path, 2, [("A", 2, 4_500, 3), ("C", 2, 4_500, 3), ("B", 1, 500, 0)])
     expect second.text_at("decision.action") == "wait" and second.json_at("decision.pulled") == "[]"
@@ -853,6 +863,9 @@ test "a correction keeps or replaces its date's pulls, and a withdrawal takes th
 
     expect ann.delete("{path}/reports/2024-01-01").status() == 200
     expect planned(send_january(ann, path, 1, b_rejected)) == [3_000, 3_000, 3_000]
+    expect ann.get("{path}/results").json_at("pulled") == "[]"
+    page = anonymous().get(new_link(ann, path))
+    expect not page.contains("Pulled") and not page.contains("Taken out")
   })
 }
 
@@ -961,5 +974,49 @@ test "of two pulls at the same time that would leave one ad, only one stands" wi
 
     expect statuses == [200, 400] or statuses == [409, 200]
     expect ann.get("{path}/results").int_at("survivors.size") == 2
+  })
+}
+
+test "pulling an ad that never ran lets another win, and the summary says so" with scenarios {
+  with_server(() => {
+    ann = sign_up("ann")
+    (path, plain) = (open_with_three(ann, budget: 9_000), open_with_three(ann, budget: 9_000))
+    rows: List<(Text, Int, Cents, Count)> = [
+      ("A", 1, 4_500, 1),
+      ("B", 1, 0, 0),
+      ("C", 1, 4_500, 11),
+    ]
+    expect send_january(ann, path, 1, rows, pulled: `["B"]`).text_at("decision.action") == "wait"
+    _ = send_january(ann, path, 4, [])
+    results = ann.get("{path}/results")
+    reason = results.text_at("eliminations.0.reason")
+    expect reason.starts_with("Clearly worse than “C”.") and reason.contains("about 32 times")
+    summary = "“C” wins. Every other ad that wasn't pulled was dropped on clear evidence."
+    expect results.text_at("summary") == summary
+    expect anonymous().get(new_link(ann, path)).contains(summary)
+
+    _ = send_january(ann, plain, 1, rows)
+    _ = send_january(ann, plain, 4, [])
+    expect ann.get("{plain}/results").text_at("summary").starts_with("3 ads are tied.")
+  })
+}
+
+test "pulled ads are shown by date and then in the trial's order, with names escaped"
+    with scenarios {
+  with_server(() => {
+    ann = sign_up("ann")
+    path =
+      open_trial(ann, Terms { ..samples.terms(daily: 2), ads: ["ad0", "ad1", "Z", "<b>", "Y"] })
+    pulls: List<List<Name>> = [["Y"], ["<b>", "Z"]]
+    for day, pulled in pulls {
+      report = Report { ..samples.report(day, with_zeros([], day, day)), pulled }
+      expect ann.post("{path}/reports", json.encode(report)).status() == 200
+    }
+
+    expect ann.get(path).text_at("decision.pulled.0") == "Z"
+    shown = [("Y", 1), ("Z", 2), ("&lt;b&gt;", 2)].map(
+      ((ad, day)) => "<li>{ad} <small>2026-01-0{day}</small></li>"
+    )
+    expect anonymous().get(new_link(ann, path)).body.contains("<ul>{shown.join("")}</ul>")
   })
 }

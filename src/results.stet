@@ -1,4 +1,4 @@
-// What the client is told: a winner or a tie, and why each ad was dropped.
+// What the client is told: a winner or a tie, why each ad was dropped, and which were pulled.
 import json { Json }
 import time { Date }
 import ./coach { Decision }
@@ -27,12 +27,15 @@ pub data Dropped {
   in_doubt: Bool,
 }
 
+pub data Pulled { ad: Text, date: Date }
+
 pub data Results {
   name: Text,
   outcome: Outcome,
   summary: Text,
   survivors: List<Survivor>,
   eliminations: List<Dropped>,
+  pulled: List<Pulled>,
 }
 
 pub Results is Json { writes_null = true }
@@ -96,8 +99,13 @@ pub fn of_trial(trial: Trial) -> Results {
     :undecided
   }
 
+  pulled = all_pulled(trial)
   summary = match outcome {
-    :winner => wording.win(names[0], trial.decisions.flat_map(decision => decision.eliminations))
+    :winner => wording.win(
+      names[0],
+      trial.decisions.flat_map(decision => decision.eliminations),
+      has_pulled: not pulled.is_empty(),
+    )
     :tie => wording.tie(names.size, from_past: trial.decisions.last()?.delay.from_past == true)
     :undecided => wording.undecided(standing.round.number, names.size)
   }
@@ -110,6 +118,7 @@ pub fn of_trial(trial: Trial) -> Results {
     summary: if has_doubt { summary + wording.doubt_caveat } else { summary },
     survivors: if outcome is :tie { tied(trial) } else { names.map(ad => Survivor { ad }) },
     eliminations,
+    pulled,
   }
 }
 
@@ -138,6 +147,14 @@ fn comparisons(days: Judged, ad: Ad, survivors: [Ad]) -> List<Comparison> {
     .filter(rival => rival != ad)
     .map(rival => days.compare(ad, rival))
     .filter(comparison => not comparison.days.is_empty())
+}
+
+fn all_pulled(trial: Trial) -> List<Pulled> {
+  trial.decisions.flat_map(decision => pulled_by(trial.terms, decision))
+}
+
+fn pulled_by(terms: Terms, decision: Decision) -> List<Pulled> {
+  decision.pulled.map(ad => Pulled { ad: terms.ads[ad], date: terms.date_of(decision.day) })
 }
 
 fn all_dropped(trial: Trial) -> List<Dropped> {

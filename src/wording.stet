@@ -36,12 +36,13 @@ pub fn why_uncompared(has_met: Bool) -> Text {
   }
 }
 
-pub fn win(winner: Str, eliminations: [Elimination]) -> Text {
+pub fn win(winner: Str, eliminations: [Elimination], has_pulled: Bool) -> Text {
   claim result.starts_with("“{winner}” wins.")
 
   cuts = eliminations.count(each => each.grounds is :trailing)
   if cuts == 0 {
-    return "“{winner}” wins. Every other ad was dropped on clear evidence."
+    others = if has_pulled { "Every other ad that wasn't pulled" } else { "Every other ad" }
+    return "“{winner}” wins. {others} was dropped on clear evidence."
   }
 
   doubt = "{cuts.with_noun("ad was", "ads were")} cut for trailing, which may have been bad luck"
