@@ -283,7 +283,7 @@ test "a trial reads and goes on like one that was never sent its withdrawn repor
     var rng = random.new(seed)
     (ann, terms) = (sign_up("ann"), samples.terms(3, 30_000, 3_000, window: rng.below(3)))
     path = open_trial(ann, terms)
-    var twin = open_trial(ann, terms), kept = List<(Int, List<Row>)>(), is_followed = true
+    var twin = open_trial(ann, terms), kept = List<(Int, Text)>(), is_followed = true
     for _ in 0..12 {
       latest = kept.last()?.0 else -1
       if rng.chance(0.35) {
@@ -291,14 +291,20 @@ test "a trial reads and goes on like one that was never sent its withdrawn repor
         if not is_followed { kept.retain(((day, _)) => day != latest) }
         is_followed = true
         twin = open_trial(ann, terms)
-        for (day, rows) in kept { expect send_report(ann, twin, day, rows).status() == 200 }
+        for (_, body) in kept { expect ann.post("{twin}/reports", body).status() == 200 }
       } else {
         day = if latest >= 0 and rng.chance(0.5) { latest } else { latest + rng.between(1, 3) }
         rows = draw_rows(edit rng, latest + 1, day)
-        status = send_report(ann, path, day, rows).status()
-        expect status == send_report(ann, twin, day, rows).status()
+        var report = samples.report(day, rows)
+        if rng.chance(0.2) {
+          report.pulled = List.filled_by(rng.below(2), _ => "ad{rng.below(3)}")
+        }
+
+        body = json.encode(report)
+        status = ann.post("{path}/reports", body).status()
+        expect status == ann.post("{twin}/reports", body).status()
         if status == 200 {
-          kept.push((day, rows))
+          kept.push((day, body))
           if day > latest { is_followed = false }
         }
       }

@@ -1,12 +1,13 @@
 // Whole trials in which days are skipped, reports are mistyped and corrected, purchases are
-// refunded, and ads spend nothing or too much. Each answer is compared with the plain model's.
+// refunded, and ads spend nothing or too much, or are pulled. Each answer is compared with the
+// plain model's.
 import random { Rng }
 import ./ledger { Cents, Count }
 import ./model { Model, Sent }
-import ./report { Row }
+import ./report { Report, Row }
 import ./results
 import ./samples { date }
-import ./terms { Delay, PastDelays, Terms }
+import ./terms { Delay, Name, PastDelays, Terms }
 import ./trial { Trial }
 import ./views
 
@@ -16,6 +17,17 @@ type Event = skip | refund | idle_day | correction | drop_undone | cut | extra_r
 // The same, for what only a trial with past delays can have.
 type PastEvent = early_drop | spared | tie_held_up | doubt
 
+// The same, for what only a trial with pulls can have.
+type PullEvent =
+  | put_back
+  | kept
+  | several
+  | with_drop
+  | as_round_begins
+  | of_rival
+  | of_spared
+  | before_win
+
 // `careful` is the same trial, but is never sent a typo.
 type Play {
   trial: Trial,
@@ -23,38 +35,45 @@ type Play {
   model: Model,
   events: Set<Event> = Set(),
   past_events: Set<PastEvent> = Set(),
+  pull_events: Set<PullEvent> = Set(),
 }
 
-fn record(edit trial: Trial, today: Int, sent: [Sent]) {
+fn names(ads: [Int]) -> List<Name> { ads.map(ad => "ad{ad}") }
+
+fn record(edit trial: Trial, today: Int, sent: [Sent], pulled: List<Int>? = none) {
   rows = sent.map(each => Row {
     ..samples.row(each.ad, each.day, Cents(each.spend), Count(each.purchases)),
     clicks: Count(each.clicks),
   })
 
-  trial.record(samples.report(today, rows), date(today + 1).start_of_day())
+  report = Report { ..samples.report(today, rows), pulled: pulled.map(ads => names(ads)) }
+  trial.record(report, date(today + 1).start_of_day())
 }
 
-fn Play.send(edit self, today: Int, sent: [Sent]) {
+fn Play.send(edit self, today: Int, sent: [Sent], pulled: List<Int>? = none) {
   earlier = @trial.decisions.filter(decision => decision.day < today)
-  record(edit @trial, today, sent)
+  record(edit @trial, today, sent, pulled)
   expect @trial.decisions[..@trial.decisions.size - 1] == earlier
 
-  @model.record(today, sent)
+  @model.record(today, sent, pulled)
   @check_drops(today)
   @check_doubts()
   @check_view(today)
   @check_wait(today)
+  @check_pulls(today)
   @note_spared(today)
+  @note_pulls(today)
 }
 
-fn Play.check_acceptance(self, today: Int, sent: [Sent]) {
+fn Play.check_acceptance(self, today: Int, sent: [Sent], pulled: List<Int>? = none) {
+  is_valid = @model.is_complete(today, sent) and @model.can_pull(today, pulled else [])
   var trial = copy @trial
-  record(edit trial, today, sent) catch e {
-    expect e.status == 400 and not @model.is_complete(today, sent)
+  record(edit trial, today, sent, pulled) catch e {
+    expect e.status == 400 and not is_valid
     return
   }
 
-  expect @model.is_complete(today, sent)
+  expect is_valid
 }
 
 fn Play.check_drops(edit self, today: Int) {
@@ -110,6 +129,53 @@ fn Play.check_wait(self, today: Int) {
   }
 
   expect daily.standing().phase is not :waiting
+}
+
+fn Play.check_pulls(self, today: Int) {
+  (view, shown) = (views.of_trial("id", @trial), results.of_trial(@trial))
+  expect view.decision?.pulled == names(@model.pulled_on(today))
+  expect shown.pulled.map(each => (each.ad, each.date)) == @trial.decisions.flat_map(
+    made => @model.pulled_on(made.day).map(ad => ("ad{ad}", date(made.day)))
+  )
+  expect shown.summary.contains("wasn't pulled")
+    == (shown.summary.contains("Every other ad") and not shown.pulled.is_empty())
+
+  // What must hold, without the model.
+  listed = shown.survivors.map(each => each.ad)
+    + shown.eliminations.map(each => each.ad)
+    + shown.pulled.map(each => each.ad)
+  expect listed.sorted() == @trial.terms.ads.sorted()
+  for gone in shown.pulled {
+    expect view.plan.allocations.all(each => each.ad != gone.ad or each.cents == 0)
+    expect shown.eliminations.all(each => each.rival != gone.ad or each.date < gone.date)
+  }
+}
+
+fn Play.note_pulls(edit self, today: Int) {
+  (pulled, verdict) = (@model.pulled_on(today), @model.latest())
+  shown = results.of_trial(@trial)
+  if shown.outcome is :winner and not shown.pulled.is_empty() { @pull_events.add(:before_win) }
+  if pulled.is_empty() { return }
+  if pulled.size > 1 { @pull_events.add(:several) }
+  if shown.eliminations.any(each => each.date == date(today)) { @pull_events.add(:with_drop) }
+  if shown.eliminations.any(each => names(pulled).has(each.rival)) { @pull_events.add(:of_rival) }
+  if verdict.round.first_day > today { @pull_events.add(:as_round_begins) }
+  if pulled.any(ad => @model.is_spared(ad, today)) { @pull_events.add(:of_spared) }
+}
+
+// Some ads that this date's report may pull, in any order.
+fn Play.draw_pull(self, edit rng: Rng, today: Int) -> List<Int> {
+  var ads = @model.in_before(today)
+  rng.shuffle(edit ads)
+  ads[..min(rng.between(1, 2), ads.size - 2)]
+}
+
+// She corrects the date to pull the wrong ads, and then the right ones again.
+fn Play.pull_by_mistake(edit self, edit rng: Rng, today: Int) {
+  (right, wrong) = (@model.pulled_on(today), @draw_pull(edit rng, today))
+  @send(today, [], wrong)
+  @send(today, [], right)
+  if wrong.any(ad => @trial.allocations()[ad] > 0) { @pull_events.add(:put_back) }
 }
 
 fn Play.note_spared(edit self, today: Int) {
@@ -193,8 +259,15 @@ fn mistyped(edit rng: Rng, row: Sent) -> Sent {
 }
 
 // Her tries at a correction may be wrong too, and spoil rows that hadn't changed.
-fn Play.send_with_typos(edit self, edit rng: Rng, today: Int, rows: [Sent], all_rows: [Sent]) {
-  @send(today, [mistyped(edit rng, rows[0])] + rows[1..])
+fn Play.send_with_typos(
+  edit self,
+  edit rng: Rng,
+  today: Int,
+  rows: [Sent],
+  all_rows: [Sent],
+  pulled: List<Int>?,
+) {
+  @send(today, [mistyped(edit rng, rows[0])] + rows[1..], pulled)
   tries = rng.below(3)
   spoiled = all_rows.filter(row => row == rows[0] or (tries > 0 and rng.chance(0.4)))
   for _ in 0..tries { @send(today, spoiled.map(row => mistyped(edit rng, row))) }
@@ -205,6 +278,7 @@ fn Play.send_with_typos(edit self, edit rng: Rng, today: Int, rows: [Sent], all_
     if rng.chance(0.5) { spoiled } else { spoiled + rows.filter(row => not spoiled.has(row)) },
   )
   @events.add(:correction)
+  if pulled?.is_empty() == false { @pull_events.add(:kept) }
   if @trial.standing().survivors.any(ad => not misled.has(ad)) { @events.add(:drop_undone) }
 }
 
@@ -220,7 +294,7 @@ fn draw_past(edit rng: Rng) -> PastDelays {
   samples.past(counts)
 }
 
-fn play(seed: u64, has_past: Bool) -> Play {
+fn play(seed: u64, has_past: Bool, has_pulls: Bool = false) -> Play {
   var rng = random.new(seed)
   (ads, daily, window) = (rng.between(2, 6), rng.between(1, 300), rng.below(5))
   var terms = samples.terms(ads, rng.between(1, 16 * daily), daily, window)
@@ -250,15 +324,27 @@ fn play(seed: u64, has_past: Bool) -> Play {
     rng.shuffle(edit rows)
     game.check_acceptance(today, rows.filter(_ => rng.chance(0.9)))
     if rows.any(row => row.day == first and row.spend == 0) { game.events.add(:idle_day) }
-    if rows.is_empty() or rng.chance(0.75) {
-      game.send(today, rows)
+    pulled = if has_pulls and rng.chance(0.2) {
+      some(game.draw_pull(edit rng, today))
     } else {
-      game.send_with_typos(edit rng, today, rows, platform.rows)
+      none
     }
+
+    if has_pulls {
+      game.check_acceptance(today, rows, List.filled_by(rng.below(4), _ => rng.below(ads + 1)))
+    }
+
+    if rows.is_empty() or rng.chance(0.75) {
+      game.send(today, rows, pulled)
+    } else {
+      game.send_with_typos(edit rng, today, rows, platform.rows, pulled)
+    }
+
+    if has_pulls and rng.chance(0.2) { game.pull_by_mistake(edit rng, today) }
 
     // Typos that have been corrected leave no mark on any decision, or on the delay that it
     // learned.
-    record(edit game.careful, today, rows)
+    record(edit game.careful, today, rows, pulled)
     expect game.trial.decisions == game.careful.decisions
   }
 
@@ -283,6 +369,10 @@ test "a messy trial goes as the plain model says" (seed: u64) { _ = play(seed, h
 
 test "so does one with past delays" (seed: u64) { _ = play(seed, has_past: true) }
 
+test "so does one in which ads are pulled" (seed: u64, has_past: Bool) {
+  _ = play(seed, has_past, has_pulls: true)
+}
+
 test "messy trials have every kind of event, along with skips, refunds, idle days and corrections" {
   mess: List<Event> = [:skip, :refund, :idle_day, :correction]
   trials = List
@@ -294,4 +384,12 @@ test "messy trials have every kind of event, along with skips, refunds, idle day
 test "messy trials with past delays have every kind of event that those bring" {
   trials = List.filled_by(600, seed => play(u64(seed), has_past: true).past_events)
   for event in PastEvent.all { expect trials.count(events => events.has(event)) >= 5 }
+}
+
+test "messy trials with pulls have every kind of event that those bring" {
+  trials = List.filled_by(
+    400,
+    seed => play(u64(seed), has_past: seed % 2 == 0, has_pulls: true).pull_events,
+  )
+  for event in PullEvent.all { expect trials.count(events => events.has(event)) >= 5 }
 }

@@ -26,6 +26,7 @@ pub type Model {
   cells: Map<(Int, Int), Cell> = Map(),
   earlier_cells: Map<(Int, Int), Cell> = Map(),  // As they were before the latest date's reports.
   verdicts: List<Verdict>,
+  pulls: Map<Int, List<Int>> = Map(),  // The latest list that was sent for each day.
 }
 
 pub fn Model.new(take terms: Terms) -> Model {
@@ -47,8 +48,22 @@ pub fn Model.is_complete(self, today: Int, rows: [Sent]) -> Bool {
   }
 }
 
-// Takes in a report's figures. A correction also takes back its date's verdict.
-pub fn Model.record(edit self, today: Int, rows: [Sent]) {
+pub fn Model.in_before(self, today: Int) -> List<Int> {
+  @verdicts.last_where(verdict => verdict.day < today)?.survivors else panic("the opening is first")
+}
+
+pub fn Model.can_pull(self, today: Int, ads: [Int]) -> Bool {
+  still_in = @in_before(today)
+  ads.all(ad => still_in.has(ad)) and Set.of(ads).size == ads.size and ads.size + 2 <= still_in.size
+}
+
+pub fn Model.pulled_on(self, day: Int) -> List<Int> { @pulls.get(day)?.sorted() else [] }
+
+fn Model.is_pulled(self, ad: Int) -> Bool { @pulls.any((_, ads) => ads.has(ad)) }
+
+// Takes in a report. A correction also takes back its date's verdict.
+pub fn Model.record(edit self, today: Int, rows: [Sent], pulled: List<Int>?) {
+  if pulled is some(ads) { @pulls[today] = ads }
   if @latest().day == today { _ = @verdicts.pop() } else { @earlier_cells = @cells }
   for row in rows {
     possible = List.filled_by(today - @latest().day, back => today - back - row.day)
@@ -181,7 +196,8 @@ fn Model.is_wait_over(self, today: Int) -> Bool {
     return @is_judged_through(verdict.round.last_day, last_judged)
   }
 
-  @is_judged_through(today, last_judged) and not verdict.survivors.any(ad => @is_spared(ad, today))
+  @is_judged_through(today, last_judged)
+    and not verdict.survivors.any(ad => @is_spared(ad, today) and not @is_pulled(ad))
 }
 
 pub fn Model.wait_ends(self) -> Int? {
@@ -203,6 +219,7 @@ fn Model.round(self, number: Int, first_day: Int, entrants: Int) -> Round {
 // `choices` has the ad and the rival to take at each drop, if theirs are as good as any.
 pub fn Model.decide(edit self, today: Int, choices: [(Int, Int)]) -> List<(Grounds, Match)> {
   var verdict = Verdict { ..@latest(), day: today }
+  verdict.survivors.retain(ad => not @is_pulled(ad))
   last_judged = today - @delay(today).0
   is_spending = today < verdict.round.last_day and @left() > 0
   is_over = @is_wait_over(today)

@@ -1,7 +1,7 @@
 #!/usr/bin/env python3
 """Sends the built server the largest report, reads it all back after a kill, and withdraws it.
 
-Then it does the longest wait, in a trial with the most past delays.
+Then it does the longest wait, in a trial with the most past delays, and the largest pull.
 """
 import datetime
 import json
@@ -86,6 +86,13 @@ try:
     delays = call(path + "/delays")["past_delays"]
     assert [each["days"] for each in delays] == list(range(91))
     assert sum(each["purchases"] for each in delays) == (ADS - 1) * DAYS * MOST_CLICKS
+
+    # The largest report pulls all but two ads, and the first of those is then dropped.
+    path = "/trials/" + call("/trials", terms)["id"]
+    trial = call(path + "/reports", dict(through=date(DAYS + 90), rows=rows, pulled=ads[:1:-1]))
+    assert trial["decision"]["pulled"] == ads[2:] and trial["decision"]["dropped"] == ads[:1]
+    assert [each["ad"] for each in call(path + "/results")["pulled"]] == ads[2:]
+    assert fetch(call(path + "/client-link", {})["path"]).count("<li>") == ADS - 2
 
     server.terminate()
     assert server.wait(20) == 0, "the server didn't stop cleanly"
