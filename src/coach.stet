@@ -24,6 +24,14 @@ pub spec fn Standing.is_among(self, ad_count: Int) -> Bool {
 }
 
 pub fn Standing.without(self, pulled: [Ad]) -> Standing {
+  claim result.phase == @phase and result.round == @round
+  claim every ad: Ad {
+    result.times_in(ad) == if pulled.has(ad) { 0 } else { @times_in(ad) }
+  }
+
+  claim result.survivors.size == @survivors.count(ad => not pulled.has(ad))
+  claim if pulled.is_empty() { result == self }
+
   Standing { ..self, survivors: @survivors.filter(ad => not pulled.has(ad)) }
 }
 
@@ -84,35 +92,58 @@ pub spec fn Decision.has_honest_winner(self) -> Bool {
   }
 }
 
-// `today` is the last day that the ledger covers. The `pulled` ads leave first, and the decision is
-// made among the rest.
-pub fn decide(
+// The `pulled` ads leave first, and the decision is made among the rest.
+pub fn pull_and_decide(
   terms: Terms,
   ledger: Ledger,
-  earlier: Standing,
+  before: Standing,
   today: Day,
-  pulled: [Ad] = [],
+  pulled: [Ad],
 ) -> Decision {
-  proved require earlier.is_among(terms.ads.size)
-  spec rest = earlier.without(pulled)
-  claim result.day == today and result.is_sound(terms, ledger, rest)
+  proved require before.is_among(terms.ads.size)
+  proved require every ad: Ad { pulled.count_of(ad) <= before.times_in(ad) }
+  spec rest = before.without(pulled)
+  claim result.day == today and result.pulled == pulled and result.is_sound(terms, ledger, rest)
   claim result.is_among(terms.ads.size)
   claim every ad: Ad {
-    result.standing.times_in(ad) + result.times_out(ad) == earlier.times_in(ad)
+    result.standing.times_in(ad) + result.times_out(ad) == before.times_in(ad)
   }
 
-  claim every each in result.eliminations {
-    rest.survivors.has(each.comparison.ad) and not result.standing.survivors.has(each.comparison.ad)
+  claim every each in result.eliminations { not result.standing.survivors.has(each.comparison.ad) }
+  claim every ad: Ad {
+    if pulled.has(ad) or not before.survivors.has(ad) { result.leaves_out(ad) }
   }
 
   claim if rest.survivors.size > 1 { result.has_honest_winner() }
+
+  decision = decide(terms, ledger, before.without(pulled), today)
+  proof stays_sound(decision, Decision { ..decision, pulled }, terms, ledger, rest)
+  Decision { ..decision, pulled }
+}
+
+// `today` is the last day that the ledger covers.
+fn decide(terms: Terms, ledger: Ledger, before: Standing, today: Day) -> Decision {
+  proved require before.is_among(terms.ads.size)
+  claim result.day == today and result.is_sound(terms, ledger, before)
+  claim result.is_among(terms.ads.size)
+  claim every ad: Ad {
+    result.standing.times_in(ad) + drops.times_dropped(result.eliminations, ad)
+      == before.times_in(ad)
+  }
+
+  claim every each in result.eliminations {
+    before.survivors.has(each.comparison.ad)
+      and not result.standing.survivors.has(each.comparison.ad)
+  }
+
+  claim every each in result.eliminations { before.survivors.has(each.comparison.rival) }
+  claim if before.survivors.size > 1 { result.has_honest_winner() }
 
   // No ad without a purchase is dropped before it has run on a closed day.
   claim every each in result.eliminations {
     not delay.is_untried(ledger, terms.window_days, today, each.comparison.ad)
   }
 
-  before = earlier.without(pulled)
   estimate = delay.estimate(ledger, today, terms.window_days, terms.past_delays)
   judged_days = delay.days_aged(today, estimate.wait_days)
   stage = stage_of(terms, ledger, before, today)
@@ -137,7 +168,7 @@ pub fn decide(
   }
 
   standing = Standing { phase: if has_winner { :finished } else { stage.phase }, round, survivors }
-  decision = Decision { day: today, delay: estimate, eliminations, standing, pulled }
+  decision = Decision { day: today, delay: estimate, eliminations, standing }
   prove every comparison: Comparison {
     if judged.backs(comparison) and comparison.ad != comparison.rival {
       is_fair(comparison, ledger, today, estimate.wait_days)
@@ -154,6 +185,13 @@ pub fn decide(
     }
   }
 
+  prove every each in decision.eliminations {
+    before.survivors.has(each.comparison.ad)
+      and not delay.is_spared(terms, ledger, today, each.comparison.ad)
+  }
+
+  prove decision.waits_if_it_must(terms, ledger, before)
+  prove decision.is_well_timed(terms, ledger, before) by { cases stage }
   prove decision.is_sound(terms, ledger, before)
   prove every at, each in decision.eliminations {
     not delay.is_untried(ledger, terms.window_days, today, each.comparison.ad)

@@ -101,6 +101,7 @@ pub fn eliminate(
   }
 
   claim every each in result { not spared.has(each.comparison.ad) }
+  claim every each in result { (old survivors).has(each.comparison.rival) }
 
   // No other ad is kept if it's clearly worse than another survivor.
   claim every ad in survivors {

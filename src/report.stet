@@ -89,8 +89,30 @@ pub fn Report.entries(self, terms: Terms) -> List<Entry> {
   entries
 }
 
+// Whether these are names of ads that are still in, once each, and at least two others are left.
+pub spec fn can_pull(names: [Name], terms: Terms, still_in: [Ad]) -> Bool {
+  still_in.count(ad => not is_named(names, terms, ad)) >= 2 and every at, name in names {
+    not names[..at].has(name) and any ad in still_in { terms.ads.get(ad) == name }
+  }
+}
+
+pub spec fn is_named(names: [Name], terms: Terms, ad: Ad) -> Bool {
+  ad < terms.ads.size and names.has(terms.ads[ad])
+}
+
 // The ads that a report's `pulled` names, in the order of those that were still in before its date.
 pub fn ads_to_pull(names: [Name], terms: Terms, still_in: [Ad]) -> List<Ad> {
+  proved require every ad in still_in { ad < terms.ads.size }
+  claim succeeds == can_pull(names, terms, still_in)
+  claim if succeeds {
+    every ad: Ad { result.has(ad) == is_named(names, terms, ad) }
+  }
+
+  claim if succeeds {
+    still_in.count(ad => not result.has(ad)) >= 2
+      and every ad: Ad { result.count_of(ad) <= still_in.count_of(ad) }
+  }
+
   for at, name in names {
     if not still_in.any(ad => terms.ads[ad] == name) {
       fail invalid("pulled[{at}]", "isn't an ad that was still in before this date")

@@ -67,6 +67,25 @@ spec fn shows_all(shown: [Dropped], terms: Terms, decisions: [Decision]) -> Bool
 
 spec fn times_shown(shown: [Dropped], name: Str) -> Int { shown.count(each => each.ad == name) }
 
+spec fn times_listed(pulled: [Pulled], name: Str) -> Int { pulled.count(each => each.ad == name) }
+
+spec fn Pulled.shows(self, terms: Terms, day: Int, ad: Ad) -> Bool {
+  terms.ads.get(ad) == @ad and time.days_between(terms.starts, @date) == day
+}
+
+// Whether each ad that these decisions pulled is listed with its date, and nothing else is.
+spec fn lists_all(listed: [Pulled], terms: Terms, decisions: [Decision]) -> Bool {
+  listed.size == decisions.sum(decision => decision.pulled.size) and every decision in decisions {
+    every ad in decision.pulled {
+      any one in listed { one.shows(terms, decision.day, ad) }
+    }
+  }
+}
+
+spec fn times_pulled(decisions: [Decision], ad: Int) -> Int {
+  decisions.sum(decision => decision.pulled.count(each => each == ad))
+}
+
 pub fn of_trial(trial: Trial) -> Results {
   spec left = trial.standing().survivors
   claim (result.outcome is :winner) == (left.size == 1)
@@ -82,12 +101,17 @@ pub fn of_trial(trial: Trial) -> Results {
       and last.rival == result.survivors[0].ad
   }
 
-  // Each ad is shown once, and a dropped one with its own rival, dates and figures.
+  // Each ad is shown once: a dropped one with its own rival, dates and figures, and a pulled one
+  // with its date.
   claim every name in trial.terms.ads {
-    result.survivors.count(each => each.ad == name) + times_shown(result.eliminations, name) == 1
+    result.survivors.count(each => each.ad == name)
+        + times_shown(result.eliminations, name)
+        + times_listed(result.pulled, name)
+      == 1
   }
 
   claim shows_all(result.eliminations, trial.terms, trial.decisions)
+  claim lists_all(result.pulled, trial.terms, trial.decisions)
 
   (terms, standing) = (trial.terms, trial.standing())
   names = standing.survivors.map(ad => terms.ads[ad])
@@ -150,17 +174,38 @@ fn comparisons(days: Judged, ad: Ad, survivors: [Ad]) -> List<Comparison> {
 }
 
 fn all_pulled(trial: Trial) -> List<Pulled> {
-  trial.decisions.flat_map(decision => pulled_by(trial.terms, decision))
+  claim lists_all(result, trial.terms, trial.decisions)
+  claim every ad, name in trial.terms.ads {
+    times_listed(result, name) == times_pulled(trial.decisions, ad)
+  }
+
+  var listed = List<Pulled>()
+  for at, decision in trial.decisions {
+    invariant every ad, name in trial.terms.ads {
+      times_listed(listed, name) == times_pulled(trial.decisions[..at], ad)
+    }
+
+    listed.append(pulled_by(trial.terms, decision))
+  }
+
+  listed
 }
 
 fn pulled_by(terms: Terms, decision: Decision) -> List<Pulled> {
+  claim result.size == decision.pulled.size
+  claim every at, ad in decision.pulled { result[at].shows(terms, decision.day, ad) }
+  claim every ad, name in terms.ads {
+    times_listed(result, name) == decision.pulled.count(each => each == ad)
+  }
+
   decision.pulled.map(ad => Pulled { ad: terms.ads[ad], date: terms.date_of(decision.day) })
 }
 
 fn all_dropped(trial: Trial) -> List<Dropped> {
   claim shows_all(result, trial.terms, trial.decisions)
   claim every ad, name in trial.terms.ads {
-    times_shown(result, name) + trial.standing().times_in(ad) == 1
+    times_shown(result, name) + times_pulled(trial.decisions, ad) + trial.standing().times_in(ad)
+      == 1
   }
 
   claim if trial.decisions.last() is some(decision) and decision.eliminations.last() is some(last) {
@@ -171,6 +216,7 @@ fn all_dropped(trial: Trial) -> List<Dropped> {
   for at, decision in trial.decisions {
     invariant every ad, name in trial.terms.ads {
       times_shown(shown, name)
+          + times_pulled(trial.decisions[..at], ad)
           + (if at == 0 { 1 } else { trial.decisions[at - 1].standing.times_in(ad) })
         == 1
     }

@@ -145,6 +145,31 @@ pub proof fn waiting_changes_nothing(
     == must_wait(terms, ledger, before, later)
 }
 
+// Listing the ads that were pulled makes no difference to what was decided among the rest.
+proof fn stays_sound(
+  bare: Decision,
+  listed: Decision,
+  terms: Terms,
+  ledger: Ledger,
+  rest: Standing,
+) {
+  require bare.is_sound(terms, ledger, rest),
+    identical(listed, Decision { ..bare, pulled: listed.pulled })
+  claim listed.is_sound(terms, ledger, rest)
+}
+
+// Pulling ads never makes a trial wait on a day when it wouldn't have.
+pub proof fn fewer_ads_wait_no_longer(
+  terms: Terms,
+  ledger: Ledger,
+  all: Standing,
+  rest: Standing,
+  day: Day,
+) {
+  require rest.round == all.round, every ad in rest.survivors { all.survivors.has(ad) }
+  claim if must_wait(terms, ledger, rest, day) { must_wait(terms, ledger, all, day) }
+}
+
 // It takes evidence to drop an ad, and so a judged day on which it ran. With past delays an untried
 // ad is spared, and without them it has no such day.
 proof fn untried_ad_stays(

@@ -6,7 +6,7 @@ import ./coach { Decision, Standing }
 import ./drops { Elimination }
 import ./ledger { Entry, Ledger, Span }
 import ./money
-import ./report { Report, Row, ads_to_pull, invalid }
+import ./report { Report, Row, ads_to_pull, can_pull, invalid, is_named }
 import ./terms { Ad, Day, Terms, max_days }
 import ./undo { Undo }
 
@@ -40,6 +40,12 @@ pub type Trial {
         decision.standing.times_in(ad) + decision.times_out(ad)
           == if at == 0 { 1 } else { @decisions[at - 1].standing.times_in(ad) }
       }
+  }
+  // A pull leaves at least two ads, so it can't make a winner of one.
+  claim every at, decision in @decisions {
+    decision.pulled.is_empty()
+      or standing_after(@terms, @decisions[..at]).survivors.count(ad => not decision.pulled.has(ad))
+        >= 2
   }
   // There's only a winner if its last rival was clearly worse.
   claim every decision in @decisions { decision.has_honest_winner() }
@@ -83,6 +89,10 @@ pub fn Trial.allocations(self) -> List<Int> {
     every each in decision.eliminations { (result.get(each.comparison.ad) else 0) == 0 }
   }
 
+  claim every decision in @decisions {
+    every ad in decision.pulled { (result.get(ad) else 0) == 0 }
+  }
+
   money.divide(@allowance(), @terms.ads.size, @standing().survivors)
 }
 
@@ -118,8 +128,20 @@ pub fn Trial.record(edit self, report: Report, now: Moment) {
       and latest.is_sound(
         @terms,
         @ledger,
-        standing_after(@terms, @decisions[..@decisions.size - 1]),
+        standing_after(@terms, @decisions[..@decisions.size - 1]).without(latest.pulled),
       )
+  }
+
+  // The date pulls just the ads that are named. With no list, a correction keeps those it had.
+  claim if succeeds {
+    @decisions.last() is some(latest) and match report.pulled {
+      some(names) => every ad: Ad { latest.pulled.has(ad) == is_named(names, @terms, ad) }
+      none => if (old @decisions).last() is some(was) and was.day == latest.day {
+        latest.pulled == was.pulled
+      } else {
+        latest.pulled.is_empty()
+      }
+    }
   }
 
   claim succeeds == (old self).accepts(report, now)
@@ -161,6 +183,7 @@ pub fn Trial.record(edit self, report: Report, now: Moment) {
   is_correction = @decisions.last()?.day == today
   earlier_ledger = if is_correction { @undone() } else { some(copy @ledger) }
   if not is_correction { @check_new_day(today, entries) }
+  prove is_correction or @has_planned_rows(report, today)
 
   before = standing_after(@terms, @decisions[..@decisions.size - if is_correction { 1 } else { 0 }])
   named = report.pulled.map(names => ads_to_pull(names, @terms, before.survivors))
@@ -170,12 +193,20 @@ pub fn Trial.record(edit self, report: Report, now: Moment) {
   covered = Span { first: day_after(@decisions), last: today }
   @ledger.record_all(entries, covered, @terms.window_days)
   @undo = earlier_ledger.map(was => Undo(was, @ledger))
-  decision = coach.decide(@terms, @ledger, before, today, pulled)
+  decision = coach.pull_and_decide(@terms, @ledger, before, today, pulled)
 
   // The ads that were out stay out, since a decision only takes survivors away.
   prove every earlier in @decisions { stays_out(earlier.eliminations, before) }
   prove every ad in decision.standing.survivors { before.survivors.has(ad) }
   prove every earlier in @decisions { stays_out(earlier.eliminations, decision.standing) }
+  prove every earlier in @decisions {
+    every ad in earlier.pulled { not before.survivors.has(ad) }
+  }
+
+  prove every earlier in @decisions {
+    every ad in earlier.pulled { decision.leaves_out(ad) }
+  }
+
   @decisions.push(decision)
 }
 
@@ -247,9 +278,10 @@ pub fn withdrawal_leaves_no_mark(
   proof_only(identical(trial, before))
 }
 
-// While a trial waits, a report with no rows through `wait_ends` ends that. One through an earlier
-// new date doesn't, unless it brings a winner, and it leaves `wait_ends` as it was. So this goes
-// for any run of such reports. Nothing calls this, since it's only here to be proved.
+// While a trial waits, a report with no rows through `wait_ends` ends that, whichever ads it
+// pulls. One through an earlier new date with no pull doesn't, unless it brings a winner, and it
+// leaves `wait_ends` as it was. So this goes for any run of such reports. Nothing calls this, since
+// it's only here to be proved.
 pub fn wait_ends_as_told(edit trial: Trial, report: Report, now: Moment) -> ProofOnly<Bool>
     fails nothing {
   claim result
@@ -260,11 +292,13 @@ pub fn wait_ends_as_told(edit trial: Trial, report: Report, now: Moment) -> Proo
   if not is_due or not report.rows.is_empty() { return proof_only(true) }
 
   spec before = trial.standing()
-  trial.record(report, now) catch _ { return proof_only(false) }
+  trial.record(report, now) catch _ { return proof_only(report.pulled is not none) }
   spec latest = trial.decisions[trial.decisions.size - 1]
-  prove latest.day == day and latest.waits_if_it_must(trial.terms, trial.ledger, before)
+  spec rest = before.without(latest.pulled)
+  prove latest.day == day and latest.waits_if_it_must(trial.terms, trial.ledger, rest)
+  proof coach.fewer_ads_wait_no_longer(trial.terms, trial.ledger, before, rest, end)
   if day == end { return proof_only(trial.standing().phase is not :waiting) }
-  if trial.standing().survivors.size == 1 { return proof_only(true) }
+  if trial.standing().survivors.size == 1 or report.pulled is not none { return proof_only(true) }
 
   prove latest.standing.phase is :waiting
   later_end = trial.wait_ends() else return proof_only(false)
@@ -290,15 +324,25 @@ spec fn Trial.accepts(self, report: Report, now: Moment) -> Bool {
   today = @terms.day_of(report.through) else return false
   is_correction = @decisions.last()?.day == today
   is_next = today >= @next_day() and @standing().phase is not :finished
-  has_planned_rows = every ad, cents in @allocations() {
-    every day in @next_day()..min(today + 1, 366) {
-      cents == 0 or any row in report.rows { row.is_for(@terms, ad, day) }
-    }
+  before = if is_correction {
+    standing_after(@terms, @decisions[..@decisions.size - 1])
+  } else {
+    @standing()
   }
 
   @terms.has_ended(report.through, now)
     and report.has_valid_rows(@terms)
-    and (is_correction or (is_next and has_planned_rows))
+    and (report.pulled is none
+      or (report.pulled is some(names) and can_pull(names, @terms, before.survivors)))
+    and (is_correction or (is_next and @has_planned_rows(report, today)))
+}
+
+spec fn Trial.has_planned_rows(self, report: Report, today: Day) -> Bool {
+  every ad, cents in @allocations() {
+    every day in @next_day()..min(today + 1, 366) {
+      cents == 0 or any row in report.rows { row.is_for(@terms, ad, day) }
+    }
+  }
 }
 
 // Whether the latest report's row is in the ledger, with any purchases that `was` lacks dated by
