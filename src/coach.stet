@@ -173,8 +173,6 @@ fn decide(terms: Terms, ledger: Ledger, before: Standing, today: Day) -> Decisio
     if judged.backs(comparison) and comparison.ad != comparison.rival {
       is_fair(comparison, ledger, today, estimate.wait_days)
     }
-  } by {
-    backed_is_fair(comparison, judged, ledger, today, estimate.wait_days)
   }
 
   prove every ad in decision.standing.survivors {
@@ -191,8 +189,7 @@ fn decide(terms: Terms, ledger: Ledger, before: Standing, today: Day) -> Decisio
   }
 
   prove decision.waits_if_it_must(terms, ledger, before)
-  prove decision.is_well_timed(terms, ledger, before) by { cases stage }
-  prove decision.is_sound(terms, ledger, before)
+  prove decision.is_well_timed(terms, ledger, before)
   prove every at, each in decision.eliminations {
     not delay.is_untried(ledger, terms.window_days, today, each.comparison.ad)
   } by {

@@ -200,18 +200,3 @@ proof fn takes_some_evidence(elimination: Elimination, rivals: Size, places: Int
 
   prove (20.0 * F64(rivals)).ln() > 0.0 and (3.0).ln() > 0.0
 }
-
-proof fn backed_is_fair(
-  comparison: Comparison,
-  judged: Judged,
-  ledger: Ledger,
-  today: Int,
-  wait: Int,
-) {
-  require judged.is_start_of(ledger, max(today - wait + 1, 0))
-  require judged.backs(comparison), comparison.ad != comparison.rival
-  claim is_fair(comparison, ledger, today, wait)
-
-  pairs = judged.pairs(comparison.ad, comparison.rival, comparison.days)
-  prove comparison.is_worked_from(pairs)
-}

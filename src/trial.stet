@@ -270,6 +270,9 @@ pub fn withdrawal_leaves_no_mark(
 
     if correction.through == first.through {
       trial.record(correction, now) catch _ {}
+
+      // A correction takes the place of its date's decision.
+      prove trial.decisions.size == before.decisions.size + 1
     }
   }
 
