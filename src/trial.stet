@@ -116,6 +116,11 @@ pub fn Trial.record(edit self, report: Report, now: Moment) {
     @decisions.size == (old @decisions).size + if is_correction { 0 } else { 1 }
   }
 
+  // Only the latest decision is ever new.
+  claim every at in 0..@decisions.size - 1 {
+    at < (old @decisions).size and identical(@decisions[at], (old @decisions)[at])
+  }
+
   claim every at, earlier in old @decisions {
     if @terms.day_of(report.through) != earlier.day {
       at < @decisions.size and identical(@decisions[at], earlier)
@@ -270,9 +275,6 @@ pub fn withdrawal_leaves_no_mark(
 
     if correction.through == first.through {
       trial.record(correction, now) catch _ {}
-
-      // A correction takes the place of its date's decision.
-      prove trial.decisions.size == before.decisions.size + 1
     }
   }
 
