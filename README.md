@@ -93,19 +93,34 @@ It gets no more money, and the coach decides among the rest. The client's page l
 
 ## What's proved, and what's tested
 
-Proved, for every call that returns:
-- **Reports.** A report is accepted exactly when its rows name the trial's ads and days, and it meets the rules for reports and for `pulled` in NOTES.md. Each of its rows is then recorded, and every other figure is left as it was. No report moves a trial past one of its 366 days without a row for each ad that the plan gave money. A refused report leaves the trial as it was, and no report changes another date's decision. When a date ends in a time zone, and the message that names a missing row, are only tested.
-- **Withdrawals.** A new date can be withdrawn after any number of corrections, and that leaves the trial exactly as it was before that date, except that the date before can't be withdrawn. Only the latest date can be withdrawn, and a correction never makes a date withdrawable again. A refused withdrawal changes nothing. Which refusal is sent, and that reports stored by an earlier version can't be withdrawn, are only tested.
-- **The delay.** A new purchase is dated as late as it could have come, within the window if it could have come within it, and at most 90 days. The others keep their dates, and so do any that a report took away and its correction puts back. The waiting time meets the conditions above, and a day less wouldn't. `from_past` is true exactly when past delays stood in. On the same figures they never lengthen the wait, and don't affect it when `from_past` is false. They never count as settled purchases. That doesn't prove it long enough for an ad's real buyers, which is only tested, on ads whose buyers are the same every day, in trials without past delays. Which purchases a refund takes back, the median that's shown, and the delays that a trial gives for the next one are only tested.
-- **Comparing.** An elimination cites, once each, exactly the days that were at least the waiting time old and on which both ads spent money. Its totals and its evidence come from those days' figures alone, as they stood then. The formula for the evidence is only tested.
-- **Dropping.** *Clearly worse* and *trailing* each have the evidence given above. A trailing ad only goes once its round is over and the round's paid clicks can be judged, and never takes the field below half or below two. No ad without a purchase is dropped before it has run on a closed day. No ad is kept that's clearly worse than another survivor, unless it's such an ad in a trial with past delays. Which ad goes first, that its rival was still in, and that every trailing ad that could be cut is cut, are only tested.
-- **Pulling.** A date pulls exactly the ads that its report names, and a correction with no list keeps those that it had. At least two ads are left, and the rules for dropping, waiting and ties apply among them. A pulled ad gets no money and stays out, and no ad is dropped for losing to it on that date or later, unless the report that pulled it is corrected or withdrawn. The order of the lists, and a decision's `pulled` and `action` in a reply, are only tested.
-- **Waiting and ties.** A new round waits for the last one's paid clicks. A tie waits for every paid click, and with past delays for any survivor that has run only on unclosed days and has no purchase. It only comes when the year is up or less than a day's money is left. The coach only waits while one of those clicks is too recent, or for such a survivor. A report with no rows through `wait_ends` ends the wait, whichever ads it pulls. One through an earlier new date, without `pulled`, leaves the trial waiting with the same `wait_ends`, unless it brings a winner. A round's length is only tested.
-- **Money.** A plan's allocations are never negative, and add up exactly to its total. While a round runs, that's the daily amount or what's left of the budget after the recorded spending, whichever is less. Otherwise it's 0. A dropped ad gets no money and stays out, unless the report that dropped it is corrected or withdrawn. Some ad always survives.
-- **The client's result.** It names a winner exactly when one ad is left. It names that ad, and the last one dropped was clearly worse than it. Every ad is listed once, as still in, dropped or pulled. A dropped one has its own rival, grounds, dates and totals, and a pulled one has its date. The sentences that give the reasons and speak of pulls, including a tie's figures and its warning when they mislead, whether a drop is in doubt, and the page that shows them are only tested.
-- **Access.** No route changes another member's trial. A stored trial is only opened for its owner, or for its link's token, and other members' trials make no difference to looking one up by its id, or to the refusal. That trusts sign-in and the store. That the list of trials and the client's page give nothing else away, and that a link ends when it's withdrawn, are only tested.
-- **Joining.** Only `POST /join` makes accounts, and only once the check of the join code has passed. With a code, that check passes for exactly that text. Reading the setting and the request's `code`, and that the code isn't logged or sent back, are only tested.
+The rules below are proved. Four gaps apply to them all:
+- **A click is "old enough" once it's as old as the learned wait.** It isn't proved that an ad's real buyers have come by then, and Limits has cases where they haven't. That's only tested, without past delays, on ads whose buyers are the same every day.
+- **The formula for the evidence is only tested.** Every drop and every winner rests on it.
+- **Reading a request, saving the outcome and sending it are only tested.** That includes which refusal is sent, the order of lists, a decision's `action` and `pulled` in a reply, the client's page and the sentences on it.
+- **It isn't proved that every request gets an answer,** and not a server error.
+
+The rules:
+- **Reports.** A report is accepted exactly when its rows name the trial's ads and days, and it meets the rules for reports and for `pulled` in NOTES.md. Its rows are then recorded, and no other figure changes. None of a trial's 366 days passes without a row for each ad that the plan gave money. A refused report changes nothing, and no report changes another date's decision. When a date ends in a time zone is only tested.
+- **Withdrawals.** Only the latest date can be withdrawn, and a new date can be, however often it was corrected. The trial is then exactly as it was before that date, except that the date before can't be withdrawn, even if you correct it. A refused withdrawal changes nothing. That reports stored before the service had withdrawals can't be withdrawn is only tested.
+- **Dating purchases.** A new purchase is dated as late as it could have come, and at most 90 days after its click. If it could have come within the window, it's dated within it. Earlier purchases keep their dates, and so do any that a report took away and its correction puts back. Which purchases a refund takes back is only tested.
+- **The wait.** It's the shortest that meets the conditions under "How it decides". `from_past` is true exactly when past delays stood in for the window. On the same figures, past delays never lengthen the wait, and make no difference to it when `from_past` is false. They never count as the trial's own purchases. The usual delay that's shown, and the delays that a trial gives for the next one, are only tested.
+- **Comparing.** A drop cites exactly the days that were old enough and on which both ads spent money, once each. Its totals and its evidence come from those days' figures alone, as they stood then. The figures that are shown for a tie, and whether a drop is in doubt, are only tested.
+- **Dropping.** An ad only goes as *clearly worse* or *trailing* on the evidence given under "How it decides". A trailing ad only goes once its round is over and the round's paid clicks are old enough, and that leaves at least two ads and at least half of those that began the round. No ad without a purchase is dropped before it has run on a closed day. With past delays such an ad stays in, but no other is kept if it's clearly worse than another survivor. Which ad goes first, that its rival hadn't been dropped already, and that every trailing ad that could be cut is cut, are only tested.
+- **Pulling.** A report pulls exactly the ads that it names, and a correction with no list keeps that date's. At least two ads are left, and the rules for dropping, waiting and ties apply among them. From that date on, no ad is dropped for losing to a pulled one, unless the pull is taken back.
+- **Rounds and ties.** A *paid click* is one from a day that began with budget left. A new round waits until the last one's paid clicks are old enough. A tie only comes when the year is up or less than a day's money is left, and waits until every paid click is old enough. With past delays, it also waits for any survivor that has no purchase and has run only on unclosed days. The coach waits for nothing else. A round's length is only tested.
+- **When a wait ends.** A report with no rows through `wait_ends` ends the wait, whichever ads it pulls. One with no rows and no `pulled` through an earlier new date leaves `wait_ends` as it was, unless it brings a winner.
+- **Money.** A plan's amounts are never negative, and add up exactly to its total. While a round runs, the total is the daily amount or what's left of the budget after the reported spending, whichever is less. Otherwise it's 0. A dropped or pulled ad gets no money and stays out, unless the report that took it out is corrected or withdrawn. Some ad always survives.
+- **The client's result.** It names a winner exactly when one ad is left, and the last ad dropped was clearly worse than that one. A pulled ad may have been better. Every ad is listed once, as still in, dropped or pulled. A dropped one has its own rival, grounds, dates and totals, and a pulled one has its date.
+- **Access.** No route changes another member's trial. A trial is only opened for its owner, or for someone with its client link. Asking for another member's trial by its id is just like asking for one that doesn't exist. All this trusts sign-in and the store, and the code that makes and hashes a link's token, so it isn't proved that a link can't be guessed. That the list of trials and the client's page give nothing else away, and that a link ends when it's withdrawn, are only tested.
+- **Joining.** Only `POST /join` makes accounts. With a join code, it only makes one for exactly that text. Reading `JOIN_CODE`, and that the code isn't logged or sent back, are only tested.
 
 Checked on every write: a trial keeps its terms and its decisions, unless the latest is corrected or withdrawn, and a member has at most 200 trials.
 
-Also only tested: that each route saves and sends what the proved code worked out, the checks on a trial's terms, crashes, and simultaneous reports and withdrawals. Random whole trials, with past delays and without, which mix skipped days, corrections, refunds, pulls, overspending and days without spending, are compared after every report with a plain model of the coach, and with the same trial without its typos. Random runs of reports, pulls, corrections and withdrawals are compared, through the routes, with a trial that was never sent the withdrawn dates. Last, there's how well the method picks. That is tried on 200 simulated trials for each case, with twelve ads and about 500 purchases in all. An ad twice as good as the rest won 189 and was never dropped. One that was a quarter better never won, and was dropped in 20. Twelve equal ads always tied. With true past delays and a window of 21 days, the ad that was twice as good won 191, in 47 days on average in place of 54. If its buyers took 12 days longer than the past's, it was dropped in 3, and without past delays in none.
+Also only tested:
+- **The checks on a trial's terms, crashes, and simultaneous reports and withdrawals.**
+- **Whole trials.** Random ones, with past delays and without, mix skipped days, corrections, refunds, pulls, overspending and days without spending. After every report, each is compared with a plain model of the coach, and with the same trial without its typos. Others, with withdrawals, are compared through the routes with a trial that was never sent the withdrawn dates.
+- **How well the method picks.** Each case has 200 simulated trials, with twelve ads, a window of 21 days and about 500 purchases in all.
+  - An ad twice as good as the rest won 189, and was never dropped. With true past delays it won 191, in 48 days on average in place of 55.
+  - If that ad's buyers took 12 days longer than the rest, it was dropped in 3 with past delays, and in none without.
+  - An ad that was a quarter better never won, and was dropped in 20.
+  - Twelve equal ads always tied.
