@@ -1026,3 +1026,56 @@ test "pulled ads are shown by date and then in the trial's order, with names esc
     expect anonymous().get(new_link(ann, path)).body.contains("<ul>{shown.join("")}</ul>")
   })
 }
+
+// The same figures for each of these ads, on a day of January.
+fn alike(ads: Str, day: Int, spend: Cents, purchases: Count) -> List<(Text, Int, Cents, Count)> {
+  ads.char_list().map(ad => ("{ad}", day, spend, purchases))
+}
+
+test "an ad needs a row for a plan that a correction replaced, even after a restart or a withdrawal"
+    with scenarios {
+  with_server(() => {
+    ann = sign_up("ann")
+    path = open_with_three(ann, budget: 24_000, window: 0)
+    _ = send_january(ann, path, 1, alike("ABC", 1, 3_000, 10))
+    _ = send_january(ann, path, 1, [], pulled: `["A"]`)
+    expect planned(send_january(ann, path, 1, [])) == [0, 4_500, 4_500]
+    kill()
+    start([])
+
+    for _ in 0..2 {
+      refused = try_january(ann, path, 2, alike("BC", 2, 3_000, 10))
+      expect refused.status() == 400
+      expect refused.text_at("message") == "rows: needs a row for “A” on 2024-01-02"
+
+      accepted = send_january(ann, path, 2, alike("ABC", 2, 3_000, 10))
+      expect accepted.int_at("remaining_cents") == 6_000
+      results = ann.get("{path}/results")
+      expect results.text_at("summary").starts_with("2 ads are tied.")
+      expect [0, 1].map(at => results.text_at("survivors.{at}.ad")) == ["B", "C"]
+      expect ann.delete("{path}/reports/2024-01-02").status() == 200
+    }
+  })
+}
+
+test "so it does if the correction left the trial waiting, and zeros then end the wait"
+    with scenarios {
+  with_server(() => {
+    ann = sign_up("ann")
+    path = open_with_three(ann, budget: 18_000)
+    first = send_january(ann, path, 1, alike("ABC", 1, 0, 0))
+    expect first.text_at("decision.action") == "begin_round"
+    expect planned(first) == [3_000, 3_000, 3_000]
+    corrected = send_january(ann, path, 1, alike("ABC", 1, 3_000, 5))
+    expect corrected.text_at("decision.action") == "wait"
+    expect corrected.text_at("wait_ends") == "2024-01-04"
+
+    refused = try_january(ann, path, 4, [])
+    expect refused.status() == 400
+    expect refused.text_at("message") == "rows: needs a row for “A” on 2024-01-02"
+    zeros = [2, 3, 4].flat_map(day => alike("ABC", day, 0, 0))
+    expect try_january(ann, path, 4, zeros[..8]).text_at("message")
+      == "rows: needs a row for “C” on 2024-01-04"
+    expect send_january(ann, path, 4, zeros).text_at("decision.action") == "begin_round"
+  })
+}
