@@ -12,7 +12,17 @@ import ./trial { Trial }
 import ./views
 
 // What happened in a trial, to show that the random ones reach the cases that matter.
-type Event = skip | refund | idle_day | correction | drop_undone | cut | extra_round | winner | tie
+type Event =
+  | skip
+  | refund
+  | idle_day
+  | correction
+  | drop_undone
+  | replaced_plan_ran
+  | cut
+  | extra_round
+  | winner
+  | tie
 
 // The same, for what only a trial with past delays can have.
 type PastEvent = early_drop | spared | tie_held_up | doubt
@@ -114,17 +124,17 @@ fn Play.check_doubts(edit self) {
   if expected.has(true) { @past_events.add(:doubt) }
 }
 
-// With no new figures, the wait lasts until the day that she's told, whether she reports every day
-// or only on that one.
+// With zeros for any rows that are due, the wait lasts until the day that she's told, whether she
+// reports every day or only on that one.
 fn Play.check_wait(self, today: Int) {
   end = @trial.wait_ends() else return
   var at_once = copy @trial, daily = copy @trial
-  record(edit at_once, end, [])
+  record(edit at_once, end, @model.due_rows(end))
   expect at_once.standing().phase is not :waiting
 
   for day in today + 1..=end {
     expect daily.wait_ends() == end
-    record(edit daily, day, [])
+    record(edit daily, day, if day == today + 1 { @model.due_rows(day) } else { [] })
     if daily.standing().survivors.size == 1 { return }
   }
 
@@ -222,11 +232,10 @@ fn Platform.run_ads(edit self, day: Int, plan: [Int]) {
   }
 }
 
-fn Platform.pause_ads(edit self, day: Int, plan: [Int]) {
-  for ad, cents in plan {
-    if cents > 0 {
-      @rows.push(Sent { ad, day, spend: 0, clicks: 0, purchases: 0 })
-    }
+// Adds each of these rows of zeros, unless its ad ran on that day.
+fn Platform.fill_in(edit self, zeros: [Sent]) {
+  for each in zeros {
+    if not @rows.any(row => row.ad == each.ad and row.day == each.day) { @rows.push(each) }
   }
 }
 
@@ -304,17 +313,21 @@ fn play(seed: u64, has_past: Bool, has_pulls: Bool = false) -> Play {
   var game = Play { trial: Trial(terms), careful: Trial(terms), model: Model(terms) }
 
   while game.trial.standing().phase is not :finished {
-    (first, plan, reported) = (game.trial.next_day(), game.trial.allocations(), copy platform.rows)
+    (first, reported) = (game.trial.next_day(), copy platform.rows)
     expect first < 366
+
+    // A correction may have come too late to change what ran.
+    plans = game.model.plans_given()
+    plan = plans[rng.below(plans.size)]
+    if any ad, cents in plan { cents > 0 and game.trial.allocations()[ad] == 0 } {
+      game.events.add(:replaced_plan_ran)
+    }
+
     today = first + if rng.chance(0.25) { rng.between(1, 6) } else { 0 }
     if today > first { game.events.add(:skip) }
     for day in first..=today {
-      if day == first or rng.chance(0.5) {
-        platform.run_ads(day, plan)
-      } else {
-        platform.pause_ads(day, plan)
-      }
-
+      if day == first or rng.chance(0.5) { platform.run_ads(day, plan) }
+      platform.fill_in(game.model.due_rows(day))
       platform.settle(day, edit game.events)
     }
 

@@ -27,6 +27,7 @@ pub type Model {
   earlier_cells: Map<(Int, Int), Cell> = Map(),  // As they were before the latest date's reports.
   verdicts: List<Verdict>,
   pulls: Map<Int, List<Int>> = Map(),  // The latest list that was sent for each day.
+  plans: List<List<Int>> = [],         // Each one since the latest date was first reported.
 }
 
 pub fn Model.new(take terms: Terms) -> Model {
@@ -34,19 +35,32 @@ pub fn Model.new(take terms: Terms) -> Model {
   survivors = List.filled_by(model.terms.ads.size, ad => Int(ad))
   round = model.round(1, 0, survivors.size)
   model.verdicts.push(Verdict { day: -1, phase: :running, round, survivors })
+  model.plans.push(model.plan())
   model
 }
 
 pub fn Model.latest(self) -> Verdict { @verdicts[@verdicts.size - 1] }
 
-// Whether a report for a new date says what was spent on every day by each ad that has money.
-pub fn Model.is_complete(self, today: Int, rows: [Sent]) -> Bool {
-  every ad, cents in @plan() {
-    every day in @latest().day + 1..=min(today, 365) {
-      cents == 0 or rows.any(row => row.ad == ad and row.day == day)
+// The rows that a report for a new date needs, with zeros in them.
+pub fn Model.due_rows(self, today: Int) -> List<Sent> {
+  var rows = List<Sent>()
+  for day in @latest().day + 1..=min(today, 365) {
+    for ad in 0..@terms.ads.size {
+      if @plans.any(plan => plan[ad] > 0) {
+        rows.push(Sent { ad, day, spend: 0, clicks: 0, purchases: 0 })
+      }
     }
   }
+
+  rows
 }
+
+pub fn Model.is_complete(self, today: Int, rows: [Sent]) -> Bool {
+  @due_rows(today).all(due => rows.any(row => row.ad == due.ad and row.day == due.day))
+}
+
+// Each plan that she may have run for the next day.
+pub fn Model.plans_given(self) -> List<List<Int>> { @plans }
 
 pub fn Model.in_before(self, today: Int) -> List<Int> {
   @verdicts.last_where(verdict => verdict.day < today)?.survivors else panic("the opening is first")
@@ -64,7 +78,13 @@ fn Model.is_pulled(self, ad: Int) -> Bool { @pulls.any((_, ads) => ads.has(ad)) 
 // Takes in a report. A correction also takes back its date's verdict.
 pub fn Model.record(edit self, today: Int, rows: [Sent], pulled: List<Int>?) {
   if pulled is some(ads) { @pulls[today] = ads }
-  if @latest().day == today { _ = @verdicts.pop() } else { @earlier_cells = @cells }
+  if @latest().day == today {
+    _ = @verdicts.pop()
+  } else {
+    @earlier_cells = @cells
+    @plans.clear()
+  }
+
   for row in rows {
     possible = List.filled_by(today - @latest().day, back => today - back - row.day)
     delay = possible.first_where(days => days <= @terms.window_days) else min(possible[0], 90)
@@ -249,6 +269,7 @@ pub fn Model.decide(edit self, today: Int, choices: [(Int, Int)]) -> List<(Groun
   }
 
   @verdicts.push(verdict)
+  @plans.push(@plan())
   dropped
 }
 

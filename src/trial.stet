@@ -283,6 +283,27 @@ pub fn withdrawal_leaves_no_mark(
   proof_only(identical(trial, before))
 }
 
+// Once a plan has given an ad money, its day doesn't pass without a row that says what the ad spent,
+// whichever corrections come first. Nothing calls this, since it's only here to be proved.
+pub fn no_plan_is_forgotten(edit trial: Trial, reports: [Report], now: Moment) -> ProofOnly<Bool>
+    fails nothing {
+  claim result
+
+  (plan, planned_day) = (trial.allocations(), trial.next_day())
+  for report in reports {
+    trial.record(report, now) catch _ { continue }
+    if trial.next_day() != planned_day {
+      return proof_only(every ad, cents in plan {
+        every day in planned_day..min(trial.next_day(), 366) {
+          cents == 0 or any row in report.rows { row.is_for(trial.terms, ad, day) }
+        }
+      })
+    }
+  }
+
+  proof_only(true)
+}
+
 // While a trial waits, a report with no rows through `wait_ends` ends that, whichever ads it
 // pulls. One through an earlier new date with no pull doesn't, unless it brings a winner, and it
 // leaves `wait_ends` as it was. So this goes for any run of such reports. Nothing calls this, since
