@@ -11,7 +11,7 @@
 5. A winner is named only when its last rival was clearly worse. Otherwise the client is told it's a tie.
 6. A refused report changes nothing, and no report rewrites an earlier day's decision.
 7. Only I can see or change my trials. My client's link shows that one trial, until I withdraw it.
-8. While the plan gives an ad money, no day passes without my saying what it spent.
+8. If any plan gave an ad money for a day, that day doesn't pass without my saying what it spent, unless I withdrew that plan's report.
 9. A withdrawn report leaves no mark on any later decision or plan.
 10. With a join code set, nobody gets an account without it.
 11. No ad without a purchase is dropped before it has run on a closed day.
@@ -24,7 +24,7 @@
 ## Other rules
 - An ad ran on a day if it spent money on it. Free clicks aren't compared.
 - A date can be reported once it has ended at the trial's UTC offset, which doesn't follow daylight saving.
-- A report for a new date needs a row for each ad that the plan gave money, on every date from the plan's through `through`, with zeros where it didn't run. Otherwise it gets 400, naming the earliest missing date and the first ad that lacks it. Dates past the trial's 366 days need no rows. Rows for other ads and dates are accepted, and count against the budget.
+- A report for a new date needs a row for each ad that any plan gave money since the latest date was first reported, on every date from the plan's through `through`, with zeros where it didn't run. That holds even if a correction left the trial waiting. Otherwise it gets 400, naming the earliest missing date and the first ad that lacks it. Dates past the trial's 366 days need no rows. Rows for other ads and dates are accepted, and count against the budget.
 - A row may have more purchases than clicks, but none without a click. A report can't have two rows for one ad and date.
 - A second report for the latest date corrects it, and that date's decision is made afresh, even if it dropped an ad or finished the trial. The first report's rows stand unless they're sent again. An earlier date gets 409, and so does a later one once the trial has finished.
 - The latest date's report can be withdrawn, with all its corrections, even if it dropped an ad or finished the trial. The trial is then as if that date had never been reported, so the date before can be corrected again. The client's link is left as it is.
@@ -47,8 +47,9 @@
 - With past delays, an ad that has run only on unclosed days and has no purchase can't be dropped. It keeps its share, counts as a rival and takes a place in the next round. It doesn't hold that round up, but a tie waits for it. A purchase on any day ends that, even one that's too recent to judge, unless it's refunded. A tie doesn't wait for an ad that never ran, or for one that was dropped or pulled.
 - If a decision had `from_past`, the reason for each ad that it dropped, and the summary of a tie that it declared, add "The wait for late buyers drew on earlier sales."
 - Such an elimination is `in_doubt` while its evidence would be below 1, against the same rival on its compared dates, with the figures as they now stand. Its reason then ends "Later figures have put this in doubt.", and the summary ends "An ad may have been dropped too soon." The ad stays out, and the outcome and the cited figures don't change.
-- While a trial is `waiting`, `wait_ends` is the earliest new date through which a report with no rows and no pull would end the wait, though a winner may come sooner. Otherwise it's null. The list of trials doesn't show it.
+- While a trial is `waiting`, `wait_ends` is the earliest new date through which a report with no pull, and only zeros for any rows that it needs, would end the wait, though a winner may come sooner. Otherwise it's null. The list of trials doesn't show it.
 - A trial's delays are its own purchases from closed days, as of its latest report, in rising `days` and with no zero counts. They're given as recorded, even if they're past the window, or too few or too many to open a trial with.
+- A stored trial doesn't know of plans that were replaced before the service began to remember them.
 - A trial's terms can't be changed. It has 2 to 32 ads, which may run for 366 days from its start. A member has at most 200 trials.
 - Amounts have no currency. A client's link is shown once, and ends with its trial or its owner's account.
 - With `JOIN_CODE` set, a missing, wrong or unreadable `code` gets 403, whether or not the name is taken. Case and spaces count. The code is never logged or sent back. Without the setting, `code` is ignored.

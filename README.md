@@ -46,7 +46,7 @@ Each `days` is 0 to 90 and appears once, and the purchases total at least 20.
 - **Take past delays from clicks whose window has ended.** Recent clicks have only shown their quick buyers.
 - **Give a range of days as its last.** If the account says 7 to 13 days, send 13.
 
-`GET /trials/:id/delays` gives a trial's own delays in the same form, for the next one. With past delays or without, a trial that's `waiting` has `wait_ends`: if no figures change, a report through that date ends the wait.
+`GET /trials/:id/delays` gives a trial's own delays in the same form, for the next one. With past delays or without, a trial that's `waiting` has `wait_ends`: if no figures change, and any rows that it needs are zeros, a report through that date ends the wait.
 
 ## Pulling an ad that can't run
 
@@ -66,7 +66,7 @@ It gets no more money, and the coach decides among the rest. The client's page l
 | `POST /trials` | Opens a trial. `window_days` is the ad account's conversion window (30 if left out), and `utc_offset_minutes` is its time zone (0). `past_delays` is optional |
 | `GET /trials`, `DELETE /trials/:id` | Lists your trials, or deletes one |
 | `GET /trials/:id` | The round, the money, the latest decision with the learned delay, when a wait ends, and the next day's plan |
-| `POST /trials/:id/reports` | Takes running totals by click date, as they stood at the end of `through`, and answers as the route above. **Send every row that has changed:** one that's left out is taken to have had no more purchases. Each ad that the plan gave money needs a row on every date from the plan's through `through`, with zeros where it didn't run. `pulled` is optional |
+| `POST /trials/:id/reports` | Takes running totals by click date, as they stood at the end of `through`, and answers as the route above. **Send every row that has changed:** one that's left out is taken to have had no more purchases. Each ad that the plan gave money needs a row on every date from the plan's through `through`, with zeros where it didn't run. That goes for a plan that a correction replaced too, even if the trial is now waiting. `pulled` is optional |
 | `DELETE /trials/:id/reports/:date` | Withdraws the latest date's report with its corrections, as after a mistyped `through`, and answers as `GET /trials/:id` does. It goes back one step only |
 | `GET /trials/:id/decisions` | Each report's decision, with the ads that it `dropped` and `pulled` |
 | `GET /trials/:id/results` | What the client sees, as JSON, with the dates behind each elimination, whether it's `in_doubt`, and the ads that were `pulled` |
@@ -88,6 +88,7 @@ It gets no more money, and the coach decides among the rest. The client's page l
 - **Slow buyers can be missed.** The wait may leave out 1 in 10 purchases overall, and 1 in 4 of one ad's. At 50 purchases a day, an equal ad with 18% slow buyers loses. An ad whose slow buyers haven't shown on any day yet is also judged too soon.
 - **With past delays, an ad with a few quick buyers and many slow ones can be dropped too soon.** Its first purchase lets it be judged by how long earlier buyers took. Later figures can put the drop in doubt, but the ad stays out.
 - **A finished trial takes no later report that could show it.** So a drop that's not `in_doubt` may still have come too soon, above all one that ended the trial.
+- **A withdrawn date's plans are forgotten.** If you ran one, send rows for its ads yourself. The coach may not ask for them, and would plan that money again.
 - **Refunds can shorten the wait.** Totals don't say which purchase was refunded, so it's taken to be the latest. Many refunds can erase the slow buyers.
 - **Each purchase counts as a separate buyer,** so eight purchases from one click can win a trial. Have the ad account count one for each click.
 

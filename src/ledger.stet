@@ -133,6 +133,14 @@ pub spec fn Ledger.at(self, ad: Int, day: Int) -> Tally {
   if 0 <= ad < @ads.size and 0 <= day < @ads[ad].size { @ads[ad][day] } else { Tally {} }
 }
 
+// Whether two ledgers have the same figures, though one may have rows of zeros that the other
+// lacks.
+pub spec fn Ledger.has_figures_of(self, other: Ledger) -> Bool {
+  @ads.size == other.ads.size and every ad in 0..@ads.size {
+    every day: Size { @at(ad, day) == other.at(ad, day) }
+  }
+}
+
 // The delay of a purchase that's new in a report: the longest that it could have had, within the
 // window if it could have come within it, and at most 90 days.
 pub spec fn latest_delay(clicked: Int, first: Int, last: Int, window: Int) -> Int {

@@ -267,7 +267,8 @@ fn mistyped(edit rng: Rng, row: Sent) -> Sent {
   }
 }
 
-// Her tries at a correction may be wrong too, and spoil rows that hadn't changed.
+// She mistypes one row, or sends zeros for them all. Her tries at a correction may be wrong too,
+// and spoil rows that hadn't changed.
 fn Play.send_with_typos(
   edit self,
   edit rng: Rng,
@@ -276,9 +277,16 @@ fn Play.send_with_typos(
   all_rows: [Sent],
   pulled: List<Int>?,
 ) {
-  @send(today, [mistyped(edit rng, rows[0])] + rows[1..], pulled)
+  first_try = if rng.chance(0.25) {
+    rows.map(row => Sent { ..row, spend: 0, purchases: 0 })
+  } else {
+    [mistyped(edit rng, rows[0])] + rows[1..]
+  }
+
+  @send(today, first_try, pulled)
   tries = rng.below(3)
-  spoiled = all_rows.filter(row => row == rows[0] or (tries > 0 and rng.chance(0.4)))
+  wrong = rows.filter(row => not first_try.has(row))
+  spoiled = all_rows.filter(row => wrong.has(row) or (tries > 0 and rng.chance(0.4)))
   for _ in 0..tries { @send(today, spoiled.map(row => mistyped(edit rng, row))) }
 
   misled = @trial.standing().survivors

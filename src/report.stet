@@ -136,7 +136,7 @@ pub fn invalid(field: Str, take reason: error.Sentence) -> error.Error {
 // An error's reason is logged, so the ad's name goes in its sentence, which isn't.
 pub fn missing_row(ad: Name, date: Date) -> error.Error {
   error.with_sentence(
-    invalid("rows", "needs a row for each ad that the plan gave money, on every date"),
+    invalid("rows", "needs a row for each ad that a plan gave money, on every date"),
     `needs a row for “{ad}” on {date}`,
     [("date", "{date}"), ("ad", ad)],  // The name is filled in last, since it may have braces.
   )

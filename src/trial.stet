@@ -16,6 +16,9 @@ pub type Trial {
   pub readonly decisions: List<Decision>,
   pub link_hash: Text? = none,  // The hash of the token in the client's link, if there is one.
   undo: Undo? = none,           // It's none unless the latest date's report can be withdrawn.
+
+  // The ads that had money in a plan for the next day that a correction has since replaced.
+  once_funded: List<Ad> = [],
 }
   // An ad that has been dropped never comes back.
   // allow(slow-guard): a trial is over within max_days + max_delay reports.
@@ -96,7 +99,21 @@ pub fn Trial.allocations(self) -> List<Int> {
   money.divide(@allowance(), @terms.ads.size, @standing().survivors)
 }
 
-// While the trial waits, the first new day through which a report with no rows would end that.
+// Whether any plan for the next day has given this ad money.
+spec fn Trial.is_funded(self, ad: Int) -> Bool {
+  0 <= ad < @terms.ads.size and (@allocations()[ad] > 0 or @once_funded.has(Ad(ad)))
+}
+
+// The ads that may be running. A plan can be under way by the time that a correction replaces it.
+fn Trial.funded(self) -> List<Ad> {
+  claim every ad: Ad { result.has(ad) == @is_funded(ad) }
+
+  cents = @allocations()
+  List.filled_by(cents.size, ad => Ad(ad)).filter(ad => cents[ad] > 0 or @once_funded.has(ad))
+}
+
+// While the trial waits, the first new day through which a report would end that, if it had only
+// zeros for any rows that are due.
 pub fn Trial.wait_ends(self) -> Day? {
   claim (result is not none) == (@standing().phase is :waiting)
 
@@ -153,17 +170,25 @@ pub fn Trial.record(edit self, report: Report, now: Moment) {
 
   // A new date can be withdrawn, and a correction makes no difference to that.
   claim if @decisions.size > (old @decisions).size {
-    @can_return_to(old @ledger)
+    @can_return_to(old @ledger) and @undo?.once_funded == old @once_funded
   } else {
-    (@undo is none) == ((old @undo) is none) and every was: Ledger {
+    @undo?.once_funded == (old @undo)?.once_funded and every was: Ledger {
       if (old self).can_return_to(was) { @can_return_to(was) }
     }
   }
 
-  // While the plan gives an ad money, no day passes without a row that says what it spent.
-  claim every ad, cents in (old self).allocations() {
+  // Once a plan has given an ad money, no day passes without a row that says what it spent.
+  claim every ad: Ad {
     every day in (old self).next_day()..min(@next_day(), 366) {
-      cents == 0 or any row in report.rows { row.is_for(@terms, ad, day) }
+      not (old self).is_funded(ad) or any row in report.rows { row.is_for(@terms, ad, day) }
+    }
+  }
+
+  // A correction remembers the plans that it replaces, and a new date starts afresh.
+  claim if succeeds {
+    every ad: Ad {
+      @once_funded.has(ad)
+        == (@decisions.size == (old @decisions).size and (old self).is_funded(ad))
     }
   }
 
@@ -187,17 +212,19 @@ pub fn Trial.record(edit self, report: Report, now: Moment) {
   entries = report.entries(@terms)
   is_correction = @decisions.last()?.day == today
   earlier_ledger = if is_correction { @undone() } else { some(copy @ledger) }
+  earlier_funded = if is_correction { @undo?.once_funded else [] } else { copy @once_funded }
   if not is_correction { @check_new_day(today, entries) }
   prove is_correction or @has_planned_rows(report, today)
 
   before = standing_after(@terms, @decisions[..@decisions.size - if is_correction { 1 } else { 0 }])
   named = report.pulled.map(names => ads_to_pull(names, @terms, before.survivors))
+  @once_funded = if is_correction { @funded() } else { [] }
   corrected = if is_correction { @decisions.pop() } else { none }
   pulled = named else corrected?.pulled else []
 
   covered = Span { first: day_after(@decisions), last: today }
   @ledger.record_all(entries, covered, @terms.window_days)
-  @undo = earlier_ledger.map(was => Undo(was, @ledger))
+  @undo = earlier_ledger.map(was => Undo(was, @ledger, earlier_funded))
   decision = coach.pull_and_decide(@terms, @ledger, before, today, pulled)
 
   // The ads that were out stay out, since a decision only takes survivors away.
@@ -233,6 +260,7 @@ pub fn Trial.withdraw(edit self, date: Date) {
   claim if succeeds {
     @undo is none
       and (old self).can_return_to(@ledger)
+      and (old @undo)?.once_funded == @once_funded
       and @decisions.size == (old @decisions).size - 1
       and every at, kept in @decisions { identical(kept, (old @decisions)[at]) }
   }
@@ -243,8 +271,9 @@ pub fn Trial.withdraw(edit self, date: Date) {
   }
 
   if @decisions.last()?.day != day { fail too_late() }
-  @ledger = @undone() else fail too_late()
-  @undo = none
+  undo = @undo.take() else fail too_late()
+  @ledger = undo.applied_to(@ledger)
+  @once_funded = undo.once_funded
   _ = @decisions.pop()
 }
 
@@ -268,7 +297,7 @@ pub fn withdrawal_leaves_no_mark(
   trial.record(first, now) catch _ { return proof_only(true) }
   for correction in corrections {
     invariant trial.terms == before.terms and trial.link_hash == before.link_hash
-    invariant trial.can_return_to(before.ledger)
+    invariant trial.can_return_to(before.ledger) and trial.undo?.once_funded == before.once_funded
     invariant trial.decisions.size == before.decisions.size + 1
       and trial.decisions.last()?.day == trial.terms.day_of(first.through)
       and every at, earlier in before.decisions { identical(trial.decisions[at], earlier) }
@@ -283,29 +312,35 @@ pub fn withdrawal_leaves_no_mark(
   proof_only(identical(trial, before))
 }
 
-// Once a plan has given an ad money, its day doesn't pass without a row that says what the ad spent,
-// whichever corrections come first. Nothing calls this, since it's only here to be proved.
+// Once a plan has given an ad money, its day doesn't pass without a row that says what the ad
+// spent, whichever corrections come first. Nothing calls this, since it's only here to be proved.
 pub fn no_plan_is_forgotten(edit trial: Trial, reports: [Report], now: Moment) -> ProofOnly<Bool>
     fails nothing {
   claim result
 
   (plan, planned_day) = (trial.allocations(), trial.next_day())
   for report in reports {
+    invariant trial.next_day() == planned_day
+    invariant every ad, cents in plan { cents == 0 or trial.is_funded(ad) }
+
     trial.record(report, now) catch _ { continue }
     if trial.next_day() != planned_day {
-      return proof_only(every ad, cents in plan {
-        every day in planned_day..min(trial.next_day(), 366) {
-          cents == 0 or any row in report.rows { row.is_for(trial.terms, ad, day) }
-        }
-      })
+      return proof_only(
+        every ad,
+        cents in plan {
+          every day in planned_day..min(trial.next_day(), 366) {
+            cents == 0 or any row in report.rows { row.is_for(trial.terms, ad, day) }
+          }
+        },
+      )
     }
   }
 
   proof_only(true)
 }
 
-// While a trial waits, a report with no rows through `wait_ends` ends that, whichever ads it
-// pulls. One through an earlier new date with no pull doesn't, unless it brings a winner, and it
+// While a trial waits, a report through `wait_ends` that changes no figure ends that, whichever ads
+// it pulls. One through an earlier new date with no pull doesn't, unless it brings a winner, and it
 // leaves `wait_ends` as it was. So this goes for any run of such reports. Nothing calls this, since
 // it's only here to be proved.
 pub fn wait_ends_as_told(edit trial: Trial, report: Report, now: Moment) -> ProofOnly<Bool>
@@ -315,22 +350,29 @@ pub fn wait_ends_as_told(edit trial: Trial, report: Report, now: Moment) -> Proo
   end = trial.wait_ends() else return proof_only(true)
   day = trial.terms.day_of(report.through) else return proof_only(true)
   is_due = trial.next_day() <= day <= end and trial.terms.has_ended(report.through, now)
-  if not is_due or not report.rows.is_empty() { return proof_only(true) }
+  if not is_due { return proof_only(true) }
 
-  spec before = trial.standing()
-  trial.record(report, now) catch _ { return proof_only(report.pulled is not none) }
+  spec has_due_rows = report.has_valid_rows(trial.terms) and trial.has_planned_rows(report, day)
+  (before, figures) = (trial.standing(), copy trial.ledger)
+  trial.record(report, now) catch _ {
+    return proof_only(report.pulled is not none or not has_due_rows)
+  }
+
+  spec is_idle = trial.ledger.has_figures_of(figures)
   spec latest = trial.decisions[trial.decisions.size - 1]
   spec rest = before.without(latest.pulled)
   prove latest.day == day and latest.waits_if_it_must(trial.terms, trial.ledger, rest)
   proof coach.fewer_ads_wait_no_longer(trial.terms, trial.ledger, before, rest, end)
-  if day == end { return proof_only(trial.standing().phase is not :waiting) }
+  if day == end {
+    return proof_only(not is_idle or trial.standing().phase is not :waiting)
+  }
+
   if trial.standing().survivors.size == 1 or report.pulled is not none { return proof_only(true) }
 
-  prove latest.standing.phase is :waiting
-  later_end = trial.wait_ends() else return proof_only(false)
+  later_end = trial.wait_ends() else return proof_only(not is_idle)
   proof coach.waiting_changes_nothing(latest, trial.terms, trial.ledger, before, end)
   proof coach.waiting_changes_nothing(latest, trial.terms, trial.ledger, before, later_end)
-  proof_only(later_end == end)
+  proof_only(not is_idle or later_end == end)
 }
 
 // Whether this has an earlier version's terms and decisions, unless it corrects or withdraws just
@@ -364,9 +406,9 @@ spec fn Trial.accepts(self, report: Report, now: Moment) -> Bool {
 }
 
 spec fn Trial.has_planned_rows(self, report: Report, today: Day) -> Bool {
-  every ad, cents in @allocations() {
+  every ad: Ad {
     every day in @next_day()..min(today + 1, 366) {
-      cents == 0 or any row in report.rows { row.is_for(@terms, ad, day) }
+      not @is_funded(ad) or any row in report.rows { row.is_for(@terms, ad, day) }
     }
   }
 }
@@ -396,30 +438,30 @@ fn Trial.check_new_day(self, today: Day, entries: [Entry]) {
   if @standing().phase is :finished { fail error.conflict("the trial is over", code: "finished") }
 
   // Spending that was left out would be handed out a second time.
-  if first_gap(entries, @allocations(), planned_day, min(today + 1, max_days)) is some((ad, day)) {
+  if first_gap(entries, @funded(), planned_day, min(today + 1, max_days)) is some((ad, day)) {
     fail report.missing_row(@terms.ads[ad], @terms.date_of(day))
   }
 }
 
-// Returns the earliest day in `first..end` on which an ad with money has no entry, and that ad.
-fn first_gap(entries: [Entry], allocations: [Int], first: Day, end: Day) -> (Ad, Day)? {
-  claim (result is none) == every ad, cents in allocations {
-    every day in first..end { cents <= 0 or ledger.has_entry(entries, ad, day) }
+// Returns the earliest day in `first..end` on which one of these ads has no entry, and that ad.
+fn first_gap(entries: [Entry], ads: [Ad], first: Day, end: Day) -> (Ad, Day)? {
+  claim (result is none) == every ad in ads {
+    every day in first..end { ledger.has_entry(entries, ad, day) }
   }
 
   claim if result is some((lacking, gap)) {
     first <= gap < end
-      and (allocations.get(lacking) else 0) > 0
+      and ads.has(lacking)
       and not ledger.has_entry(entries, lacking, gap)
-      and every ad, cents in allocations {
-        every day in first..gap { cents <= 0 or ledger.has_entry(entries, ad, day) }
+      and every ad in ads {
+        every day in first..gap { ledger.has_entry(entries, ad, day) }
       }
   }
 
   sent = Set.of(entries.map(entry => (entry.ad, entry.day)))
   for day in first..end {
-    for ad, cents in allocations {
-      if cents > 0 and not sent.has((ad, day)) { return (ad, day) }
+    for ad in ads {
+      if not sent.has((ad, day)) { return (ad, day) }
     }
   }
 

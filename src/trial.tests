@@ -229,3 +229,19 @@ test "the longest wait ends 90 days after the year does" {
   trial.report(455, [])
   expect trial.standing().phase == :finished
 }
+
+test "a replaced plan's rows are only due in the next report, and a withdrawn date's never are" {
+  // Day 0's first plan is for both ads, and its correction leaves nothing to plan.
+  var trial = Trial(samples.terms(budget: 20_000, daily: 1_000, window: 9))
+  trial.report(0, [row(0, 0, 10), row(1, 0, 10)])
+  trial.report(0, [row(0, 0, 20_000)])
+  expect refusal(trial, 1, []) == "rows"
+  trial.report(1, with_zeros([], 1, 1))
+  expect refusal(trial, 2, []) is none
+
+  trial.report(2, [row(0, 0, 10)])
+  trial.report(2, [row(0, 0, 20_000)])
+  expect refusal(trial, 3, []) == "rows"
+  trial.withdraw(samples.date(2))
+  expect refusal(trial, 3, []) is none
+}

@@ -1,11 +1,13 @@
-// What it takes to put a ledger back as it was. A report seldom changes old days, so this is much
+// What it takes to put a trial back as it was. A report seldom changes old days, so this is much
 // smaller to hold and to save than a copy of the ledger.
 import ./ledger { Ledger, Tally }
+import ./terms { Ad }
 
 // One ad's tallies as they were, apart from those of its first `same_days`, which haven't changed.
 pub data Tail { same_days: Size, tallies: List<Tally> }
 
-pub data Undo { ads: List<Tail> }
+// `once_funded` is the trial's own, as it was.
+pub data Undo { ads: List<Tail>, once_funded: List<Ad> = [] }
 
 // Whether this turns the ledger `now` into `was`.
 pub spec fn Undo.restores(self, now: Ledger, was: Ledger) -> Bool {
@@ -16,11 +18,11 @@ pub spec fn Undo.restores(self, now: Ledger, was: Ledger) -> Bool {
   }
 }
 
-pub fn Undo.new(was: Ledger, now: Ledger) -> Undo {
+pub fn Undo.new(was: Ledger, now: Ledger, take once_funded: List<Ad>) -> Undo {
   require was.ads.size == now.ads.size
-  claim result.restores(now, was)
+  claim result.restores(now, was) and result.once_funded == once_funded
 
-  Undo { ads: List.filled_by(was.ads.size, ad => tail(was.ads[ad], now.ads[ad])) }
+  Undo { ads: List.filled_by(was.ads.size, ad => tail(was.ads[ad], now.ads[ad])), once_funded }
 }
 
 fn tail(was: [Tally], now: [Tally]) -> Tail {
