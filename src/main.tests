@@ -1079,3 +1079,29 @@ test "so it does if the correction left the trial waiting, and zeros then end th
     expect send_january(ann, path, 4, zeros).text_at("decision.action") == "begin_round"
   })
 }
+
+test "a drop that a typo caused is in doubt once it's put right, without past delays"
+    with scenarios {
+  with_server(() => {
+    ann = sign_up("ann")
+    path = open_with_three(ann, budget: 90_000, window: 0)
+    link = new_link(ann, path)
+    first = send_january(ann, path, 1, alike("A", 1, 30_000, 10) + alike("BC", 1, 3_000, 10))
+    expect first.json_at("decision.dropped") == `["A"]`
+    _ = send_january(ann, path, 2, alike("BC", 2, 4_500, 10))
+    sure = ann.get("{path}/results")
+    expect sure.json_at("eliminations.0.in_doubt") == "false"
+
+    late = send_january(ann, path, 3, alike("BC", 3, 4_500, 10) + alike("A", 1, 3_000, 10))
+    (doubted, page) = (ann.get("{path}/results"), anonymous().get(link))
+    expect doubted.json_at("eliminations.0.in_doubt") == "true" and planned(late)[0] == 0
+    (reason, summary) = (doubted.text_at("eliminations.0.reason"), doubted.text_at("summary"))
+    expect reason == "{sure.text_at("eliminations.0.reason")} Later figures have put this in doubt."
+    expect reason.contains("“A” spent 300.00") and not reason.contains("earlier sales")
+    expect summary.ends_with("still in. An ad may have been dropped too soon.")
+    expect page.contains("<p>{summary}</p>") and page.contains("<dd>{reason}</dd>")
+
+    expect ann.delete("{path}/reports/2024-01-03").status() == 200
+    expect ann.get("{path}/results").body == sure.body
+  })
+}
