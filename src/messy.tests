@@ -38,7 +38,10 @@ type PullEvent =
   | of_spared
   | before_win
 
-// `careful` is the same trial, but is never sent a typo.
+// The same, for what a typo brings if a later date's report puts it right.
+type LateEvent = doubt_without_past
+
+// `careful` is the same trial, but is never sent a typo that's corrected on its own date.
 type Play {
   trial: Trial,
   careful: Trial,
@@ -46,6 +49,7 @@ type Play {
   events: Set<Event> = Set(),
   past_events: Set<PastEvent> = Set(),
   pull_events: Set<PullEvent> = Set(),
+  late_events: Set<LateEvent> = Set(),
 }
 
 fn names(ads: [Int]) -> List<Name> { ads.map(ad => "ad{ad}") }
@@ -112,7 +116,9 @@ fn Play.check_doubts(edit self) {
     for each in decision.eliminations {
       cited = each.comparison
       odds = @model.compare_on(cited.ad, cited.rival, cited.days.map(day => Int(day))).odds
-      expected.push(decision.delay.from_past and odds < 1.0)
+      expected.push(odds < 1.0)
+      if odds < 1.0 and decision.delay.from_past { @past_events.add(:doubt) }
+      if odds < 1.0 and not decision.delay.from_past { @late_events.add(:doubt_without_past) }
       if decision.delay.from_past { @past_events.add(:early_drop) }
     }
   }
@@ -121,7 +127,6 @@ fn Play.check_doubts(edit self) {
   expect shown.eliminations.map(each => each.in_doubt) == expected
   expect shown.eliminations.map(each => each.reason.ends_with("put this in doubt.")) == expected
   expect shown.summary.ends_with("dropped too soon.") == expected.has(true)
-  if expected.has(true) { @past_events.add(:doubt) }
 }
 
 // With zeros for any rows that are due, the wait lasts until the day that she's told, whether she
@@ -311,7 +316,7 @@ fn draw_past(edit rng: Rng) -> PastDelays {
   samples.past(counts)
 }
 
-fn play(seed: u64, has_past: Bool, has_pulls: Bool = false) -> Play {
+fn play(seed: u64, has_past: Bool, has_pulls: Bool = false, has_late_typos: Bool = false) -> Play {
   var rng = random.new(seed)
   (ads, daily, window) = (rng.between(2, 6), rng.between(1, 300), rng.below(5))
   var terms = samples.terms(ads, rng.between(1, 16 * daily), daily, window)
@@ -319,9 +324,10 @@ fn play(seed: u64, has_past: Bool, has_pulls: Bool = false) -> Play {
   rates = List.filled_by(ads, _ => [0.1, 0.4, 0.4, 0.7][rng.below(4)])
   var platform = Platform { rng: random.new(seed +% 1), window, rates }
   var game = Play { trial: Trial(terms), careful: Trial(terms), model: Model(terms) }
+  var typed = List<Sent>()  // The platform's rows, as she has them.
 
   while game.trial.standing().phase is not :finished {
-    (first, reported) = (game.trial.next_day(), copy platform.rows)
+    (first, reported) = (game.trial.next_day(), copy typed)
     expect first < 366
 
     // A correction may have come too late to change what ran.
@@ -339,9 +345,14 @@ fn play(seed: u64, has_past: Bool, has_pulls: Bool = false) -> Play {
       platform.settle(day, edit game.events)
     }
 
+    // A typo that she doesn't notice stands until her next report.
+    typed = platform.rows.map(row => {
+      if has_late_typos and rng.chance(0.05) { mistyped(edit rng, row) } else { row }
+    })
+
     // She sends the rows that have changed, and now and then all of them.
     sends_all = rng.chance(0.2)
-    var rows = platform.rows.filter(row => sends_all or not reported.has(row))
+    var rows = typed.filter(row => sends_all or not reported.has(row))
     rng.shuffle(edit rows)
     game.check_acceptance(today, rows.filter(_ => rng.chance(0.9)))
     if rows.any(row => row.day == first and row.spend == 0) { game.events.add(:idle_day) }
@@ -358,7 +369,7 @@ fn play(seed: u64, has_past: Bool, has_pulls: Bool = false) -> Play {
     if rows.is_empty() or rng.chance(0.75) {
       game.send(today, rows, pulled)
     } else {
-      game.send_with_typos(edit rng, today, rows, platform.rows, pulled)
+      game.send_with_typos(edit rng, today, rows, typed, pulled)
     }
 
     if has_pulls and rng.chance(0.2) { game.pull_by_mistake(edit rng, today) }
@@ -369,14 +380,14 @@ fn play(seed: u64, has_past: Bool, has_pulls: Bool = false) -> Play {
     expect game.trial.decisions == game.careful.decisions
   }
 
-  // Whatever was mistyped on the way, the trial ends with the platform's true figures.
-  for row in platform.rows {
+  // Whatever was mistyped on the way, the trial ends with her latest figures.
+  for row in typed {
     tally = game.trial.ledger.ads[row.ad][row.day]
     expect (Int(tally.spend), Int(tally.clicks), tally.purchases())
       == (row.spend, row.clicks, row.purchases)
   }
 
-  expect game.trial.ledger.spent() == platform.rows.sum(row => row.spend)
+  expect game.trial.ledger.spent() == typed.sum(row => row.spend)
   has_winner = game.model.latest().survivors.size == 1
   expect results.of_trial(game.trial).outcome == if has_winner { :winner } else { :tie }
   expect results.of_trial(game.trial).summary.contains("drew on earlier sales")
@@ -392,6 +403,10 @@ test "so does one with past delays" (seed: u64) { _ = play(seed, has_past: true)
 
 test "so does one in which ads are pulled" (seed: u64, has_past: Bool) {
   _ = play(seed, has_past, has_pulls: true)
+}
+
+test "so does one in which typos are only put right later" (seed: u64, has_past: Bool) {
+  _ = play(seed, has_past, has_late_typos: true)
 }
 
 test "messy trials have every kind of event, along with skips, refunds, idle days and corrections" {
@@ -413,4 +428,12 @@ test "messy trials with pulls have every kind of event that those bring" {
     seed => play(u64(seed), has_past: seed % 2 == 0, has_pulls: true).pull_events,
   )
   for event in PullEvent.all { expect trials.count(events => events.has(event)) >= 5 }
+}
+
+test "messy trials with late typos have every kind of event that those bring" {
+  trials = List.filled_by(
+    300,
+    seed => play(u64(seed), has_past: seed % 3 == 0, has_late_typos: true).late_events,
+  )
+  for event in LateEvent.all { expect trials.count(events => events.has(event)) >= 5 }
 }
