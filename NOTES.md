@@ -46,7 +46,7 @@
 - Past delays stand in for the whole window's wait until closed days have 20 purchases, and while any ad, even a dropped or pulled one, has run only on unclosed days. `from_past` is true exactly then, even if something else makes the wait longer. Until 20 purchases have settled, `usual_days` is their median. They never count as settled purchases, or in a comparison.
 - With past delays, an ad that has run only on unclosed days and has no purchase can't be dropped. It keeps its share, counts as a rival and takes a place in the next round. It doesn't hold that round up, but a tie waits for it. A purchase on any day ends that, even one that's too recent to judge, unless it's refunded. A tie doesn't wait for an ad that never ran, or for one that was dropped or pulled.
 - If a decision had `from_past`, the reason for each ad that it dropped, and the summary of a tie that it declared, add "The wait for late buyers drew on earlier sales."
-- Such an elimination is `in_doubt` while its evidence would be below 1, against the same rival on its compared dates, with the figures as they now stand. Its reason then ends "Later figures have put this in doubt.", and the summary ends "An ad may have been dropped too soon." The ad stays out, and the outcome and the cited figures don't change.
+- Any elimination, with past delays or without, is `in_doubt` while its evidence would be below 1, against the same rival on its compared dates, with the figures as they now stand. Its reason then ends "Later figures have put this in doubt.", and the summary ends "An ad may have been dropped too soon." The ad stays out, and the outcome and the cited figures don't change.
 - While a trial is `waiting`, `wait_ends` is the earliest new date through which a report with no pull, and only zeros for any rows that it needs, would end the wait, though a winner may come sooner. Otherwise it's null. The list of trials doesn't show it.
 - A trial's delays are its own purchases from closed days, as of its latest report, in rising `days` and with no zero counts. They're given as recorded, even if they're past the window, or too few or too many to open a trial with.
 - A stored trial doesn't know of plans that were replaced before the service began to remember them.

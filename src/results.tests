@@ -175,12 +175,13 @@ fn after_early_drop(terms: Terms, later: [List<Row>]) -> Results {
   results
 }
 
-test "only a drop that drew on past delays can be put in doubt, and only by its own dates" {
+test "any drop can be put in doubt, but only by its own dates" {
   (terms, later, is_doubted) = each(
     (informed_terms(), row(0, 0, 900, 50), true),
     (informed_terms(), row(0, 2, 900, 50), false),
-    (Terms { ..informed_terms(), window_days: 0 }, row(0, 0, 900, 50), false),
-    (samples.terms(ads: 3, window: 0), row(0, 0, 900, 50), false),
+    (Terms { ..informed_terms(), window_days: 0 }, row(0, 0, 900, 50), true),
+    (samples.terms(ads: 3, window: 0), row(0, 0, 900, 50), true),
+    (samples.terms(ads: 3, window: 0), row(0, 2, 900, 50), false),
   )
 
   results = after_early_drop(terms, [[later, row(1, 2, 900), row(2, 2, 900)]])
