@@ -1105,3 +1105,38 @@ test "a drop that a typo caused is in doubt once it's put right, without past de
     expect ann.get("{path}/results").body == sure.body
   })
 }
+
+test "a closed day's purchases come back with their dates, even after a restart" with scenarios {
+  with_server(() => {
+    ann = sign_up("ann")
+    path = open_with_three(ann, budget: 540_000)
+    for day in 1..=28 {
+      _ = send_january(ann, path, day, alike("ABC", day, 3_000, if day == 1 { 12 } else { 1 }))
+    }
+
+    _ = send_january(ann, path, 29, alike("ABC", 29, 3_000, 1) + alike("A", 1, 3_000, 1))
+    kill()
+    start([])
+
+    (total, late) = each((12, ""), (13, `,{"days":29,"purchases":1}`))
+    mended =
+      send_january(ann, path, 30, alike("ABC", 30, 3_000, 1) + alike("A", 1, 3_000, Count(total)))
+    expect mended.text_at("decision.action") == "begin_round"
+    expect mended.int_at("decision.delay.wait_days") == 0
+    expect ann.get("{path}/delays").json_at("past_delays")
+      == `[{"days":0,"purchases":114}` + "{late}]"
+  })
+}
+
+test "purchases that were taken away while the window was open come back as new" with scenarios {
+  with_server(() => {
+    ann = sign_up("ann")
+    path = open_in_january(ann, january_terms(9_000, 9_000, none, window: 7))
+    _ = send_january(ann, path, 1, alike("AB", 1, 4_500, 6))
+    _ = send_january(ann, path, 2, alike("A", 1, 4_500, 4))
+    _ = send_january(ann, path, 3, alike("A", 1, 4_500, 6))
+    _ = send_january(ann, path, 8, [])
+    expect ann.get("{path}/delays").json_at("past_delays")
+      == `[{"days":0,"purchases":10},{"days":2,"purchases":2}]`
+  })
+}
