@@ -36,3 +36,59 @@ test "a purchase that must have come after the window is dated as late as it cou
   expect arrival_delay(2, Span { first: 12, last: 60 }, 7) == 58
   expect arrival_delay(2, Span { first: 12, last: 200 }, 7) == 90
 }
+
+type Few = Int where 0 <= it <= 9
+
+// A report, with how long after the last one it comes, and the totals that she first typed for it.
+data Step { gap: Few, is_long_gap: Bool, typos: List<Few>, total: Few }
+
+// Day 0's figures, and the first day that hasn't been reported.
+data History { ledger: Ledger, window: Delay, next: Day = 0 }
+
+fn History.take_step(edit self, step: Step) {
+  covered = Span { first: @next, last: @next + step.gap + if step.is_long_gap { 40 } else { 0 } }
+  for purchases in step.typos + [step.total] {
+    @ledger.record(Entry { ad: 0, day: 0, spend: 500, clicks: 20, purchases }, covered, @window)
+  }
+
+  @next = covered.last + 1
+}
+
+// A delay for each purchase.
+fn History.delays(self) -> List<Int> {
+  @ledger.ads[0][0].arrivals.flat_map(each => List.filled(each.purchases, Int(each.delay)))
+}
+
+test "whatever totals a closed day is given, putting its own back leaves its dates as they were" (
+  window: Few,
+  first: Step,
+  earlier: List<Step>,
+  later: List<Step>,
+) {
+  var history = History { ledger: Ledger(1), window }
+  for step in [first] + earlier { history.take_step(step) }
+  while history.next < window {
+    history.take_step(Step { ..first, gap: 0, is_long_gap: false })
+  }
+
+  dates = history.delays()
+  for step in later {
+    history.take_step(step)
+    expect history.delays().first_items(dates.size) == dates.first_items(step.total)
+  }
+
+  history.take_step(Step { ..first, total: Few(dates.size) })
+  expect history.delays() == dates
+}
+
+test "a total that's corrected on its own date makes no difference to any later dates" (
+  window: Few,
+  steps: List<Step>,
+) {
+  var mistyped = History { ledger: Ledger(1), window }, careful = copy mistyped
+  for step in steps {
+    mistyped.take_step(step)
+    careful.take_step(Step { ..step, typos: [] })
+    expect mistyped.delays() == careful.delays()
+  }
+}

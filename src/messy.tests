@@ -39,7 +39,7 @@ type PullEvent =
   | before_win
 
 // The same, for what a typo brings if a later date's report puts it right.
-type LateEvent = doubt_without_past
+type LateEvent = doubt_without_past | purchases_put_back
 
 // `careful` is the same trial, but is never sent a typo that's corrected on its own date.
 type Play {
@@ -356,6 +356,7 @@ fn play(seed: u64, has_past: Bool, has_pulls: Bool = false, has_late_typos: Bool
     rng.shuffle(edit rows)
     game.check_acceptance(today, rows.filter(_ => rng.chance(0.9)))
     if rows.any(row => row.day == first and row.spend == 0) { game.events.add(:idle_day) }
+    if rows.any(row => game.model.puts_back(row)) { game.late_events.add(:purchases_put_back) }
     pulled = if has_pulls and rng.chance(0.2) {
       some(game.draw_pull(edit rng, today))
     } else {

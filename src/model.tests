@@ -7,8 +7,9 @@ import ./terms { Terms }
 
 pub data Sent { ad: Int, day: Int, spend: Int, clicks: Int, purchases: Int }
 
-// One ad's clicks on one day, with a delay for each of its purchases.
-data Cell { spend: Int = 0, clicks: Int = 0, delays: List<Int> = [] }
+// One ad's clicks on one day, with a delay for each of its purchases, and for each that was taken
+// away once the day had closed.
+data Cell { spend: Int = 0, clicks: Int = 0, delays: List<Int> = [], taken: List<Int> = [] }
 
 pub data Verdict { day: Int, phase: Phase, round: Round, survivors: List<Int> }
 
@@ -90,13 +91,21 @@ pub fn Model.record(edit self, today: Int, rows: [Sent], pulled: List<Int>?) {
     delay = possible.first_where(days => days <= @terms.window_days) else min(possible[0], 90)
     edit cell = @cells.get_or_insert((row.ad, row.day), Cell {})
     (cell.spend, cell.clicks) = (row.spend, row.clicks)
-    cell.delays = @earlier_cells.get((row.ad, row.day))?.delays else []
-    cell.delays.truncate(row.purchases)
+    earlier = @earlier_cells.get((row.ad, row.day)) else Cell {}
+    cell.delays = earlier.delays + earlier.taken
     cell.delays.grow_to(row.purchases, delay)
+    cell.taken = cell.delays.split_off(row.purchases)
+    if row.day + @terms.window_days > today { cell.taken.clear() }
   }
 }
 
 fn Model.cell(self, ad: Int, day: Int) -> Cell { @cells.get((ad, day)) else Cell {} }
+
+// Whether a row would bring back purchases that were taken from a closed day.
+pub fn Model.puts_back(self, row: Sent) -> Bool {
+  cell = @cell(row.ad, row.day)
+  row.purchases > cell.delays.size and not cell.taken.is_empty()
+}
 
 pub fn Model.spent(self) -> Int { @cells.values().sum(cell => cell.spend) }
 pub fn Model.left(self) -> Int { max(@terms.budget_cents - @spent(), 0) }
