@@ -20,6 +20,7 @@
 14. A pulled ad gets no more money, unless the report that pulled it is corrected or withdrawn.
 15. No ad is dropped for losing to one that has been pulled by then.
 16. The client sees every ad exactly once: still in, dropped or pulled.
+17. Lowering a closed day's purchases and putting them back leaves their dates as they were.
 
 ## Other rules
 - An ad ran on a day if it spent money on it. Free clicks aren't compared.
@@ -36,7 +37,7 @@
 - If any ads were pulled, the client's page lists them with their dates under "Pulled", and says "Taken out by the advertiser, and not on the trial's evidence." A winner's summary then says "Every other ad that wasn't pulled" in place of "Every other ad".
 - A report may cover several days. A purchase is then dated as late as it could have come, within the window if it could have come within it. A plan covers only the day after the latest report.
 - A lower purchase total takes back the latest purchases first. A purchase after the window still counts, and its delay is recorded as 90 days at most.
-- Purchases that a typo took away keep their dates if that date's report is corrected. If they only come back in a later date's report, they count as new.
+- If a report lowers the purchases of a click date that's closed as of that report, and a later one raises them, they come back with their old dates, earliest first. Only those beyond them are new. Purchases that were taken away while the window was open only keep their dates if that date's report is corrected, since a refund and then a new buyer look the same. A typo that's corrected on its own date leaves no mark.
 - Odd cents go to the survivors that are listed first.
 - A round lasts a fixed number of days, or until the budget is gone. Unspent money goes to later rounds, and pays for extra ones while a full day's is left.
 - Clicks after a round's last day don't hold up the next round. Those that the budget paid for do hold up a tie.
@@ -49,7 +50,7 @@
 - Any elimination, with past delays or without, is `in_doubt` while its evidence would be below 1, against the same rival on its compared dates, with the figures as they now stand. Its reason then ends "Later figures have put this in doubt.", and the summary ends "An ad may have been dropped too soon." The ad stays out, and the outcome and the cited figures don't change.
 - While a trial is `waiting`, `wait_ends` is the earliest new date through which a report with no pull, and only zeros for any rows that it needs, would end the wait, though a winner may come sooner. Otherwise it's null. The list of trials doesn't show it.
 - A trial's delays are its own purchases from closed days, as of its latest report, in rising `days` and with no zero counts. They're given as recorded, even if they're past the window, or too few or too many to open a trial with.
-- A stored trial doesn't know of plans that were replaced before the service began to remember them.
+- A stored trial doesn't know of plans that were replaced, or of purchases that were taken from a closed day, before the service began to remember them.
 - A trial's terms can't be changed. It has 2 to 32 ads, which may run for 366 days from its start. A member has at most 200 trials.
 - Amounts have no currency. A client's link is shown once, and ends with its trial or its owner's account.
 - With `JOIN_CODE` set, a missing, wrong or unreadable `code` gets 403, whether or not the name is taken. Case and spaces count. The code is never logged or sent back. Without the setting, `code` is ignored.

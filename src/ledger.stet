@@ -17,8 +17,9 @@ pub data Tally {
 }
 
 // The arrivals as they stood before a report through `day` lowered their total. That may have been
-// a typo, so a correction for that day starts from these.
-pub data Lowered { day: Day, arrivals: List<Arrival> }
+// a typo, so a correction for that day starts from these. If the clicks' window had closed, no new
+// buyer is expected, so every later report does too.
+pub data Lowered { day: Day, arrivals: List<Arrival>, is_closed: Bool = false }
 
 pub fn Tally.purchases(self) -> Int { @arrivals.sum(arrival => arrival.purchases) }
 
@@ -30,7 +31,11 @@ spec fn bought_after(arrivals: [Arrival], delay: Int) -> Int {
 
 // The arrivals that a report through this day starts from.
 spec fn Tally.known_on(self, day: Int) -> [Arrival] {
-  if @lowered is some(lowered) and lowered.day == day { lowered.arrivals } else { @arrivals }
+  if @lowered is some(lowered) and (lowered.is_closed or lowered.day == day) {
+    lowered.arrivals
+  } else {
+    @arrivals
+  }
 }
 
 // Whether `now` is what `was` becomes when a report gives this total, and dates new purchases at
@@ -55,23 +60,39 @@ spec fn is_dated(was: [Arrival], now: [Arrival], total: Int, delay: Int) -> Bool
 }
 
 // Whether this is what `was` becomes when a report through `today` gives this total. Purchases that
-// it takes back keep their dates for a correction of that report, and for no other.
-spec fn Tally.follows(self, was: Tally, today: Int, total: Int, delay: Int) -> Bool {
+// it takes back keep their dates for a correction of that report. They do for other reports exactly
+// if the window is closed.
+spec fn Tally.follows(
+  self,
+  was: Tally,
+  today: Int,
+  total: Int,
+  delay: Int,
+  is_closed: Bool,
+) -> Bool {
   opaque
 
   known = was.known_on(today)
-  is_dated(known, @arrivals, total, delay)
-    and @known_on(today) == (if total < bought(known) { known } else { @arrivals[..] })
-    and every other: Day { other == today or @known_on(other) == @arrivals }
+  earlier = known.filter(arrival => arrival.delay != delay)
+  is_dated(known, @arrivals, total, delay) and every day: Day {
+    is_remembered = total < bought(earlier) and (day == today or is_closed)
+    @known_on(day) == if is_remembered { earlier } else { @arrivals }
+  }
 }
 
-fn Tally.report_purchases(edit self, today: Day, total: Count, delay: Delay) {
-  claim @follows(old self, today, total, delay)
+fn Tally.report_purchases(edit self, today: Day, total: Count, delay: Delay, is_closed: Bool) {
+  claim @follows(old self, today, total, delay, is_closed)
   claim @spend == old @spend and @clicks == old @clicks
 
-  if @lowered.take() is some(lowered) and lowered.day == today { @arrivals = lowered.arrivals }
-  if total < @purchases() {
-    @lowered = Box.of(Lowered { day: today, arrivals: @arrivals })
+  if @lowered.take() is some(lowered) and (lowered.is_closed or lowered.day == today) {
+    @arrivals = lowered.arrivals
+  }
+
+  // Purchases at this delay aren't remembered, since a typo on this same date may have made them
+  // up. Real ones can only share it at `max_delay`, and would be given that again.
+  earlier = @arrivals.filter(arrival => arrival.delay != delay)
+  if total < earlier.sum(arrival => arrival.purchases) {
+    @lowered = Box.of(Lowered { day: today, arrivals: earlier, is_closed })
   }
 
   @set_purchases(total, delay)
@@ -143,17 +164,25 @@ pub spec fn Ledger.has_figures_of(self, other: Ledger) -> Bool {
 
 // The delay of a purchase that's new in a report: the longest that it could have had, within the
 // window if it could have come within it, and at most 90 days.
-pub spec fn latest_delay(clicked: Int, first: Int, last: Int, window: Int) -> Int {
+spec fn latest_delay(clicked: Int, first: Int, last: Int, window: Int) -> Int {
   if first <= clicked + window <= last { window } else { min(last - clicked, 90) }
 }
 
-// Whether this ledger holds the figures of an entry that was reported through `today`, with the
-// purchases that `was` lacks at this delay.
-pub spec fn Ledger.has_recorded(self, was: Ledger, entry: Entry, today: Int, delay: Int) -> Bool {
+// Whether this ledger holds the figures of an entry from a report that covered `first` through
+// `last`, with the purchases that `was` never had at the latest delay.
+pub spec fn Ledger.has_recorded(
+  self,
+  was: Ledger,
+  entry: Entry,
+  first: Int,
+  last: Int,
+  window: Int,
+) -> Bool {
   (then, now) = (was.at(entry.ad, entry.day), @at(entry.ad, entry.day))
+  delay = latest_delay(entry.day, first, last, window)
   now.spend == entry.spend
     and now.clicks == entry.clicks
-    and now.follows(then, today, entry.purchases, delay)
+    and now.follows(then, last, entry.purchases, delay, is_closed: entry.day + window <= last)
 }
 
 // Records a report's entries, which are each for a different ad or day.
@@ -162,12 +191,7 @@ pub fn Ledger.record_all(edit self, entries: [Entry], covered: Span, window: Del
   claim if entries.is_empty() { identical(self, old self) }
   claim @ads.size == (old @ads).size
   claim every entry in entries {
-    @has_recorded(
-      old self,
-      entry,
-      covered.last,
-      latest_delay(entry.day, covered.first, covered.last, window),
-    )
+    @has_recorded(old self, entry, covered.first, covered.last, window)
   }
 
   claim every ad: Ad {
@@ -202,12 +226,7 @@ pub spec fn are_distinct(entries: [Entry]) -> Bool {
 fn Ledger.record(edit self, entry: Entry, covered: Span, window: Delay) {
   require entry.ad < @ads.size, entry.day <= covered.last
   claim @ads.size == (old @ads).size
-  claim @has_recorded(
-    old self,
-    entry,
-    covered.last,
-    latest_delay(entry.day, covered.first, covered.last, window),
-  )
+  claim @has_recorded(old self, entry, covered.first, covered.last, window)
   claim every ad: Ad {
     every day: Day {
       if ad != entry.ad or day != entry.day { @at(ad, day) == (old self).at(ad, day) }
@@ -219,7 +238,9 @@ fn Ledger.record(edit self, entry: Entry, covered: Span, window: Delay) {
   edit tally = days[entry.day]
   tally.spend = entry.spend
   tally.clicks = entry.clicks
-  tally.report_purchases(covered.last, entry.purchases, arrival_delay(entry.day, covered, window))
+  delay = arrival_delay(entry.day, covered, window)
+  is_closed = entry.day + window <= covered.last
+  tally.report_purchases(covered.last, entry.purchases, delay, is_closed)
 }
 
 // A new purchase was made on one of the covered days. This takes the latest, so that a skipped

@@ -92,3 +92,13 @@ test "a total that's corrected on its own date makes no difference to any later 
     expect mistyped.delays() == careful.delays()
   }
 }
+
+test "a total that was lowered before closed days were remembered brings back no made-up dates" {
+  // Day 28's report had 50 for 5, and was then corrected.
+  (real, made_up) = (Arrival { delay: 0, purchases: 5 }, Arrival { delay: 28, purchases: 45 })
+  lowered = Box.of(Lowered { day: 28, arrivals: [real, made_up] })
+  ledger = Ledger { ads: [[Tally { arrivals: [real], lowered }]] }
+  var history = History { ledger, window: 3, next: 29 }
+  history.take_step(Step { gap: 0, is_long_gap: false, typos: [], total: 6 })
+  expect history.delays() == [0, 0, 0, 0, 0, 29]
+}

@@ -420,12 +420,7 @@ spec fn Trial.has_recorded(self, was: Trial, row: Row, through: Date) -> Bool {
   last = time.days_between(@terms.starts, through)
   any entry: Entry {
     row.gives(@terms, entry)
-      and @ledger.has_recorded(
-        was.ledger,
-        entry,
-        last,
-        ledger.latest_delay(entry.day, first, last, @terms.window_days),
-      )
+      and @ledger.has_recorded(was.ledger, entry, first, last, @terms.window_days)
   }
 }
 
