@@ -568,7 +568,7 @@ const usual_past = `[{"days":0,"purchases":8},{"days":1,"purchases":7},`
   + `{"days":2,"purchases":3},{"days":7,"purchases":2}]`
 
 fn january_terms(budget: Int, daily: Int, past: Str?, ads: Size = 2, window: Int = 30) -> Text {
-  names = json.encode(["A", "B", "C", "D"][..ads])
+  names = json.encode("ABCDEFGHIJKL".char_list()[..ads].map(ad => "{ad}"))
   money = "\"budget_cents\":{budget},\"daily_cents\":{daily}"
   delays = if past is some(list) { ",\"past_delays\":{list}" } else { "" }
   dates = "\"starts\":\"2024-01-01\",\"window_days\":{window}"
@@ -1138,5 +1138,44 @@ test "purchases that were taken away while the window was open come back as new"
     _ = send_january(ann, path, 8, [])
     expect ann.get("{path}/delays").json_at("past_delays")
       == `[{"days":0,"purchases":10},{"days":2,"purchases":2}]`
+  })
+}
+
+// Returns the path of a trial whose second round is for A and for H to L, on day 2 alone.
+fn cut_twelve_to_six(client: TestClient) -> Text {
+  path = open_in_january(client, january_terms(48_000, 12_000, none, ads: 12, window: 0))
+  first = send_january(client, path, 1, alike("A", 1, 1_000, 8) + alike("BCDEFGHIJKL", 1, 1_000, 2))
+  expect first.json_at("decision.dropped") == `["B","C","D","E","F","G"]`
+  path
+}
+
+test "a round in which nothing ran cuts no ad, and the next one that runs does" with scenarios {
+  with_server(() => {
+    ann = sign_up("ann")
+    path = cut_twelve_to_six(ann)
+    idle = send_january(ann, path, 2, alike("AHIJKL", 2, 0, 0))
+    expect idle.json_at("decision.dropped") == "[]"
+    expect idle.text_at("decision.action") == "begin_round" and idle.int_at("round.number") == 3
+    expect planned(idle) == [2_000, 0, 0, 0, 0, 0, 0, 2_000, 2_000, 2_000, 2_000, 2_000]
+
+    for (day, dropped) in [(3, "[]"), (4, `["H","I","J"]`)] {
+      rows = alike("A", day, 2_000, 4) + alike("HIJKL", day, 2_000, 2)
+      expect send_january(ann, path, day, rows).json_at("decision.dropped") == dropped
+    }
+
+    results = ann.get("{path}/results")
+    for at in 6..9 {
+      expect results.text_at("eliminations.{at}.reason").contains("trailing “A”")
+    }
+  })
+}
+
+test "an ad that sat out a round isn't cut on the figures that it has survived" with scenarios {
+  with_server(() => {
+    ann = sign_up("ann")
+    rows = alike("A", 2, 2_000, 4) + alike("H", 2, 0, 0) + alike("IJKL", 2, 2_000, 3)
+    reply = send_january(ann, cut_twelve_to_six(ann), 2, rows)
+    expect reply.json_at("decision.dropped") == "[]"
+    expect reply.text_at("decision.action") == "begin_round"
   })
 }
