@@ -258,12 +258,16 @@ pub fn Model.decide(edit self, today: Int, choices: [(Int, Int)]) -> List<(Groun
   var dropped = List<(Grounds, Match)>()
   while verdict.survivors.size > 1 {
     rivals = verdict.survivors.size - 1
-    worst = @worst(verdict.survivors, spared, last_judged, choices.get(dropped.size)) else break
     has_no_place = ends_round and rivals >= 2 and 2 * rivals >= verdict.round.entrants
-    is_clear = worst.odds >= 20.0 * F64(rivals)
-    if not is_clear and not (has_no_place and worst.odds >= 3.0) { break }
+    clear_odds = 20.0 * F64(rivals)
+    losses = @matches(verdict.survivors, spared, last_judged).filter(each => {
+      has_met = each.days.any(day => day >= verdict.round.first_day)
+      each.odds >= clear_odds or (has_no_place and has_met and each.odds >= 3.0)
+    })
+
+    worst = worst_of(losses, choices.get(dropped.size)) else break
     verdict.survivors.retain(ad => ad != worst.ad)
-    dropped.push((if is_clear { :clearly_worse } else { :trailing }, worst))
+    dropped.push((if worst.odds >= clear_odds { :clearly_worse } else { :trailing }, worst))
   }
 
   if verdict.survivors.size == 1 {
@@ -282,11 +286,13 @@ pub fn Model.decide(edit self, today: Int, choices: [(Int, Int)]) -> List<(Groun
   dropped
 }
 
-fn Model.worst(self, ads: [Int], spared: [Int], last_judged: Int, choice: (Int, Int)?) -> Match? {
-  matches = ads.filter(ad => not spared.has(ad)).flat_map(ad => {
+fn Model.matches(self, ads: [Int], spared: [Int], last_judged: Int) -> List<Match> {
+  ads.filter(ad => not spared.has(ad)).flat_map(ad => {
     ads.filter(rival => rival != ad).map(rival => @compare(ad, rival, last_judged))
   })
+}
 
+fn worst_of(matches: [Match], choice: (Int, Int)?) -> Match? {
   worst = try matches.max_by(each => each.odds)
   matches.first_where(each => choice == (each.ad, each.rival) and are_close(each.odds, worst.odds))
     else worst

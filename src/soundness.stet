@@ -8,6 +8,7 @@ pub spec fn Decision.is_sound(self, terms: Terms, ledger: Ledger, before: Standi
     and @delay.wait_days == delay.least_wait(ledger, @day, terms.window_days, terms.past_delays)
     and (every each in @eliminations { is_fair(each.comparison, ledger, @day, @delay.wait_days) })
     and @has_earned_labels(before)
+    and @gave_cuts_a_chance(ledger, before)
     and (@standing.round == before.round or @standing.round.entrants == @standing.survivors.size)
     and (every each in @eliminations {
       not delay.is_spared(terms, ledger, @day, each.comparison.ad)
@@ -43,6 +44,18 @@ pub spec fn is_fair(comparison: Comparison, ledger: Ledger, today: Int, wait: In
 pub spec fn Decision.has_earned_labels(self, before: Standing) -> Bool {
   places = max((before.round.entrants + 1) / 2, 2)
   every at, each in @eliminations { each.is_earned(before.survivors.size - at - 1, places) }
+}
+
+// Whether each ad that was cut for trailing a rival has run beside it since the round began, on a
+// day that was compared.
+pub spec fn Decision.gave_cuts_a_chance(self, ledger: Ledger, before: Standing) -> Bool {
+  every each in @eliminations {
+    each.grounds is not :trailing or any day in each.comparison.days {
+      day >= before.round.first_day
+        and ledger.at(each.comparison.ad, day).spend > 0
+        and ledger.at(each.comparison.rival, day).spend > 0
+    }
+  }
 }
 
 // Whether no survivor is clearly worse than another, on the days that are fair to compare, unless
