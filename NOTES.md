@@ -21,6 +21,7 @@
 15. No ad is dropped for losing to one that has been pulled by then.
 16. The client sees every ad exactly once: still in, dropped or pulled.
 17. Lowering a closed day's purchases and putting them back leaves their dates as they were.
+18. No ad is cut for trailing a rival that it hasn't run beside since the round began.
 
 ## Other rules
 - An ad ran on a day if it spent money on it. Free clicks aren't compared.
@@ -40,6 +41,7 @@
 - If a report lowers the purchases of a click date that's closed as of that report, and a later one raises them, they come back with their old dates, earliest first. Only those beyond them are new. Purchases that were taken away while the window was open only keep their dates if that date's report is corrected, since a refund and then a new buyer look the same. A typo that's corrected on its own date leaves no mark.
 - Odd cents go to the survivors that are listed first.
 - A round lasts a fixed number of days, or until the budget is gone. Unspent money goes to later rounds, and pays for extra ones while a full day's is left.
+- An ad is only cut for trailing a rival if their compared dates include one on or after the first day of the round that just ended. It may be cut for a weaker rival that meets that. The next round begins even if nobody can be cut, and "clearly worse" needs no such date.
 - Clicks after a round's last day don't hold up the next round. Those that the budget paid for do hold up a tie.
 - An ad that never ran beside another on a day that's judged can't be dropped, so it ends in a tie that says so.
 - A tied ad's reason adds that its totals mislead if, taken as a single day's figures, they'd make either of the two ads clearly worse with that many survivors.

@@ -80,7 +80,7 @@ It gets no more money, and the coach decides among the rest. The client's page l
 - **Past delays.** In those two situations, a trial with past delays instead waits long enough for 9 in 10 of them, and its decision's `delay` has `from_past`. An ad that has run only on unclosed days and has no purchase can't be dropped. It keeps its share and doesn't hold up the next round, but a tie waits for it. The client is told when a drop or a tie drew on past delays.
 - **Rounds.** The budget is spread over as many rounds as it takes to halve the ads down to one, which is four for twelve. Survivors share each day's money equally. After a round the ads pause until its clicks can be judged.
 - **Comparing.** Two ads' purchases are weighed against their spending, day by day. The evidence is how many times likelier the figures are if the rival is better than if the two are equal.
-- **Dropping.** On any day, an ad is *clearly worse* at evidence of 20 times the number of its rivals. As a new round begins, ads that are *trailing* at evidence of 3 are cut too, down to half the field and never below two.
+- **Dropping.** On any day, an ad is *clearly worse* at evidence of 20 times the number of its rivals. As a new round begins, ads that are *trailing* at evidence of 3 are cut too, down to half the field and never below two. That takes a compared day since the round began, so a round in which nothing ran cuts no ad.
 - **Doubt.** Any drop is *in doubt* while later figures, such as a corrected typo, take its evidence below 1 on the dates that were compared. The client is told so, but the ad stays out.
 - **The end.** The last ad left wins. If a round leaves less than a day's money, or the year is up, the survivors tie, once every click that the budget paid for can be judged.
 

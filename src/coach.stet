@@ -157,7 +157,7 @@ fn decide(terms: Terms, ledger: Ledger, before: Standing, today: Day) -> Decisio
 
   judged = Judged(ledger, judged_days)
   spared = before.survivors.filter(ad => delay.awaits_first_buyer(terms, ledger, today, ad))
-  eliminations = drops.eliminate(edit survivors, judged, places, spared)
+  eliminations = drops.eliminate(edit survivors, judged, places, before.round.first_day, spared)
 
   has_winner = survivors.size == 1
   round = if stage is :between_rounds and not has_winner {

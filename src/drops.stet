@@ -1,6 +1,6 @@
 // Decides which ads to drop.
 import ./compare { Comparison, Judged }
-import ./terms { Ad }
+import ./terms { Ad, Day }
 
 pub type Grounds = clearly_worse | trailing
 
@@ -14,18 +14,21 @@ const clear_odds = 20.0
 // The odds that are enough to make room at the end of a round.
 const trailing_odds = 3.0
 
-// An ad that only trails is dropped if its rivals can fill all of the next round's `places`.
-fn grounds_for(evidence: F64, rivals: Size, places: Size) -> Grounds? {
-  claim (result == :clearly_worse) == is_clear(evidence, rivals)
-  claim if result == :trailing { evidence >= (3.0).ln() and rivals >= places }
-
-  if is_clearly_worse(evidence, rivals) {
-    :clearly_worse
-  } else if rivals >= places and evidence >= trailing_odds.ln() {
-    :trailing
-  } else {
-    none
+// An ad that only trails is dropped if its rivals can fill all of the next round's `places`, and
+// it has been compared on a day of this round or later. It has already survived the days before.
+fn grounds_for(comparison: Comparison, rivals: Size, places: Size, round_start: Day) -> Grounds? {
+  claim (result == :clearly_worse) == is_clear(comparison.evidence, rivals)
+  claim if result == :trailing {
+    comparison.evidence >= (3.0).ln() and rivals >= places and is_since(comparison, round_start)
   }
+
+  if is_clearly_worse(comparison.evidence, rivals) { return :clearly_worse }
+  trails = rivals >= places and comparison.evidence >= trailing_odds.ln()
+  if trails and comparison.days.any(day => day >= round_start) { :trailing } else { none }
+}
+
+pub spec fn is_since(comparison: Comparison, first_day: Int) -> Bool {
+  any day in comparison.days { day >= first_day }
 }
 
 pub fn is_clearly_worse(evidence: F64, rivals: Size) -> Bool {
@@ -79,6 +82,7 @@ pub fn eliminate(
   edit survivors: List<Ad>,
   judged: Judged,
   places: Size,
+  round_start: Day,
   spared: [Ad],
 ) -> List<Elimination> {
   require places >= 2, survivors.size >= 1
@@ -95,6 +99,10 @@ pub fn eliminate(
 
   claim if survivors.size == 1 and (old survivors).size > 1 { is_won_by(result, survivors[0]) }
   claim every at, each in result { each.is_earned((old survivors).size - at - 1, places) }
+  claim every each in result {
+    each.grounds is not :trailing or is_since(each.comparison, round_start)
+  }
+
   claim survivors.size + result.size == (old survivors).size
   claim every ad: Ad {
     survivors.count_of(ad) + times_dropped(result, ad) == (old survivors).count_of(ad)
@@ -112,24 +120,18 @@ pub fn eliminate(
 
   var dropped = List<Elimination>()
   comparisons = strongest_first(survivors, judged)
-  for at, comparison in comparisons {
+
+  // Each drop lowers the bar, so an ad that couldn't be cut may now be clearly worse.
+  while first_beaten(comparisons, survivors, places, round_start, spared) is some(beaten) {
     invariant survivors.size + dropped.size == (old survivors).size
     invariant every i, each in dropped { each.is_earned((old survivors).size - i - 1, places) }
     invariant every ad: Ad {
       survivors.count_of(ad) + times_dropped(dropped, ad) == (old survivors).count_of(ad)
     }
 
-    invariant every done in comparisons[..at] {
-      spared.has(done.ad) or not survivors.has(done.ad) or not survivors.has(done.rival)
-    }
-
-    if spared.has(comparison.ad) { continue }
-    if not survivors.has(comparison.ad) or not survivors.has(comparison.rival) { continue }
-    others = survivors.filter(ad => ad != comparison.ad)
-    proof removes_one(survivors, comparison.ad)
-    grounds = grounds_for(comparison.evidence, others.size, places) else break
-    survivors = others
-    dropped.push(Elimination { grounds, comparison })
+    proof removes_one(survivors, beaten.comparison.ad)
+    survivors = survivors.filter(ad => ad != beaten.comparison.ad)
+    dropped.push(beaten)
   }
 
   prove every each in comparisons {
@@ -145,6 +147,24 @@ pub fn eliminate(
   }
 
   dropped
+}
+
+// The first of these comparisons that gives grounds to drop one survivor for another.
+fn first_beaten(
+  comparisons: [Comparison],
+  survivors: [Ad],
+  places: Size,
+  round_start: Day,
+  spared: [Ad],
+) -> Elimination? {
+  for comparison in comparisons {
+    if spared.has(comparison.ad) { continue }
+    if not survivors.has(comparison.ad) or not survivors.has(comparison.rival) { continue }
+    grounds = grounds_for(comparison, survivors.size - 1, places, round_start) else continue
+    return Elimination { grounds, comparison }
+  }
+
+  none
 }
 
 proof fn removes_one(ads: [Ad], gone: Ad) {

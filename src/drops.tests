@@ -1,7 +1,12 @@
 import ./compare { Figures }
 
 // Each ad has a list of its daily purchases, with none for a day that it didn't run.
-fn dropped(ads: [List<Int?>], places: Size, spared: [Ad] = []) -> List<(Int, Grounds)> {
+fn dropped(
+  ads: [List<Int?>],
+  places: Size,
+  spared: [Ad] = [],
+  round_start: Day = 0,
+) -> List<(Int, Grounds)> {
   judged = Judged {
     ads: ads.map(days => days.map(day => match day {
       some(purchases) => Figures { spend: 1_000, clicks: 100, purchases }
@@ -10,7 +15,7 @@ fn dropped(ads: [List<Int?>], places: Size, spared: [Ad] = []) -> List<(Int, Gro
   }
 
   var survivors = List.filled_by(ads.size, ad => Ad(ad))
-  eliminate(edit survivors, judged, places, spared)
+  eliminate(edit survivors, judged, places, round_start, spared)
     .map(each => (Int(each.comparison.ad), each.grounds))
 }
 
@@ -45,4 +50,17 @@ test "a spared ad is kept on any evidence, and takes up a place" {
   expect dropped([[0], [99]], 2, spared: [0]).is_empty()
   expect dropped([[1], [0], [7], [7]], 3, spared: [1]) == [(0, :trailing)]
   expect dropped([[0], [1], [99]], 2, spared: [0]) == [(1, :clearly_worse)]
+}
+
+test "an ad is only cut for a rival that it has run beside since the round began" {
+  ads: List<List<Int?>> = [[0, 0], [7, none], [5, 0]]
+  expect dropped(ads, 2, round_start: 1) == [(0, :trailing)]
+  expect dropped(ads[..2] + [[1, 0]], 2, round_start: 1).is_empty()
+  expect dropped(ads, 2, round_start: 2).is_empty()
+}
+
+test "an ad that sat out the round still goes if it's clearly worse, even once a cut lowers the bar" {
+  expect dropped([[0, none], [10, 1], [10, 1]], 2, round_start: 1) == [(0, :clearly_worse)]
+  expect dropped([[0, none], [8, 5], [none, 0]], 2, round_start: 1)
+    == [(2, :trailing), (0, :clearly_worse)]
 }
