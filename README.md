@@ -31,6 +31,8 @@ When purchases come in later, send that click date's row again, with its new tot
     curl 127.0.0.1:8080/trials/$ID/reports -H "Authorization: Bearer $TOKEN" --json '{"through": "2027-01-04", "rows": [
       {"ad": "Free returns", "click_date": "2027-01-01", "spend_cents": 5001, "clicks": 98, "purchases": 17}]}'
 
+**If you've missed days, catch up in one report,** through your export's last whole day. The coach dates a purchase by the report that first shows it. Sent a day at a time, one export makes every purchase seem to come on the day of its click. The coach then stops waiting for late buyers, and an equal ad whose buyers are slower can lose "on clear evidence". It can't tell this from the reports.
+
 Make the client's link. Its `path` opens in a browser, with no account.
 
     curl -X POST 127.0.0.1:8080/trials/$ID/client-link -H "Authorization: Bearer $TOKEN"

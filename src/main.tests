@@ -1179,3 +1179,25 @@ test "an ad that sat out a round isn't cut on the figures that it has survived" 
     expect reply.text_at("decision.action") == "begin_round"
   })
 }
+
+test "an export drops nobody in one report, but a day at a time it hides the slow buyers"
+    with scenarios {
+  with_server(() => {
+    ann = sign_up("ann")
+    terms = january_terms(900_000, 9_000, none, window: 7)
+    export = List.filled_by(12, at => {
+      alike("A", at + 1, 4_500, if at < 7 { 20 } else { 0 }) + alike("B", at + 1, 4_500, 20)
+    })
+
+    at_once = send_january(ann, open_in_january(ann, terms), 12, export.flat_map(rows => rows))
+    expect at_once.json_at("decision.dropped") == "[]" and at_once.text_at("status") == "running"
+
+    path = open_in_january(ann, terms)
+    for day in 1..=10 {
+      expect send_january(ann, path, day, export[day - 1]).text_at("status")
+        == if day < 10 { "running" } else { "finished" }
+    }
+
+    expect ann.get("{path}/results").text_at("summary").starts_with("“B” wins.")
+  })
+}
