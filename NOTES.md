@@ -1,7 +1,7 @@
 # Notes
 
 ## Open questions about the spec
-- **May a pull leave fewer than two ads?** It's taken not to, and gets 400, though the ticket sets no such limit. Leaving none would break rule 4. Leaving one would make it the winner though its last rival wasn't clearly worse, against rule 5. So a rejected ad that's one of the last two still keeps its share and forces a tie, even if the other clearly beat every ad that was dropped. Should such a pull end the trial instead, and what would the client be told?
+None.
 
 ## Rules that must always hold
 1. No ad is dropped on the strength of clicks too recent to judge.
@@ -32,7 +32,7 @@
 - The latest date's report can be withdrawn, with all its corrections, even if it dropped an ad or finished the trial. The trial is then as if that date had never been reported, so the date before can be corrected again. The client's link is left as it is.
 - Withdrawal goes back one step only. A date gets 409 if it has no report, if a later date's accepted report has ever followed it, or if it was first reported before the service had withdrawals. A withdrawn date that's reported again starts afresh. Anything but a real date, as YYYY-MM-DD, gets 400. A refusal changes nothing.
 - A report's `pulled` names ads that were still in before its date, once each, and leaves at least two. Anything else gets 400, even a null. The report needs the same rows as any other.
-- Pulled ads leave first, and the coach then decides among the rest. A pulled ad isn't a survivor or a rival, and no tie waits for it. The round keeps its dates and its number of entrants. The ad's figures, including later rows, count towards the budget and the wait as a dropped ad's do. Earlier eliminations stand, even if it was their rival.
+- Pulled ads leave first, and the coach then decides among the rest. A pulled ad isn't a survivor or a rival. The round keeps its dates and its number of entrants. The ad's figures, including later rows, count towards the budget and the wait as a dropped ad's do, so its later clicks can put off a tie. Earlier eliminations stand, even if it was their rival.
 - A correction without `pulled` keeps that date's list. One with it replaces the list, so `[]` puts the ads back, and it may name an ad that the same date's earlier report dropped. Withdrawing the date puts them back too.
 - A decision's `pulled` has that date's names, in the trial's order. Pulling isn't an elimination, so it doesn't show in `dropped` or make the action `drop`. The results' `pulled` has each ad and its date, by date and then in the trial's order. Both are empty if nothing was pulled.
 - If any ads were pulled, the client's page lists them with their dates under "Pulled", and says "Taken out by the advertiser, and not on the trial's evidence." A winner's summary then says "Every other ad that wasn't pulled" in place of "Every other ad".
@@ -47,7 +47,7 @@
 - A tied ad's reason adds that its totals mislead if, taken as a single day's figures, they'd make either of the two ads clearly worse with that many survivors.
 - In `past_delays`, each `days` is 0 to 90 and appears once, each `purchases` is 0 to a billion, and they total at least 20. Anything else gets 400, even a null. They come back as sent, and a trial without them has no such field. A delay longer than the window counts as the window.
 - Past delays stand in for the whole window's wait until closed days have 20 purchases, and while any ad, even a dropped or pulled one, has run only on unclosed days. `from_past` is true exactly then, even if something else makes the wait longer. Until 20 purchases have settled, `usual_days` is their median. They never count as settled purchases, or in a comparison.
-- With past delays, an ad that has run only on unclosed days and has no purchase can't be dropped. It keeps its share, counts as a rival and takes a place in the next round. It doesn't hold that round up, but a tie waits for it. A purchase on any day ends that, even one that's too recent to judge, unless it's refunded. A tie doesn't wait for an ad that never ran, or for one that was dropped or pulled.
+- With past delays, an ad that has run only on unclosed days and has no purchase can't be dropped. It keeps its share, counts as a rival and takes a place in the next round. It doesn't hold that round up, but a tie waits for it. A purchase on any day ends that, even one that's too recent to judge, unless it's refunded. A tie doesn't wait for the first buyer of an ad that never ran, or of one that was dropped or pulled.
 - If a decision had `from_past`, the reason for each ad that it dropped, and the summary of a tie that it declared, add "The wait for late buyers drew on earlier sales."
 - Any elimination, with past delays or without, is `in_doubt` while its evidence would be below 1, against the same rival on its compared dates, with the figures as they now stand. Its reason then ends "Later figures have put this in doubt.", and the summary ends "An ad may have been dropped too soon." The ad stays out, and the outcome and the cited figures don't change.
 - While a trial is `waiting`, `wait_ends` is the earliest new date through which a report with no pull, and only zeros for any rows that it needs, would end the wait, though a winner may come sooner. Otherwise it's null. The list of trials doesn't show it.
@@ -73,3 +73,11 @@
 - **Are guesses at the join code limited?** No. Every wrong code gets 403, so the code has to be too long to guess.
 - **What if I skip `wait_ends`, and report through a later date?** That promises nothing. A day that closes in between can lengthen the wait, and the reply then has a new `wait_ends`. A report through `wait_ends` itself always ends the wait, if no figures have changed.
 - **Is an elimination in doubt if a compared date's spending is corrected to nothing?** That date is left out of the new evidence, by rule 3. If none is left the evidence is exactly 1, so it isn't in doubt.
+- **May a pull leave fewer than two ads?** No. Neither of the last two has won, and I can stop spending. So a rejected ad that's one of them keeps its share and forces a tie.
+- **Can a pulled ad put off a tie?** Yes, by its later clicks, as a dropped ad can.
+- **Does a finished trial take a later report?** No. I can withdraw its last date, and report through a later one.
+- **What if I catch up a day at a time, from one export?** Reports can't show it, so they're taken as sent. README.md warns of it.
+- **Must an ad spend much on closed days, or a winner wait out the window?** No. One cent counts as running, and an ad with slower buyers can lose on clear evidence.
+- **May a pull change who wins?** Yes. It can replace a winner or turn a tie into a win, and the page gives no figures for a pulled ad.
+- **Does an ad in doubt come back?** No.
+- **Can a password be changed or reset?** No.

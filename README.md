@@ -56,9 +56,9 @@ An ad that the platform rejected keeps its share of every plan, and forces a tie
 
     "pulled": ["20% off"]
 
-It gets no more money, and the coach decides among the rest. The client's page lists it under "Pulled", as your choice and not the trial's finding. To put it back, correct that date with `"pulled": []`, or withdraw the date. A correction without `pulled` keeps the list.
+It gets no more money, and the coach decides among the rest. Any later clicks of its own still count towards the budget and the wait, as a dropped ad's do, and so can put off a tie. The client's page lists it under "Pulled", as your choice and not the trial's finding. To put it back, correct that date with `"pulled": []`, or withdraw the date. A correction without `pulled` keeps the list.
 
-**A pull has to leave at least two ads,** since a winner has to clearly beat its last rival. So pull a rejected ad early, before it's one of the last two.
+**A pull has to leave at least two ads,** since a winner has to clearly beat its last rival. So pull a rejected ad early, before it's one of the last two. After that neither has won, and you can stop spending.
 
 ## Routes
 
@@ -90,10 +90,11 @@ It gets no more money, and the coach decides among the rest. The client's page l
 
 - **Slow buyers can be missed.** The wait may leave out 1 in 10 purchases overall, and 1 in 4 of one ad's. At 50 purchases a day, an equal ad with 18% slow buyers loses. An ad whose slow buyers haven't shown on any day yet is also judged too soon.
 - **With past delays, an ad with a few quick buyers and many slow ones can be dropped too soon.** Its first purchase lets it be judged by how long earlier buyers took. Later figures can put the drop in doubt, but the ad stays out.
-- **A finished trial takes no later report that could show it.** So a drop that's not `in_doubt` may still have come too soon, above all one that ended the trial.
+- **A finished trial takes no later report that could show it.** So a drop that's not `in_doubt` may still have come too soon, above all one that ended the trial. To send later figures, withdraw the trial's last date, and report through a later one. Include the withdrawn report's rows, as they now stand.
 - **A withdrawn date's plans are forgotten.** If you ran one, send rows for its ads yourself. The coach may not ask for them, and would plan that money again.
 - **Refunds can shorten the wait.** Totals don't say which purchase was refunded, so it's taken to be the latest. Many refunds can erase the slow buyers. After a refund on a closed day, a new buyer there is taken for that purchase coming back, and gets its date.
 - **Each purchase counts as a separate buyer,** so eight purchases from one click can win a trial. Have the ad account count one for each click.
+- **A password can't be changed or reset.** If you forget it, your trials are out of reach once your sessions end.
 
 ## What's proved, and what's tested
 

@@ -1201,3 +1201,28 @@ test "an export drops nobody in one report, but a day at a time it hides the slo
     expect ann.get("{path}/results").text_at("summary").starts_with("“B” wins.")
   })
 }
+
+test "a pulled ad's later clicks can put off a tie" with scenarios {
+  with_server(() => {
+    ann = sign_up("ann")
+    path = open_with_three(ann, budget: 9_000, window: 7)
+    _ = send_january(ann, path, 1, alike("AC", 1, 3_000, 5) + alike("B", 1, 0, 0), pulled: `["B"]`)
+    zeros = List.filled_by(7, at => alike("AC", at + 2, 0, 0)).flat_map(rows => rows)
+    expect send_january(ann, path, 8, zeros).text_at("status") == "finished"
+    expect send_january(ann, path, 8, alike("B", 7, 1, 0)).text_at("wait_ends") == "2024-01-14"
+  })
+}
+
+test "a finished trial only takes late purchases once its last date is withdrawn" with scenarios {
+  with_server(() => {
+    ann = sign_up("ann")
+    path = open_in_january(ann, january_terms(9_000, 9_000, `[{"days":1,"purchases":20}]`))
+    _ = send_january(ann, path, 1, alike("A", 1, 4_500, 1) + alike("B", 1, 4_500, 12))
+    expect send_january(ann, path, 2, []).json_at("decision.dropped") == `["A"]`
+    late = alike("A", 1, 4_500, 40)
+    expect try_january(ann, path, 11, late).status() == 409
+
+    expect ann.delete("{path}/reports/2024-01-02").status() == 200
+    expect send_january(ann, path, 11, late).json_at("decision.dropped") == `["B"]`
+  })
+}
