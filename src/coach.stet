@@ -188,6 +188,7 @@ fn decide(terms: Terms, ledger: Ledger, before: Standing, today: Day) -> Decisio
       and not delay.is_spared(terms, ledger, today, each.comparison.ad)
   }
 
+  proof cited_days_were_shared(decision, ledger, before)
   prove decision.waits_if_it_must(terms, ledger, before)
   prove decision.is_well_timed(terms, ledger, before)
   prove every at, each in decision.eliminations {

@@ -308,3 +308,75 @@ pub proof fn past_delays_only_shorten(ledger: Ledger, today: Day, window: Delay,
   enough_from_least_on(ledger, today, window, past, plain.wait_days)
   enough_from_least_on(ledger, today, window, none, informed.wait_days)
 }
+
+// Rows of zeros make no difference to the wait, or to which ads are spared.
+pub proof fn zeros_teach_nothing(terms: Terms, a: Ledger, b: Ledger, today: Day) {
+  require a.has_figures_of(b)
+
+  spec window = terms.window_days
+  claim least_wait(a, today, window, terms.past_delays)
+    == least_wait(b, today, window, terms.past_delays)
+  claim every ad: Ad {
+    is_spared(terms, a, today, ad) == is_spared(terms, b, today, ad)
+  }
+
+  spec past = terms.past_delays
+  spec (wait_a, wait_b) = (least_wait(a, today, window, past), least_wait(b, today, window, past))
+  enough_for_both(a, b, today, window, past, wait_a)
+  enough_for_both(a, b, today, window, past, wait_b)
+  enough_from_least_on(a, today, window, past, wait_a)
+  enough_from_least_on(a, today, window, past, wait_b)
+  enough_from_least_on(b, today, window, past, wait_a)
+  enough_from_least_on(b, today, window, past, wait_b)
+}
+
+proof fn enough_for_both(
+  a: Ledger,
+  b: Ledger,
+  today: Day,
+  window: Delay,
+  past: PastDelays?,
+  wait: Int,
+) {
+  require a.has_figures_of(b)
+  claim is_long_enough(a, today, window, past, wait) == is_long_enough(b, today, window, past, wait)
+
+  spec count = max(today - window + 1, 0)
+  prove every ad in 0..a.ads.size {
+    count_alike(a.ads[ad], b.ads[ad], wait)
+      and count_alike(a.ads[ad].first_items(count), b.ads[ad].first_items(count), wait)
+  } by {
+    zeros_count_for_nothing(a.ads[ad], b.ads[ad], wait)
+    zeros_count_for_nothing(a.ads[ad].first_items(count), b.ads[ad].first_items(count), wait)
+  }
+
+  ledger.totals_alike(a.ads, b.ads, days => bought_within(days.first_items(max(count, 0)), wait))
+  ledger.totals_alike(
+    a.ads,
+    b.ads,
+    days => bought_within(days.first_items(max(count, 0)), max_delay),
+  )
+}
+
+spec fn count_alike(days: [Tally], others: [Tally], wait: Int) -> Bool {
+  bought_within(days, wait) == bought_within(others, wait)
+    and bought_within(days, max_delay) == bought_within(others, max_delay)
+    and has_spent(days) == has_spent(others)
+}
+
+proof fn zeros_count_for_nothing(days: [Tally], others: [Tally], wait: Int) {
+  require ledger.are_alike(days, others)
+  claim count_alike(days, others, wait)
+
+  ledger.sums_alike(days, others, tally => tally.arrivals.sum(each => if each.delay <= wait {
+    each.purchases
+  } else {
+    0
+  }))
+
+  ledger.sums_alike(days, others, tally => tally.arrivals.sum(each => if each.delay <= max_delay {
+    each.purchases
+  } else {
+    0
+  }))
+}

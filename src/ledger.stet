@@ -157,8 +157,34 @@ pub spec fn Ledger.at(self, ad: Int, day: Int) -> Tally {
 // Whether two ledgers have the same figures, though one may have rows of zeros that the other
 // lacks.
 pub spec fn Ledger.has_figures_of(self, other: Ledger) -> Bool {
-  @ads.size == other.ads.size and every ad in 0..@ads.size {
-    every day: Size { @at(ad, day) == other.at(ad, day) }
+  @ads.size == other.ads.size and every ad in 0..@ads.size { are_alike(@ads[ad], other.ads[ad]) }
+}
+
+pub spec fn are_alike(days: [Tally], others: [Tally]) -> Bool {
+  every day in 0..max(days.size, others.size) {
+    (days.get(day) else Tally {}) == (others.get(day) else Tally {})
+  }
+}
+
+// Rows of zeros add nothing to a sum over an ad's days.
+pub proof fn sums_alike(days: [Tally], others: [Tally], amount: fn(Tally) -> Int) {
+  require are_alike(days, others), amount(Tally {}) == 0
+  claim days.sum(amount) == others.sum(amount)
+
+  spec both = min(days.size, others.size)
+  prove days[..both] == others[..both]
+  prove every tally in days[both..] { tally == Tally {} }
+  prove every tally in others[both..] { tally == Tally {} }
+  prove days[both..].sum(amount) == 0 and others[both..].sum(amount) == 0
+}
+
+// Two ledgers have the same total, if each ad has the same amount in both.
+pub proof fn totals_alike(ads: [List<Tally>], others: [List<Tally>], amount: fn([Tally]) -> Int) {
+  require ads.size == others.size, every ad in 0..ads.size { amount(ads[ad]) == amount(others[ad]) }
+  claim ads.sum(days => amount(days)) == others.sum(days => amount(days))
+
+  if ads.size > 0 {
+    totals_alike(ads[..ads.size - 1], others[..ads.size - 1], amount)
   }
 }
 

@@ -63,3 +63,25 @@ pub fn paid_days(budget: Budget, ledger: Ledger, last_day: Day? = none) -> Size 
 
   count
 }
+
+pub proof fn zeros_spend_nothing(budget: Int, a: Ledger, b: Ledger) {
+  require a.has_figures_of(b)
+  claim a.ads.sum(days => days.sum(tally => tally.spend))
+    == b.ads.sum(days => days.sum(tally => tally.spend))
+  claim every day: Size { is_paid(budget, a, day) == is_paid(budget, b, day) }
+
+  prove every ad in 0..a.ads.size {
+    a.ads[ad].sum(tally => tally.spend) == b.ads[ad].sum(tally => tally.spend)
+  } by {
+    ledger.sums_alike(a.ads[ad], b.ads[ad], tally => tally.spend)
+  }
+
+  ledger.totals_alike(a.ads, b.ads, days => days.sum(tally => tally.spend))
+  prove every day: Size { spent_on(a, day) == spent_on(b, day) } by {
+    ledger.totals_alike(a.ads, b.ads, days => if 0 <= day < days.size {
+      days[day].spend
+    } else {
+      0
+    })
+  }
+}

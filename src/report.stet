@@ -40,6 +40,13 @@ pub spec fn Report.has_valid_rows(self, terms: Terms) -> Bool {
   }
 }
 
+// Whether an ad has a row on each day in `first..end`, apart from those past the trial's year.
+pub spec fn Report.covers(self, terms: Terms, ad: Int, first: Int, end: Int) -> Bool {
+  every day in first..min(end, 366) {
+    any row in @rows { row.is_for(terms, ad, day) }
+  }
+}
+
 pub fn Report.entries(self, terms: Terms) -> List<Entry> {
   claim succeeds == @has_valid_rows(terms)
   claim if succeeds {

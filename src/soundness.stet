@@ -49,6 +49,8 @@ pub spec fn Decision.has_earned_labels(self, before: Standing) -> Bool {
 // Whether each ad that was cut for trailing a rival has run beside it since the round began, on a
 // day that was compared.
 pub spec fn Decision.gave_cuts_a_chance(self, ledger: Ledger, before: Standing) -> Bool {
+  opaque
+
   every each in @eliminations {
     each.grounds is not :trailing or any day in each.comparison.days {
       day >= before.round.first_day
@@ -158,6 +160,18 @@ pub proof fn waiting_changes_nothing(
     == must_wait(terms, ledger, before, later)
 }
 
+// Nor do rows of zeros.
+pub proof fn zeros_change_no_wait(terms: Terms, a: Ledger, b: Ledger, before: Standing, day: Day) {
+  claim if a.has_figures_of(b) {
+    must_wait(terms, a, before, day) == must_wait(terms, b, before, day)
+  }
+
+  if a.has_figures_of(b) {
+    money.zeros_spend_nothing(terms.budget_cents, a, b)
+    delay.zeros_teach_nothing(terms, a, b, day)
+  }
+}
+
 // Listing the ads that were pulled makes no difference to what was decided among the rest.
 proof fn stays_sound(
   bare: Decision,
@@ -181,6 +195,16 @@ pub proof fn fewer_ads_wait_no_longer(
 ) {
   require rest.round == all.round, every ad in rest.survivors { all.survivors.has(ad) }
   claim if must_wait(terms, ledger, rest, day) { must_wait(terms, ledger, all, day) }
+}
+
+// A fair comparison only cites days on which both ads ran.
+proof fn cited_days_were_shared(decision: Decision, ledger: Ledger, before: Standing) {
+  require every each in decision.eliminations {
+    is_fair(each.comparison, ledger, decision.day, decision.delay.wait_days)
+      and (each.grounds is not :trailing or drops.is_since(each.comparison, before.round.first_day))
+  }
+
+  claim decision.gave_cuts_a_chance(ledger, before)
 }
 
 // It takes evidence to drop an ad, and so a judged day on which it ran. With past delays an untried

@@ -179,9 +179,7 @@ pub fn Trial.record(edit self, report: Report, now: Moment) {
 
   // Once a plan has given an ad money, no day passes without a row that says what it spent.
   claim every ad: Ad {
-    every day in (old self).next_day()..min(@next_day(), 366) {
-      not (old self).is_funded(ad) or any row in report.rows { row.is_for(@terms, ad, day) }
-    }
+    not (old self).is_funded(ad) or report.covers(@terms, ad, (old self).next_day(), @next_day())
   }
 
   // A correction remembers the plans that it replaces, and a new date starts afresh.
@@ -318,21 +316,22 @@ pub fn no_plan_is_forgotten(edit trial: Trial, reports: [Report], now: Moment) -
     fails nothing {
   claim result
 
+  spec start = trial
   (plan, planned_day) = (trial.allocations(), trial.next_day())
   for report in reports {
-    invariant trial.next_day() == planned_day
-    invariant every ad, cents in plan { cents == 0 or trial.is_funded(ad) }
+    invariant trial.decisions.last()?.day == start.decisions.last()?.day
+    invariant identical(trial, start)
+      or every ad, cents in plan { cents == 0 or trial.once_funded.has(ad) }
+    invariant trial.terms == start.terms
 
     trial.record(report, now) catch _ { continue }
-    if trial.next_day() != planned_day {
-      return proof_only(
-        every ad,
-        cents in plan {
-          every day in planned_day..min(trial.next_day(), 366) {
-            cents == 0 or any row in report.rows { row.is_for(trial.terms, ad, day) }
-          }
-        },
-      )
+    end = trial.next_day()
+    if end != planned_day {
+      spec has_rows = every ad, cents in plan {
+        cents == 0 or report.covers(trial.terms, ad, planned_day, end)
+      }
+
+      return proof_only(has_rows)
     }
   }
 
@@ -349,27 +348,41 @@ pub fn wait_ends_as_told(edit trial: Trial, report: Report, now: Moment) -> Proo
 
   end = trial.wait_ends() else return proof_only(true)
   day = trial.terms.day_of(report.through) else return proof_only(true)
-  is_due = trial.next_day() <= day <= end and trial.terms.has_ended(report.through, now)
+  (first, funded) = (trial.next_day(), trial.funded())
+  is_due = first <= day <= end and trial.terms.has_ended(report.through, now)
   if not is_due { return proof_only(true) }
 
-  spec has_due_rows = report.has_valid_rows(trial.terms) and trial.has_planned_rows(report, day)
   (before, figures) = (trial.standing(), copy trial.ledger)
   trial.record(report, now) catch _ {
-    return proof_only(report.pulled is not none or not has_due_rows)
+    return proof_only(
+      report.pulled is not none
+        or not report.has_valid_rows(trial.terms)
+        or any ad in funded { not report.covers(trial.terms, ad, first, day + 1) }
+    )
   }
 
   spec is_idle = trial.ledger.has_figures_of(figures)
   spec latest = trial.decisions[trial.decisions.size - 1]
   spec rest = before.without(latest.pulled)
   prove latest.day == day and latest.waits_if_it_must(trial.terms, trial.ledger, rest)
+  proof coach.zeros_change_no_wait(trial.terms, trial.ledger, figures, before, day)
+  proof coach.zeros_change_no_wait(trial.terms, trial.ledger, figures, before, end)
   proof coach.fewer_ads_wait_no_longer(trial.terms, trial.ledger, before, rest, end)
+  after = trial.standing()
+  prove after == latest.standing
+  prove not coach.must_wait(trial.terms, figures, before, end)
+  prove not is_idle or not coach.must_wait(trial.terms, trial.ledger, rest, end)
   if day == end {
-    return proof_only(not is_idle or trial.standing().phase is not :waiting)
+    return proof_only(not is_idle or after.phase is not :waiting)
   }
 
-  if trial.standing().survivors.size == 1 or report.pulled is not none { return proof_only(true) }
+  if after.survivors.size == 1 or report.pulled is not none { return proof_only(true) }
 
+  prove rest == before
+  prove coach.must_wait(trial.terms, figures, before, day)
   later_end = trial.wait_ends() else return proof_only(not is_idle)
+  prove latest.standing.phase is :waiting
+  proof coach.zeros_change_no_wait(trial.terms, trial.ledger, figures, before, later_end)
   proof coach.waiting_changes_nothing(latest, trial.terms, trial.ledger, before, end)
   proof coach.waiting_changes_nothing(latest, trial.terms, trial.ledger, before, later_end)
   proof_only(not is_idle or later_end == end)
@@ -407,9 +420,7 @@ spec fn Trial.accepts(self, report: Report, now: Moment) -> Bool {
 
 spec fn Trial.has_planned_rows(self, report: Report, today: Day) -> Bool {
   every ad: Ad {
-    every day in @next_day()..min(today + 1, 366) {
-      not @is_funded(ad) or any row in report.rows { row.is_for(@terms, ad, day) }
-    }
+    not @is_funded(ad) or report.covers(@terms, ad, @next_day(), today + 1)
   }
 }
 
