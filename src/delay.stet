@@ -324,10 +324,6 @@ pub proof fn zeros_teach_nothing(terms: Terms, a: Ledger, b: Ledger, today: Day)
   spec (wait_a, wait_b) = (least_wait(a, today, window, past), least_wait(b, today, window, past))
   enough_for_both(a, b, today, window, past, wait_a)
   enough_for_both(a, b, today, window, past, wait_b)
-  enough_from_least_on(a, today, window, past, wait_a)
-  enough_from_least_on(a, today, window, past, wait_b)
-  enough_from_least_on(b, today, window, past, wait_a)
-  enough_from_least_on(b, today, window, past, wait_b)
 }
 
 proof fn enough_for_both(
@@ -347,15 +343,7 @@ proof fn enough_for_both(
       and count_alike(a.ads[ad].first_items(count), b.ads[ad].first_items(count), wait)
   } by {
     zeros_count_for_nothing(a.ads[ad], b.ads[ad], wait)
-    zeros_count_for_nothing(a.ads[ad].first_items(count), b.ads[ad].first_items(count), wait)
   }
-
-  ledger.totals_alike(a.ads, b.ads, days => bought_within(days.first_items(max(count, 0)), wait))
-  ledger.totals_alike(
-    a.ads,
-    b.ads,
-    days => bought_within(days.first_items(max(count, 0)), max_delay),
-  )
 }
 
 spec fn count_alike(days: [Tally], others: [Tally], wait: Int) -> Bool {
@@ -368,15 +356,5 @@ proof fn zeros_count_for_nothing(days: [Tally], others: [Tally], wait: Int) {
   require ledger.are_alike(days, others)
   claim count_alike(days, others, wait)
 
-  ledger.sums_alike(days, others, tally => tally.arrivals.sum(each => if each.delay <= wait {
-    each.purchases
-  } else {
-    0
-  }))
-
-  ledger.sums_alike(days, others, tally => tally.arrivals.sum(each => if each.delay <= max_delay {
-    each.purchases
-  } else {
-    0
-  }))
+  ledger.sums_alike(days, others, tally => bought_within([tally], wait))
 }

@@ -170,22 +170,6 @@ pub spec fn are_alike(days: [Tally], others: [Tally]) -> Bool {
 pub proof fn sums_alike(days: [Tally], others: [Tally], amount: fn(Tally) -> Int) {
   require are_alike(days, others), amount(Tally {}) == 0
   claim days.sum(amount) == others.sum(amount)
-
-  spec both = min(days.size, others.size)
-  prove days[..both] == others[..both]
-  prove every tally in days[both..] { tally == Tally {} }
-  prove every tally in others[both..] { tally == Tally {} }
-  prove days[both..].sum(amount) == 0 and others[both..].sum(amount) == 0
-}
-
-// Two ledgers have the same total, if each ad has the same amount in both.
-pub proof fn totals_alike(ads: [List<Tally>], others: [List<Tally>], amount: fn([Tally]) -> Int) {
-  require ads.size == others.size, every ad in 0..ads.size { amount(ads[ad]) == amount(others[ad]) }
-  claim ads.sum(days => amount(days)) == others.sum(days => amount(days))
-
-  if ads.size > 0 {
-    totals_alike(ads[..ads.size - 1], others[..ads.size - 1], amount)
-  }
 }
 
 // The delay of a purchase that's new in a report: the longest that it could have had, within the

@@ -76,12 +76,5 @@ pub proof fn zeros_spend_nothing(budget: Int, a: Ledger, b: Ledger) {
     ledger.sums_alike(a.ads[ad], b.ads[ad], tally => tally.spend)
   }
 
-  ledger.totals_alike(a.ads, b.ads, days => days.sum(tally => tally.spend))
-  prove every day: Size { spent_on(a, day) == spent_on(b, day) } by {
-    ledger.totals_alike(a.ads, b.ads, days => if 0 <= day < days.size {
-      days[day].spend
-    } else {
-      0
-    })
-  }
+  prove every day: Size { spent_on(a, day) == spent_on(b, day) }
 }

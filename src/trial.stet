@@ -227,15 +227,7 @@ pub fn Trial.record(edit self, report: Report, now: Moment) {
 
   // The ads that were out stay out, since a decision only takes survivors away.
   prove every earlier in @decisions { stays_out(earlier.eliminations, before) }
-  prove every ad in decision.standing.survivors { before.survivors.has(ad) }
   prove every earlier in @decisions { stays_out(earlier.eliminations, decision.standing) }
-  prove every earlier in @decisions {
-    every ad in earlier.pulled { not before.survivors.has(ad) }
-  }
-
-  prove every earlier in @decisions {
-    every ad in earlier.pulled { decision.leaves_out(ad) }
-  }
 
   @decisions.push(decision)
 }
@@ -294,7 +286,6 @@ pub fn withdrawal_leaves_no_mark(
   if trial.decisions.last()?.day == trial.terms.day_of(first.through) { return proof_only(true) }
   trial.record(first, now) catch _ { return proof_only(true) }
   for correction in corrections {
-    invariant trial.terms == before.terms and trial.link_hash == before.link_hash
     invariant trial.can_return_to(before.ledger) and trial.undo?.once_funded == before.once_funded
     invariant trial.decisions.size == before.decisions.size + 1
       and trial.decisions.last()?.day == trial.terms.day_of(first.through)
@@ -306,7 +297,6 @@ pub fn withdrawal_leaves_no_mark(
   }
 
   trial.withdraw(first.through) catch _ { return proof_only(false) }
-  prove identical(trial.ledger, before.ledger)
   proof_only(identical(trial, before))
 }
 
@@ -381,7 +371,6 @@ pub fn wait_ends_as_told(edit trial: Trial, report: Report, now: Moment) -> Proo
   prove rest == before
   prove coach.must_wait(trial.terms, figures, before, day)
   later_end = trial.wait_ends() else return proof_only(not is_idle)
-  prove latest.standing.phase is :waiting
   proof coach.zeros_change_no_wait(trial.terms, trial.ledger, figures, before, later_end)
   proof coach.waiting_changes_nothing(latest, trial.terms, trial.ledger, before, end)
   proof coach.waiting_changes_nothing(latest, trial.terms, trial.ledger, before, later_end)
