@@ -1,12 +1,14 @@
 #!/usr/bin/env python3
 """Sends the built server the largest report, reads it all back after a kill, and withdraws it.
 
-Then it does the longest wait, in a trial with the most past delays, and the largest pull.
+Then it does the longest wait, in a trial with the most past delays, and the largest pull. Last, it
+takes away every purchase of a year and puts them back, while a replaced plan is owed rows.
 """
 import datetime
 import json
 import os
 import subprocess
+import urllib.error
 import urllib.request
 
 ADS, DAYS = 32, 366
@@ -93,6 +95,24 @@ try:
     assert trial["decision"]["pulled"] == ads[2:] and trial["decision"]["dropped"] == ads[:1]
     assert [each["ad"] for each in call(path + "/results")["pulled"]] == ads[2:]
     assert fetch(call(path + "/client-link", {})["path"]).count("<li>") == ADS - 2
+
+    # The second report's plan is for every ad, and its correction leaves two.
+    path = "/trials/" + call("/trials", dict(terms, window_days=0, daily_cents=3200))["id"]
+    sold = [dict(row, spend_cents=1, purchases=MOST_CLICKS) for row in rows]
+    first = [row for row in sold if row["click_date"] < date(DAYS - 2)]
+    call(path + "/reports", dict(through=date(DAYS - 3), rows=first))
+    delays = call(path + "/delays")
+    call(path + "/reports", dict(through=date(DAYS - 2),
+                                 rows=[row for row in cheap if row["click_date"] < date(DAYS - 1)]))
+    call(path + "/reports", dict(through=date(DAYS - 2), rows=[], pulled=ads[2:]))
+    zeros = [dict(row, spend_cents=0) for row in cheap if row["click_date"] == date(DAYS - 1)]
+    try:
+        call(path + "/reports", dict(through=date(DAYS - 1), rows=first + zeros[:-1]))
+        raise AssertionError("a replaced plan's row wasn't asked for")
+    except urllib.error.HTTPError as refusal:
+        assert refusal.code == 400 and ads[-1] in json.load(refusal)["message"]
+    call(path + "/reports", dict(through=date(DAYS - 1), rows=first + zeros))
+    assert call(path + "/delays") == delays
 
     server.terminate()
     assert server.wait(20) == 0, "the server didn't stop cleanly"
