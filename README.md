@@ -105,15 +105,15 @@ The rules below are proved. Four gaps apply to them all:
 - **It isn't proved that every request gets an answer,** and not a server error.
 
 The rules:
-- **Reports.** A report is accepted exactly when its rows name the trial's ads and days, and it meets the rules for reports and for `pulled` in NOTES.md. Its rows are then recorded, and no other figure changes. None of a trial's 366 days passes without a row for each ad that the plan gave money. A refused report changes nothing, and no report changes another date's decision. When a date ends in a time zone is only tested.
+- **Reports.** A report is accepted exactly when its rows name the trial's ads and days, and it meets the rules for reports and for `pulled` in NOTES.md. Its rows are then recorded, and no other figure changes. None of a trial's 366 days passes without a row for each ad that a plan gave money, even one that a correction replaced, unless that plan's report was withdrawn. A refused report changes nothing, and no report changes another date's decision. When a date ends in a time zone is only tested.
 - **Withdrawals.** Only the latest date can be withdrawn, and a new date can be, however often it was corrected. The trial is then exactly as it was before that date, except that the date before can't be withdrawn, even if you correct it. A refused withdrawal changes nothing. That reports stored before the service had withdrawals can't be withdrawn is only tested.
-- **Dating purchases.** A new purchase is dated as late as it could have come, and at most 90 days after its click. If it could have come within the window, it's dated within it. Earlier purchases keep their dates, and so do any that a report took away and its correction puts back. Which purchases a refund takes back is only tested.
+- **Dating purchases.** A new purchase is dated as late as it could have come, and at most 90 days after its click. If it could have come within the window, it's dated within it. Earlier purchases keep their dates. Any that a report takes away from an earlier date's report keep theirs for its correction, and for later reports exactly if their day is closed, unless they're dated at 90 days, as a new one would be. That's proved of one report at a time. That a whole run of lower and higher totals leaves a closed day's dates as they were, and which purchases a refund takes back, are only tested.
 - **The wait.** It's the shortest that meets the conditions under "How it decides". `from_past` is true exactly when past delays stood in for the window. On the same figures, past delays never lengthen the wait, and make no difference to it when `from_past` is false. They never count as the trial's own purchases. The usual delay that's shown, and the delays that a trial gives for the next one, are only tested.
 - **Comparing.** A drop cites exactly the days that were old enough and on which both ads spent money, once each. Its totals and its evidence come from those days' figures alone, as they stood then. The figures that are shown for a tie, and whether a drop is in doubt, are only tested.
-- **Dropping.** An ad only goes as *clearly worse* or *trailing* on the evidence given under "How it decides". A trailing ad only goes once its round is over and the round's paid clicks are old enough, and that leaves at least two ads and at least half of those that began the round. No ad without a purchase is dropped before it has run on a closed day. With past delays such an ad stays in, but no other is kept if it's clearly worse than another survivor. Which ad goes first, that its rival hadn't been dropped already, and that every trailing ad that could be cut is cut, are only tested.
-- **Pulling.** A report pulls exactly the ads that it names, and a correction with no list keeps that date's. At least two ads are left, and the rules for dropping, waiting and ties apply among them. From that date on, no ad is dropped for losing to a pulled one, unless the pull is taken back.
+- **Dropping.** An ad only goes as *clearly worse* or *trailing* on the evidence given under "How it decides". A trailing ad only goes once its round is over and the round's paid clicks are old enough, and that leaves at least two ads and at least half of those that began the round. It has run beside that rival on a compared day since the round began. No ad without a purchase is dropped before it has run on a closed day. With past delays such an ad stays in, but no other is kept if it's clearly worse than another survivor. Which ad goes first, that its rival hadn't been dropped already, and that every trailing ad that could be cut is cut, are only tested.
+- **Pulling.** A report pulls exactly the ads that it names, and a correction with no list keeps that date's. At least two ads are left, and the rules for dropping and ties apply among them, though the wait counts every ad's clicks. From that date on, no ad is dropped for losing to a pulled one, unless the pull is taken back.
 - **Rounds and ties.** A *paid click* is one from a day that began with budget left. A new round waits until the last one's paid clicks are old enough. A tie only comes when the year is up or less than a day's money is left, and waits until every paid click is old enough. With past delays, it also waits for any survivor that has no purchase and has run only on unclosed days. The coach waits for nothing else. A round's length is only tested.
-- **When a wait ends.** A report with no rows through `wait_ends` ends the wait, whichever ads it pulls. One with no rows and no `pulled` through an earlier new date leaves `wait_ends` as it was, unless it brings a winner.
+- **When a wait ends.** A report through `wait_ends` that changes no figure ends the wait, whichever ads it pulls. Such a report through an earlier new date, with no `pulled`, leaves `wait_ends` as it was, unless it brings a winner. A report with no rows changes no figure. That zeros for the new dates don't either is only tested.
 - **Money.** A plan's amounts are never negative, and add up exactly to its total. While a round runs, the total is the daily amount or what's left of the budget after the reported spending, whichever is less. Otherwise it's 0. A dropped or pulled ad gets no money and stays out, unless the report that took it out is corrected or withdrawn. Some ad always survives.
 - **The client's result.** It names a winner exactly when one ad is left, and the last ad dropped was clearly worse than that one. A pulled ad may have been better. Every ad is listed once, as still in, dropped or pulled. A dropped one has its own rival, grounds, dates and totals, and a pulled one has its date.
 - **Access.** No route changes another member's trial. A trial is only opened for its owner, or for someone with its client link. Asking for another member's trial by its id is just like asking for one that doesn't exist. All this trusts sign-in and the store, and the code that makes and hashes a link's token, so it isn't proved that a link can't be guessed. That the list of trials and the client's page give nothing else away, and that a link ends when it's withdrawn, are only tested.
@@ -123,7 +123,7 @@ Checked on every write: a trial keeps its terms and its decisions, unless the la
 
 Also only tested:
 - **The checks on a trial's terms, crashes, and simultaneous reports and withdrawals.**
-- **Whole trials.** Random ones, with past delays and without, mix skipped days, corrections, refunds, pulls, overspending and days without spending. After every report, each is compared with a plain model of the coach, and with the same trial without its typos. Others, with withdrawals, are compared through the routes with a trial that was never sent the withdrawn dates.
+- **Whole trials.** Random ones, with past delays and without, mix skipped days, corrections, typos that are fixed late, replaced plans that ran, refunds, pulls, overspending and days without spending. After every report, each is compared with a plain model of the coach, and with the same trial without the typos that were corrected on their own dates. Others, with withdrawals, are compared through the routes with a trial that was never sent the withdrawn dates.
 - **How well the method picks.** Each case has 200 simulated trials, with twelve ads, a window of 21 days and about 500 purchases in all.
   - An ad twice as good as the rest won 189, and was never dropped. With true past delays it won 191, in 48 days on average in place of 55.
   - If that ad's buyers took 12 days longer than the rest, it was dropped in 3 with past delays, and in none without.
