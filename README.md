@@ -33,6 +33,8 @@ When purchases come in later, send that click date's row again, with its new tot
 
 **If you've missed days, catch up in one report,** through your export's last whole day. The coach dates a purchase by the report that first shows it. Sent a day at a time, one export makes every purchase seem to come on the day of its click. The coach then stops waiting for late buyers, and an equal ad whose buyers are slower can lose "on clear evidence". It can't tell this from the reports.
 
+**To correct the latest date, report it again.** Its decision is made afresh, even if it dropped an ad or finished the trial. The first report's rows stand unless you send them again.
+
 Make the client's link. Its `path` opens in a browser, with no account.
 
     curl -X POST 127.0.0.1:8080/trials/$ID/client-link -H "Authorization: Bearer $TOKEN"
@@ -69,7 +71,7 @@ It gets no more money, and the coach decides among the rest. Any later clicks of
 | `GET /trials`, `DELETE /trials/:id` | Lists your trials, or deletes one |
 | `GET /trials/:id` | The round, the money, the latest decision with the learned delay, when a wait ends, and the next day's plan |
 | `POST /trials/:id/reports` | Takes running totals by click date, as they stood at the end of `through`, and answers as the route above. **Send every row that has changed:** one that's left out is taken to have had no more purchases. Each ad that the plan gave money needs a row on every date from the plan's through `through`, with zeros where it didn't run. That goes for a plan that a correction replaced too, even if the trial is now waiting. `pulled` is optional |
-| `DELETE /trials/:id/reports/:date` | Withdraws the latest date's report with its corrections, as after a mistyped `through`, and answers as `GET /trials/:id` does. It goes back one step only |
+| `DELETE /trials/:id/reports/:date` | Withdraws the latest date's report with its corrections, as after a mistyped `through`, and answers as `GET /trials/:id` does. The trial is then as if that date had never been reported, even if it dropped an ad or finished the trial, so the date before can be corrected again. It goes back one step only |
 | `GET /trials/:id/decisions` | Each report's decision, with the ads that it `dropped` and `pulled` |
 | `GET /trials/:id/results` | What the client sees, as JSON, with the dates behind each elimination, whether it's `in_doubt`, and the ads that were `pulled` |
 | `GET /trials/:id/delays` | The trial's own purchases from closed days, by delay, as `past_delays` |
@@ -94,6 +96,7 @@ It gets no more money, and the coach decides among the rest. Any later clicks of
 - **A withdrawn date's plans are forgotten.** If you ran one, send rows for its ads yourself. The coach may not ask for them, and would plan that money again.
 - **Refunds can shorten the wait.** Totals don't say which purchase was refunded, so it's taken to be the latest. Many refunds can erase the slow buyers. After a refund on a closed day, a new buyer there is taken for that purchase coming back, and gets its date.
 - **Each purchase counts as a separate buyer,** so eight purchases from one click can win a trial. Have the ad account count one for each click.
+- **A trial has 2 to 32 ads, which may run for 366 days.** Its terms can't be changed, and its recorded rows can't be listed. A member has at most 200 trials.
 - **A password can't be changed or reset.** If you forget it, your trials are out of reach once your sessions end.
 
 ## What's proved, and what's tested
