@@ -1,4 +1,6 @@
 // One trial, as it's stored: its terms, its figures, and a decision for each report.
+part trial_specs, trial_proofs
+
 import error
 import time { Date }
 import server/store
@@ -53,10 +55,6 @@ pub type Trial {
   // There's only a winner if its last rival was clearly worse.
   claim every decision in @decisions { decision.has_honest_winner() }
 
-spec fn stays_out(eliminations: [Elimination], standing: Standing) -> Bool {
-  every each in eliminations { not standing.survivors.has(each.comparison.ad) }
-}
-
 pub Trial is store.Row
 pub Trial is Equal
 
@@ -97,11 +95,6 @@ pub fn Trial.allocations(self) -> List<Int> {
   }
 
   money.divide(@allowance(), @terms.ads.size, @standing().survivors)
-}
-
-// Whether any plan for the next day has given this ad money.
-spec fn Trial.is_funded(self, ad: Int) -> Bool {
-  0 <= ad < @terms.ads.size and (@allocations()[ad] > 0 or @once_funded.has(Ad(ad)))
 }
 
 // The ads that may be running. A plan can be under way by the time that a correction replaces it.
@@ -232,198 +225,6 @@ pub fn Trial.record(edit self, report: Report, now: Moment) {
   @decisions.push(decision)
 }
 
-spec fn Trial.can_return_to(self, was: Ledger) -> Bool {
-  @undo is some(undo) and undo.restores(@ledger, was)
-}
-
-// The ledger as it was before the latest date's first report, if that can be withdrawn.
-fn Trial.undone(self) -> Ledger? { @undo.map(undo => undo.applied_to(@ledger)) }
-
-// Takes back the latest date's report, with all its corrections. It only goes back one step.
-pub fn Trial.withdraw(edit self, date: Date) {
-  claim succeeds
-    == ((old @undo) is not none
-      and (old @decisions).last() is some(latest)
-      and time.days_between(@terms.starts, date) == latest.day)
-  claim if fails { identical(self, old self) }
-  claim @terms == old @terms and @link_hash == old @link_hash
-  claim if succeeds {
-    @undo is none
-      and (old self).can_return_to(@ledger)
-      and (old @undo)?.once_funded == @once_funded
-      and @decisions.size == (old @decisions).size - 1
-      and every at, kept in @decisions { identical(kept, (old @decisions)[at]) }
-  }
-
-  day = @terms.day_of(date)
-  if not @decisions.any(decision => decision.day == day) {
-    fail error.conflict("that date has no report", code: "no_report")
-  }
-
-  if @decisions.last()?.day != day { fail too_late() }
-  undo = @undo.take() else fail too_late()
-  @ledger = undo.applied_to(@ledger)
-  @once_funded = undo.once_funded
-  _ = @decisions.pop()
-}
-
-fn too_late() -> error.Error {
-  error.conflict("that report can no longer be withdrawn", code: "too_late")
-}
-
-// Reporting a new date, correcting it any number of times and withdrawing it leaves a trial as it
-// was, except that the date before can't be withdrawn. Nothing calls this, since it's only here to
-// be proved.
-pub fn withdrawal_leaves_no_mark(
-  edit trial: Trial,
-  first: Report,
-  corrections: [Report],
-  now: Moment,
-) -> ProofOnly<Bool> fails nothing {
-  claim result
-
-  before = Trial { ..trial, undo: none }
-  if trial.decisions.last()?.day == trial.terms.day_of(first.through) { return proof_only(true) }
-  trial.record(first, now) catch _ { return proof_only(true) }
-  for correction in corrections {
-    invariant trial.can_return_to(before.ledger) and trial.undo?.once_funded == before.once_funded
-    invariant trial.decisions.size == before.decisions.size + 1
-      and trial.decisions.last()?.day == trial.terms.day_of(first.through)
-      and every at, earlier in before.decisions { identical(trial.decisions[at], earlier) }
-
-    if correction.through == first.through {
-      trial.record(correction, now) catch _ {}
-    }
-  }
-
-  trial.withdraw(first.through) catch _ { return proof_only(false) }
-  proof_only(identical(trial, before))
-}
-
-// Once a plan has given an ad money, its day doesn't pass without a row that says what the ad
-// spent, whichever corrections come first. Nothing calls this, since it's only here to be proved.
-pub fn no_plan_is_forgotten(edit trial: Trial, reports: [Report], now: Moment) -> ProofOnly<Bool>
-    fails nothing {
-  claim result
-
-  spec start = trial
-  (plan, planned_day) = (trial.allocations(), trial.next_day())
-  for report in reports {
-    invariant trial.decisions.last()?.day == start.decisions.last()?.day
-    invariant identical(trial, start)
-      or every ad, cents in plan { cents == 0 or trial.once_funded.has(ad) }
-    invariant trial.terms == start.terms
-
-    trial.record(report, now) catch _ { continue }
-    end = trial.next_day()
-    if end != planned_day {
-      spec has_rows = every ad, cents in plan {
-        cents == 0 or report.covers(trial.terms, ad, planned_day, end)
-      }
-
-      return proof_only(has_rows)
-    }
-  }
-
-  proof_only(true)
-}
-
-// While a trial waits, a report through `wait_ends` that changes no figure ends that, whichever ads
-// it pulls. One through an earlier new date with no pull doesn't, unless it brings a winner, and it
-// leaves `wait_ends` as it was. So this goes for any run of such reports. Nothing calls this, since
-// it's only here to be proved.
-pub fn wait_ends_as_told(edit trial: Trial, report: Report, now: Moment) -> ProofOnly<Bool>
-    fails nothing {
-  claim result
-
-  end = trial.wait_ends() else return proof_only(true)
-  day = trial.terms.day_of(report.through) else return proof_only(true)
-  (first, funded) = (trial.next_day(), trial.funded())
-  is_due = first <= day <= end and trial.terms.has_ended(report.through, now)
-  if not is_due { return proof_only(true) }
-
-  (before, figures) = (trial.standing(), copy trial.ledger)
-  trial.record(report, now) catch _ {
-    return proof_only(
-      report.pulled is not none
-        or not report.has_valid_rows(trial.terms)
-        or any ad in funded { not report.covers(trial.terms, ad, first, day + 1) }
-    )
-  }
-
-  spec is_idle = trial.ledger.has_figures_of(figures)
-  spec latest = trial.decisions[trial.decisions.size - 1]
-  spec rest = before.without(latest.pulled)
-  prove latest.day == day and latest.waits_if_it_must(trial.terms, trial.ledger, rest)
-  proof coach.zeros_change_no_wait(trial.terms, trial.ledger, figures, before, day)
-  proof coach.zeros_change_no_wait(trial.terms, trial.ledger, figures, before, end)
-  proof coach.fewer_ads_wait_no_longer(trial.terms, trial.ledger, before, rest, end)
-  after = trial.standing()
-  prove after == latest.standing
-  prove not coach.must_wait(trial.terms, figures, before, end)
-  prove not is_idle or not coach.must_wait(trial.terms, trial.ledger, rest, end)
-  if day == end {
-    return proof_only(not is_idle or after.phase is not :waiting)
-  }
-
-  if after.survivors.size == 1 or report.pulled is not none { return proof_only(true) }
-
-  prove rest == before
-  prove coach.must_wait(trial.terms, figures, before, day)
-  later_end = trial.wait_ends() else return proof_only(not is_idle)
-  proof coach.zeros_change_no_wait(trial.terms, trial.ledger, figures, before, later_end)
-  proof coach.waiting_changes_nothing(latest, trial.terms, trial.ledger, before, end)
-  proof coach.waiting_changes_nothing(latest, trial.terms, trial.ledger, before, later_end)
-  proof_only(not is_idle or later_end == end)
-}
-
-// Whether this has an earlier version's terms and decisions, unless it corrects or withdraws just
-// the latest.
-pub fn Trial.continues(self, earlier: Trial) -> Bool {
-  @terms == earlier.terms and every at, decision in earlier.decisions {
-    is_latest = at == earlier.decisions.size - 1
-    match @decisions.get(at) {
-      some(kept) =>
-        kept == decision or (kept.day == decision.day and is_latest and at == @decisions.size - 1)
-      none => is_latest and @undo is none and earlier.undone() == @ledger
-    }
-  }
-}
-
-spec fn Trial.accepts(self, report: Report, now: Moment) -> Bool {
-  today = @terms.day_of(report.through) else return false
-  is_correction = @decisions.last()?.day == today
-  is_next = today >= @next_day() and @standing().phase is not :finished
-  before = if is_correction {
-    standing_after(@terms, @decisions[..@decisions.size - 1])
-  } else {
-    @standing()
-  }
-
-  @terms.has_ended(report.through, now)
-    and report.has_valid_rows(@terms)
-    and (report.pulled is none
-      or (report.pulled is some(names) and can_pull(names, @terms, before.survivors)))
-    and (is_correction or (is_next and @has_planned_rows(report, today)))
-}
-
-spec fn Trial.has_planned_rows(self, report: Report, today: Day) -> Bool {
-  every ad: Ad {
-    not @is_funded(ad) or report.covers(@terms, ad, @next_day(), today + 1)
-  }
-}
-
-// Whether the latest report's row is in the ledger, with any purchases that `was` lacks dated by
-// the days since the report for the date before.
-spec fn Trial.has_recorded(self, was: Trial, row: Row, through: Date) -> Bool {
-  first = if @decisions.size >= 2 { @decisions[@decisions.size - 2].day + 1 } else { 0 }
-  last = time.days_between(@terms.starts, through)
-  any entry: Entry {
-    row.gives(@terms, entry)
-      and @ledger.has_recorded(was.ledger, entry, first, last, @terms.window_days)
-  }
-}
-
 fn Trial.check_new_day(self, today: Day, entries: [Entry]) {
   planned_day = @next_day()
   if today < planned_day {
@@ -461,4 +262,52 @@ fn first_gap(entries: [Entry], ads: [Ad], first: Day, end: Day) -> (Ad, Day)? {
   }
 
   none
+}
+
+// The ledger as it was before the latest date's first report, if that can be withdrawn.
+fn Trial.undone(self) -> Ledger? { @undo.map(undo => undo.applied_to(@ledger)) }
+
+// Takes back the latest date's report, with all its corrections. It only goes back one step.
+pub fn Trial.withdraw(edit self, date: Date) {
+  claim succeeds
+    == ((old @undo) is not none
+      and (old @decisions).last() is some(latest)
+      and time.days_between(@terms.starts, date) == latest.day)
+  claim if fails { identical(self, old self) }
+  claim @terms == old @terms and @link_hash == old @link_hash
+  claim if succeeds {
+    @undo is none
+      and (old self).can_return_to(@ledger)
+      and (old @undo)?.once_funded == @once_funded
+      and @decisions.size == (old @decisions).size - 1
+      and every at, kept in @decisions { identical(kept, (old @decisions)[at]) }
+  }
+
+  day = @terms.day_of(date)
+  if not @decisions.any(decision => decision.day == day) {
+    fail error.conflict("that date has no report", code: "no_report")
+  }
+
+  if @decisions.last()?.day != day { fail too_late() }
+  undo = @undo.take() else fail too_late()
+  @ledger = undo.applied_to(@ledger)
+  @once_funded = undo.once_funded
+  _ = @decisions.pop()
+}
+
+fn too_late() -> error.Error {
+  error.conflict("that report can no longer be withdrawn", code: "too_late")
+}
+
+// Whether this has an earlier version's terms and decisions, unless it corrects or withdraws just
+// the latest.
+pub fn Trial.continues(self, earlier: Trial) -> Bool {
+  @terms == earlier.terms and every at, decision in earlier.decisions {
+    is_latest = at == earlier.decisions.size - 1
+    match @decisions.get(at) {
+      some(kept) =>
+        kept == decision or (kept.day == decision.day and is_latest and at == @decisions.size - 1)
+      none => is_latest and @undo is none and earlier.undone() == @ledger
+    }
+  }
 }
