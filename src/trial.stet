@@ -9,7 +9,7 @@ import ./drops { Elimination }
 import ./ledger { Entry, Ledger, Span }
 import ./money
 import ./report { Report, Row, ads_to_pull, can_pull, invalid, is_named }
-import ./terms { Ad, Day, Terms, max_days }
+import ./terms { Ad, Day, Name, Terms, max_days }
 import ./undo { Undo }
 
 pub type Trial {
@@ -69,10 +69,8 @@ fn standing_after(terms: Terms, decisions: [Decision]) -> Standing {
 }
 
 // The first day that hasn't been reported.
-pub fn Trial.next_day(self) -> Day { day_after(@decisions) }
-
-fn day_after(decisions: [Decision]) -> Day {
-  if decisions.last() is some(last) { last.day + 1 } else { 0 }
+pub fn Trial.next_day(self) -> Day {
+  if @decisions.last() is some(last) { last.day + 1 } else { 0 }
 }
 
 pub fn Trial.remaining(self) -> Size { money.remaining(@terms.budget_cents, @ledger) }
@@ -116,9 +114,9 @@ pub fn Trial.wait_ends(self) -> Day? {
 }
 
 // Takes in a report, and decides what comes next. A second report for the latest date corrects the
-// first, and that date's decision is made afresh, so that a typo needn't cost an ad its place.
-// It pulls the same ads as the first, unless it has a list of its own.
+// first.
 pub fn Trial.record(edit self, report: Report, now: Moment) {
+  claim succeeds == (old self).accepts(report, now)
   claim if fails { identical(self, old self) }
   claim @terms == old @terms and @link_hash == old @link_hash
   claim if succeeds {
@@ -137,6 +135,7 @@ pub fn Trial.record(edit self, report: Report, now: Moment) {
     }
   }
 
+  // That decision is sound, for the new figures and the ads that the date didn't pull.
   claim if succeeds {
     @decisions.last() is some(latest)
       and @terms.day_of(report.through) == latest.day
@@ -158,8 +157,6 @@ pub fn Trial.record(edit self, report: Report, now: Moment) {
       }
     }
   }
-
-  claim succeeds == (old self).accepts(report, now)
 
   // A new date can be withdrawn, and a correction makes no difference to that.
   claim if @decisions.size > (old @decisions).size {
@@ -201,21 +198,54 @@ pub fn Trial.record(edit self, report: Report, now: Moment) {
   if not @terms.has_ended(report.through, now) { fail invalid("through", "hasn't ended yet") }
   today = @terms.day_of(report.through) else fail invalid("through", "is outside the trial")
   entries = report.entries(@terms)
-  is_correction = @decisions.last()?.day == today
-  earlier_ledger = if is_correction { @undone() } else { some(copy @ledger) }
-  earlier_funded = if is_correction { @undo?.once_funded else [] } else { copy @once_funded }
-  if not is_correction { @check_new_day(today, entries) }
-  prove is_correction or @has_planned_rows(report, today)
+  if @decisions.last()?.day == today {
+    @correct_latest(today, entries, report.pulled)
+  } else {
+    @check_new_date(today, entries)
+    prove @has_planned_rows(report, today)
+    @add_date(today, entries, report.pulled)
+  }
+}
 
-  before = standing_after(@terms, @decisions[..@decisions.size - if is_correction { 1 } else { 0 }])
-  named = report.pulled.map(names => ads_to_pull(names, @terms, before.survivors))
-  @once_funded = if is_correction { @funded() } else { [] }
-  corrected = if is_correction { @decisions.pop() } else { none }
-  pulled = named else corrected?.pulled else []
+// A new date starts afresh, and keeps what it takes to withdraw it.
+fn Trial.add_date(edit self, today: Day, entries: [Entry], pulled_names: List<Name>?) {
+  proved require ledger.are_distinct(entries), @standing().phase is not :finished
 
-  covered = Span { first: day_after(@decisions), last: today }
-  @ledger.record_all(entries, covered, @terms.window_days)
-  @undo = earlier_ledger.map(was => Undo(was, @ledger, earlier_funded))
+  pulled = pulled_names.map(names => ads_to_pull(names, @terms, @standing().survivors))
+  earlier_ledger = copy @ledger
+  earlier_funded = replace(edit @once_funded, [])
+  @add_decision(today, entries, pulled else [])
+  @undo = Undo(earlier_ledger, @ledger, earlier_funded)
+}
+
+// A correction makes its date's decision afresh, so that a typo needn't cost an ad its place. It
+// pulls the same ads as the report that it corrects, unless it has a list of its own.
+fn Trial.correct_latest(edit self, today: Day, entries: [Entry], pulled_names: List<Name>?) {
+  proved require ledger.are_distinct(entries), not @decisions.is_empty()
+
+  before = standing_after(@terms, @decisions[..@decisions.size - 1])
+  pulled = pulled_names.map(names => ads_to_pull(names, @terms, before.survivors))
+
+  // These two have to come first. The plan that's being replaced is worked out from the old
+  // decision and the old figures, and `@undo` only applies to the old figures.
+  @once_funded = @funded()
+  earlier_ledger = @undone()
+
+  corrected = @decisions.pop() else panic("there's a decision to correct")
+  @add_decision(today, entries, pulled else corrected.pulled)
+
+  // A withdrawal still goes back to before this date's first report.
+  @undo = earlier_ledger.map(was => Undo(was, @ledger, @undo?.once_funded else []))
+}
+
+// Records the figures, and decides on them. It can't fail, so a report has to be checked first.
+fn Trial.add_decision(edit self, today: Day, entries: [Entry], pulled: [Ad]) {
+  proved require ledger.are_distinct(entries), @standing().phase is not :finished
+  proved require every ad: Ad { pulled.count_of(ad) <= @standing().times_in(ad) }
+  proved require pulled.is_empty() or @standing().survivors.count(ad => not pulled.has(ad)) >= 2
+
+  before = @standing()
+  @ledger.record_all(entries, Span { first: @next_day(), last: today }, @terms.window_days)
   decision = coach.pull_and_decide(@terms, @ledger, before, today, pulled)
 
   // The ads that were out stay out, since a decision only takes survivors away.
@@ -225,7 +255,7 @@ pub fn Trial.record(edit self, report: Report, now: Moment) {
   @decisions.push(decision)
 }
 
-fn Trial.check_new_day(self, today: Day, entries: [Entry]) {
+fn Trial.check_new_date(self, today: Day, entries: [Entry]) {
   planned_day = @next_day()
   if today < planned_day {
     fail error.conflict("a later date has already been reported", code: "stale_report")
