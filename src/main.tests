@@ -55,12 +55,12 @@ test "terms that make no sense are refused" with scenarios {
     ann = sign_up("ann")
     good = json.encode(samples.terms())
     for (field, from, to) in [
-      ("ads", `,"ad1"`, ""),
-      ("ads", "ad1", "ad0"),
+      ("ads", `,"B"`, ""),
+      ("ads", "B", "A"),
       ("name", "Boots", " "),
       ("budget_cents", "100000", "0"),
       ("budget_cents", "100000", "10.5"),
-      ("starts", "2026-01-01", "9999-12-31"),
+      ("starts", "2024-01-01", "9999-12-31"),
       ("window_days", ":3,", ":91,"),
     ] {
       reply = ann.post("/trials", good.replace(from, to))
@@ -73,14 +73,13 @@ test "a report is answered with a decision and the next day's money" with scenar
   with_server(() => {
     ann = sign_up("ann")
     path = open_trial(ann, samples.terms(budget: 15_001))
-    expect ann.get(path).text_at("plan.date") == "2026-01-01"
+    expect ann.get(path).text_at("plan.date") == "2024-01-01"
 
     first = send_report(ann, path, 0, [row(0, 0, 5_000), row(1, 0, 5_000)])
     expect first.text_at("decision.action") == "keep_running"
     expect first.json_at("decision.delay.usual_days") == "null"
-    expect first.text_at("plan.date") == "2026-01-02" and first.int_at("plan.total_cents") == 5_001
-    expect first.json_at("plan.allocations")
-      == `[{"ad":"ad0","cents":2501},{"ad":"ad1","cents":2500}]`
+    expect first.text_at("plan.date") == "2024-01-02" and first.int_at("plan.total_cents") == 5_001
+    expect first.json_at("plan.allocations") == `[{"ad":"A","cents":2501},{"ad":"B","cents":2500}]`
 
     second = send_report(ann, path, 1, [row(0, 1, 2_600), row(1, 1, 2_500)])
     expect second.int_at("overspent_cents") == 99 and second.int_at("plan.total_cents") == 0
@@ -88,7 +87,7 @@ test "a report is answered with a decision and the next day's money" with scenar
     expect ann.get("{path}/results").text_at("outcome") == "undecided"
 
     expect send_report(ann, path, 0, []).status() == 409
-    expect send_report(ann, path, 900, []).text_at("field") == "through"
+    expect send_report(ann, path, 2_000, []).text_at("field") == "through"
 
     expect send_report(ann, path, 4, []).text_at("status") == "finished"
     expect ann.get("{path}/results").text_at("outcome") == "tie"
@@ -102,7 +101,7 @@ test "a report that skips days has to say what was spent on them" with scenarios
     first = [row(0, 0, 5_000, 2), row(1, 0, 5_000, 2)]
     refused = send_report(ann, path, 2, first)
     expect refused.status() == 400 and refused.text_at("field") == "rows"
-    expect refused.text_at("message") == "rows: needs a row for “ad0” on 2026-01-02"
+    expect refused.text_at("message") == "rows: needs a row for “A” on 2024-01-02"
     expect ann.get(path).int_at("remaining_cents") == 40_000
 
     (spend, purchases, left) = each((5_000, 2, 10_000), (0, 0, 30_000))
@@ -115,9 +114,9 @@ test "an ad that lacks a row is named exactly, and only to its owner" with scena
   with_server(() => {
     (ann, since) = (sign_up("ann"), checkpoint())
     name = `"Déjà vu" {date} {ad}`
-    path = open_trial(ann, Terms { ..samples.terms(), ads: ["ad0", name] })
+    path = open_trial(ann, Terms { ..samples.terms(), ads: ["A", name] })
     expect send_report(ann, path, 0, [row(0, 0, 5)]).text_at("message")
-      == "rows: needs a row for “{name}” on 2026-01-01"
+      == "rows: needs a row for “{name}” on 2024-01-01"
     expect since.places_reached("Déjà vu").is_empty()
   })
 }
@@ -202,25 +201,25 @@ test "a mistyped date that crowned the wrong ad can be withdrawn, but only that 
     path = open_trial(ann, samples.terms(budget: 10_000))
     first = send_report(ann, path, 0, [row(0, 0, 5_000), row(1, 0, 5_000, 9)])
     expect first.text_at("decision.action") == "wait"
-    expect send_report(ann, path, 19, []).json_at("decision.dropped") == `["ad0"]`
+    expect send_report(ann, path, 19, []).json_at("decision.dropped") == `["A"]`
     link = new_link(ann, path)
-    expect anonymous().get(link).contains("“ad1” wins")
+    expect anonymous().get(link).contains("“B” wins")
 
     withdrawn = withdraw(ann, path, 19)
     expect withdrawn.status() == 200 and withdrawn.body == ann.get(path).body
     expect withdrawn.text_at("status") == "waiting"
-    expect withdrawn.text_at("plan.date") == "2026-01-02"
+    expect withdrawn.text_at("plan.date") == "2024-01-02"
     expect ann.get("{path}/decisions").int_at("decisions.size") == 1
     expect anonymous().get(link).contains("no result yet")
 
-    for day in [19, 0, -1, 900] { expect withdraw(ann, path, day).status() == 409 }
-    for text in ["yesterday", "2026-02-30", "2026-1-1"] {
+    for day in [19, 0, -1, 2_000] { expect withdraw(ann, path, day).status() == 409 }
+    for text in ["yesterday", "2024-02-30", "2024-1-1"] {
       expect ann.delete("{path}/reports/{text}").status() == 400
     }
 
     expect ann.get(path).body == first.body
     expect send_report(ann, path, 3, [row(0, 0, 5_000, 30)]).status() == 200
-    expect anonymous().get(link).contains("“ad0” wins")
+    expect anonymous().get(link).contains("“A” wins")
     expect withdraw(sign_up("bo"), path, 3).status() == 404
     expect withdraw(ann, path, 3).status() == 200
   })
@@ -297,7 +296,7 @@ test "a trial reads and goes on like one that was never sent its withdrawn repor
         rows = draw_rows(edit rng, latest + 1, day)
         var report = samples.report(day, rows)
         if rng.chance(0.2) {
-          report.pulled = List.filled_by(rng.below(2), _ => "ad{rng.below(3)}")
+          report.pulled = List.filled_by(rng.below(2), _ => samples.name(rng.below(3)))
         }
 
         body = json.encode(report)
@@ -323,8 +322,8 @@ test "a client's link shows the result and its reasons, with names escaped" with
 
     _ = send_report(ann, path, 3, with_zeros([row(0, 0, 500), row(1, 0, 500, 20)], 1, 3))
     page = anonymous().get(link)
-    expect page.contains("“ad1” wins") and page.contains("Clearly worse than “ad1”")
-    expect page.contains("<h2>Winner</h2>\n<dl><dt>ad1</dt><dd></dd></dl>")
+    expect page.contains("“B” wins") and page.contains("Clearly worse than “B”")
+    expect page.contains("<h2>Winner</h2>\n<dl><dt>B</dt><dd></dd></dl>")
     expect page.contains("<b>Boots") and not page.body.contains("<b>Boots")
     expect page.header("cache-control") == "no-store"
   })
@@ -337,7 +336,7 @@ test "after a restart, the client's page has each tied or dropped ad with its ow
     path = open_trial(ann, samples.terms(ads: 4, budget: 40_000))
     link = new_link(ann, path)
     first = with_zeros(List.filled_by(4, ad => row(ad, 0, 2_500, [12, 0, 5, 13][ad])), 1, 4, ads: 4)
-    expect send_report(ann, path, 4, first).json_at("decision.dropped") == `["ad1","ad2"]`
+    expect send_report(ann, path, 4, first).json_at("decision.dropped") == `["B","C"]`
     second = with_zeros([row(0, 5, 15_000, 31), row(3, 5, 15_000, 30)], 6, 8, ads: 4)
     _ = send_report(ann, path, 8, second)
     kill()
@@ -347,17 +346,18 @@ test "after a restart, the client's page has each tied or dropped ad with its ow
     reasons = ["survivors.0", "survivors.1", "eliminations.0", "eliminations.1"].map(
       each => results.text_at("{each}.reason")
     )
-    expect reasons[0].contains("“ad0” spent 175.00 for 43 purchases, and “ad3” spent 175.00")
-    expect reasons[1].contains("“ad3” spent 175.00 for 43 purchases, and “ad0” spent 175.00")
-    expect reasons[2].starts_with("Clearly worse than “ad3”") and reasons[2].contains("“ad1” spent")
-    expect reasons[3].contains("trailing “ad3”") and reasons[3].contains("“ad2” spent 25.00 for 5 ")
+    expect reasons[0].contains("“A” spent 175.00 for 43 purchases, and “D” spent 175.00")
+    expect reasons[1].contains("“D” spent 175.00 for 43 purchases, and “A” spent 175.00")
+    expect reasons[2].starts_with("Clearly worse than “D”") and reasons[2].contains("“B” spent")
+    expect reasons[3].contains("trailing “D”") and reasons[3].contains("“C” spent 25.00 for 5 ")
 
     page = anonymous().get(link)
     expect page.contains("2 ads are tied")
-    tied = "<dt>ad0</dt><dd>{reasons[0]}</dd><dt>ad3</dt><dd>{reasons[1]}</dd>"
+    tied = "<dt>A</dt><dd>{reasons[0]}</dd><dt>D</dt><dd>{reasons[1]}</dd>"
     expect page.contains("<h2>Tied</h2>\n<dl>{tied}</dl>")
-    dropped =
-      [1, 2].map(ad => "<dt>ad{ad} <small>2026-01-05</small></dt><dd>{reasons[ad + 1]}</dd>")
+    dropped = [1, 2].map(
+      ad => "<dt>{samples.name(ad)} <small>2024-01-05</small></dt><dd>{reasons[ad + 1]}</dd>"
+    )
     expect page.contains("<h2>Dropped</h2><dl>{dropped.join("")}</dl>")
   })
 }
@@ -388,7 +388,7 @@ test "a tie explains its totals if they look lopsided, and not otherwise" with s
     for at in 0..2 {
       reason = results.text_at("survivors.{at}.reason")
       expect reason.ends_with(if is_lopsided { "purchases.{caveat}" } else { "purchases." })
-      expect page.contains("<dt>ad{at}</dt><dd>{reason}</dd>")
+      expect page.contains("<dt>{samples.name(at)}</dt><dd>{reason}</dd>")
     }
   })
 }
@@ -420,16 +420,15 @@ fn set_up_customer(name: Str) -> Customer {
 
   // This one is won at once, so that its decision and its result have the customer's name in them.
   loser = "{name}'s ad"
-  won = open_trial(owner, Terms { ..samples.terms(), ads: [loser, "ad1"] })
+  won = open_trial(owner, Terms { ..samples.terms(), ads: [loser, "B"] })
   rows = with_zeros([row(0, 0, 500), row(1, 0, 500, 20)], 1, 3)
-    .map(each => if each.ad == "ad0" { Row { ..each, ad: loser } } else { each })
+    .map(each => if each.ad == "A" { Row { ..each, ad: loser } } else { each })
   reply = send_report(owner, won, 3, rows)
   expect reply.text_at("decision.dropped.0") == loser
 
   rejected = "{name}'s rejected ad"
-  thinned =
-    open_trial(owner, Terms { ..samples.terms(daily: 2), ads: ["ad0", "ad1", rejected, "ad3"] })
-  pull = Report { ..samples.report(0, with_zeros([], 0, 0)), pulled: [rejected, "ad3"] }
+  thinned = open_trial(owner, Terms { ..samples.terms(daily: 2), ads: ["A", "B", rejected, "D"] })
+  pull = Report { ..samples.report(0, with_zeros([], 0, 0)), pulled: [rejected, "D"] }
   expect owner.post("{thinned}/reports", json.encode(pull)).text_at("decision.pulled.0") == rejected
 
   past_delays = samples.past([(0, 12), (2, 8)])
@@ -1011,8 +1010,7 @@ test "pulled ads are shown by date and then in the trial's order, with names esc
     with scenarios {
   with_server(() => {
     ann = sign_up("ann")
-    path =
-      open_trial(ann, Terms { ..samples.terms(daily: 2), ads: ["ad0", "ad1", "Z", "<b>", "Y"] })
+    path = open_trial(ann, Terms { ..samples.terms(daily: 2), ads: ["A", "B", "Z", "<b>", "Y"] })
     pulls: List<List<Name>> = [["Y"], ["<b>", "Z"]]
     for day, pulled in pulls {
       report = Report { ..samples.report(day, with_zeros([], day, day)), pulled }
@@ -1021,7 +1019,7 @@ test "pulled ads are shown by date and then in the trial's order, with names esc
 
     expect ann.get(path).text_at("decision.pulled.0") == "Z"
     shown = [("Y", 1), ("Z", 2), ("&lt;b&gt;", 2)].map(
-      ((ad, day)) => "<li>{ad} <small>2026-01-0{day}</small></li>"
+      ((ad, day)) => "<li>{ad} <small>2024-01-0{day}</small></li>"
     )
     expect anonymous().get(new_link(ann, path)).body.contains("<ul>{shown.join("")}</ul>")
   })

@@ -4,7 +4,7 @@ import random
 import ./ledger { Cents, Count }
 import ./report { Row }
 import ./samples
-import ./terms { Delay, PastDelays, Terms }
+import ./terms { Delay, PastDelays }
 import ./trial { Trial }
 
 // An ad's chance of a purchase from each 50-cent click, and the days that its buyers add to the
@@ -30,8 +30,8 @@ fn buy_clicks(edit rng: random.Rng, ad: Size, day: Int, cents: Int, truth: Truth
 
 // Follows the coach's plans, with 6,000.00 to spend at 240.00 a day, until it finishes.
 fn play(seed: Int, truths: [Truth], past_delays: PastDelays? = none) -> Trial {
-  terms = samples.terms(ads: truths.size, budget: 600_000, daily: 24_000, window: 21)
-  var trial = Trial(Terms { ..terms, past_delays })
+  terms = samples.terms(truths.size, budget: 600_000, daily: 24_000, window: 21, past: past_delays)
+  var trial = Trial(terms)
   var rng = random.new(u64(seed)), past = List<Clicks>()
   while trial.standing().phase is not :finished {
     (day, plan) = (trial.next_day(), trial.allocations())
@@ -44,7 +44,7 @@ fn play(seed: Int, truths: [Truth], past_delays: PastDelays? = none) -> Trial {
     rows = past
       .filter(each => each.row.click_date == samples.date(day) or each.bought_on.has(day))
       .map(each => Row { ..each.row, purchases: Count(each.bought_on.count(on => on <= day)) })
-    trial.record(samples.report(day, rows), samples.date(day + 1).start_of_day())
+    samples.record(edit trial, day, rows)
   }
 
   trial

@@ -4,9 +4,9 @@
 import random { Rng }
 import ./ledger { Cents, Count }
 import ./model { Model, Sent }
-import ./report { Report, Row }
+import ./report { Row }
 import ./results
-import ./samples { date }
+import ./samples { date, name }
 import ./terms { Delay, Name, PastDelays, Terms }
 import ./trial { Trial }
 import ./views
@@ -52,7 +52,7 @@ type Play {
   late_events: Set<LateEvent> = Set(),
 }
 
-fn names(ads: [Int]) -> List<Name> { ads.map(ad => "ad{ad}") }
+fn names(ads: [Int]) -> List<Name> { ads.map(ad => name(ad)) }
 
 fn record(edit trial: Trial, today: Int, sent: [Sent], pulled: List<Int>? = none) {
   rows = sent.map(each => Row {
@@ -60,8 +60,7 @@ fn record(edit trial: Trial, today: Int, sent: [Sent], pulled: List<Int>? = none
     clicks: Count(each.clicks),
   })
 
-  report = Report { ..samples.report(today, rows), pulled: pulled.map(ads => names(ads)) }
-  trial.record(report, date(today + 1).start_of_day())
+  samples.record(edit trial, today, rows, pulled.map(ads => names(ads)))
 }
 
 fn Play.send(edit self, today: Int, sent: [Sent], pulled: List<Int>? = none) {
@@ -97,7 +96,7 @@ fn Play.check_drops(edit self, today: Int) {
   shown = results.of_trial(@trial).eliminations.filter(each => each.date == date(today))
   expect shown.size == expected.size
   for at, (grounds, worst) in expected {
-    expect (shown[at].ad, shown[at].rival) == ("ad{worst.ad}", "ad{worst.rival}")
+    expect (shown[at].ad, shown[at].rival) == (name(worst.ad), name(worst.rival))
     expect shown[at].grounds == grounds
     expect shown[at].compared_dates == worst.days.map(day => date(day))
     expect (shown[at].totals, shown[at].rival_totals) == (worst.totals, worst.rival_totals)
@@ -150,7 +149,7 @@ fn Play.check_pulls(self, today: Int) {
   (view, shown) = (views.of_trial("id", @trial), results.of_trial(@trial))
   expect view.decision?.pulled == names(@model.pulled_on(today))
   expect shown.pulled.map(each => (each.ad, each.date)) == @trial.decisions.flat_map(
-    made => @model.pulled_on(made.day).map(ad => ("ad{ad}", date(made.day)))
+    made => @model.pulled_on(made.day).map(ad => (name(ad), date(made.day)))
   )
   expect shown.summary.contains("wasn't pulled")
     == (shown.summary.contains("Every other ad") and not shown.pulled.is_empty())
@@ -220,7 +219,7 @@ fn Play.check_view(self, today: Int) {
   expect view.plan.date == date(today + 1)
   expect view.plan.allocations.map(each => each.cents) == @model.plan()
   expect results.of_trial(@trial).survivors.map(each => each.ad)
-    == verdict.survivors.map(ad => "ad{ad}")
+    == verdict.survivors.map(ad => name(ad))
 }
 
 // The ad platform, with each ad's rate of purchases and its true rows so far.

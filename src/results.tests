@@ -1,14 +1,14 @@
 import random
 import ./ledger { Cents, Count }
 import ./report { Row }
-import ./samples { row }
+import ./samples { all_after, row }
 
 // The reports are for day 4 and each day after it, and have zeros where they have no row.
 fn results_after(terms: Terms, reports: [List<Row>]) -> Results {
   var trial = Trial(terms)
   for at, rows in reports {
     all = samples.with_zeros(rows, trial.next_day(), 4 + at, terms.ads.size)
-    trial.record(samples.report(4 + at, all), samples.date(99).start_of_day())
+    samples.record(edit trial, 4 + at, all)
   }
 
   of_trial(trial)
@@ -24,12 +24,12 @@ test "a reason cites only the days that were shared and old enough" {
   alone = [row(1, 1, 5_000, 3)]
   recent = [row(0, 2, 5_000, 0), row(1, 2, 5_000, 40)]
   results = results_after(samples.terms(), [together + alone + recent])
-  expect results.summary == "“ad1” wins. Every other ad was dropped on clear evidence."
+  expect results.summary == "“B” wins. Every other ad was dropped on clear evidence."
   expect results.eliminations[0].compared_dates == [samples.date(0)]
   expect results.eliminations[0].reason
-    == "Clearly worse than “ad1”. Over 1 day on which both ran, "
-      + "“ad0” spent 50.05 for 0 purchases, and “ad1” spent 50.05 for 8 purchases. "
-      + "That's about 20 times likelier if “ad1” is better than if they're equal."
+    == "Clearly worse than “B”. Over 1 day on which both ran, "
+      + "“A” spent 50.05 for 0 purchases, and “B” spent 50.05 for 8 purchases. "
+      + "That's about 20 times likelier if “B” is better than if they're equal."
 }
 
 test "a win owns up to the ads that were cut for trailing" {
@@ -45,7 +45,7 @@ test "a slight lead is a tie, and an ad that never ran is said not to have been 
   rows: List<Row> = [row(0, 0, 50_000, 40), row(1, 0, 50_000, 50), row(2, 0, 0)]
   results = results_after(samples.terms(ads: 3), [rows])
   expect results.outcome == :tie and results.eliminations.is_empty()
-  expect results.survivors[0].reason?.contains("“ad1” spent 500.00 for 50 purchases") == true
+  expect results.survivors[0].reason?.contains("“B” spent 500.00 for 50 purchases") == true
   expect results.survivors[2].reason?.contains("couldn't be compared") == true
 }
 
@@ -53,7 +53,7 @@ test "totals that favor the dropped ad are explained" {
   sale: List<Row> = [row(0, 0, 9_000, 900), row(1, 0, 1_000, 200)]
   quiet = [row(0, 1, 1_000, 10), row(1, 1, 9_000, 180)]
   results = results_after(samples.terms(), [sale + quiet])
-  expect results.eliminations[0].ad == "ad0"
+  expect results.eliminations[0].ad == "A"
   expect results.eliminations[0].reason.contains("The totals hide this")
 }
 
@@ -63,9 +63,9 @@ test "a tied ad is set beside the survivor that came closest to beating it" {
   reasons =
     results_after(samples.terms(ads: 3), [rows + recent]).survivors.map(each => each.reason else "")
   expect reasons[0].ends_with(
-    "“ad0” spent 400.00 for 40 purchases, and “ad1” spent 400.00 for 50 purchases."
+    "“A” spent 400.00 for 40 purchases, and “B” spent 400.00 for 50 purchases."
   )
-  expect reasons[1].ends_with("and “ad2” spent 400.00 for 45 purchases.")
+  expect reasons[1].ends_with("and “C” spent 400.00 for 45 purchases.")
 }
 
 test "a win doesn't call a cut's evidence weaker, since it can be the stronger" {
@@ -141,7 +141,7 @@ test "a tie explains its totals exactly when they'd settle the matter alone" (se
   _ = check_tied_totals(seed)
 }
 
-test "that holds in 500 trials, which have many reasons of each kind" {
+test "in 500 trials, many tied totals need explaining and many don't" {
   explained = List.filled_by(500, seed => check_tied_totals(u64(seed))).flat_map(each => each)
   expect explained.count(each => each) >= 50 and explained.count(each => not each) >= 50
 }
@@ -156,30 +156,26 @@ test "totals are explained even if they're more than one day's figures could be"
   expect results.survivors.count(each => each.reason?.contains("The totals mislead") == true) == 2
 }
 
-// Its past buyers all bought on the day of their click.
-fn informed_terms() -> Terms {
-  Terms { ..samples.terms(ads: 3, daily: 2_700, window: 30), past_delays: samples.past([(0, 20)]) }
-}
-
 // Ad 0 is dropped for days 0 and 1. The `later` reports are for day 2 and each day after it.
 fn after_early_drop(terms: Terms, later: [List<Row>]) -> Results {
   var trial = Trial(terms)
   first = List.filled_by(2, day => List.filled_by(3, ad => row(ad, day, 900, [1, 9, 9][ad])))
   for day, rows in first + later {
     all = samples.with_zeros(rows, day, day, ads: 3)
-    trial.record(samples.report(day, all), samples.date(99).start_of_day())
+    samples.record(edit trial, day, all)
   }
 
   results = of_trial(trial)
-  expect results.eliminations[0].ad == "ad0" and results.eliminations[0].compared_dates.size == 2
+  expect results.eliminations[0].ad == "A" and results.eliminations[0].compared_dates.size == 2
   results
 }
 
 test "any drop can be put in doubt, but only by its own dates" {
+  informed = samples.terms(ads: 3, daily: 2_700, window: 30, past: all_after(0))
   (terms, later, is_doubted) = each(
-    (informed_terms(), row(0, 0, 900, 50), true),
-    (informed_terms(), row(0, 2, 900, 50), false),
-    (Terms { ..informed_terms(), window_days: 0 }, row(0, 0, 900, 50), true),
+    (informed, row(0, 0, 900, 50), true),
+    (informed, row(0, 2, 900, 50), false),
+    (Terms { ..informed, window_days: 0 }, row(0, 0, 900, 50), true),
     (samples.terms(ads: 3, window: 0), row(0, 0, 900, 50), true),
     (samples.terms(ads: 3, window: 0), row(0, 2, 900, 50), false),
   )
@@ -196,7 +192,8 @@ test "a doubt is weighed without the dates on which an ad turns out not to have 
     (idle + [row(0, 1, 0, 9)], false),
   )
 
-  expect after_early_drop(informed_terms(), [later]).eliminations[0].in_doubt == is_doubted
+  terms = samples.terms(ads: 3, daily: 2_700, window: 30, past: all_after(0))
+  expect after_early_drop(terms, [later]).eliminations[0].in_doubt == is_doubted
 }
 
 test "a doubt comes last in a tie's summary or a win's, and changes neither outcome" {
@@ -205,7 +202,7 @@ test "a doubt comes last in a tie's summary or a win's, and changes neither outc
     (row(1, 2, 1_350, 90), Outcome.winner, "on clear evidence."),
   )
 
-  terms = Terms { ..informed_terms(), budget_cents: 8_100 }
+  terms = samples.terms(ads: 3, budget: 8_100, daily: 2_700, window: 30, past: all_after(0))
   results = after_early_drop(terms, [[last, row(2, 2, 1_350, 9), row(0, 1, 900, 50)], []])
   expect results.outcome == outcome
   expect results.summary.ends_with("{ending} An ad may have been dropped too soon.")

@@ -41,10 +41,8 @@ fn after_reports(reports: [(Int, Count)], terms: Terms = samples.terms()) -> Tri
   for (day, purchases) in reports {
     planned = [row(0, trial.next_day(), 500), row(1, trial.next_day(), 500)]
     late: List<Row> = if trial.decisions.is_empty() { [] } else { [row(1, 0, 500, purchases)] }
-    trial.record(
-      samples.report(day, late + samples.with_zeros(planned, trial.next_day(), day)),
-      samples.date(99).start_of_day(),
-    )
+    rows = late + samples.with_zeros(planned, trial.next_day(), day)
+    samples.record(edit trial, day, rows)
   }
 
   trial

@@ -40,7 +40,7 @@ fn play(seed: u64) -> Int {
       if today - day <= window { rows.push(row(ad, day, 500, habits[ad].bought(today - day))) }
     }
 
-    trial.record(samples.report(today, rows), samples.date(today + 1).start_of_day())
+    samples.record(edit trial, today, rows)
     for each in trial.decisions[today].eliminations {
       (habit, days) = (habits[each.comparison.ad], each.comparison.days)
       for day in days {
@@ -60,6 +60,6 @@ test "no ad is dropped on a day's clicks before three in four of their buyers ha
   _ = play(seed)
 }
 
-test "that holds in 300 trials, though most of them drop an ad without waiting out the window" {
+test "most of 300 steady trials drop an ad without waiting out the window, and none does so too soon" {
   expect List.filled_by(300, seed => play(u64(seed))).count(drops => drops > 0) > 150
 }

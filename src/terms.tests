@@ -2,7 +2,7 @@ import ./samples
 
 expect samples.terms().day_of(samples.date(-1)) is none
 expect samples.terms().day_of(samples.date(40)) == 40
-expect "{samples.terms().date_of(40)}" == "2026-02-10"
+expect "{samples.terms().date_of(40)}" == "2024-02-10"
 
 test "a day ends at midnight in the ad account's time zone" {
   (offset, hours) = each((0, 24), (-480, 32), (600, 14))
