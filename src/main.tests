@@ -14,7 +14,7 @@ import ./report { Report, Row }
 import ./samples { row, with_zeros }
 import ./terms { Name, Terms }
 
-fn with_server(scenario: fn()) { scenarios.run(main, scenario) }
+pub fn with_server(scenario: fn()) { scenarios.run(main, scenario) }
 
 fn sign_up(name: Str) -> TestClient {
   as_user(name).with_login(anonymous().post("/join", "name={name}&password={name}+password", :form))
@@ -34,39 +34,6 @@ fn open_trial(client: TestClient, terms: Terms) -> Text {
 
 fn send_report(client: TestClient, path: Str, day: Int, rows: [Row]) -> Reply {
   client.post("{path}/reports", json.encode(samples.report(day, rows)))
-}
-
-test "a trial outlasts a crash, and is listed until it's deleted" with scenarios {
-  with_server(() => {
-    ann = sign_up("ann")
-    path = open_trial(ann, samples.terms())
-    kill()
-    start([])
-    expect ann.get(path).json_at("terms") == json.encode(samples.terms())
-    expect ann.get("/trials").text_at("trials.0.name") == "Boots"
-
-    expect ann.delete(path).status() == 204
-    expect ann.get(path).status() == 404 and ann.get("/trials").int_at("trials.size") == 0
-  })
-}
-
-test "terms that make no sense are refused" with scenarios {
-  with_server(() => {
-    ann = sign_up("ann")
-    good = json.encode(samples.terms())
-    for (field, from, to) in [
-      ("ads", `,"B"`, ""),
-      ("ads", "B", "A"),
-      ("name", "Boots", " "),
-      ("budget_cents", "100000", "0"),
-      ("budget_cents", "100000", "10.5"),
-      ("starts", "2024-01-01", "9999-12-31"),
-      ("window_days", ":3,", ":91,"),
-    ] {
-      reply = ann.post("/trials", good.replace(from, to))
-      expect reply.status() == 400 and reply.text_at("field") == field
-    }
-  })
 }
 
 test "a report is answered with a decision and the next day's money" with scenarios {
