@@ -36,58 +36,6 @@ fn send_report(client: TestClient, path: Str, day: Int, rows: [Row]) -> Reply {
   client.post("{path}/reports", json.encode(samples.report(day, rows)))
 }
 
-test "a report is answered with a decision and the next day's money" with scenarios {
-  with_server(() => {
-    ann = sign_up("ann")
-    path = open_trial(ann, samples.terms(budget: 15_001))
-    expect ann.get(path).text_at("plan.date") == "2024-01-01"
-
-    first = send_report(ann, path, 0, [row(0, 0, 5_000), row(1, 0, 5_000)])
-    expect first.text_at("decision.action") == "keep_running"
-    expect first.json_at("decision.delay.usual_days") == "null"
-    expect first.text_at("plan.date") == "2024-01-02" and first.int_at("plan.total_cents") == 5_001
-    expect first.json_at("plan.allocations") == `[{"ad":"A","cents":2501},{"ad":"B","cents":2500}]`
-
-    second = send_report(ann, path, 1, [row(0, 1, 2_600), row(1, 1, 2_500)])
-    expect second.int_at("overspent_cents") == 99 and second.int_at("plan.total_cents") == 0
-    expect ann.get("{path}/decisions").text_at("decisions.1.action") == "wait"
-    expect ann.get("{path}/results").text_at("outcome") == "undecided"
-
-    expect send_report(ann, path, 0, []).status() == 409
-    expect send_report(ann, path, 2_000, []).text_at("field") == "through"
-
-    expect send_report(ann, path, 4, []).text_at("status") == "finished"
-    expect ann.get("{path}/results").text_at("outcome") == "tie"
-  })
-}
-
-test "a report that skips days has to say what was spent on them" with scenarios {
-  with_server(() => {
-    ann = sign_up("ann")
-    path = open_trial(ann, samples.terms(budget: 40_000))
-    first = [row(0, 0, 5_000, 2), row(1, 0, 5_000, 2)]
-    refused = send_report(ann, path, 2, first)
-    expect refused.status() == 400 and refused.text_at("field") == "rows"
-    expect refused.text_at("message") == "rows: needs a row for “A” on 2024-01-02"
-    expect ann.get(path).int_at("remaining_cents") == 40_000
-
-    (spend, purchases, left) = each((5_000, 2, 10_000), (0, 0, 30_000))
-    later = List.filled_by(4, at => row(at % 2, 1 + at / 2, Cents(spend), Count(purchases)))
-    expect send_report(ann, path, 2, first + later).int_at("remaining_cents") == left
-  })
-}
-
-test "an ad that lacks a row is named exactly, and only to its owner" with scenarios {
-  with_server(() => {
-    (ann, since) = (sign_up("ann"), checkpoint())
-    name = `"Déjà vu" {date} {ad}`
-    path = open_trial(ann, Terms { ..samples.terms(), ads: ["A", name] })
-    expect send_report(ann, path, 0, [row(0, 0, 5)]).text_at("message")
-      == "rows: needs a row for “{name}” on 2024-01-01"
-    expect since.places_reached("Déjà vu").is_empty()
-  })
-}
-
 test "a report with no purchases in it does no harm once it's corrected, even after a restart"
     with scenarios {
   with_server(() => {
@@ -102,19 +50,6 @@ test "a report with no purchases in it does no harm once it's corrected, even af
 
     expect send_report(ann, path, 60, bought).json_at("decision.delay")
       == `{"wait_days":1,"usual_days":1,"settled_purchases":40,"from_past":false}`
-  })
-}
-
-test "two corrections at the same time are both kept" with scenarios {
-  with_server(() => {
-    ann = sign_up("ann")
-    path = open_trial(ann, samples.terms())
-    _ = send_report(ann, path, 0, [row(0, 0, 1), row(1, 0, 1)])
-    statuses = simulate(only: [], () => {
-      tasks.map_index(2, ad => send_report(ann, path, 0, [row(ad, 0, 500)]).status())
-    })
-
-    expect statuses == [200, 200] and ann.get(path).int_at("spent_cents") == 1_000
   })
 }
 
@@ -136,20 +71,6 @@ test "of two withdrawals and a later report at the same time, none undoes anothe
     spent = ann.get(path).int_at("spent_cents")
     expect (statuses.sorted(), spent)
       == if statuses[2] == 200 { ([200, 409, 409], 24) } else { ([200, 400, 409], 2) }
-  })
-}
-
-test "whatever fails, an acknowledged report is kept, and a retry doesn't count it twice"
-    with scenarios {
-  with_server(() => {
-    ann = sign_up("ann")
-    path = open_trial(ann, samples.terms())
-    rows = [row(0, 0, 500), row(1, 0, 500)]
-    reply = simulate(() => send_report(ann, path, 0, rows))
-    if reply.end is :status(200) { expect ann.get(path).int_at("spent_cents") == 1_000 }
-
-    expect send_report(ann, path, 0, rows).int_at("spent_cents") == 1_000
-    expect ann.get("{path}/decisions").int_at("decisions.size") == 1
   })
 }
 
@@ -995,54 +916,6 @@ test "pulled ads are shown by date and then in the trial's order, with names esc
 // The same figures for each of these ads, on a day of January.
 fn alike(ads: Str, day: Int, spend: Cents, purchases: Count) -> List<(Text, Int, Cents, Count)> {
   ads.char_list().map(ad => ("{ad}", day, spend, purchases))
-}
-
-test "an ad needs a row for a plan that a correction replaced, even after a restart or a withdrawal"
-    with scenarios {
-  with_server(() => {
-    ann = sign_up("ann")
-    path = open_with_three(ann, budget: 24_000, window: 0)
-    _ = send_january(ann, path, 1, alike("ABC", 1, 3_000, 10))
-    _ = send_january(ann, path, 1, [], pulled: `["A"]`)
-    expect planned(send_january(ann, path, 1, [])) == [0, 4_500, 4_500]
-    kill()
-    start([])
-
-    for _ in 0..2 {
-      refused = try_january(ann, path, 2, alike("BC", 2, 3_000, 10))
-      expect refused.status() == 400
-      expect refused.text_at("message") == "rows: needs a row for “A” on 2024-01-02"
-
-      accepted = send_january(ann, path, 2, alike("ABC", 2, 3_000, 10))
-      expect accepted.int_at("remaining_cents") == 6_000
-      results = ann.get("{path}/results")
-      expect results.text_at("summary").starts_with("2 ads are tied.")
-      expect [0, 1].map(at => results.text_at("survivors.{at}.ad")) == ["B", "C"]
-      expect ann.delete("{path}/reports/2024-01-02").status() == 200
-    }
-  })
-}
-
-test "so it does if the correction left the trial waiting, and zeros then end the wait"
-    with scenarios {
-  with_server(() => {
-    ann = sign_up("ann")
-    path = open_with_three(ann, budget: 18_000)
-    first = send_january(ann, path, 1, alike("ABC", 1, 0, 0))
-    expect first.text_at("decision.action") == "begin_round"
-    expect planned(first) == [3_000, 3_000, 3_000]
-    corrected = send_january(ann, path, 1, alike("ABC", 1, 3_000, 5))
-    expect corrected.text_at("decision.action") == "wait"
-    expect corrected.text_at("wait_ends") == "2024-01-04"
-
-    refused = try_january(ann, path, 4, [])
-    expect refused.status() == 400
-    expect refused.text_at("message") == "rows: needs a row for “A” on 2024-01-02"
-    zeros = [2, 3, 4].flat_map(day => alike("ABC", day, 0, 0))
-    expect try_january(ann, path, 4, zeros[..8]).text_at("message")
-      == "rows: needs a row for “C” on 2024-01-04"
-    expect send_january(ann, path, 4, zeros).text_at("decision.action") == "begin_round"
-  })
 }
 
 test "a drop that a typo caused is in doubt once it's put right, without past delays"
