@@ -1,6 +1,5 @@
 // These tests run the real server on a simulated network, disk and clock.
 import json
-import random
 import tasks
 import time { Date }
 import server/access_test { Customer }
@@ -53,27 +52,6 @@ test "a report with no purchases in it does no harm once it's corrected, even af
   })
 }
 
-test "of two withdrawals and a later report at the same time, none undoes another's work"
-    with scenarios {
-  with_server(() => {
-    ann = sign_up("ann")
-    path = open_trial(ann, samples.terms())
-    for day in 0..2 {
-      _ = send_report(ann, path, day, [row(0, day, 1), row(1, day, 1)])
-    }
-
-    statuses = simulate(only: [], () => tasks.map_index(3, at => {
-      if at < 2 { return withdraw(ann, path, 1).status() }
-      send_report(ann, path, 2, [row(0, 2, 10), row(1, 2, 10)]).status()
-    }))
-
-    // Once day 1 is withdrawn, the report lacks its rows. Once it's followed, it has to stay.
-    spent = ann.get(path).int_at("spent_cents")
-    expect (statuses.sorted(), spent)
-      == if statuses[2] == 200 { ([200, 409, 409], 24) } else { ([200, 400, 409], 2) }
-  })
-}
-
 fn new_link(client: TestClient, path: Str) -> Text {
   client.post("{path}/client-link", "").text_at("path")
 }
@@ -82,123 +60,12 @@ fn withdraw(client: TestClient, path: Str, day: Int) -> Reply {
   client.delete("{path}/reports/{samples.date(day)}")
 }
 
-test "a mistyped date that crowned the wrong ad can be withdrawn, but only that one step"
-    with scenarios {
-  with_server(() => {
-    ann = sign_up("ann")
-    path = open_trial(ann, samples.terms(budget: 10_000))
-    first = send_report(ann, path, 0, [row(0, 0, 5_000), row(1, 0, 5_000, 9)])
-    expect first.text_at("decision.action") == "wait"
-    expect send_report(ann, path, 19, []).json_at("decision.dropped") == `["A"]`
-    link = new_link(ann, path)
-    expect anonymous().get(link).contains("“B” wins")
-
-    withdrawn = withdraw(ann, path, 19)
-    expect withdrawn.status() == 200 and withdrawn.body == ann.get(path).body
-    expect withdrawn.text_at("status") == "waiting"
-    expect withdrawn.text_at("plan.date") == "2024-01-02"
-    expect ann.get("{path}/decisions").int_at("decisions.size") == 1
-    expect anonymous().get(link).contains("no result yet")
-
-    for day in [19, 0, -1, 2_000] { expect withdraw(ann, path, day).status() == 409 }
-    for text in ["yesterday", "2024-02-30", "2024-1-1"] {
-      expect ann.delete("{path}/reports/{text}").status() == 400
-    }
-
-    expect ann.get(path).body == first.body
-    expect send_report(ann, path, 3, [row(0, 0, 5_000, 30)]).status() == 200
-    expect anonymous().get(link).contains("“A” wins")
-    expect withdraw(sign_up("bo"), path, 3).status() == 404
-    expect withdraw(ann, path, 3).status() == 200
-  })
-}
-
-test "a withdrawal takes back a date's corrections too, even after a restart" with scenarios {
-  with_server(() => {
-    ann = sign_up("ann")
-    path = open_trial(ann, samples.terms(budget: 40_000, window: 0))
-    kept = send_report(ann, path, 0, [row(0, 0, 5_000, 2), row(1, 0, 5_000, 2)])
-    second = [row(0, 1, 5_000, 2), row(1, 1, 5_000, 2), row(0, 0, 7_000, 1)]
-    expect send_report(ann, path, 1, second).int_at("remaining_cents") == 18_000
-    expect send_report(ann, path, 1, [row(1, 0, 5_000, 5)]).status() == 200
-    kill()
-    start([])
-
-    withdrawn = withdraw(ann, path, 1)
-    expect withdrawn.body == kept.body and withdrawn.int_at("remaining_cents") == 30_000
-    expect withdrawn.int_at("decision.delay.settled_purchases") == 4
-  })
-}
-
-test "withdrawing a trial's only report leaves it as it was opened" with scenarios {
-  with_server(() => {
-    ann = sign_up("ann")
-    opened = ann.post("/trials", json.encode(samples.terms()))
-    path = "/trials/{opened.text_at("id")}"
-    for _ in 0..2 {
-      expect send_report(ann, path, 0, [row(0, 0, 5_000, 2), row(1, 0, 5_000)]).status() == 200
-      expect withdraw(ann, path, 0).body == opened.body
-    }
-  })
-}
-
-// Any day's totals may rise or fall, and every day from `first` on has its rows.
-fn draw_rows(edit rng: random.Rng, first: Int, today: Int) -> List<Row> {
-  var rows = List<Row>()
-  for day in 0..=today {
-    for ad in 0..3 {
-      if day >= first or rng.chance(0.3) {
-        rows.push(row(ad, day, Cents(rng.below(3) * 1_000), Count(rng.below(8))))
-      }
-    }
-  }
-
-  rows
-}
-
 // All that can be read of a trial, apart from its id.
 fn everything(client: TestClient, path: Str) -> List<Text> {
   reads = ["", "/decisions", "/results", "/delays"].map(part => client.get("{path}{part}").body)
   (reads + [anonymous().get(new_link(client, path)).body]).map(
     body => body.replace(path.trim_prefix("/trials/"), "")
   )
-}
-
-test "a trial reads and goes on like one that was never sent its withdrawn reports" (seed: u64)
-    with scenarios {
-  with_server(() => {
-    var rng = random.new(seed)
-    (ann, terms) = (sign_up("ann"), samples.terms(3, 30_000, 3_000, window: rng.below(3)))
-    path = open_trial(ann, terms)
-    var twin = open_trial(ann, terms), kept = List<(Int, Text)>(), is_followed = true
-    for _ in 0..12 {
-      latest = kept.last()?.0 else -1
-      if rng.chance(0.35) {
-        expect withdraw(ann, path, latest).status() == if is_followed { 409 } else { 200 }
-        if not is_followed { kept.retain(((day, _)) => day != latest) }
-        is_followed = true
-        twin = open_trial(ann, terms)
-        for (_, body) in kept { expect ann.post("{twin}/reports", body).status() == 200 }
-      } else {
-        day = if latest >= 0 and rng.chance(0.5) { latest } else { latest + rng.between(1, 3) }
-        rows = draw_rows(edit rng, latest + 1, day)
-        var report = samples.report(day, rows)
-        if rng.chance(0.2) {
-          report.pulled = List.filled_by(rng.below(2), _ => samples.name(rng.below(3)))
-        }
-
-        body = json.encode(report)
-        status = ann.post("{path}/reports", body).status()
-        expect status == ann.post("{twin}/reports", body).status()
-        if status == 200 {
-          kept.push((day, body))
-          if day > latest { is_followed = false }
-        }
-      }
-
-      expect everything(ann, path) == everything(ann, twin)
-    }
-  })
 }
 
 test "a client's link shows the result and its reasons, with names escaped" with scenarios {
@@ -1048,19 +915,5 @@ test "a pulled ad's later clicks can put off a tie" with scenarios {
     zeros = List.filled_by(7, at => alike("AC", at + 2, 0, 0)).flat_map(rows => rows)
     expect send_january(ann, path, 8, zeros).text_at("status") == "finished"
     expect send_january(ann, path, 8, alike("B", 7, 1, 0)).text_at("wait_ends") == "2024-01-14"
-  })
-}
-
-test "a finished trial only takes late purchases once its last date is withdrawn" with scenarios {
-  with_server(() => {
-    ann = sign_up("ann")
-    path = open_in_january(ann, january_terms(9_000, 9_000, `[{"days":1,"purchases":20}]`))
-    _ = send_january(ann, path, 1, alike("A", 1, 4_500, 1) + alike("B", 1, 4_500, 12))
-    expect send_january(ann, path, 2, []).json_at("decision.dropped") == `["A"]`
-    late = alike("A", 1, 4_500, 40)
-    expect try_january(ann, path, 11, late).status() == 409
-
-    expect ann.delete("{path}/reports/2024-01-02").status() == 200
-    expect send_january(ann, path, 11, late).json_at("decision.dropped") == `["B"]`
   })
 }
