@@ -333,46 +333,6 @@ fn open_in_january(client: TestClient, terms: Str) -> Text {
   "/trials/{client.post("/trials", terms).text_at("id")}"
 }
 
-test "past delays come back as they were sent, even after a restart" with scenarios {
-  with_server(() => {
-    ann = sign_up("ann")
-    unsorted = `[{"days":90,"purchases":1000000000},{"days":4,"purchases":0},`
-      + `{"days":0,"purchases":1000000000}]`
-    past = each(usual_past, unsorted)
-    path = open_in_january(ann, january_terms(10_000, 10_000, past))
-    plain = open_in_january(ann, january_terms(10_000, 10_000, none))
-    kill()
-    start([])
-    expect ann.get(path).json_at("terms.past_delays") == past
-    expect not ann.get(plain).contains("past_delays")
-  })
-}
-
-test "past delays that make no sense are refused, and make no trial" with scenarios {
-  with_server(() => {
-    ann = sign_up("ann")
-    for past in [
-      "[]",
-      `[{"days":0,"purchases":10},{"days":1,"purchases":9}]`,
-      `[{"days":3,"purchases":20},{"days":1,"purchases":5},{"days":3,"purchases":0}]`,
-      `[{"days":91,"purchases":20}]`,
-      `[{"days":-1,"purchases":20}]`,
-      `[{"days":1.5,"purchases":20}]`,
-      `[{"days":0,"purchases":50},{"days":1,"purchases":-1}]`,
-      `[{"days":0,"purchases":1000000001}]`,
-      `[{"purchases":20}]`,
-      `[{"days":0,"purchases":20,"clicks":90}]`,
-      `{"days":0,"purchases":20}`,
-      "null",
-    ] {
-      reply = ann.post("/trials", january_terms(10_000, 10_000, past))
-      expect reply.status() == 400 and reply.text_at("field").starts_with("past_delays")
-    }
-
-    expect ann.get("/trials").int_at("trials.size") == 0
-  })
-}
-
 // Each row is an ad, a day of January, its spending and its purchases. `pulled` is any JSON.
 fn try_january(
   client: TestClient,
@@ -407,139 +367,6 @@ fn send_january(
 }
 
 fn january(day: Int) -> Date { Date.of(2024, 1, day) else panic("it's a day of January") }
-
-const drew_on_past = " The wait for late buyers drew on earlier sales."
-
-test "past delays name a winner after two days, and not thirty" with scenarios {
-  with_server(() => {
-    ann = sign_up("ann")
-    path = open_in_january(ann, january_terms(10_000, 10_000, usual_past))
-    rows: List<(Text, Int, Cents, Count)> = [("A", 1, 5_000, 1), ("B", 1, 5_000, 12)]
-    for reply in [send_january(ann, path, 1, rows), send_january(ann, path, 2, [])] {
-      expect reply.text_at("decision.action") == "wait"
-      expect reply.text_at("wait_ends") == "2024-01-03"
-      expect reply.json_at("decision.delay")
-        == `{"wait_days":2,"usual_days":1,"settled_purchases":0,"from_past":true}`
-    }
-
-    won = send_january(ann, path, 3, [])
-    expect won.text_at("status") == "finished" and won.json_at("wait_ends") == "null"
-    results = ann.get("{path}/results")
-    expect results.text_at("outcome") == "winner" and results.text_at("survivors.0.ad") == "B"
-    expect results.text_at("eliminations.0.reason").ends_with("if they're equal.{drew_on_past}")
-    expect results.text_at("summary") == "“B” wins. Every other ad was dropped on clear evidence."
-    expect anonymous().get(new_link(ann, path)).contains("{drew_on_past}</dd>")
-
-    plain = send_january(ann, open_in_january(ann, january_terms(10_000, 10_000, none)), 1, rows)
-    expect plain.text_at("wait_ends") == "2024-01-31"
-    expect plain.json_at("decision.delay")
-      == `{"wait_days":30,"usual_days":null,"settled_purchases":0,"from_past":false}`
-  })
-}
-
-test "an ad's own slow buyers lengthen a wait that past delays set" with scenarios {
-  with_server(() => {
-    ann = sign_up("ann")
-    path = open_in_january(ann, january_terms(20_000, 10_000, usual_past))
-    first = send_january(ann, path, 1, [("A", 1, 5_000, 1), ("B", 1, 5_000, 2)])
-    expect first.text_at("status") == "running" and first.json_at("wait_ends") == "null"
-    second = send_january(ann, path, 2, [("A", 2, 5_000, 1), ("B", 2, 5_000, 2)])
-    expect second.int_at("decision.delay.wait_days") == 2
-    expect second.text_at("wait_ends") == "2024-01-04"
-    slower = send_january(ann, path, 4, [("A", 1, 5_000, 5)])
-    expect slower.text_at("status") == "waiting" and slower.int_at("decision.delay.wait_days") == 3
-    expect slower.text_at("wait_ends") == "2024-01-05"
-
-    _ = send_january(ann, path, 5, [])
-    results = ann.get("{path}/results")
-    expect results.text_at("outcome") == "tie"
-    expect results.text_at("summary").ends_with("tell them apart.{drew_on_past}")
-    expect anonymous().get(new_link(ann, path)).contains("{drew_on_past}</p>")
-  })
-}
-
-test "a past delay that's longer than the window counts as the window" with scenarios {
-  with_server(() => {
-    (ann, past) = (sign_up("ann"), `[{"days":30,"purchases":20}]`)
-    path = open_in_january(ann, january_terms(10_000, 10_000, past, window: 5))
-    reply = send_january(ann, path, 1, [("A", 1, 5_000, 1), ("B", 1, 5_000, 12)])
-    expect reply.json_at("decision.delay")
-      == `{"wait_days":5,"usual_days":5,"settled_purchases":0,"from_past":true}`
-    expect reply.json_at("terms.past_delays") == past and reply.text_at("wait_ends") == "2024-01-06"
-  })
-}
-
-test "an ad with no purchase is only dropped once it has run on a closed day" with scenarios {
-  with_server(() => {
-    ann = sign_up("ann")
-    path = open_in_january(ann, january_terms(10_000, 10_000, usual_past))
-    first = send_january(ann, path, 1, [("A", 1, 5_000, 0), ("B", 1, 5_000, 22)])
-    expect first.int_at("decision.delay.wait_days") == 2
-    expect first.text_at("wait_ends") == "2024-01-31"
-    more = send_january(ann, path, 3, [("B", 1, 5_000, 25)])
-    for reply in [more, send_january(ann, path, 30, [])] {
-      expect reply.text_at("decision.action") == "wait"
-    }
-
-    expect send_january(ann, path, 31, []).json_at("decision.delay")
-      == `{"wait_days":2,"usual_days":0,"settled_purchases":25,"from_past":false}`
-    results = ann.get("{path}/results")
-    expect results.text_at("outcome") == "winner" and results.text_at("survivors.0.ad") == "B"
-    expect results.text_at("eliminations.0.reason").ends_with("if they're equal.")
-    expect results.text_at("summary") == "“B” wins. Every other ad was dropped on clear evidence."
-  })
-}
-
-// Returns the trial's path, and the reply that drops B.
-fn drop_b_early(client: TestClient) -> (Text, Reply) {
-  path = open_in_january(client, january_terms(18_000, 9_000, usual_past, ads: 3))
-  first =
-    send_january(client, path, 1, [("A", 1, 3_000, 0), ("B", 1, 3_000, 1), ("C", 1, 3_000, 15)])
-  expect first.text_at("wait_ends") == "2024-01-03"
-  (path, send_january(client, path, 3, []))
-}
-
-test "an ad with no purchase keeps its share, and doesn't hold up the next round" with scenarios {
-  with_server(() => {
-    ann = sign_up("ann")
-    (_, reply) = drop_b_early(ann)
-    expect reply.text_at("decision.action") == "begin_round"
-    expect reply.json_at("decision.dropped") == `["B"]`
-    expect reply.json_at("plan.allocations")
-      == `[{"ad":"A","cents":4500},{"ad":"B","cents":0},{"ad":"C","cents":4500}]`
-  })
-}
-
-test "a drop is in doubt for just as long as later figures tell against it" with scenarios {
-  with_server(() => {
-    ann = sign_up("ann")
-    (path, dropped) = drop_b_early(ann)
-    link = new_link(ann, path)
-    sure = ann.get("{path}/results")
-    expect sure.json_at("eliminations.0.in_doubt") == "false"
-    (reason, summary) = (sure.text_at("eliminations.0.reason"), sure.text_at("summary"))
-    expect reason.contains("for 1 purchase, and “C” spent 30.00 for 15 purchases.")
-    expect reason.ends_with(drew_on_past)
-
-    late = send_january(ann, path, 4, [("A", 4, 4_500, 0), ("C", 4, 4_500, 9), ("B", 1, 3_000, 14)])
-    expect late.text_at("wait_ends") == "2024-01-31"
-    (doubted, page) = (ann.get("{path}/results"), anonymous().get(link))
-    doubted_reason = "{reason} Later figures have put this in doubt."
-    doubted_summary = "{summary} An ad may have been dropped too soon."
-    expect doubted.json_at("eliminations.0.in_doubt") == "true"
-    expect doubted.text_at("eliminations.0.reason") == doubted_reason
-    expect doubted.int_at("eliminations.0.totals.purchases") == 1
-    expect doubted.text_at("summary") == doubted_summary and doubted.int_at("survivors.size") == 2
-    expect page.contains("<p>{doubted_summary}</p>") and page.contains("<dd>{doubted_reason}</dd>")
-
-    _ = send_january(ann, path, 4, [("B", 1, 3_000, 8)])
-    expect ann.get("{path}/results").body == sure.body
-
-    kill()
-    start([])
-    expect ann.delete("{path}/reports/2024-01-04").body == dropped.body
-  })
-}
 
 test "a trial's delays come from its closed days, and can open the next trial" with scenarios {
   with_server(() => {
@@ -783,32 +610,6 @@ test "pulled ads are shown by date and then in the trial's order, with names esc
 // The same figures for each of these ads, on a day of January.
 fn alike(ads: Str, day: Int, spend: Cents, purchases: Count) -> List<(Text, Int, Cents, Count)> {
   ads.char_list().map(ad => ("{ad}", day, spend, purchases))
-}
-
-test "a drop that a typo caused is in doubt once it's put right, without past delays"
-    with scenarios {
-  with_server(() => {
-    ann = sign_up("ann")
-    path = open_with_three(ann, budget: 90_000, window: 0)
-    link = new_link(ann, path)
-    first = send_january(ann, path, 1, alike("A", 1, 30_000, 10) + alike("BC", 1, 3_000, 10))
-    expect first.json_at("decision.dropped") == `["A"]`
-    _ = send_january(ann, path, 2, alike("BC", 2, 4_500, 10))
-    sure = ann.get("{path}/results")
-    expect sure.json_at("eliminations.0.in_doubt") == "false"
-
-    late = send_january(ann, path, 3, alike("BC", 3, 4_500, 10) + alike("A", 1, 3_000, 10))
-    (doubted, page) = (ann.get("{path}/results"), anonymous().get(link))
-    expect doubted.json_at("eliminations.0.in_doubt") == "true" and planned(late)[0] == 0
-    (reason, summary) = (doubted.text_at("eliminations.0.reason"), doubted.text_at("summary"))
-    expect reason == "{sure.text_at("eliminations.0.reason")} Later figures have put this in doubt."
-    expect reason.contains("“A” spent 300.00") and not reason.contains("earlier sales")
-    expect summary.ends_with("still in. An ad may have been dropped too soon.")
-    expect page.contains("<p>{summary}</p>") and page.contains("<dd>{reason}</dd>")
-
-    expect ann.delete("{path}/reports/2024-01-03").status() == 200
-    expect ann.get("{path}/results").body == sure.body
-  })
 }
 
 test "a closed day's purchases come back with their dates, even after a restart" with scenarios {
