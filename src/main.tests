@@ -60,14 +60,6 @@ fn withdraw(client: TestClient, path: Str, day: Int) -> Reply {
   client.delete("{path}/reports/{samples.date(day)}")
 }
 
-// All that can be read of a trial, apart from its id.
-fn everything(client: TestClient, path: Str) -> List<Text> {
-  reads = ["", "/decisions", "/results", "/delays"].map(part => client.get("{path}{part}").body)
-  (reads + [anonymous().get(new_link(client, path)).body]).map(
-    body => body.replace(path.trim_prefix("/trials/"), "")
-  )
-}
-
 test "a client's link shows the result and its reasons, with names escaped" with scenarios {
   with_server(() => {
     ann = sign_up("ann")
@@ -387,16 +379,6 @@ test "a trial's delays come from its closed days, and can open the next trial" w
   })
 }
 
-// A first day on which the platform rejected B.
-const b_rejected: List<(Text, Int, Cents, Count)> = [
-  ("A", 1, 3_000, 2),
-  ("B", 1, 0, 0),
-  ("C", 1, 3_000, 3),
-]
-
-const pulled_heading =
-  "<h2>Pulled</h2>\n" + "<p>Taken out by the advertiser, and not on the trial's evidence.</p>\n"
-
 fn open_with_three(client: TestClient, budget: Int = 36_000, window: Int = 3) -> Text {
   open_in_january(client, january_terms(budget, 9_000, none, ads: 3, window))
 }
@@ -406,205 +388,6 @@ fn planned(reply: Reply) -> List<Int> {
     reply.int_at("plan.allocations.size"),
     ad => reply.int_at("plan.allocations.{ad}.cents"),
   )
-}
-
-test "a pulled ad's share goes to the rest, and its later rows count against the budget"
-    with scenarios {
-  with_server(() => {
-    ann = sign_up("ann")
-    path = open_with_three(ann)
-    first = send_january(ann, path, 1, b_rejected, pulled: `["B"]`)
-    expect first.text_at("decision.action") == "keep_running"
-    expect first.json_at("decision.pulled") == `["B"]` and first.json_at("decision.dropped") == "[]"
-    expect planned(first) == [4_500, 0, 4_500] and first.text_at("round.last_date") == "2024-01-02"
-
-    results = ann.get("{path}/results")
-    expect results.json_at("survivors") == `[{"ad":"A"},{"ad":"C"}]`
-    expect results.json_at("eliminations") == "[]"
-    expect results.json_at("pulled") == `[{"ad":"B","date":"2024-01-01"}]`
-    page = anonymous().get(new_link(ann, path))
-    expect page.contains("{pulled_heading}<ul><li>B <small>2024-01-01</small></li></ul>")
-
-    second = send_january(ann, path, 2, [("A", 2, 4_500, 3), ("C", 2, 4_500, 3), ("B", 1, 500, 0)])
-    expect second.text_at("decision.action") == "wait" and second.json_at("decision.pulled") == "[]"
-    expect second.int_at("remaining_cents") == 20_500
-      and second.text_at("wait_ends") == "2024-01-05"
-    expect ann.get("{path}/decisions").json_at("decisions.0.pulled") == `["B"]`
-    expect try_january(ann, path, 3, [], pulled: `["B"]`).status() == 400
-  })
-}
-
-test "a correction keeps or replaces its date's pulls, and a withdrawal takes them back"
-    with scenarios {
-  with_server(() => {
-    ann = sign_up("ann")
-    path = open_with_three(ann)
-    first = send_january(ann, path, 1, b_rejected, pulled: `["B"]`)
-    expect send_january(ann, path, 1, []).body == first.body
-    expect planned(send_january(ann, path, 1, [], pulled: "[]")) == [3_000, 3_000, 3_000]
-    replaced = send_january(ann, path, 1, [], pulled: `["C"]`)
-    expect planned(replaced) == [4_500, 4_500, 0] and replaced.json_at("decision.pulled") == `["C"]`
-    kill()
-    start([])
-    expect ann.get(path).body == replaced.body
-
-    expect ann.delete("{path}/reports/2024-01-01").status() == 200
-    expect planned(send_january(ann, path, 1, b_rejected)) == [3_000, 3_000, 3_000]
-    expect ann.get("{path}/results").json_at("pulled") == "[]"
-    page = anonymous().get(new_link(ann, path))
-    expect not page.contains("Pulled") and not page.contains("Taken out")
-  })
-}
-
-test "no ad is dropped for losing to one that's pulled on the same date" with scenarios {
-  with_server(() => {
-    ann = sign_up("ann")
-    rows: List<(Text, Int, Cents, Count)> = [
-      ("A", 1, 3_000, 1),
-      ("B", 1, 3_000, 20),
-      ("C", 1, 3_000, 2),
-    ]
-    reply = send_january(ann, open_with_three(ann, window: 0), 1, rows, pulled: `["B"]`)
-    expect reply.text_at("decision.action") == "keep_running"
-    expect reply.json_at("decision.dropped") == "[]" and planned(reply) == [4_500, 0, 4_500]
-
-    plain = open_with_three(ann, window: 0)
-    _ = send_january(ann, plain, 1, rows)
-    expect ann.get("{plain}/results").text_at("summary").starts_with("“B” wins.")
-
-    // A correction goes by who was in before its date, and not by what that date first decided.
-    expect send_january(ann, plain, 1, [], pulled: `["A"]`).json_at("decision.dropped") == `["C"]`
-    expect send_january(ann, plain, 1, [], pulled: `["B"]`).json_at("decision")
-      == reply.json_at("decision")
-  })
-}
-
-test "a tie doesn't wait for a pulled ad's first buyer" with scenarios {
-  with_server(() => {
-    ann = sign_up("ann")
-    path = open_in_january(ann, january_terms(9_000, 9_000, `[{"days":2,"purchases":20}]`, ads: 3))
-    first = send_january(ann, path, 1, [("A", 1, 3_000, 0), ("B", 1, 3_000, 4), ("C", 1, 3_000, 5)])
-    expect first.text_at("wait_ends") == "2024-01-31"
-    second = send_january(ann, path, 2, [], pulled: `["A"]`)
-    expect second.text_at("decision.action") == "wait"
-      and second.text_at("wait_ends") == "2024-01-03"
-
-    _ = send_january(ann, path, 3, [])
-    results = ann.get("{path}/results")
-    expect results.text_at("summary").starts_with("2 ads are tied.")
-    expect [0, 1].map(at => results.text_at("survivors.{at}.ad")) == ["B", "C"]
-  })
-}
-
-test "a dropped ad can't be pulled, and stays dropped if its rival is" with scenarios {
-  with_server(() => {
-    ann = sign_up("ann")
-    path = open_in_january(ann, january_terms(48_000, 12_000, none, ads: 4, window: 0))
-    _ = send_january(ann, path, 1, [
-      ("A", 1, 3_000, 1),
-      ("B", 1, 3_000, 15),
-      ("C", 1, 3_000, 14),
-      ("D", 1, 3_000, 13),
-    ])
-    dropped = ann.get("{path}/results")
-    expect dropped.text_at("eliminations.0.ad") == "A"
-      and dropped.text_at("eliminations.0.rival") == "B"
-
-    rows: List<(Text, Int, Cents, Count)> = [("B", 2, 0, 0), ("C", 2, 4_000, 9), ("D", 2, 4_000, 9)]
-    for pulled in [`["A"]`, `["B","C"]`, `["C","D"]`] {
-      expect try_january(ann, path, 2, rows, pulled).status() == 400
-    }
-
-    reply = send_january(ann, path, 2, rows, pulled: `["B"]`)
-    expect reply.text_at("decision.action") == "begin_round"
-      and planned(reply) == [0, 0, 6_000, 6_000]
-    expect ann.get("{path}/results").json_at("eliminations") == dropped.json_at("eliminations")
-  })
-}
-
-test "a pull that makes no sense or leaves fewer than two ads is refused, and changes nothing"
-    with scenarios {
-  with_server(() => {
-    ann = sign_up("ann")
-    path = open_with_three(ann)
-    expect try_january(ann, path, 1, [b_rejected[0], b_rejected[2]], pulled: `["B"]`).status()
-      == 400
-    expect ann.get("{path}/decisions").int_at("decisions.size") == 0
-
-    is_correction = each(false, true)
-    if is_correction { _ = send_january(ann, path, 1, b_rejected, pulled: `["C"]`) }
-    before = everything(ann, path)
-    for (pulled, field) in [
-      (`["Z"]`, "pulled[0]"),
-      (`["B","B"]`, "pulled[1]"),
-      (`"B"`, "pulled"),
-      ("null", "pulled"),
-      ("[null]", "pulled[0]"),
-      (`["A","B"]`, "pulled"),
-      (`["A","B","C"]`, "pulled"),
-    ] {
-      reply = try_january(ann, path, 1, b_rejected, pulled)
-      expect reply.status() == 400 and reply.text_at("field") == field
-      expect everything(ann, path) == before
-    }
-  })
-}
-
-test "of two pulls at the same time that would leave one ad, only one stands" with scenarios {
-  with_server(() => {
-    ann = sign_up("ann")
-    path = open_with_three(ann, budget: 9_000)
-    _ = send_january(ann, path, 1, [("A", 1, 3_000, 2), ("B", 1, 3_000, 2), ("C", 1, 3_000, 2)])
-    statuses = simulate(only: [], () => {
-      tasks.map_index(2, at => try_january(ann, path, 2 + at, [], [`["A"]`, `["B"]`][at]).status())
-    })
-
-    expect statuses == [200, 400] or statuses == [409, 200]
-    expect ann.get("{path}/results").int_at("survivors.size") == 2
-  })
-}
-
-test "pulling an ad that never ran lets another win, and the summary says so" with scenarios {
-  with_server(() => {
-    ann = sign_up("ann")
-    (path, plain) = (open_with_three(ann, budget: 9_000), open_with_three(ann, budget: 9_000))
-    rows: List<(Text, Int, Cents, Count)> = [
-      ("A", 1, 4_500, 1),
-      ("B", 1, 0, 0),
-      ("C", 1, 4_500, 11),
-    ]
-    expect send_january(ann, path, 1, rows, pulled: `["B"]`).text_at("decision.action") == "wait"
-    _ = send_january(ann, path, 4, [])
-    results = ann.get("{path}/results")
-    reason = results.text_at("eliminations.0.reason")
-    expect reason.starts_with("Clearly worse than “C”.") and reason.contains("about 32 times")
-    summary = "“C” wins. Every other ad that wasn't pulled was dropped on clear evidence."
-    expect results.text_at("summary") == summary
-    expect anonymous().get(new_link(ann, path)).contains(summary)
-
-    _ = send_january(ann, plain, 1, rows)
-    _ = send_january(ann, plain, 4, [])
-    expect ann.get("{plain}/results").text_at("summary").starts_with("3 ads are tied.")
-  })
-}
-
-test "pulled ads are shown by date and then in the trial's order, with names escaped"
-    with scenarios {
-  with_server(() => {
-    ann = sign_up("ann")
-    path = open_trial(ann, Terms { ..samples.terms(daily: 2), ads: ["A", "B", "Z", "<b>", "Y"] })
-    pulls: List<List<Name>> = [["Y"], ["<b>", "Z"]]
-    for day, pulled in pulls {
-      report = Report { ..samples.report(day, with_zeros([], day, day)), pulled }
-      expect ann.post("{path}/reports", json.encode(report)).status() == 200
-    }
-
-    expect ann.get(path).text_at("decision.pulled.0") == "Z"
-    shown = [("Y", 1), ("Z", 2), ("&lt;b&gt;", 2)].map(
-      ((ad, day)) => "<li>{ad} <small>2024-01-0{day}</small></li>"
-    )
-    expect anonymous().get(new_link(ann, path)).body.contains("<ul>{shown.join("")}</ul>")
-  })
 }
 
 // The same figures for each of these ads, on a day of January.
@@ -705,16 +488,5 @@ test "an export drops nobody in one report, but a day at a time it hides the slo
     }
 
     expect ann.get("{path}/results").text_at("summary").starts_with("“B” wins.")
-  })
-}
-
-test "a pulled ad's later clicks can put off a tie" with scenarios {
-  with_server(() => {
-    ann = sign_up("ann")
-    path = open_with_three(ann, budget: 9_000, window: 7)
-    _ = send_january(ann, path, 1, alike("AC", 1, 3_000, 5) + alike("B", 1, 0, 0), pulled: `["B"]`)
-    zeros = List.filled_by(7, at => alike("AC", at + 2, 0, 0)).flat_map(rows => rows)
-    expect send_january(ann, path, 8, zeros).text_at("status") == "finished"
-    expect send_january(ann, path, 8, alike("B", 7, 1, 0)).text_at("wait_ends") == "2024-01-14"
   })
 }

@@ -35,6 +35,11 @@ pub fn rows(ads: Str, day: Int, spend: Cents, purchases: Count = 0) -> List<Row>
   })
 }
 
+// Rows for A, B and so on, which all spent the same, with each one's purchases.
+pub fn rows_buying(day: Int, spend: Cents, purchases: [Count]) -> List<Row> {
+  List.filled_by(purchases.size, ad => rows(samples.name(ad), day, spend, purchases[ad])[0])
+}
+
 // Rows that say that these ads didn't run from `first` through `last`.
 pub fn zeros(ads: Str, first: Int, last: Int) -> List<Row> {
   List.filled_by(last - first + 1, at => rows(ads, first + at, 0)).flat_map(day => day)
