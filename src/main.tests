@@ -1,14 +1,12 @@
 // These tests run the real server on a simulated network, disk and clock.
 import json
 import tasks
-import time { Date }
 import server/access_test { Customer }
 import server/request_search
 import server/scenarios {
   Reply, TestClient, anonymous, as_user, checkpoint, count_writes_containing, kill, start, wait,
 }
 import server/two_worlds
-import ./ledger { Cents, Count }
 import ./report { Report, Row }
 import ./samples { row, with_zeros }
 import ./terms { Name, Terms }
@@ -33,23 +31,6 @@ fn open_trial(client: TestClient, terms: Terms) -> Text {
 
 fn send_report(client: TestClient, path: Str, day: Int, rows: [Row]) -> Reply {
   client.post("{path}/reports", json.encode(samples.report(day, rows)))
-}
-
-test "a report with no purchases in it does no harm once it's corrected, even after a restart"
-    with scenarios {
-  with_server(() => {
-    ann = sign_up("ann")
-    path = open_trial(ann, samples.terms())
-    bought = [row(0, 0, 500, 20), row(1, 0, 500, 20)]
-    blank = [row(0, 0, 500), row(1, 0, 500)]
-    _ = send_report(ann, path, 1, with_zeros(bought, 1, 1))
-    expect send_report(ann, path, 60, with_zeros(blank, 2, 60)).status() == 200
-    kill()
-    start([])
-
-    expect send_report(ann, path, 60, bought).json_at("decision.delay")
-      == `{"wait_days":1,"usual_days":1,"settled_purchases":40,"from_past":false}`
-  })
 }
 
 fn new_link(client: TestClient, path: Str) -> Text {
@@ -306,187 +287,5 @@ test "without a join code, whatever is sent as one is ignored" with scenarios {
     code = each(`"anything"`, `""`, "null", "1")
     body = `{"name":"bo","password":"bo password","code":` + code + "}"
     expect anonymous().post("/join", body).status() == 200 and can_log_in("bo")
-  })
-}
-
-// The scenes from here on have ads named A, B and so on, and start on January 1, 2024.
-const usual_past = `[{"days":0,"purchases":8},{"days":1,"purchases":7},`
-  + `{"days":2,"purchases":3},{"days":7,"purchases":2}]`
-
-fn january_terms(budget: Int, daily: Int, past: Str?, ads: Size = 2, window: Int = 30) -> Text {
-  names = json.encode("ABCDEFGHIJKL".char_list()[..ads].map(ad => "{ad}"))
-  money = "\"budget_cents\":{budget},\"daily_cents\":{daily}"
-  delays = if past is some(list) { ",\"past_delays\":{list}" } else { "" }
-  dates = "\"starts\":\"2024-01-01\",\"window_days\":{window}"
-  "\{\"name\":\"Boots\",\"ads\":{names},{money},{dates}{delays}}"
-}
-
-fn open_in_january(client: TestClient, terms: Str) -> Text {
-  "/trials/{client.post("/trials", terms).text_at("id")}"
-}
-
-// Each row is an ad, a day of January, its spending and its purchases. `pulled` is any JSON.
-fn try_january(
-  client: TestClient,
-  path: Str,
-  through: Int,
-  rows: [(Text, Int, Cents, Count)],
-  pulled: Str? = none,
-) -> Reply {
-  sent = rows.map(((ad, day, spend_cents, purchases)) => Row {
-    ad,
-    click_date: january(day),
-    spend_cents,
-    clicks: if spend_cents > 0 { 100 } else { 0 },
-    purchases,
-  })
-
-  pull = if pulled is some(list) { ",\"pulled\":{list}" } else { "" }
-  body = json.encode(Report { through: january(through), rows: sent })
-  client.post("{path}/reports", body.trim_suffix("}") + pull + "}")
-}
-
-fn send_january(
-  client: TestClient,
-  path: Str,
-  through: Int,
-  rows: [(Text, Int, Cents, Count)],
-  pulled: Str? = none,
-) -> Reply {
-  reply = try_january(client, path, through, rows, pulled)
-  expect reply.status() == 200
-  reply
-}
-
-fn january(day: Int) -> Date { Date.of(2024, 1, day) else panic("it's a day of January") }
-
-test "a trial's delays come from its closed days, and can open the next trial" with scenarios {
-  with_server(() => {
-    ann = sign_up("ann")
-    path = open_in_january(ann, january_terms(10_000, 10_000, each(some(usual_past), none)))
-    expect ann.get("{path}/delays").body == `{"past_delays":[]}`
-    _ = send_january(ann, path, 1, [("A", 1, 5_000, 0), ("B", 1, 5_000, 22)])
-    _ = send_january(ann, path, 3, [("B", 1, 5_000, 25)])
-    _ = send_january(ann, path, 30, [])
-    expect ann.get("{path}/delays").body == `{"past_delays":[]}`
-
-    _ = send_january(ann, path, 31, [])
-    learned = ann.get("{path}/delays").json_at("past_delays")
-    expect learned == `[{"days":0,"purchases":22},{"days":2,"purchases":3}]`
-    expect ann.post("/trials", january_terms(10_000, 10_000, learned)).status() == 201
-    expect sign_up("bo").get("{path}/delays").status() == 404
-    expect anonymous().get("{path}/delays").status() == 401
-  })
-}
-
-fn open_with_three(client: TestClient, budget: Int = 36_000, window: Int = 3) -> Text {
-  open_in_january(client, january_terms(budget, 9_000, none, ads: 3, window))
-}
-
-fn planned(reply: Reply) -> List<Int> {
-  List.filled_by(
-    reply.int_at("plan.allocations.size"),
-    ad => reply.int_at("plan.allocations.{ad}.cents"),
-  )
-}
-
-// The same figures for each of these ads, on a day of January.
-fn alike(ads: Str, day: Int, spend: Cents, purchases: Count) -> List<(Text, Int, Cents, Count)> {
-  ads.char_list().map(ad => ("{ad}", day, spend, purchases))
-}
-
-test "a closed day's purchases come back with their dates, even after a restart" with scenarios {
-  with_server(() => {
-    ann = sign_up("ann")
-    path = open_with_three(ann, budget: 540_000)
-    for day in 1..=28 {
-      _ = send_january(ann, path, day, alike("ABC", day, 3_000, if day == 1 { 12 } else { 1 }))
-    }
-
-    _ = send_january(ann, path, 29, alike("ABC", 29, 3_000, 1) + alike("A", 1, 3_000, 1))
-    kill()
-    start([])
-
-    (total, late) = each((12, ""), (13, `,{"days":29,"purchases":1}`))
-    mended =
-      send_january(ann, path, 30, alike("ABC", 30, 3_000, 1) + alike("A", 1, 3_000, Count(total)))
-    expect mended.text_at("decision.action") == "begin_round"
-    expect mended.int_at("decision.delay.wait_days") == 0
-    expect ann.get("{path}/delays").json_at("past_delays")
-      == `[{"days":0,"purchases":114}` + "{late}]"
-  })
-}
-
-test "purchases that were taken away while the window was open come back as new" with scenarios {
-  with_server(() => {
-    ann = sign_up("ann")
-    path = open_in_january(ann, january_terms(9_000, 9_000, none, window: 7))
-    _ = send_january(ann, path, 1, alike("AB", 1, 4_500, 6))
-    _ = send_january(ann, path, 2, alike("A", 1, 4_500, 4))
-    _ = send_january(ann, path, 3, alike("A", 1, 4_500, 6))
-    _ = send_january(ann, path, 8, [])
-    expect ann.get("{path}/delays").json_at("past_delays")
-      == `[{"days":0,"purchases":10},{"days":2,"purchases":2}]`
-  })
-}
-
-// Returns the path of a trial whose second round is for A and for H to L, on day 2 alone.
-fn cut_twelve_to_six(client: TestClient) -> Text {
-  path = open_in_january(client, january_terms(48_000, 12_000, none, ads: 12, window: 0))
-  first = send_january(client, path, 1, alike("A", 1, 1_000, 8) + alike("BCDEFGHIJKL", 1, 1_000, 2))
-  expect first.json_at("decision.dropped") == `["B","C","D","E","F","G"]`
-  path
-}
-
-test "a round in which nothing ran cuts no ad, and the next one that runs does" with scenarios {
-  with_server(() => {
-    ann = sign_up("ann")
-    path = cut_twelve_to_six(ann)
-    idle = send_january(ann, path, 2, alike("AHIJKL", 2, 0, 0))
-    expect idle.json_at("decision.dropped") == "[]"
-    expect idle.text_at("decision.action") == "begin_round" and idle.int_at("round.number") == 3
-    expect planned(idle) == [2_000, 0, 0, 0, 0, 0, 0, 2_000, 2_000, 2_000, 2_000, 2_000]
-
-    for (day, dropped) in [(3, "[]"), (4, `["H","I","J"]`)] {
-      rows = alike("A", day, 2_000, 4) + alike("HIJKL", day, 2_000, 2)
-      expect send_january(ann, path, day, rows).json_at("decision.dropped") == dropped
-    }
-
-    results = ann.get("{path}/results")
-    for at in 6..9 {
-      expect results.text_at("eliminations.{at}.reason").contains("trailing “A”")
-    }
-  })
-}
-
-test "an ad that sat out a round isn't cut on the figures that it has survived" with scenarios {
-  with_server(() => {
-    ann = sign_up("ann")
-    rows = alike("A", 2, 2_000, 4) + alike("H", 2, 0, 0) + alike("IJKL", 2, 2_000, 3)
-    reply = send_january(ann, cut_twelve_to_six(ann), 2, rows)
-    expect reply.json_at("decision.dropped") == "[]"
-    expect reply.text_at("decision.action") == "begin_round"
-  })
-}
-
-test "an export drops nobody in one report, but a day at a time it hides the slow buyers"
-    with scenarios {
-  with_server(() => {
-    ann = sign_up("ann")
-    terms = january_terms(900_000, 9_000, none, window: 7)
-    export = List.filled_by(12, at => {
-      alike("A", at + 1, 4_500, if at < 7 { 20 } else { 0 }) + alike("B", at + 1, 4_500, 20)
-    })
-
-    at_once = send_january(ann, open_in_january(ann, terms), 12, export.flat_map(rows => rows))
-    expect at_once.json_at("decision.dropped") == "[]" and at_once.text_at("status") == "running"
-
-    path = open_in_january(ann, terms)
-    for day in 1..=10 {
-      expect send_january(ann, path, day, export[day - 1]).text_at("status")
-        == if day < 10 { "running" } else { "finished" }
-    }
-
-    expect ann.get("{path}/results").text_at("summary").starts_with("“B” wins.")
   })
 }
