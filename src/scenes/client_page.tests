@@ -93,3 +93,16 @@ test "a link ends when it's replaced or withdrawn, or its trial or account is de
     expect anonymous().get(link).status() == 404
   })
 }
+
+test "a reason gives large amounts with commas, and overwhelming odds as over 1,000" {
+  with_server(() => {
+    trial = open_trial(sign_up("ann"), samples.terms(budget: 246_912, daily: 246_912, window: 0))
+    _ = trial.report(1, rows_buying(1, 123_456, [1, 40]))
+    results = trial.get("/results")
+    expect results.text_at("eliminations.0.ad") == "A"
+    expect results.text_at("eliminations.0.reason")
+      == "Clearly worse than “B”. Over 1 day on which both ran, "
+        + "“A” spent 1,234.56 for 1 purchase, and “B” spent 1,234.56 for 40 purchases. "
+        + "That's over 1,000 times likelier if “B” is better than if they're equal."
+  })
+}

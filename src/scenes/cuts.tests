@@ -43,3 +43,16 @@ test "an ad that sat out a round isn't cut on the figures that it has survived" 
     expect reply.text_at("decision.action") == "begin_round"
   })
 }
+
+test "a winner's summary counts the ads that were cut" {
+  with_server(() => {
+    trial =
+      open_trial(sign_up("ann"), samples.terms(ads: 4, budget: 16_000, daily: 8_000, window: 0))
+    first = trial.report(1, rows("AB", 1, 2_000, 8) + rows("CD", 1, 2_000, 2))
+    expect first.json_at("decision.dropped") == `["C","D"]`
+    _ = trial.report(2, rows("A", 2, 4_000, 30) + rows("B", 2, 4_000, 5))
+    expect trial.get("/results").text_at("summary")
+      == "“A” wins. It clearly beat its last rival, "
+        + "but 2 ads were cut for trailing, which may have been bad luck."
+  })
+}

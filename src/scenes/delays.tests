@@ -90,3 +90,24 @@ test "an export drops nobody in one report, but a day at a time it hides the slo
     expect trial.get("/results").text_at("summary").starts_with("“B” wins.")
   })
 }
+
+test "a withdrawal forgets a new purchase's date, and leaves the old ones' to come back" {
+  with_server(() => {
+    trial = open_trial(sign_up("ann"), samples.terms(budget: 90_000, daily: 9_000, window: 0))
+    _ = trial.report(1, rows("AB", 1, 4_500, 12))
+    _ = trial.report(2, rows("AB", 2, 4_500, 1) + rows("A", 1, 4_500, 9))
+    expect trial.get("/delays").json_at("past_delays") == `[{"days":0,"purchases":23}]`
+
+    raised = rows("A", 1, 4_500, 13)
+    _ = trial.report(3, rows("AB", 3, 4_500, 1) + raised)
+    expect trial.get("/delays").json_at("past_delays")
+      == `[{"days":0,"purchases":28},{"days":2,"purchases":1}]`
+    expect trial.withdraw(3).status() == 200
+    expect trial.get("/delays").json_at("past_delays") == `[{"days":0,"purchases":23}]`
+
+    crash_and_restart()
+    _ = trial.report(4, rows("AB", 3, 4_500, 1) + rows("AB", 4, 4_500, 1) + raised)
+    expect trial.get("/delays").json_at("past_delays")
+      == `[{"days":0,"purchases":30},{"days":3,"purchases":1}]`
+  })
+}

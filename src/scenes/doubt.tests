@@ -2,7 +2,7 @@
 import server/scenarios { anonymous }
 import ../main { with_server }
 import ../samples
-import ./helpers { crash_and_restart, open_trial, planned, rows, sign_up }
+import ./helpers { crash_and_restart, open_trial, planned, rows, rows_buying, sign_up }
 import ./past_delays { drew_on_past, drop_b_early }
 
 with scenarios
@@ -58,5 +58,25 @@ test "a drop that a typo caused is in doubt once it's put right, without past de
 
     expect trial.withdraw(3).status() == 200
     expect trial.get("/results").body == sure.body
+  })
+}
+
+test "a pulled rival's corrected figures put a drop in doubt, and the drop still cites the old ones" {
+  with_server(() => {
+    terms = samples.terms(ads: 4, budget: 120_000, daily: 12_000, window: 0)
+    trial = open_trial(sign_up("ann"), terms)
+    first = trial.report(1, rows_buying(1, 3_000, [1, 15, 14, 13]))
+    expect first.json_at("decision.dropped") == `["A"]`
+    _ = trial.report(2, rows("B", 2, 0) + rows("CD", 2, 4_000, 9), pulled: ["B"])
+    sure = trial.get("/results")
+    expect sure.text_at("eliminations.0.rival") == "B"
+    expect sure.json_at("eliminations.0.in_doubt") == "false"
+
+    late = trial.report(3, rows("CD", 3, 6_000, 9) + rows("B", 1, 3_000, 1))
+    doubted = trial.get("/results")
+    expect doubted.json_at("eliminations.0.in_doubt") == "true"
+    expect doubted.text_at("eliminations.0.rival") == "B"
+    expect doubted.int_at("eliminations.0.rival_totals.purchases") == 15
+    expect planned(late) == [0, 0, 6_000, 6_000]
   })
 }
