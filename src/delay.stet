@@ -3,6 +3,8 @@
 // Recent clicks have only had time to show their quick buyers, and would make the delay look short.
 // So it's learned from the settled days, whose conversion window has closed. Until those say
 // enough, the coach waits out the window, unless the trial has past delays to stand in for them.
+part delay_specs, delay_proofs
+
 import json { Json }
 import ./ledger { Ledger, Tally }
 import ./terms { Ad, Day, Delay, PastDelay, PastDelays, Terms, max_delay, purchases_to_learn }
@@ -16,103 +18,8 @@ pub data Estimate {
 
 pub Estimate is Json { writes_null = true }
 
-spec fn bought_within(days: [Tally], wait: Int) -> Int {
-  days.sum(tally => tally.arrivals.sum(each => if each.delay <= wait { each.purchases } else { 0 }))
-}
-
-spec fn settled_within(ledger: Ledger, today: Day, window: Delay, wait: Int) -> Int {
-  ledger.ads.sum(days => bought_within(days.first_items(max(today - window + 1, 0)), wait))
-}
-
-spec fn knows_too_little(ledger: Ledger, today: Day, window: Delay) -> Bool {
-  settled_within(ledger, today, window, max_delay) < 20 or any days in ledger.ads {
-    has_spent(days) and not has_spent(days.first_items(max(today - window + 1, 0)))
-  }
-}
-
-// Whether 9 in 10 past purchases came within `wait`. A delay past the window counts as the window.
-spec fn covers_past(past: [PastDelay], window: Delay, wait: Int) -> Bool {
-  10 * past.sum(each => if min(each.days, window) <= wait { each.purchases } else { 0 })
-    >= 9 * past.sum(each => each.purchases)
-}
-
-spec fn is_long_enough(
-  ledger: Ledger,
-  today: Day,
-  window: Delay,
-  past: PastDelays?,
-  wait: Int,
-) -> Bool {
-  plays_safe = if past is some(delays) { covers_past(delays, window, wait) } else { wait >= window }
-
-  settled = settled_within(ledger, today, window, max_delay)
-  10 * settled_within(ledger, today, window, wait) >= 9 * settled
-    and (plays_safe or not knows_too_little(ledger, today, window))
-    and every days in ledger.ads {
-      own_settled = days.first_items(max(today - window + 1, 0))
-      4 * bought_within(days, wait) >= 3 * bought_within(days, max_delay)
-        and 4 * bought_within(own_settled, wait) >= 3 * bought_within(own_settled, max_delay)
-    }
-}
-
-// The shortest wait that's long enough.
-pub spec fn least_wait(ledger: Ledger, today: Day, window: Delay, past: PastDelays?) -> Int {
-  opaque
-
-  claim 0 <= result <= 90
-
-  range_list(0, 90).find_where(wait => is_long_enough(ledger, today, window, past, wait)) else 90
-}
-
-proof fn enough_from_least_on(
-  ledger: Ledger,
-  today: Day,
-  window: Delay,
-  past: PastDelays?,
-  wait: Delay,
-) {
-  spec least = least_wait(ledger, today, window, past)
-  claim is_long_enough(ledger, today, window, past, wait) == (wait >= least)
-
-  if wait >= least { longer_is_enough(ledger, today, window, past, least, wait) }
-  prove if wait < least { range_list(0, 90)[wait] == wait }
-}
-
-proof fn longer_is_enough(
-  ledger: Ledger,
-  today: Day,
-  window: Delay,
-  past: PastDelays?,
-  wait: Int,
-  longer: Int,
-) {
-  require wait <= longer, is_long_enough(ledger, today, window, past, wait)
-  claim is_long_enough(ledger, today, window, past, longer)
-
-  spec count = max(today - window + 1, 0)
-  prove every days in ledger.ads {
-    bought_within(days, wait) <= bought_within(days, longer)
-      and bought_within(days.first_items(count), wait)
-        <= bought_within(days.first_items(count), longer)
-  } by {
-    more_come_later(days.first_items(count), wait, longer)
-  }
-}
-
-proof fn more_come_later(days: [Tally], wait: Int, longer: Int) {
-  require wait <= longer
-  claim bought_within(days, wait) <= bought_within(days, longer)
-}
-
-spec fn has_spent(days: [Tally]) -> Bool {
-  any tally in days { tally.spend > 0 }
-}
-
 // `today` is the last day that has been reported.
 pub fn estimate(ledger: Ledger, today: Day, window: Delay, past: PastDelays? = none) -> Estimate {
-  claim is_long_enough(ledger, today, window, past, result.wait_days)
-  claim result.wait_days == 0
-    or not is_long_enough(ledger, today, window, past, result.wait_days - 1)
   claim result.wait_days == least_wait(ledger, today, window, past)
   claim result.from_past == (past is not none and knows_too_little(ledger, today, window))
   claim result.settled_purchases == settled_within(ledger, today, window, max_delay)
@@ -121,6 +28,10 @@ pub fn estimate(ledger: Ledger, today: Day, window: Delay, past: PastDelays? = n
   settled_purchases = all_arrived(ledger, settled_days, max_delay)
   wait_days = shortest_wait(wait => is_enough(ledger, today, window, past, wait))
   proof enough_from_least_on(ledger, today, window, past, wait_days)
+  prove wait_days == 0 or not is_long_enough(ledger, today, window, past, wait_days - 1)
+  proof enough_from_least_on(ledger, today, window, past, max(wait_days - 1, 0))
+  prove wait_days <= least_wait(ledger, today, window, past)
+  prove wait_days >= least_wait(ledger, today, window, past)
   Estimate {
     wait_days,
     usual_days: if settled_purchases >= purchases_to_learn {
@@ -219,22 +130,6 @@ fn past_median(past: [PastDelay]) -> Delay {
   shortest_wait(wait => 2 * past_arrived(past, wait) >= past_arrived(past, max_delay))
 }
 
-// Whether a trial has past delays, and this ad has run only on unclosed days and has no purchase.
-pub spec fn is_spared(terms: Terms, ledger: Ledger, today: Int, ad: Int) -> Bool {
-  opaque
-
-  terms.past_delays is not none
-    and is_untried(ledger, terms.window_days, today, ad)
-    and any tally in ledger.ads[ad] { tally.spend > 0 }
-}
-
-// Whether one of the ledger's ads has no purchase, and hasn't run on a closed day.
-pub spec fn is_untried(ledger: Ledger, window: Int, today: Int, ad: Int) -> Bool {
-  0 <= ad < ledger.ads.size and every day, tally in ledger.ads[ad] {
-    tally.arrivals.sum(each => each.purchases) == 0 and (tally.spend == 0 or day + window > today)
-  }
-}
-
 // Whether an ad has no purchase, and has run only on unclosed days. Past delays would have it
 // judged before its own buyers, who may just be slow, have had the window to come in.
 pub fn awaits_first_buyer(terms: Terms, ledger: Ledger, today: Day, ad: Ad) -> Bool {
@@ -288,73 +183,13 @@ fn all_arrived(ledger: Ledger, day_count: Size, wait: Delay) -> Int {
 inline fn shortest_wait(suffices: fn(Delay) -> Bool) -> Delay {
   var low: Delay = 0, high: Delay = max_delay
   while low < high {
-    // `high` is always a wait that will do.
+    // `high` is always a wait that will do, and the one before `low` isn't.
     invariant low <= high and (high == max_delay or suffices(high))
+    invariant low == 0 or not suffices(low - 1)
 
     middle = (low + high) / 2
     if suffices(middle) { high = middle } else { low = middle + 1 }
   }
 
   high
-}
-
-// On the same figures, past delays never lengthen the wait, and only affect it when they stand in.
-pub proof fn past_delays_only_shorten(ledger: Ledger, today: Day, window: Delay, past: PastDelays) {
-  spec informed = estimate(ledger, today, window, past)
-  spec plain = estimate(ledger, today, window, none)
-  claim informed.wait_days <= plain.wait_days
-  claim informed.from_past or informed.wait_days == plain.wait_days
-
-  enough_from_least_on(ledger, today, window, past, plain.wait_days)
-  enough_from_least_on(ledger, today, window, none, informed.wait_days)
-}
-
-// Rows of zeros make no difference to the wait, or to which ads are spared.
-pub proof fn zeros_teach_nothing(terms: Terms, a: Ledger, b: Ledger, today: Day) {
-  require a.has_figures_of(b)
-
-  spec window = terms.window_days
-  claim least_wait(a, today, window, terms.past_delays)
-    == least_wait(b, today, window, terms.past_delays)
-  claim every ad: Ad {
-    is_spared(terms, a, today, ad) == is_spared(terms, b, today, ad)
-  }
-
-  spec past = terms.past_delays
-  spec (wait_a, wait_b) = (least_wait(a, today, window, past), least_wait(b, today, window, past))
-  enough_for_both(a, b, today, window, past, wait_a)
-  enough_for_both(a, b, today, window, past, wait_b)
-}
-
-proof fn enough_for_both(
-  a: Ledger,
-  b: Ledger,
-  today: Day,
-  window: Delay,
-  past: PastDelays?,
-  wait: Int,
-) {
-  require a.has_figures_of(b)
-  claim is_long_enough(a, today, window, past, wait) == is_long_enough(b, today, window, past, wait)
-
-  spec count = max(today - window + 1, 0)
-  prove every ad in 0..a.ads.size {
-    count_alike(a.ads[ad], b.ads[ad], wait)
-      and count_alike(a.ads[ad].first_items(count), b.ads[ad].first_items(count), wait)
-  } by {
-    zeros_count_for_nothing(a.ads[ad], b.ads[ad], wait)
-  }
-}
-
-spec fn count_alike(days: [Tally], others: [Tally], wait: Int) -> Bool {
-  bought_within(days, wait) == bought_within(others, wait)
-    and bought_within(days, max_delay) == bought_within(others, max_delay)
-    and has_spent(days) == has_spent(others)
-}
-
-proof fn zeros_count_for_nothing(days: [Tally], others: [Tally], wait: Int) {
-  require ledger.are_alike(days, others)
-  claim count_alike(days, others, wait)
-
-  ledger.sums_alike(days, others, tally => bought_within([tally], wait))
 }
