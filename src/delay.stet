@@ -1,7 +1,7 @@
 // Learns how long people take to buy, and so how old a click has to be before it's judged.
 //
 // Recent clicks have only had time to show their quick buyers, and would make the delay look short.
-// So it's learned from the settled days, whose conversion window has closed. Until those say
+// So it's learned from the closed days, whose conversion window has ended. Until those say
 // enough, the coach waits out the window, unless the trial has past delays to stand in for them.
 part delay_specs, delay_proofs
 
@@ -10,9 +10,9 @@ import ./ledger { Ledger, Tally }
 import ./terms { Ad, Day, Delay, PastDelay, PastDelays, Terms, max_delay, purchases_to_learn }
 
 pub data Estimate {
-  wait_days: Delay,    // A click is judged once it's this many days old.
-  usual_days: Delay?,  // The median delay, or none until it's known.
-  settled_purchases: Int,
+  wait_days: Delay,         // A click is judged once it's this many days old.
+  usual_days: Delay?,       // The median delay, or none until it's known.
+  settled_purchases: Int,   // Those from closed days. Replies and stored trials use this name.
   from_past: Bool = false,  // Whether the trial's past delays stood in for the whole window.
 }
 
@@ -22,25 +22,21 @@ pub Estimate is Json { writes_null = true }
 pub fn estimate(ledger: Ledger, today: Day, window: Delay, past: PastDelays? = none) -> Estimate {
   claim result.wait_days == least_wait(ledger, today, window, past)
   claim result.from_past == (past is not none and knows_too_little(ledger, today, window))
-  claim result.settled_purchases == settled_within(ledger, today, window, max_delay)
+  claim result.settled_purchases == bought_on_closed_days(ledger, today, window, max_delay)
 
-  settled_days = days_aged(today, window)
-  settled_purchases = all_arrived(ledger, settled_days, max_delay)
+  closed_days = days_aged(today, window)
+  closed_purchases = Share.of_first_days(ledger, closed_days, max_delay).purchases
   wait_days = shortest_wait(wait => is_enough(ledger, today, window, past, wait))
-  proof enough_from_least_on(ledger, today, window, past, wait_days)
-  prove wait_days == 0 or not is_long_enough(ledger, today, window, past, wait_days - 1)
-  proof enough_from_least_on(ledger, today, window, past, max(wait_days - 1, 0))
-  prove wait_days <= least_wait(ledger, today, window, past)
-  prove wait_days >= least_wait(ledger, today, window, past)
+  proof search_finds_least(ledger, today, window, past, wait_days)
   Estimate {
     wait_days,
-    usual_days: if settled_purchases >= purchases_to_learn {
-      shortest_wait(wait => 2 * all_arrived(ledger, settled_days, wait) >= settled_purchases)
+    usual_days: if closed_purchases >= purchases_to_learn {
+      closed_median(ledger, closed_days)
     } else {
       past.map(delays => min(past_median(delays), window))
     },
-    settled_purchases,
-    from_past: past is not none and is_unsure(ledger, settled_days, settled_purchases),
+    settled_purchases: closed_purchases,
+    from_past: past is not none and is_unsure(ledger, closed_days, closed_purchases),
   }
 }
 
@@ -48,7 +44,7 @@ pub fn estimate(ledger: Ledger, today: Day, window: Delay, past: PastDelays? = n
 // so it's several times quicker than `estimate`.
 pub fn can_judge(terms: Terms, ledger: Ledger, today: Day, day_count: Size) -> Bool {
   spec wait = least_wait(ledger, today, terms.window_days, terms.past_delays)
-  claim result == (day_count <= max(today - wait + 1, 0))
+  claim result == (day_count <= count_aged(today, wait))
 
   age = today - (day_count - 1)
   if day_count == 0 or age >= max_delay { return true }
@@ -61,31 +57,31 @@ pub fn can_judge(terms: Terms, ledger: Ledger, today: Day, day_count: Size) -> B
 fn is_enough(ledger: Ledger, today: Day, window: Delay, past: PastDelays?, wait: Delay) -> Bool {
   claim result == is_long_enough(ledger, today, window, past, wait)
 
-  settled_days = days_aged(today, window)
+  closed_days = days_aged(today, window)
   var overall = Share {}
   for at, days in ledger.ads {
     invariant overall.arrived
-      == ledger.ads[..at].sum(own => bought_within(own.first_items(settled_days), wait))
+      == ledger.ads[..at].sum(own => bought_within(own.first_items(closed_days), wait))
     invariant overall.purchases
-      == ledger.ads[..at].sum(own => bought_within(own.first_items(settled_days), max_delay))
+      == ledger.ads[..at].sum(own => bought_within(own.first_items(closed_days), max_delay))
 
     // The tests of each ad protect one whose buyers are slow, and too few to show in the total. Its
     // recent days can only add to the wait, since they'd make its slow buyers look rare.
-    split = min(settled_days, days.size)
-    settled = Share(days[..split], wait)
-    so_far = settled.plus(Share(days[split..], wait))
-    if not settled.is_most() or not so_far.is_most() { return false }
-    overall = overall.plus(settled)
+    split = min(closed_days, days.size)
+    closed = Share(days[..split], wait)
+    so_far = closed.plus(Share(days[split..], wait))
+    if not closed.reaches(3, 4) or not so_far.reaches(3, 4) { return false }
+    overall = overall.plus(closed)
   }
 
-  10 * overall.arrived >= 9 * overall.purchases
-    and (not is_unsure(ledger, settled_days, overall.purchases) or is_cautious(window, past, wait))
+  overall.reaches(9, 10)
+    and (not is_unsure(ledger, closed_days, overall.purchases) or is_cautious(window, past, wait))
 }
 
-// Whether the settled days are too little to learn the delay from. They say nothing about the
+// Whether the closed days are too little to learn the delay from. They say nothing about the
 // buyers of an ad that started late.
-fn is_unsure(ledger: Ledger, settled_days: Size, settled_purchases: Int) -> Bool {
-  settled_purchases < purchases_to_learn or ledger.ads.any(days => is_newcomer(days, settled_days))
+fn is_unsure(ledger: Ledger, closed_days: Size, closed_purchases: Int) -> Bool {
+  closed_purchases < purchases_to_learn or ledger.ads.any(days => is_newcomer(days, closed_days))
 }
 
 // Whether a wait will do while the coach is unsure.
@@ -95,39 +91,15 @@ fn is_cautious(window: Delay, past: PastDelays?, wait: Delay) -> Bool {
 
   if wait >= window { return true }
   delays = past else return false
-  10 * past_arrived(delays, wait) >= 9 * past_arrived(delays, max_delay)
+  Share.of_past(delays, wait).reaches(9, 10)
 }
 
-// Some days' purchases, and how many of them came within a wait.
-data Share { arrived: Int = 0, purchases: Int = 0 }
-
-fn Share.new(days: [Tally], wait: Delay) -> Share {
-  claim result.arrived == bought_within(days, wait)
-  claim result.purchases == bought_within(days, max_delay)
-
-  var share = Share {}
-  for tally in days {
-    for each in tally.arrivals {
-      share.purchases += each.purchases
-      if each.delay <= wait { share.arrived += each.purchases }
-    }
-  }
-
-  share
-}
-
-fn Share.plus(self, other: Share) -> Share {
-  Share { arrived: @arrived + other.arrived, purchases: @purchases + other.purchases }
-}
-
-fn Share.is_most(self) -> Bool { 4 * @arrived >= 3 * @purchases }
-
-fn past_arrived(past: [PastDelay], wait: Delay) -> Int {
-  past.sum(each => if each.days <= wait { each.purchases } else { 0 })
+fn closed_median(ledger: Ledger, closed_days: Size) -> Delay {
+  shortest_wait(wait => Share.of_first_days(ledger, closed_days, wait).reaches(1, 2))
 }
 
 fn past_median(past: [PastDelay]) -> Delay {
-  shortest_wait(wait => 2 * past_arrived(past, wait) >= past_arrived(past, max_delay))
+  shortest_wait(wait => Share.of_past(past, wait).reaches(1, 2))
 }
 
 // Whether an ad has no purchase, and has run only on unclosed days. Past delays would have it
@@ -145,7 +117,7 @@ pub fn awaits_first_buyer(terms: Terms, ledger: Ledger, today: Day, ad: Ad) -> B
 pub data DelayCount { days: Delay, purchases: Int }
 
 // The purchases from closed days, by rising delay, leaving out the delays that none of them had.
-pub fn settled_delays(ledger: Ledger, today: Day, window: Delay) -> List<DelayCount> {
+pub fn closed_delays(ledger: Ledger, today: Day, window: Delay) -> List<DelayCount> {
   var counts = [0; max_delay + 1]
   for days in ledger.ads {
     for tally in days.first_items(days_aged(today, window)) {
@@ -161,23 +133,54 @@ pub fn settled_delays(ledger: Ledger, today: Day, window: Delay) -> List<DelayCo
 // How many of a trial's days, from its start, are at least `age` days before `today`.
 pub fn days_aged(today: Day, age: Delay) -> Size { max(today - age + 1, 0) }
 
+fn is_newcomer(days: [Tally], closed_days: Size) -> Bool {
+  has_run(days) and not has_run(days.first_items(closed_days))
+}
+
 fn has_run(days: [Tally]) -> Bool { days.any(tally => tally.spend > 0) }
 
-fn is_newcomer(days: [Tally], settled_days: Size) -> Bool {
-  has_run(days) and not has_run(days.first_items(settled_days))
+// Some purchases, and how many of them came within a wait.
+data Share { arrived: Int = 0, purchases: Int = 0 }
+
+fn Share.new(days: [Tally], wait: Delay) -> Share {
+  claim result.arrived == bought_within(days, wait)
+  claim result.purchases == bought_within(days, max_delay)
+
+  var share = Share {}
+  for tally in days {
+    for each in tally.arrivals {
+      share.purchases += each.purchases
+      if each.delay <= wait { share.arrived += each.purchases }
+    }
+  }
+
+  share
 }
 
-fn arrived(days: [Tally], wait: Delay) -> Int {
-  claim result == bought_within(days, wait)
+// Every ad's purchases from the trial's first `day_count` days.
+fn Share.of_first_days(ledger: Ledger, day_count: Size, wait: Delay) -> Share {
+  claim result.arrived == ledger.ads.sum(days => bought_within(days.first_items(day_count), wait))
+  claim result.purchases
+    == ledger.ads.sum(days => bought_within(days.first_items(day_count), max_delay))
 
-  days.sum(tally => tally.arrivals.sum(each => if each.delay <= wait { each.purchases } else { 0 }))
+  var share = Share {}
+  for days in ledger.ads { share = share.plus(Share(days.first_items(day_count), wait)) }
+  share
 }
 
-fn all_arrived(ledger: Ledger, day_count: Size, wait: Delay) -> Int {
-  claim result == ledger.ads.sum(days => bought_within(days.first_items(day_count), wait))
-
-  ledger.ads.sum(days => arrived(days.first_items(day_count), wait))
+fn Share.of_past(past: [PastDelay], wait: Delay) -> Share {
+  Share {
+    arrived: past.sum(each => if each.days <= wait { each.purchases } else { 0 }),
+    purchases: past.sum(each => each.purchases),
+  }
 }
+
+fn Share.plus(self, other: Share) -> Share {
+  Share { arrived: @arrived + other.arrived, purchases: @purchases + other.purchases }
+}
+
+// Whether at least `part` in `whole` of the purchases came within the wait.
+fn Share.reaches(self, part: Int, whole: Int) -> Bool { whole * @arrived >= part * @purchases }
 
 // A binary search. The longest wait is always enough, since no delay is recorded as longer.
 inline fn shortest_wait(suffices: fn(Delay) -> Bool) -> Delay {

@@ -49,7 +49,7 @@ test "past delays are waited for to nine in ten, in any order" {
     == Estimate { wait_days: 25, usual_days: 6, settled_purchases: 0, from_past: true }
 }
 
-test "past delays give way to twenty settled purchases, except while an ad is new" {
+test "past delays give way to twenty purchases from closed days, except while an ad is new" {
   past = samples.past([(9, 500)])
   expect estimate(Ledger { ads: [[tally([(1, 19)])]] }, 30, 30, past)
     == Estimate { wait_days: 9, usual_days: 9, settled_purchases: 19, from_past: true }
@@ -63,9 +63,9 @@ test "past delays give way to twenty settled purchases, except while an ad is ne
     == Estimate { wait_days: 9, usual_days: 1, settled_purchases: 20, from_past: true }
 }
 
-test "settled delays are given as recorded, however late or many" {
+test "closed days' delays are given as recorded, however late or many" {
   most = tally([(90, 1_000_000_000)])
   ledger = Ledger { ads: [[most, tally([(7, 1), (2, 3)]), tally([(0, 9)])], [most]] }
-  expect settled_delays(ledger, 4, 3).map(each => (Int(each.days), each.purchases))
+  expect closed_delays(ledger, 4, 3).map(each => (Int(each.days), each.purchases))
     == [(2, 3), (7, 1), (90, 2_000_000_000)]
 }

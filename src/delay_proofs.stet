@@ -12,7 +12,23 @@ pub proof fn past_delays_only_shorten(ledger: Ledger, today: Day, window: Delay,
   enough_from_least_on(ledger, today, window, none, informed.wait_days)
 }
 
-// A wait is long enough exactly if it's at least the shortest one, so a binary search finds that.
+// A wait that's long enough, when a day less isn't, is the shortest.
+proof fn search_finds_least(
+  ledger: Ledger,
+  today: Day,
+  window: Delay,
+  past: PastDelays?,
+  wait: Delay,
+) {
+  require is_long_enough(ledger, today, window, past, wait)
+  require wait == 0 or not is_long_enough(ledger, today, window, past, wait - 1)
+  claim wait == least_wait(ledger, today, window, past)
+
+  enough_from_least_on(ledger, today, window, past, wait)
+  if wait > 0 { enough_from_least_on(ledger, today, window, past, wait - 1) }
+}
+
+// A wait is long enough exactly if it's at least the shortest one.
 proof fn enough_from_least_on(
   ledger: Ledger,
   today: Day,
@@ -38,13 +54,12 @@ proof fn longer_is_enough(
   require wait <= longer, is_long_enough(ledger, today, window, past, wait)
   claim is_long_enough(ledger, today, window, past, longer)
 
-  spec count = max(today - window + 1, 0)
   prove every days in ledger.ads {
     bought_within(days, wait) <= bought_within(days, longer)
-      and bought_within(days.first_items(count), wait)
-        <= bought_within(days.first_items(count), longer)
+      and bought_within(closed_part(days, today, window), wait)
+        <= bought_within(closed_part(days, today, window), longer)
   } by {
-    more_come_later(days.first_items(count), wait, longer)
+    more_come_later(closed_part(days, today, window), wait, longer)
   }
 }
 
@@ -81,10 +96,13 @@ proof fn enough_for_both(
   require a.has_figures_of(b)
   claim is_long_enough(a, today, window, past, wait) == is_long_enough(b, today, window, past, wait)
 
-  spec count = max(today - window + 1, 0)
   prove every ad in 0..a.ads.size {
     count_alike(a.ads[ad], b.ads[ad], wait)
-      and count_alike(a.ads[ad].first_items(count), b.ads[ad].first_items(count), wait)
+      and count_alike(
+        closed_part(a.ads[ad], today, window),
+        closed_part(b.ads[ad], today, window),
+        wait,
+      )
   } by {
     zeros_count_for_nothing(a.ads[ad], b.ads[ad], wait)
   }

@@ -20,19 +20,19 @@ spec fn is_long_enough(
 ) -> Bool {
   plays_safe = if past is some(delays) { covers_past(delays, window, wait) } else { wait >= window }
 
-  settled = settled_within(ledger, today, window, max_delay)
-  10 * settled_within(ledger, today, window, wait) >= 9 * settled
+  closed = bought_on_closed_days(ledger, today, window, max_delay)
+  10 * bought_on_closed_days(ledger, today, window, wait) >= 9 * closed
     and (plays_safe or not knows_too_little(ledger, today, window))
     and every days in ledger.ads {
-      own_settled = days.first_items(max(today - window + 1, 0))
+      own_closed = closed_part(days, today, window)
       4 * bought_within(days, wait) >= 3 * bought_within(days, max_delay)
-        and 4 * bought_within(own_settled, wait) >= 3 * bought_within(own_settled, max_delay)
+        and 4 * bought_within(own_closed, wait) >= 3 * bought_within(own_closed, max_delay)
     }
 }
 
 spec fn knows_too_little(ledger: Ledger, today: Day, window: Delay) -> Bool {
-  settled_within(ledger, today, window, max_delay) < 20 or any days in ledger.ads {
-    has_spent(days) and not has_spent(days.first_items(max(today - window + 1, 0)))
+  bought_on_closed_days(ledger, today, window, max_delay) < 20 or any days in ledger.ads {
+    has_spent(days) and not has_spent(closed_part(days, today, window))
   }
 }
 
@@ -58,9 +58,17 @@ pub spec fn is_untried(ledger: Ledger, window: Int, today: Int, ad: Int) -> Bool
   }
 }
 
-spec fn settled_within(ledger: Ledger, today: Day, window: Delay, wait: Int) -> Int {
-  ledger.ads.sum(days => bought_within(days.first_items(max(today - window + 1, 0)), wait))
+spec fn bought_on_closed_days(ledger: Ledger, today: Day, window: Delay, wait: Int) -> Int {
+  ledger.ads.sum(days => bought_within(closed_part(days, today, window), wait))
 }
+
+// Those of an ad's days whose window has ended.
+spec fn closed_part(days: [Tally], today: Day, window: Delay) -> [Tally] {
+  days.first_items(count_aged(today, window))
+}
+
+// How many of a trial's days are at least `age` days before `today`.
+spec fn count_aged(today: Int, age: Int) -> Int { max(today - age + 1, 0) }
 
 spec fn bought_within(days: [Tally], wait: Int) -> Int {
   days.sum(tally => tally.arrivals.sum(each => if each.delay <= wait { each.purchases } else { 0 }))

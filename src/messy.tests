@@ -214,7 +214,7 @@ fn Play.check_view(self, today: Int) {
   expect view.status == verdict.phase and @trial.standing().round == verdict.round
   expect view.spent_cents == @model.spent() and view.remaining_cents == @model.left()
   expect views.delays(@trial).past_delays.map(each => (Int(each.days), each.purchases))
-    == @model.settled(today).chunks_by(days => days).map(same => (same[0], Int(same.size)))
+    == @model.closed(today).chunks_by(days => days).map(same => (same[0], Int(same.size)))
   expect view.wait_ends == @model.wait_ends().map(day => date(day))
   expect view.plan.date == date(today + 1)
   expect view.plan.allocations.map(each => each.cents) == @model.plan()

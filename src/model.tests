@@ -125,7 +125,7 @@ fn quantile(delays: [Int], parts: Int, whole: Int) -> Int {
 }
 
 // A delay for each purchase from a closed day, in order.
-pub fn Model.settled(self, today: Int) -> List<Int> {
+pub fn Model.closed(self, today: Int) -> List<Int> {
   @delays((_, day) => day + @terms.window_days <= today)
 }
 
@@ -149,11 +149,11 @@ pub fn Model.is_spared(self, ad: Int, today: Int) -> Bool {
 
 // Returns the wait, the usual delay if it's known, and whether past delays stood in.
 pub fn Model.delay(self, today: Int) -> (Int, Int?, Bool) {
-  settled = @settled(today)
-  var wait = quantile(settled, 9, 10), is_unsure = settled.size < 20
+  closed = @closed(today)
+  var wait = quantile(closed, 9, 10), is_unsure = closed.size < 20
   for ad in 0..@terms.ads.size {
-    own_settled = @delays((of, day) => of == ad and day + @terms.window_days <= today)
-    wait = max(wait, quantile(own_settled, 3, 4))
+    own_closed = @delays((of, day) => of == ad and day + @terms.window_days <= today)
+    wait = max(wait, quantile(own_closed, 3, 4))
     wait = max(wait, quantile(@delays((of, _) => of == ad), 3, 4))
     if @is_new(ad, today) { is_unsure = true }
   }
@@ -163,7 +163,7 @@ pub fn Model.delay(self, today: Int) -> (Int, Int?, Bool) {
     wait = max(wait, past.map(delays => quantile(delays, 9, 10)) else Int(@terms.window_days))
   }
 
-  known = if settled.size >= 20 { some(settled) } else { copy past }
+  known = if closed.size >= 20 { some(closed) } else { copy past }
   (wait, known.map(delays => quantile(delays, 1, 2)), is_unsure and past is not none)
 }
 

@@ -103,7 +103,7 @@ pub data Delays is Json { past_delays: List<DelayCount> }
 
 pub fn delays(trial: Trial) -> Delays {
   latest = trial.decisions.last() else return Delays { past_delays: [] }
-  Delays { past_delays: delay.settled_delays(trial.ledger, latest.day, trial.terms.window_days) }
+  Delays { past_delays: delay.closed_delays(trial.ledger, latest.day, trial.terms.window_days) }
 }
 
 pub data TrialSummary { id: Text, name: Text, status: Phase }
