@@ -1,6 +1,6 @@
 // The daily decision. A round spends its part of the budget, waits until its clicks can be judged,
 // and then lets about half of its ads through to the next.
-part soundness
+part soundness, coach_proofs
 
 import ./compare { Comparison, Figures, Judged }
 import ./delay { Estimate }
@@ -189,8 +189,8 @@ fn decide(terms: Terms, ledger: Ledger, before: Standing, today: Day) -> Decisio
   }
 
   proof cited_days_were_shared(decision, ledger, before)
-  prove decision.waits_if_it_must(terms, ledger, before)
-  prove decision.is_well_timed(terms, ledger, before)
+  prove decision.has_the_right_phase(terms, ledger, before)
+  prove decision.ends_rounds_in_time(terms, ledger, before)
   prove every at, each in decision.eliminations {
     not delay.is_untried(ledger, terms.window_days, today, each.comparison.ad)
   } by {

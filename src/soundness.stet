@@ -2,20 +2,28 @@
 part of coach
 
 // `ledger` has the figures that the decision was made from, and `before` is the standing until
-// then, without the ads that it pulled.
+// then, without the ads that it pulled. Each condition below says which rule it keeps, and the
+// numbers are those in NOTES.md.
 pub spec fn Decision.is_sound(self, terms: Terms, ledger: Ledger, before: Standing) -> Bool {
-  @delay == delay.estimate(ledger, @day, terms.window_days, terms.past_delays)
-    and @delay.wait_days == delay.least_wait(ledger, @day, terms.window_days, terms.past_delays)
-    and (every each in @eliminations { is_fair(each.comparison, ledger, @day, @delay.wait_days) })
+  @has_the_right_delay(terms, ledger)
+    and @compares_fairly(ledger)
     and @has_earned_labels(before)
     and @gave_cuts_a_chance(ledger, before)
-    and (@standing.round == before.round or @standing.round.entrants == @standing.survivors.size)
-    and (every each in @eliminations {
-      not delay.is_spared(terms, ledger, @day, each.comparison.ad)
-    })
+    and @spares_untried_ads(terms, ledger, before)
     and @keeps_no_loser(terms, ledger)
-    and @is_well_timed(terms, ledger, before)
-    and @waits_if_it_must(terms, ledger, before)
+    and @ends_rounds_in_time(terms, ledger, before)
+    and @has_the_right_phase(terms, ledger, before)
+}
+
+// Rule 1: a click is judged after the shortest wait that's long enough.
+pub spec fn Decision.has_the_right_delay(self, terms: Terms, ledger: Ledger) -> Bool {
+  @delay == delay.estimate(ledger, @day, terms.window_days, terms.past_delays)
+    and @delay.wait_days == delay.least_wait(ledger, @day, terms.window_days, terms.past_delays)
+}
+
+// Rules 1 and 3: a drop rests only on days that were old enough, and on which both ads ran.
+pub spec fn Decision.compares_fairly(self, ledger: Ledger) -> Bool {
+  every each in @eliminations { is_fair(each.comparison, ledger, @day, @delay.wait_days) }
 }
 
 // Whether two ads were compared on just the days that were `wait` days old, and on which both ads
@@ -39,14 +47,14 @@ pub spec fn is_fair(comparison: Comparison, ledger: Ledger, today: Int, wait: In
     }
 }
 
-// Whether each dropped ad had the evidence against it that its label needs. One that only trailed
+// Rule 6: each dropped ad had the evidence against it that its label needs. One that only trailed
 // left at least two ads, and at least half of those that began the round.
 pub spec fn Decision.has_earned_labels(self, before: Standing) -> Bool {
   places = max((before.round.entrants + 1) / 2, 2)
   every at, each in @eliminations { each.is_earned(before.survivors.size - at - 1, places) }
 }
 
-// Whether each ad that was cut for trailing a rival has run beside it since the round began, on a
+// Rule 3: each ad that was cut for trailing a rival has run beside it since the round began, on a
 // day that was compared.
 pub spec fn Decision.gave_cuts_a_chance(self, ledger: Ledger, before: Standing) -> Bool {
   opaque
@@ -60,8 +68,23 @@ pub spec fn Decision.gave_cuts_a_chance(self, ledger: Ledger, before: Standing) 
   }
 }
 
-// Whether no survivor is clearly worse than another, on the days that are fair to compare, unless
-// it has to be spared.
+// Rule 1, for a trial with past delays: an ad that awaits its first buyer isn't dropped. It stays
+// among the survivors, which were all in before.
+pub spec fn Decision.spares_untried_ads(
+  self,
+  terms: Terms,
+  ledger: Ledger,
+  before: Standing,
+) -> Bool {
+  (every each in @eliminations { not delay.is_spared(terms, ledger, @day, each.comparison.ad) })
+    and (every ad in @standing.survivors { before.survivors.has(ad) })
+    and every ad in before.survivors {
+      if delay.is_spared(terms, ledger, @day, ad) { @standing.survivors.has(ad) }
+    }
+}
+
+// No survivor is clearly worse than another, on the days that are fair to compare, unless it has to
+// be spared. Without this, a coach that never dropped an ad would keep all the rules above.
 pub spec fn Decision.keeps_no_loser(self, terms: Terms, ledger: Ledger) -> Bool {
   opaque
 
@@ -83,157 +106,78 @@ spec fn Decision.clears(self, ledger: Ledger, ad: Ad, rival: Ad) -> Bool {
   }
 }
 
-// Whether a tie, a pause, a new round or a cut for trailing comes only when the money and the age
-// of the clicks call for it.
-pub spec fn Decision.is_well_timed(self, terms: Terms, ledger: Ledger, before: Standing) -> Bool {
-  opaque
-
-  budget = terms.budget_cents
-  left = budget - ledger.ads.sum(days => days.sum(tally => tally.spend))
-  can_go_on = left >= min(terms.daily_cents, budget) and @day + 1 < 366
-  is_all_judged = every day: Size {
-    if money.is_paid(budget, ledger, day) { day + @delay.wait_days <= @day }
-  }
-
-  awaits_buyer = any ad in @standing.survivors { delay.is_spared(terms, ledger, @day, ad) }
-  is_round_judged = every day in 0..=before.round.last_day {
-    if money.is_paid(budget, ledger, day) { day + @delay.wait_days <= @day }
-  }
-
-  ends_round = @standing.round != before.round
-    or any each in @eliminations { each.grounds is :trailing }
-
-  (not ends_round or (@day >= before.round.last_day and is_round_judged and can_go_on))
-    and match @standing.phase {
-      :running => left > 0 and @day < @standing.round.last_day
-      :waiting => if can_go_on { not is_round_judged } else { not is_all_judged or awaits_buyer }
-      :finished =>
-        @standing.survivors.size == 1 or (is_all_judged and not awaits_buyer and not can_go_on)
-    }
-}
-
-// Whether these figures would leave a trial waiting on this day, unless it had a winner.
-pub spec fn must_wait(terms: Terms, ledger: Ledger, before: Standing, today: Day) -> Bool {
-  opaque
-
-  budget = terms.budget_cents
-  left = budget - ledger.ads.sum(days => days.sum(tally => tally.spend))
-  wait = delay.least_wait(ledger, today, terms.window_days, terms.past_delays)
-  if today < before.round.last_day and left > 0 { return false }
-  if left >= min(terms.daily_cents, budget) and today + 1 < 366 {
-    any day in 0..=before.round.last_day {
-      money.is_paid(budget, ledger, day) and day + wait > today
-    }
-  } else {
-    (any day: Size { money.is_paid(budget, ledger, day) and day + wait > today })
-      or any ad in before.survivors { delay.is_spared(terms, ledger, today, ad) }
-  }
-}
-
-// Whether the trial waits just when it must, and then keeps its round and its spared ads.
-pub spec fn Decision.waits_if_it_must(
+// A new round, or a cut for trailing, only comes once the last round is over, its paid clicks are
+// old enough, and the trial can go on. The new round is for the ads that survive.
+pub spec fn Decision.ends_rounds_in_time(
   self,
   terms: Terms,
   ledger: Ledger,
   before: Standing,
 ) -> Bool {
-  is_waiting = @standing.phase is :waiting
-  is_waiting == (@standing.survivors.size > 1 and must_wait(terms, ledger, before, @day))
-    and (not is_waiting or @standing.round == before.round)
-    and (every ad in @standing.survivors { before.survivors.has(ad) })
-    and every ad in before.survivors {
-      if delay.is_spared(terms, ledger, @day, ad) { @standing.survivors.has(ad) }
+  opaque
+
+  is_new_round = @standing.round != before.round
+  has_cut = any each in @eliminations { each.grounds is :trailing }
+  is_time = @day >= before.round.last_day
+    and is_round_judged(terms, ledger, before.round, @day)
+    and can_go_on(terms, ledger, @day)
+
+  (not is_new_round or @standing.round.entrants == @standing.survivors.size)
+    and (is_time or not (is_new_round or has_cut))
+}
+
+// Unless it has a winner, a trial waits exactly when it must, and keeps its round meanwhile.
+// Otherwise it runs while its round has money and days left, and only ties when it can't go on.
+pub spec fn Decision.has_the_right_phase(
+  self,
+  terms: Terms,
+  ledger: Ledger,
+  before: Standing,
+) -> Bool {
+  has_winner = @standing.survivors.size == 1
+  (@standing.phase is :waiting) == (not has_winner and must_wait(terms, ledger, before, @day))
+    and match @standing.phase {
+      :running => is_spending(terms, ledger, @standing.round, @day)
+      :waiting => @standing.round == before.round
+      :finished => has_winner
+        or not (is_spending(terms, ledger, before.round, @day) or can_go_on(terms, ledger, @day))
     }
 }
 
-// A decision to wait makes no difference to which later days would end the wait.
-pub proof fn waiting_changes_nothing(
-  decision: Decision,
-  terms: Terms,
-  ledger: Ledger,
-  before: Standing,
-  later: Day,
-) {
-  require decision.waits_if_it_must(terms, ledger, before), decision.standing.phase is :waiting
-  require later >= decision.day
-  claim must_wait(terms, ledger, decision.standing, later)
-    == must_wait(terms, ledger, before, later)
-}
+// Whether these figures would leave a trial waiting on this day, unless it had a winner. The next
+// round waits for the last one's clicks. A tie waits for them all, and for any ad that's spared.
+pub spec fn must_wait(terms: Terms, ledger: Ledger, before: Standing, today: Day) -> Bool {
+  opaque
 
-// Nor do rows of zeros.
-pub proof fn zeros_change_no_wait(terms: Terms, a: Ledger, b: Ledger, before: Standing, day: Day) {
-  claim if a.has_figures_of(b) {
-    must_wait(terms, a, before, day) == must_wait(terms, b, before, day)
+  if is_spending(terms, ledger, before.round, today) { return false }
+  if can_go_on(terms, ledger, today) {
+    return not is_round_judged(terms, ledger, before.round, today)
   }
 
-  if a.has_figures_of(b) {
-    money.zeros_spend_nothing(terms.budget_cents, a, b)
-    delay.zeros_teach_nothing(terms, a, b, day)
-  }
+  (any day: Size { is_unjudged(terms, ledger, day, today) })
+    or any ad in before.survivors { delay.is_spared(terms, ledger, today, ad) }
 }
 
-// Listing the ads that were pulled makes no difference to what was decided among the rest.
-proof fn stays_sound(
-  bare: Decision,
-  listed: Decision,
-  terms: Terms,
-  ledger: Ledger,
-  rest: Standing,
-) {
-  require bare.is_sound(terms, ledger, rest),
-    identical(listed, Decision { ..bare, pulled: listed.pulled })
-  claim listed.is_sound(terms, ledger, rest)
+// Whether this round has days left after today, and there's money for them.
+spec fn is_spending(terms: Terms, ledger: Ledger, round: Round, today: Day) -> Bool {
+  today < round.last_day and money_left(terms, ledger) > 0
 }
 
-// Pulling ads never makes a trial wait on a day when it wouldn't have.
-pub proof fn fewer_ads_wait_no_longer(
-  terms: Terms,
-  ledger: Ledger,
-  all: Standing,
-  rest: Standing,
-  day: Day,
-) {
-  require rest.round == all.round, every ad in rest.survivors { all.survivors.has(ad) }
-  claim if must_wait(terms, ledger, rest, day) { must_wait(terms, ledger, all, day) }
+// Whether there's a day's money for another round, and a day of the year to spend it on.
+spec fn can_go_on(terms: Terms, ledger: Ledger, today: Day) -> Bool {
+  money_left(terms, ledger) >= min(terms.daily_cents, terms.budget_cents) and today + 1 < 366
 }
 
-// A fair comparison only cites days on which both ads ran.
-proof fn cited_days_were_shared(decision: Decision, ledger: Ledger, before: Standing) {
-  require every each in decision.eliminations {
-    is_fair(each.comparison, ledger, decision.day, decision.delay.wait_days)
-      and (each.grounds is not :trailing or drops.is_since(each.comparison, before.round.first_day))
-  }
-
-  claim decision.gave_cuts_a_chance(ledger, before)
+spec fn money_left(terms: Terms, ledger: Ledger) -> Int {
+  terms.budget_cents - ledger.ads.sum(days => days.sum(tally => tally.spend))
 }
 
-// It takes evidence to drop an ad, and so a judged day on which it ran. With past delays an untried
-// ad is spared, and without them it has no such day.
-proof fn untried_ad_stays(
-  decision: Decision,
-  terms: Terms,
-  ledger: Ledger,
-  before: Standing,
-  at: Size,
-) {
-  require decision.is_sound(terms, ledger, before), at < decision.eliminations.size
-  require 1 <= before.survivors.size - at - 1 <= max_ads
-
-  spec comparison = decision.eliminations[at].comparison
-  claim not delay.is_untried(ledger, terms.window_days, decision.day, comparison.ad)
-
-  takes_some_evidence(
-    decision.eliminations[at],
-    before.survivors.size - at - 1,
-    max((before.round.entrants + 1) / 2, 2),
-  )
-  spec day = comparison.days[0]
-  prove comparison.days.has(day)
+spec fn is_round_judged(terms: Terms, ledger: Ledger, round: Round, today: Day) -> Bool {
+  every day in 0..=round.last_day { not is_unjudged(terms, ledger, day, today) }
 }
 
-proof fn takes_some_evidence(elimination: Elimination, rivals: Size, places: Int) {
-  require 1 <= rivals <= max_ads, elimination.is_earned(rivals, places)
-  claim elimination.comparison.evidence > 0.0
-
-  prove (20.0 * F64(rivals)).ln() > 0.0 and (3.0).ln() > 0.0
+// Whether the budget paid for clicks on `day` that are still too recent to judge.
+spec fn is_unjudged(terms: Terms, ledger: Ledger, day: Int, today: Day) -> Bool {
+  wait = delay.least_wait(ledger, today, terms.window_days, terms.past_delays)
+  money.is_paid(terms.budget_cents, ledger, day) and day + wait > today
 }

@@ -83,7 +83,7 @@ pub fn wait_ends_as_told(edit trial: Trial, report: Report, now: Moment) -> Proo
   spec is_idle = trial.ledger.has_figures_of(figures)
   spec latest = trial.decisions[trial.decisions.size - 1]
   spec rest = before.without(latest.pulled)
-  prove latest.day == day and latest.waits_if_it_must(trial.terms, trial.ledger, rest)
+  prove latest.day == day and latest.is_sound(trial.terms, trial.ledger, rest)
   proof coach.zeros_change_no_wait(trial.terms, trial.ledger, figures, before, day)
   proof coach.zeros_change_no_wait(trial.terms, trial.ledger, figures, before, end)
   proof coach.fewer_ads_wait_no_longer(trial.terms, trial.ledger, before, rest, end)
