@@ -4,13 +4,18 @@ part soundness, coach_proofs
 
 import ./compare { Comparison, Figures, Judged }
 import ./delay { Estimate }
-import ./drops { Elimination }
+import ./drops { Elimination, RoundEnd }
 import ./ledger { Ledger }
 import ./money
 import ./terms { Ad, Day, Terms, max_ads, max_days }
 
 // Money is planned from `first_day` through `last_day`.
 pub data Round { number: Int, first_day: Day, last_day: Day, entrants: Size }
+
+// The next round has places for half of this one's ads, and for at least two.
+fn Round.end(self) -> RoundEnd {
+  RoundEnd { first_day: @first_day, places: max(@entrants.ceil_div(2), 2) }
+}
 
 pub type Phase = running | waiting | finished
 pub type Survivors = List<Ad> where it.size >= 1
@@ -149,15 +154,10 @@ fn decide(terms: Terms, ledger: Ledger, before: Standing, today: Day) -> Decisio
   stage = stage_of(terms, ledger, before, today)
 
   var survivors: List<Ad> = copy before.survivors
-  places = if stage is :between_rounds {
-    max(before.round.entrants.ceil_div(2), 2)
-  } else {
-    max_ads
-  }
-
+  round_end = if stage is :between_rounds { some(before.round.end()) } else { none }
   judged = Judged(ledger, judged_days)
   spared = before.survivors.filter(ad => delay.awaits_first_buyer(terms, ledger, today, ad))
-  eliminations = drops.eliminate(edit survivors, judged, places, before.round.first_day, spared)
+  eliminations = drops.eliminate(edit survivors, judged, round_end, spared)
 
   has_winner = survivors.size == 1
   round = if stage is :between_rounds and not has_winner {

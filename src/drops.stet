@@ -1,5 +1,6 @@
-// Decides which ads to drop.
+// Decides which ads to drop. A comparison's evidence is the logarithm of its odds.
 import ./compare { Comparison, Judged }
+import ./ledger { Ledger }
 import ./terms { Ad, Day }
 
 pub type Grounds = clearly_worse | trailing
@@ -14,17 +15,27 @@ const clear_odds = 20.0
 // The odds that are enough to make room at the end of a round.
 const trailing_odds = 3.0
 
-// An ad that only trails is dropped if its rivals can fill all of the next round's `places`, and
-// it has been compared on a day of this round or later. It has already survived the days before.
-fn grounds_for(comparison: Comparison, rivals: Size, places: Size, round_start: Day) -> Grounds? {
+// The odds at which the figures are as likely if the two ads are equal as if the rival is better.
+const even_odds = 1.0
+
+// The end of a round that began on `first_day`, when the next has this many places.
+pub data RoundEnd { first_day: Day, places: Size } where places >= 2
+
+// An ad that only trails is cut at a round's end, if its rivals can fill all the places, and it has
+// been compared on a day of that round or later. It has already survived the days before.
+fn grounds_for(comparison: Comparison, rivals: Size, round_end: RoundEnd?) -> Grounds? {
   claim (result == :clearly_worse) == is_clear(comparison.evidence, rivals)
   claim if result == :trailing {
-    comparison.evidence >= (3.0).ln() and rivals >= places and is_since(comparison, round_start)
+    comparison.evidence >= (3.0).ln()
+      and round_end is some(end)
+      and rivals >= end.places
+      and is_since(comparison, end.first_day)
   }
 
   if is_clearly_worse(comparison.evidence, rivals) { return :clearly_worse }
-  trails = rivals >= places and comparison.evidence >= trailing_odds.ln()
-  if trails and comparison.days.any(day => day >= round_start) { :trailing } else { none }
+  end = try round_end
+  trails = rivals >= end.places and comparison.evidence >= trailing_odds.ln()
+  if trails and comparison.days.any(day => day >= end.first_day) { :trailing } else { none }
 }
 
 pub spec fn is_since(comparison: Comparison, first_day: Int) -> Bool {
@@ -35,17 +46,26 @@ pub fn is_clearly_worse(evidence: F64, rivals: Size) -> Bool {
   evidence >= (clear_odds * F64(rivals)).ln()
 }
 
+// Whether the figures for a drop's dates have changed so much that they now tell against it.
+pub fn Elimination.is_in_doubt(self, ledger: Ledger) -> Bool {
+  @comparison.weigh_again(ledger) < even_odds.ln()
+}
+
 // The figures here are README.md's, and not the constants above, so that a slip in one is caught.
 pub spec fn is_clear(evidence: F64, rivals: Int) -> Bool {
   Size.of(rivals) is some(count) and evidence >= (20.0 * F64(count)).ln()
 }
 
-// Whether an ad with this many rivals had the evidence against it that its label needs.
-pub spec fn Elimination.is_earned(self, rivals: Int, places: Int) -> Bool {
+// Whether an ad with this many rivals had the evidence against it that its label needs. With no
+// places to fill, no ad can go for trailing.
+pub spec fn Elimination.is_earned(self, rivals: Int, places: Int?) -> Bool {
   evidence = @comparison.evidence
   match @grounds {
     :clearly_worse => is_clear(evidence, rivals)
-    :trailing => evidence >= (3.0).ln() and not is_clear(evidence, rivals) and rivals >= places
+    :trailing => evidence >= (3.0).ln()
+      and not is_clear(evidence, rivals)
+      and places is some(count)
+      and rivals >= count
   }
 }
 
@@ -77,15 +97,15 @@ pub spec fn holds_up(judged: Judged, ad: Ad, rival: Ad, rivals: Int) -> Bool {
 
 // Removes the beaten ads from `survivors`, the most plainly beaten first. An ad can only lose to
 // one that's still in, since ads that ran on different days can beat each other in a circle.
-// A `spared` ad is never removed, but still counts as a rival.
+// A `spared` ad is never removed, but still counts as a rival. On a day with no `round_end`, only
+// an ad that's clearly worse goes.
 pub fn eliminate(
   edit survivors: List<Ad>,
   judged: Judged,
-  places: Size,
-  round_start: Day,
+  round_end: RoundEnd?,
   spared: [Ad],
 ) -> List<Elimination> {
-  require places >= 2, survivors.size >= 1
+  require survivors.size >= 1
   proved require every ad: Ad { survivors.count_of(ad) <= 1 }
   claim survivors.size >= 1
   claim every ad in survivors { (old survivors).has(ad) }
@@ -98,9 +118,13 @@ pub fn eliminate(
   }
 
   claim if survivors.size == 1 and (old survivors).size > 1 { is_won_by(result, survivors[0]) }
-  claim every at, each in result { each.is_earned((old survivors).size - at - 1, places) }
+  claim every at, each in result {
+    each.is_earned((old survivors).size - at - 1, round_end?.places)
+  }
+
   claim every each in result {
-    each.grounds is not :trailing or is_since(each.comparison, round_start)
+    each.grounds is not :trailing
+      or (round_end is some(end) and is_since(each.comparison, end.first_day))
   }
 
   claim survivors.size + result.size == (old survivors).size
@@ -122,9 +146,12 @@ pub fn eliminate(
   comparisons = strongest_first(survivors, judged)
 
   // Each drop lowers the bar, so an ad that couldn't be cut may now be clearly worse.
-  while first_beaten(comparisons, survivors, places, round_start, spared) is some(beaten) {
+  while first_beaten(comparisons, survivors, round_end, spared) is some(beaten) {
     invariant survivors.size + dropped.size == (old survivors).size
-    invariant every i, each in dropped { each.is_earned((old survivors).size - i - 1, places) }
+    invariant every i, each in dropped {
+      each.is_earned((old survivors).size - i - 1, round_end?.places)
+    }
+
     invariant every ad: Ad {
       survivors.count_of(ad) + times_dropped(dropped, ad) == (old survivors).count_of(ad)
     }
@@ -153,14 +180,13 @@ pub fn eliminate(
 fn first_beaten(
   comparisons: [Comparison],
   survivors: [Ad],
-  places: Size,
-  round_start: Day,
+  round_end: RoundEnd?,
   spared: [Ad],
 ) -> Elimination? {
   for comparison in comparisons {
     if spared.has(comparison.ad) { continue }
     if not survivors.has(comparison.ad) or not survivors.has(comparison.rival) { continue }
-    grounds = grounds_for(comparison, survivors.size - 1, places, round_start) else continue
+    grounds = grounds_for(comparison, survivors.size - 1, round_end) else continue
     return Elimination { grounds, comparison }
   }
 

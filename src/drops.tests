@@ -3,7 +3,7 @@ import ./compare { Figures }
 // Each ad has a list of its daily purchases, with none for a day that it didn't run.
 fn dropped(
   ads: [List<Int?>],
-  places: Size,
+  places: Size?,
   spared: [Ad] = [],
   round_start: Day = 0,
 ) -> List<(Int, Grounds)> {
@@ -15,7 +15,8 @@ fn dropped(
   }
 
   var survivors = List.filled_by(ads.size, ad => Ad(ad))
-  eliminate(edit survivors, judged, places, round_start, spared)
+  round_end = places.map(count => RoundEnd { first_day: round_start, places: count })
+  eliminate(edit survivors, judged, round_end, spared)
     .map(each => (Int(each.comparison.ad), each.grounds))
 }
 
@@ -31,6 +32,11 @@ test "trailing ads go worst first, until the rest have places" {
   expect dropped(ads, 4).is_empty()
   expect dropped(ads, 3) == [(1, :trailing)]
   expect dropped(ads, 2) == [(1, :trailing), (0, :trailing)]
+}
+
+test "until a round ends, only an ad that's clearly worse goes" {
+  expect dropped([[1], [0], [7], [7]], none).is_empty()
+  expect dropped([[0], [10], [10]], none) == [(0, :clearly_worse)]
 }
 
 test "no ad is cut just to make room" {

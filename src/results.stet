@@ -245,7 +245,7 @@ fn dropped(terms: Terms, ledger: Ledger, decision: Decision, elimination: Elimin
   claim result.shows(terms, decision.day, elimination)
 
   (comparison, from_past) = (elimination.comparison, decision.delay.from_past)
-  in_doubt = comparison.weigh_again(ledger) < (1.0).ln()
+  in_doubt = elimination.is_in_doubt(ledger)
   Dropped {
     ad: terms.ads[comparison.ad],
     date: terms.date_of(decision.day),
