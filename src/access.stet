@@ -38,7 +38,7 @@ pub fn JoinCode.admits(self, sent: Text?) -> Bool {
   sent is some(text) and sha256.constant_time_eq(text, secret.expose())
 }
 
-// Who is asking. The field is private, so that handlers can't test a role or read a row themselves.
+// Who is asking. The field is private, so that handlers can't read a row themselves.
 pub check Viewer { reader: Reader }
 
 pub fn viewer_for(caller: http.SignedIn<Text>) -> Viewer {
@@ -55,14 +55,13 @@ pub fn writer_for(tx: Tx) -> Viewer {
   Viewer { reader: private_rows.read_as(tx.user_id) }
 }
 
-// The customer whose rows the viewer works with, which here is one member. To list them, use
-// `all().under(viewer.customer())`.
-pub fn Viewer.customer(self) -> Str { @reader.owner }
+// The member whose trials the viewer works with.
+pub fn Viewer.member_id(self) -> Str { @reader.owner }
 
-// The key of one of those rows.
-pub fn Viewer.key(self, id: Str) -> (Text, Text) { (@customer(), id) }
+// The key of one of those trials.
+pub fn Viewer.key(self, id: Str) -> (Text, Text) { (@member_id(), id) }
 
-// Returns none if the viewer may not see this trial. Lists and searches call this for each row.
+// Returns none if the viewer may not see this trial. The list of trials calls this for each row.
 pub fn read_trial(viewer: Viewer, stored: Private<Trial>) -> read Trial? {
   claim if result is not none { stored.owner == viewer.reader.owner }
 
@@ -105,7 +104,7 @@ pub fn hides_others(
 ) -> ProofOnly<Bool> fails nothing {
   claim result
 
-  if other_key.0 == viewer.customer() { return proof_only(true) }
+  if other_key.0 == viewer.member_id() { return proof_only(true) }
   before = look_up(state, viewer, asked_id)
   match other_row {
     some(row) => state.trials.put(other_key, row)

@@ -16,9 +16,10 @@ pub data Tally {
   lowered: Box<Lowered>? = none,  // It's boxed because few tallies have one.
 }
 
-// The arrivals as they stood before a report through `day` lowered their total. That may have been
-// a typo, so a correction for that day starts from these. If the clicks' window had closed, no new
-// buyer is expected, so every later report does too.
+// What's remembered when a report through `day` lowers a total: the arrivals from before it, apart
+// from any at the delay that it gives to new purchases. The lower total may have been a typo, so a
+// correction for that day starts from these. If the clicks' window had closed, no new buyer is
+// expected, so every later report does too.
 pub data Lowered { day: Day, arrivals: List<Arrival>, is_closed: Bool = false }
 
 pub fn Tally.purchases(self) -> Int { @arrivals.sum(arrival => arrival.purchases) }

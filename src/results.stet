@@ -56,7 +56,7 @@ spec fn Dropped.shows(self, terms: Terms, day: Int, elimination: Elimination) ->
 }
 
 // Whether each of these decisions' eliminations is shown, and nothing else is.
-spec fn shows_all(shown: [Dropped], terms: Terms, decisions: [Decision]) -> Bool {
+spec fn shows_all_dropped(shown: [Dropped], terms: Terms, decisions: [Decision]) -> Bool {
   shown.size == decisions.sum(decision => decision.eliminations.size)
     and every decision in decisions {
       every each in decision.eliminations {
@@ -65,19 +65,23 @@ spec fn shows_all(shown: [Dropped], terms: Terms, decisions: [Decision]) -> Bool
     }
 }
 
-spec fn times_shown(shown: [Dropped], name: Str) -> Int { shown.count(each => each.ad == name) }
+spec fn times_shown_as_dropped(shown: [Dropped], name: Str) -> Int {
+  shown.count(each => each.ad == name)
+}
 
-spec fn times_listed(pulled: [Pulled], name: Str) -> Int { pulled.count(each => each.ad == name) }
+spec fn times_shown_as_pulled(shown: [Pulled], name: Str) -> Int {
+  shown.count(each => each.ad == name)
+}
 
 spec fn Pulled.shows(self, terms: Terms, day: Int, ad: Ad) -> Bool {
   terms.ads.get(ad) == @ad and time.days_between(terms.starts, @date) == day
 }
 
-// Whether each ad that these decisions pulled is listed with its date, and nothing else is.
-spec fn lists_all(listed: [Pulled], terms: Terms, decisions: [Decision]) -> Bool {
-  listed.size == decisions.sum(decision => decision.pulled.size) and every decision in decisions {
+// Whether each ad that these decisions pulled is shown with its date, and nothing else is.
+spec fn shows_all_pulled(shown: [Pulled], terms: Terms, decisions: [Decision]) -> Bool {
+  shown.size == decisions.sum(decision => decision.pulled.size) and every decision in decisions {
     every ad in decision.pulled {
-      any one in listed { one.shows(terms, decision.day, ad) }
+      any one in shown { one.shows(terms, decision.day, ad) }
     }
   }
 }
@@ -105,13 +109,13 @@ pub fn of_trial(trial: Trial) -> Results {
   // with its date.
   claim every name in trial.terms.ads {
     result.survivors.count(each => each.ad == name)
-        + times_shown(result.eliminations, name)
-        + times_listed(result.pulled, name)
+        + times_shown_as_dropped(result.eliminations, name)
+        + times_shown_as_pulled(result.pulled, name)
       == 1
   }
 
-  claim shows_all(result.eliminations, trial.terms, trial.decisions)
-  claim lists_all(result.pulled, trial.terms, trial.decisions)
+  claim shows_all_dropped(result.eliminations, trial.terms, trial.decisions)
+  claim shows_all_pulled(result.pulled, trial.terms, trial.decisions)
 
   (terms, standing) = (trial.terms, trial.standing())
   names = standing.survivors.map(ad => terms.ads[ad])
@@ -174,37 +178,39 @@ fn comparisons(days: Judged, ad: Ad, survivors: [Ad]) -> List<Comparison> {
 }
 
 fn all_pulled(trial: Trial) -> List<Pulled> {
-  claim lists_all(result, trial.terms, trial.decisions)
+  claim shows_all_pulled(result, trial.terms, trial.decisions)
   claim every ad, name in trial.terms.ads {
-    times_listed(result, name) == times_pulled(trial.decisions, ad)
+    times_shown_as_pulled(result, name) == times_pulled(trial.decisions, ad)
   }
 
-  var listed = List<Pulled>()
+  var shown = List<Pulled>()
   for at, decision in trial.decisions {
     invariant every ad, name in trial.terms.ads {
-      times_listed(listed, name) == times_pulled(trial.decisions[..at], ad)
+      times_shown_as_pulled(shown, name) == times_pulled(trial.decisions[..at], ad)
     }
 
-    listed.append(pulled_by(trial.terms, decision))
+    shown.append(pulled_by(trial.terms, decision))
   }
 
-  listed
+  shown
 }
 
 fn pulled_by(terms: Terms, decision: Decision) -> List<Pulled> {
   claim result.size == decision.pulled.size
   claim every at, ad in decision.pulled { result[at].shows(terms, decision.day, ad) }
   claim every ad, name in terms.ads {
-    times_listed(result, name) == decision.pulled.count(each => each == ad)
+    times_shown_as_pulled(result, name) == decision.pulled.count(each => each == ad)
   }
 
   decision.pulled.map(ad => Pulled { ad: terms.ads[ad], date: terms.date_of(decision.day) })
 }
 
 fn all_dropped(trial: Trial) -> List<Dropped> {
-  claim shows_all(result, trial.terms, trial.decisions)
+  claim shows_all_dropped(result, trial.terms, trial.decisions)
   claim every ad, name in trial.terms.ads {
-    times_shown(result, name) + times_pulled(trial.decisions, ad) + trial.standing().times_in(ad)
+    times_shown_as_dropped(result, name)
+        + times_pulled(trial.decisions, ad)
+        + trial.standing().times_in(ad)
       == 1
   }
 
@@ -215,7 +221,7 @@ fn all_dropped(trial: Trial) -> List<Dropped> {
   var shown = List<Dropped>()
   for at, decision in trial.decisions {
     invariant every ad, name in trial.terms.ads {
-      times_shown(shown, name)
+      times_shown_as_dropped(shown, name)
           + times_pulled(trial.decisions[..at], ad)
           + (if at == 0 { 1 } else { trial.decisions[at - 1].standing.times_in(ad) })
         == 1
@@ -235,7 +241,7 @@ fn dropped_by(terms: Terms, ledger: Ledger, decision: Decision) -> List<Dropped>
   claim result.size == decision.eliminations.size
   claim every at, each in decision.eliminations { result[at].shows(terms, decision.day, each) }
   claim every ad, name in terms.ads {
-    times_shown(result, name) == drops.times_dropped(decision.eliminations, ad)
+    times_shown_as_dropped(result, name) == drops.times_dropped(decision.eliminations, ad)
   }
 
   decision.eliminations.map(each => dropped(terms, ledger, decision, each))

@@ -57,7 +57,7 @@ fn list(caller: SignedIn<Text>, request: Request) -> TrialList {
   database.read(request, state => {
     viewer = access.viewer_for(caller)
     var trials = List<TrialSummary>()
-    for row in state.trials.all().under(viewer.customer()) {
+    for row in state.trials.all().under(viewer.member_id()) {
       stored = row.value()
       trials.push(views.summary(row.key().1, access.read_trial(viewer, stored) else continue))
     }

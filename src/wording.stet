@@ -45,8 +45,8 @@ pub fn win(winner: Str, eliminations: [Elimination], has_pulled: Bool) -> Text {
     return "“{winner}” wins. {others} was dropped on clear evidence."
   }
 
-  doubt = "{cuts.with_noun("ad was", "ads were")} cut for trailing, which may have been bad luck"
-  "“{winner}” wins. It clearly beat its last rival, but {doubt}."
+  were_cut = "{cuts.with_noun("ad was", "ads were")} cut for trailing, which may have been bad luck"
+  "“{winner}” wins. It clearly beat its last rival, but {were_cut}."
 }
 
 pub fn tie(survivors: Size, from_past: Bool) -> Text {
