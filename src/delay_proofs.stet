@@ -25,7 +25,6 @@ proof fn search_finds_least(
   claim wait == least_wait(ledger, today, window, past)
 
   enough_from_least_on(ledger, today, window, past, wait)
-  if wait > 0 { enough_from_least_on(ledger, today, window, past, wait - 1) }
 }
 
 // A wait is long enough exactly if it's at least the shortest one.

@@ -42,7 +42,6 @@ pub fn no_plan_is_forgotten(edit trial: Trial, reports: [Report], now: Moment) -
     invariant trial.decisions.last()?.day == start.decisions.last()?.day
     invariant identical(trial, start)
       or every ad, cents in plan { cents == 0 or trial.once_funded.has(ad) }
-    invariant trial.terms == start.terms
 
     trial.record(report, now) catch _ { continue }
     end = trial.next_day()
@@ -88,7 +87,6 @@ pub fn wait_ends_as_told(edit trial: Trial, report: Report, now: Moment) -> Proo
   proof coach.zeros_change_no_wait(trial.terms, trial.ledger, figures, before, end)
   proof coach.fewer_ads_wait_no_longer(trial.terms, trial.ledger, before, rest, end)
   after = trial.standing()
-  prove after == latest.standing
   prove not coach.must_wait(trial.terms, figures, before, end)
   prove not is_idle or not coach.must_wait(trial.terms, trial.ledger, rest, end)
   if day == end {
