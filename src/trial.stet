@@ -201,6 +201,7 @@ pub fn Trial.record(edit self, report: Report, now: Moment) {
   if @decisions.last()?.day == today {
     @correct_latest(today, entries, report.pulled)
   } else {
+    proof entries_match_rows(report, @terms, entries)
     @check_new_date(today, entries)
     prove @has_planned_rows(report, today)
     @add_date(today, entries, report.pulled)
@@ -256,6 +257,12 @@ fn Trial.add_decision(edit self, today: Day, entries: [Entry], pulled: [Ad]) {
 }
 
 fn Trial.check_new_date(self, today: Day, entries: [Entry]) {
+  claim succeeds
+    == (today >= @next_day() and @standing().phase is not :finished and every ad: Ad {
+      not @is_funded(ad)
+        or every day in @next_day()..min(today + 1, 366) { ledger.has_entry(entries, ad, day) }
+    })
+
   planned_day = @next_day()
   if today < planned_day {
     fail error.conflict("a later date has already been reported", code: "stale_report")

@@ -103,3 +103,13 @@ pub fn wait_ends_as_told(edit trial: Trial, report: Report, now: Moment) -> Proo
   proof coach.waiting_changes_nothing(latest, trial.terms, trial.ledger, before, later_end)
   proof_only(not is_idle or later_end == end)
 }
+
+proof fn entries_match_rows(report: Report, terms: Terms, entries: [Entry]) {
+  require entries.size == report.rows.size,
+    every at, row in report.rows { row.gives(terms, entries[at]) }
+  claim every ad: Ad {
+    every day: Day {
+      ledger.has_entry(entries, ad, day) == any row in report.rows { row.is_for(terms, ad, day) }
+    }
+  }
+}
