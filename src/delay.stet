@@ -31,9 +31,9 @@ pub fn estimate(ledger: Ledger, today: Day, window: Delay, past: PastDelays? = n
   Estimate {
     wait_days,
     usual_days: if closed_purchases >= purchases_to_learn {
-      closed_median(ledger, closed_days)
+      median(closed_delays(ledger, today, window))
     } else {
-      past.map(delays => min(past_median(delays), window))
+      past.map(delays => min(median(as_counts(delays)), window))
     },
     settled_purchases: closed_purchases,
     from_past: past is not none and is_unsure(ledger, closed_days, closed_purchases),
@@ -91,15 +91,11 @@ fn is_cautious(window: Delay, past: PastDelays?, wait: Delay) -> Bool {
 
   if wait >= window { return true }
   delays = past else return false
-  Share.of_past(delays, wait).reaches(9, 10)
+  Share.of_counts(as_counts(delays), wait).reaches(9, 10)
 }
 
-fn closed_median(ledger: Ledger, closed_days: Size) -> Delay {
-  shortest_wait(wait => Share.of_first_days(ledger, closed_days, wait).reaches(1, 2))
-}
-
-fn past_median(past: [PastDelay]) -> Delay {
-  shortest_wait(wait => Share.of_past(past, wait).reaches(1, 2))
+fn median(counts: [DelayCount]) -> Delay {
+  shortest_wait(wait => Share.of_counts(counts, wait).reaches(1, 2))
 }
 
 // Whether an ad has no purchase, and has run only on unclosed days. Past delays would have it
@@ -115,6 +111,10 @@ pub fn awaits_first_buyer(terms: Terms, ledger: Ledger, today: Day, ad: Ad) -> B
 
 // Like a PastDelay, but a trial's days can add up to more purchases than that holds.
 pub data DelayCount { days: Delay, purchases: Int }
+
+fn as_counts(past: [PastDelay]) -> List<DelayCount> {
+  past.map(each => DelayCount { days: each.days, purchases: each.purchases })
+}
 
 // The purchases from closed days, by rising delay, leaving out the delays that none of them had.
 pub fn closed_delays(ledger: Ledger, today: Day, window: Delay) -> List<DelayCount> {
@@ -168,10 +168,10 @@ fn Share.of_first_days(ledger: Ledger, day_count: Size, wait: Delay) -> Share {
   share
 }
 
-fn Share.of_past(past: [PastDelay], wait: Delay) -> Share {
+fn Share.of_counts(counts: [DelayCount], wait: Delay) -> Share {
   Share {
-    arrived: past.sum(each => if each.days <= wait { each.purchases } else { 0 }),
-    purchases: past.sum(each => each.purchases),
+    arrived: counts.sum(each => if each.days <= wait { each.purchases } else { 0 }),
+    purchases: counts.sum(each => each.purchases),
   }
 }
 
