@@ -44,7 +44,7 @@ These are the ones that neither SPEC.md nor README.md gives.
 - A past delay that's longer than the window counts as the window. Until closed days have 20 purchases, `usual_days` is the past delays' median. They never count in a comparison.
 - Even a dropped or pulled ad that has run only on unclosed days makes the coach wait out the window, or use past delays. `from_past` is then true even if something else makes the wait longer.
 - An ad that's spared for having no purchase counts as a rival, and takes a place in the next round. A purchase on any day ends that, even one that's too recent to judge, unless it's refunded. A tie doesn't wait for the first buyer of an ad that never ran, or of one that was dropped or pulled.
-- `wait_ends` is the earliest new date that would end the wait, with no pull. It's null unless the trial is `waiting`. A report through a later date promises nothing: a day that closes in between can lengthen the wait, and the reply then has a new `wait_ends`.
+- `wait_ends` is the earliest new date that would end the wait, with no pull and only zeros for any rows that are due, though a winner may come sooner. It's null unless the trial is `waiting`. A report through a later date promises nothing: a day that closes in between can lengthen the wait, and the reply then has a new `wait_ends`.
 - A trial's delays are as of its latest report, in rising `days` and with no zero counts. They're given as recorded, even if they're past the window, or too few or too many to open a trial with.
 
 ### Rounds and drops

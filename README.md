@@ -171,11 +171,11 @@ The compiler proves these rules for every trial and every report. They're about 
 
 - **Reports.** A report is accepted exactly when it meets the rules here and in NOTES.md. Its rows are recorded, and no other figure or date's decision changes. A refused report changes nothing. None of a trial's 366 days passes without a row for each ad that a plan gave money, unless that plan's report was withdrawn.
 - **Withdrawals.** Only the latest date can be withdrawn, and a new date always can be. The trial is then as it was before that date, except that the date before can't be withdrawn. A refused withdrawal changes nothing.
-- **Dating purchases.** Each report dates its new purchases as "How it decides" says, and leaves earlier ones' dates alone. It remembers those that it takes away as that section says too.
-- **The wait.** It's the shortest that meets the conditions under "How it decides". Past delays never lengthen it, and only affect it when `from_past` says so. A report through `wait_ends` that changes no figure ends it.
+- **Dating purchases.** Each report dates its new purchases as "How it decides" says, and leaves earlier ones' dates alone. It remembers those that it takes away as that section says too, apart from any that are dated at 90 days, as a new one would be.
+- **The wait.** It's the shortest that meets the conditions under "How it decides". Past delays never lengthen it, only affect it when `from_past` says so, and never count as the trial's own purchases. A report through `wait_ends` that changes no figure ends the wait.
 - **Comparing.** A drop cites exactly the days that were old enough and on which both ads spent money. Its totals and its evidence come from those days alone.
 - **Dropping.** An ad only goes on the evidence and conditions under "How it decides". No ad without a purchase goes before it has run on a closed day. Apart from those, no ad is kept if it's clearly worse than another survivor.
-- **Pulling.** A report pulls exactly the ads that it names, and leaves at least two. A correction with no list keeps that date's. No ad is dropped for losing to one that has been pulled.
+- **Pulling.** A report pulls exactly the ads that it names, and leaves at least two. A correction with no list keeps that date's. No ad is dropped for losing to one that has been pulled by then.
 - **Rounds and ties.** A cut or a new round waits until the last round is over and its paid clicks are old enough. A tie only comes when the year is up or less than a day's money is left. It waits for every paid click, and with past delays for any survivor that's being spared. The coach waits for nothing else.
 - **Money.** A plan's amounts are never negative. While a round runs, they add up exactly to the daily amount or to what's left of the budget, whichever is less, and otherwise to 0. A dropped or pulled ad gets none, and some ad always survives.
 - **The client's result.** It names a winner exactly when one ad is left, and the last ad dropped was clearly worse than that one. Every ad is listed once: still in, dropped with its own rival, dates and totals, or pulled with its date.
